@@ -1,0 +1,145 @@
+// A quiz as the teacher typed it. It holds no marks or scores. Those are worked out afresh from the
+// key each time, so correcting the key can't leave one out of date.
+import json { Json }
+
+pub table Choice | letter: Str {
+  a              | "A"
+  b              | "B"
+  c              | "C"
+  d              | "D"
+  e              | "E"
+}
+
+pub type ChoiceCount = Int where 2 <= it <= 5
+pub type GroupSize = Int where 2 <= it <= 8
+
+// What one child's paper shows for one question.
+pub type Answer =
+  | untyped  // The teacher hasn't typed it yet.
+  | blank
+  | unclear  // Two letters are circled, or it can't be read.
+  | chose(Choice)
+
+pub fn Answer.is_attempt(self) -> Bool { self is :chose(_) | :unclear }
+
+pub data Question {
+  wording: Text = "",
+  skill: Text = "",
+  // The choices that count as right. There's usually one.
+  accepted: List<Choice> = [],
+  // The mistake that each choice suggests, in the teacher's words.
+  mistakes: Map<Choice, Text> = Map(),
+  is_left_out: Bool = false,
+  // The teacher has looked at a doubt about this key, and found the key to be right.
+  is_key_checked: Bool = false,
+}
+
+pub fn Question.is_scored(self) -> Bool { not @is_left_out and not @accepted.is_empty() }
+
+// `comment` is a line of the teacher's own for the note home.
+pub data Child { name: Text, answers: List<Answer>, comment: Text = "" }
+
+pub type Quiz {
+  pub title: Text,
+  pub choice_count: ChoiceCount = 4,
+  pub readonly questions: List<Question> = [],
+  pub readonly children: List<Child> = [],
+  // What parents can try at home, for each mistake.
+  pub tips: Map<Text, Text> = Map(),
+  pub group_size: GroupSize = 5,
+  pub signature: Text = "",
+}
+  claim every child in @children { child.answers.size == @questions.size }
+
+pub Quiz is Json
+
+pub fn Quiz.new(title: Str, names: [Text], question_count: Size) -> Quiz {
+  Quiz {
+    title,
+    questions: List.filled(question_count, Question {}),
+    children: names.map(name => Child { name, answers: List.filled(question_count, :untyped) }),
+  }
+}
+
+pub fn Quiz.choices(self) -> List<Choice> {
+  Choice.all.filter(choice => Int(choice) < @choice_count)
+}
+
+pub fn Quiz.set_answer(edit self, child: Size, question: Size, answer: Answer) {
+  require child < @children.size and question < @questions.size
+  claim @children[child].answers[question] == answer
+  claim identical(@questions, old @questions) and @children.size == old @children.size
+  claim every row in 0..@children.size {
+    every column in 0..@questions.size {
+      (row, column) == (child, question)
+        or @children[row].answers[column] == (old @children)[row].answers[column]
+    }
+  }
+
+  @children[child].answers[question] = answer
+}
+
+// A new key hasn't been checked, whatever the teacher thought of the old one.
+pub fn Quiz.set_key(edit self, question: Size, accepted: [Choice]) {
+  require question < @questions.size
+  claim identical(@children, old @children)
+  claim @questions.size == old @questions.size and @questions[question].accepted == accepted
+  claim @questions[question].is_left_out == (old @questions)[question].is_left_out
+  claim every other in 0..@questions.size {
+    other == question or identical(@questions[other], (old @questions)[other])
+  }
+
+  if @questions[question].accepted == accepted { return }
+  @questions[question].accepted = accepted
+  @questions[question].is_key_checked = false
+}
+
+// Accepts a choice beside those that are already right, or stops accepting it.
+pub fn Quiz.toggle_key(edit self, question: Size, choice: Choice) {
+  require question < @questions.size
+  claim identical(@children, old @children)
+
+  accepted = @questions[question].accepted
+  @set_key(question, Choice.all.filter(other => accepted.has(other) != (other == choice)))
+}
+
+pub fn Quiz.change_question(edit self, question: Size, change: pure fn(edit Question)) {
+  require question < @questions.size
+  claim identical(@children, old @children)
+
+  change(edit @questions[question])
+}
+
+pub fn Quiz.add_question(edit self) {
+  @questions.push(Question {})
+  for edit child in @children { child.answers.push(:untyped) }
+}
+
+pub fn Quiz.remove_question(edit self, question: Size) {
+  require question < @questions.size
+
+  @questions.remove(question)
+  for edit child in @children { child.answers.remove(question) }
+}
+
+pub fn Quiz.add_child(edit self, name: Str) {
+  @children.push(Child { name, answers: List.filled(@questions.size, :untyped) })
+}
+
+pub fn Quiz.remove_child(edit self, child: Size) {
+  require child < @children.size
+
+  @children.remove(child)
+}
+
+pub fn Quiz.rename_child(edit self, child: Size, name: Str) {
+  require child < @children.size
+
+  @children[child].name = name
+}
+
+pub fn Quiz.set_comment(edit self, child: Size, comment: Str) {
+  require child < @children.size
+
+  @children[child].comment = comment
+}
