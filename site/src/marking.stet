@@ -52,12 +52,10 @@ pub data Tally { right: Size, tried: Size } where right <= tried
 
 pub fn tally(marks: [Mark]) -> Tally {
   claim result.right == marks.count(mark => mark is :right)
-  claim result.tried == marks.count(mark => mark is not :unreached | :untyped | :unscored)
+  claim result.missed() == marks.count(mark => mark is :wrong(_) | :unclear | :skipped)
 
-  Tally {
-    right: marks.count(mark => mark is :right),
-    tried: marks.count(mark => mark.is_evidence()),
-  }
+  right = marks.count(mark => mark is :right)
+  Tally { right, tried: right + marks.count(mark => mark.is_miss()) }
 }
 
 pub fn Tally.missed(self) -> Size { @tried - @right }
