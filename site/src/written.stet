@@ -26,3 +26,12 @@ fn answer_of(sign: u8) -> Answer {
     else => :chose(Choice.all[sign - 'A'])
   }
 }
+
+// Says which choices suggest a mistake. `choices` has a letter or a dot for each question.
+pub fn tag_mistake(edit quiz: Quiz, name: Str, choices: Str) {
+  for at, sign in choices.bytes {
+    if answer_of(sign) is :chose(choice) {
+      quiz.change_question(at, question => question.mistakes[choice] = name)
+    }
+  }
+}
