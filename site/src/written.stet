@@ -35,3 +35,7 @@ pub fn tag_mistake(edit quiz: Quiz, name: Str, choices: Str) {
     }
   }
 }
+
+pub fn tag_skill(edit quiz: Quiz, skill: Str, questions: [Size]) {
+  for at in questions { quiz.change_question(at, question => question.skill = skill) }
+}
