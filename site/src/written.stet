@@ -11,7 +11,7 @@ pub fn quiz_of(key: Str, papers: [Str]) -> Quiz {
 
   for child, paper in papers {
     (name, some(signs)) = paper.cut_last(' ') else panic("a paper has a name and then answers")
-    quiz.add_child(name)
+    quiz.add_child(name.trim())
     for question, sign in signs.bytes { quiz.set_answer(child, question, answer_of(sign)) }
   }
 

@@ -1,0 +1,156 @@
+// The grid of marked answers, which slides into its new order whenever that changes.
+import ./marking { Mark }
+import ./staircase { Staircase }
+import ./store
+import ./words { fraction, key_letters, percent, question_label, sign_of }
+
+const slide_time = 1100ms
+
+data Order { children: List<Int>, questions: List<Int> }
+
+live stairs = Staircase(store.sheet)
+
+live register_order = Order {
+  children: List.filled_by(store.quiz.children.size, at => at),
+  questions: List.filled_by(store.quiz.questions.size, at => at),
+}
+
+pub view StaircaseGrid(is_sorted: Bool) {
+  live order = if is_sorted {
+    Order { children: @stairs.children, questions: @stairs.questions }
+  } else {
+    @register_order
+  }
+
+  // Each cell slides from where it was in this order.
+  var settled = @register_order
+  live is_sliding = @settled != @order
+
+  task settle {
+    restart on @order
+
+    await sleep(slide_time)
+    @settled = @order
+  }
+
+  <div class="scroller" tabindex="0" role="region" aria-label="Marked answers">
+    <div class="board" style.--columns={@order.questions.size}>
+      <table class="marks" class.sliding={@is_sliding}>
+        <Headings order={@order} settled={@settled}/>
+        <tbody>
+          for place, child in @order.children key child {
+            <ChildRow
+              child={child}
+              order={@order}
+              settled={@settled}
+              style.--down={offset(@settled.children, child, place)}
+            />
+          }
+        </tbody>
+        <Shares order={@order} settled={@settled}/>
+      </table>
+      if is_sorted and not @is_sliding { <StairLine/> }
+    </div>
+  </div>
+}
+
+// How many places from `now` an item used to be.
+fn offset(earlier: [Int], item: Int, now: Int) -> Int { (earlier.find(item) else now) - now }
+
+view Headings(order: Order, settled: Order) {
+  <thead>
+    <tr>
+      <th scope="col" class="name">"Question"</th>
+      for place, at in order.questions key at {
+        <th scope="col" class="question" style.--across={offset(settled.questions, at, place)}>
+          "{at + 1}"
+        </th>
+      }
+      <th scope="col" class="score">"Score"</th>
+    </tr>
+    <tr class="key">
+      <th scope="row" class="name">"Key"</th>
+      for place, at in order.questions key at {
+        <td style.--across={offset(settled.questions, at, place)}>
+          {key_letters(store.quiz.questions[at])}
+        </td>
+      }
+      <td></td>
+    </tr>
+  </thead>
+}
+
+view ChildRow(child: Int, order: Order, settled: Order, ...tr) {
+  <tr ...>
+    <th scope="row" class="name">{store.quiz.children[child].name}</th>
+    for place, at in order.questions key at {
+      <MarkCell child={child} question={at} style.--across={offset(settled.questions, at, place)}/>
+    }
+    <td class="score">{fraction(@stairs.child_scores[child])}</td>
+  </tr>
+}
+
+table appearance(mark: Mark) -> Literal {
+  :right                => "right"
+  :wrong(_) or :unclear => "miss"
+  :skipped              => "miss"
+  :unreached            => "unreached"
+  :untyped or :unscored => "idle"
+}
+
+fn describe(mark: Mark) -> Text {
+  match mark {
+    :right => "right"
+    :wrong(choice) => "chose {choice.letter}, which is wrong"
+    :unclear => "unclear"
+    :skipped => "skipped"
+    :unreached => "not reached"
+    :untyped => "not typed"
+    :unscored => "not scored"
+  }
+}
+
+view MarkCell(child: Int, question: Int, ...td) {
+  live mark = store.sheet.rows[child][question]
+  live description =
+    "{store.quiz.children[child].name}, {question_label(question)}: {describe(@mark)}"
+
+  <td ... class="mark {appearance(@mark)}" aria-label={@description} data-tip={@description}>
+    if @mark is not :unreached { {sign_of(store.quiz.children[child].answers[question])} }
+  </td>
+}
+
+view Shares(order: Order, settled: Order) {
+  <tfoot>
+    <tr>
+      <th scope="row" class="name">"Got it right"</th>
+      for place, at in order.questions key at {
+        <td style.--across={offset(settled.questions, at, place)}>
+          {percent(@stairs.question_scores[at])}
+        </td>
+      }
+      <td></td>
+    </tr>
+  </tfoot>
+}
+
+// One unit of this drawing is one cell of the table under it.
+view StairLine() {
+  live marked = @stairs.children.filter(child => @stairs.child_scores[child].tried > 0)
+  live corners = List.filled_by(@marked.size, row => {
+    step = @stairs.step(@marked[row])
+    "{step},{row} {step},{row + 1}"
+  })
+
+  if not @marked.is_empty() {
+    <svg
+      class="stair-line"
+      viewBox="0 0 {@stairs.questions.size} {@marked.size}"
+      preserveAspectRatio="none"
+      style.--rows={@marked.size}
+      aria-hidden="true"
+    >
+      <polyline points={@corners.join(" ")}/>
+    </svg>
+  }
+}

@@ -1,0 +1,35 @@
+// Small pieces of wording that several screens share.
+import ./marking { Tally }
+import ./quiz { Answer, Question }
+
+// "Ada", "Ada and Ben" or "Ada, Ben and Cy".
+pub fn listed(items: [Text]) -> Text {
+  last = items.last() else return ""
+  if items.size == 1 { last } else { "{items[..items.size - 1].join(", ")} and {last}" }
+}
+
+pub fn question_label(question: Int) -> Text { "Q{question + 1}" }
+
+pub fn sign_of(answer: Answer) -> Str {
+  match answer {
+    :chose(choice) => choice.letter
+    :blank => "–"
+    :unclear => "?"
+    :untyped => ""
+  }
+}
+
+pub fn key_letters(question: Question) -> Text {
+  question.accepted.map(choice => choice.letter).join("")
+}
+
+pub fn fraction(score: Tally) -> Text {
+  if score.tried == 0 { "–" } else { "{score.right}/{score.tried}" }
+}
+
+pub fn percent(score: Tally) -> Text {
+  if score.out_of(100) is some(share) { "{share}%" } else { "–" }
+}
+
+expect listed([]) == "" and listed(["Ada"]) == "Ada"
+expect listed(["Ada", "Ben", "Cy"]) == "Ada, Ben and Cy"
