@@ -24,3 +24,16 @@
 .mark.miss { background: var(--miss); color: var(--foreground); font-weight: 700 }
 .mark.unreached { background: repeating-linear-gradient(135deg, transparent 0 4px, var(--border) 4px 5.5px) }
 .mark.idle { color: var(--muted-foreground) }
+
+.with-side { display: grid; gap: 1rem; align-items: start; grid-template-columns: minmax(0, 1fr) }
+
+@media screen and (width >= 62rem) {
+  .with-side { grid-template-columns: minmax(0, 1fr) 23rem }
+}
+
+.finding { --gap: 0.6rem; outline: none }
+.finding h2 { font-size: 1.15rem }
+.doubt { --gap: 0.5rem; padding: 0.75rem; border-radius: var(--radius); background: var(--warning-soft) }
+.doubt h3 { font: 700 1em var(--font-sans) }
+.doubt h3 span { font-weight: 400 }
+.doubt .row { --gap: 0.35rem }

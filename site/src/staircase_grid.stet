@@ -1,14 +1,12 @@
 // The grid of marked answers, which slides into its new order whenever that changes.
+import ./findings
 import ./marking { Mark }
-import ./staircase { Staircase }
 import ./store
 import ./words { fraction, key_letters, percent, question_label, sign_of }
 
 const slide_time = 1100ms
 
 data Order { children: List<Int>, questions: List<Int> }
-
-live stairs = Staircase(store.sheet)
 
 live register_order = Order {
   children: List.filled_by(store.quiz.children.size, at => at),
@@ -17,7 +15,7 @@ live register_order = Order {
 
 pub view StaircaseGrid(is_sorted: Bool) {
   live order = if is_sorted {
-    Order { children: @stairs.children, questions: @stairs.questions }
+    Order { children: findings.stairs.children, questions: findings.stairs.questions }
   } else {
     @register_order
   }
@@ -86,7 +84,7 @@ view ChildRow(child: Int, order: Order, settled: Order, ...tr) {
     for place, at in order.questions key at {
       <MarkCell child={child} question={at} style.--across={offset(settled.questions, at, place)}/>
     }
-    <td class="score">{fraction(@stairs.child_scores[child])}</td>
+    <td class="score">{fraction(findings.stairs.child_scores[child])}</td>
   </tr>
 }
 
@@ -126,7 +124,7 @@ view Shares(order: Order, settled: Order) {
       <th scope="row" class="name">"Got it right"</th>
       for place, at in order.questions key at {
         <td style.--across={offset(settled.questions, at, place)}>
-          {percent(@stairs.question_scores[at])}
+          {percent(findings.stairs.question_scores[at])}
         </td>
       }
       <td></td>
@@ -136,16 +134,17 @@ view Shares(order: Order, settled: Order) {
 
 // One unit of this drawing is one cell of the table under it.
 view StairLine() {
-  live marked = @stairs.children.filter(child => @stairs.child_scores[child].tried > 0)
+  live marked =
+    findings.stairs.children.filter(child => findings.stairs.child_scores[child].tried > 0)
   live corners = List.filled_by(@marked.size, row => {
-    step = @stairs.step(@marked[row])
+    step = findings.stairs.step(@marked[row])
     "{step},{row} {step},{row + 1}"
   })
 
   if not @marked.is_empty() {
     <svg
       class="stair-line"
-      viewBox="0 0 {@stairs.questions.size} {@marked.size}"
+      viewBox="0 0 {findings.stairs.questions.size} {@marked.size}"
       preserveAspectRatio="none"
       style.--rows={@marked.size}
       aria-hidden="true"

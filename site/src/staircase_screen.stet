@@ -1,6 +1,14 @@
+import ./doubt_list { DoubtList }
 import ./staircase_grid { StaircaseGrid }
 
 pub view StaircaseScreen() {
+  <div class="with-side">
+    <GridCard/>
+    <div class="stack"><DoubtList/></div>
+  </div>
+}
+
+view GridCard() {
   var is_sorted = true
 
   <section class="card stack" aria-label="Staircase">

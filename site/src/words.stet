@@ -23,6 +23,10 @@ pub fn key_letters(question: Question) -> Text {
   question.accepted.map(choice => choice.letter).join("")
 }
 
+pub fn key_in_words(question: Question) -> Text {
+  question.accepted.map(choice => choice.letter).join(" or ")
+}
+
 pub fn fraction(score: Tally) -> Text {
   if score.tried == 0 { "–" } else { "{score.right}/{score.tried}" }
 }

@@ -1,0 +1,52 @@
+import test_tabs { BrowserTab, css, open_tab }
+import ./example { example_quiz }
+import ./helpers { open_with, saved_quiz }
+import ./written { quiz_of }
+
+with test_tabs
+
+fn top_score(tab: BrowserTab) -> Text { tab.texts(css(".marks tbody .score"))[0] }
+
+test "correcting the key rescores everyone, and changes no typed answer" {
+  tab = open_tab("/")
+  expect tab.texts(css(".doubt p")) == [
+    "The key says B, but 8 of the 9 stronger pupils chose C. Of the other 13, 4 matched the key.",
+  ]
+  expect top_score(tab) == "13/14"
+  tab.click("Change key to C")
+  expect top_score(tab) == "14/14" and tab.count(css(".doubt")) == 0
+  expect saved_quiz(tab).children == example_quiz().children
+  tab.reload()
+  expect top_score(tab) == "14/14"
+}
+
+test "a key that's right can be kept, and scores stay as they were" {
+  tab = open_tab("/")
+  tab.click("Key is right")
+  expect top_score(tab) == "13/14" and tab.count(css(".doubt")) == 0
+}
+
+test "a question can be left out, and that can be undone and redone" {
+  tab = open_tab("/")
+  expect tab.is_disabled("Undo")
+  tab.click("Leave out")
+  expect top_score(tab) == "13/13"
+  tab.click("Undo")
+  expect saved_quiz(tab) == example_quiz() and tab.is_disabled("Undo")
+  tab.click("Redo")
+  expect top_score(tab) == "13/13"
+}
+
+test "no new key is offered when the stronger pupils disagree" {
+  tab = open_with(quiz_of("AAAA", ["A AAAB", "B AAAC", "C AAAA", "D ABBA", "E BABB", "F BBA-"]))
+  expect tab.texts(css(".doubt p")) == [
+    "The key says A, but 2 of the 3 stronger pupils missed it, in different ways. Of the other 2, 1 matched the key.",
+  ]
+  expect tab.texts(css(".doubt button")) == ["Key is right", "Leave out"]
+}
+
+test "a second tab sees a change, and its own Undo can't erase it" {
+  (first, second) = (open_tab("/"), open_tab("/"))
+  first.click("Leave out")
+  expect top_score(second) == "13/13" and second.is_disabled("Undo")
+}

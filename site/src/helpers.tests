@@ -1,0 +1,21 @@
+import json
+import test_tabs { BrowserTab, open_tab }
+import ./library { Library }
+import ./quiz { Quiz }
+
+// Opens the page with this quiz already saved.
+pub fn open_with(quiz: Quiz, address: Str = "/") -> BrowserTab {
+  var library = Library()
+  library.last_opened = library.add(quiz)
+  tab = open_tab(address)
+  tab.store(:unsent, "answer-grid", json.encode(library))
+  tab.reload()
+  tab
+}
+
+// The open quiz, as it's saved.
+pub fn saved_quiz(tab: BrowserTab) -> Quiz {
+  text = tab.stored(:unsent, "answer-grid") else panic("nothing is saved")
+  library = json.try_decode<Library>(text) else panic("what's saved can't be read")
+  library.find(library.last_opened).quiz
+}

@@ -1,0 +1,53 @@
+// All the quizzes that are kept in this browser.
+import json { Json }
+import ./example { example_quiz }
+import ./quiz { Quiz }
+
+pub data Filed { key id: Int, quiz: Quiz, is_example: Bool = false }
+
+// There's always a quiz to show, since deleting the last one brings the example back.
+pub type Library { pub readonly quizzes: List<Filed>, pub last_opened: Int, next_id: Int }
+  claim not @quizzes.is_empty()
+
+pub Library is Json
+
+pub fn Library.new() -> Library {
+  Library { quizzes: [example(1)], last_opened: 1, next_id: 2 }
+}
+
+fn example(id: Int) -> Filed { Filed { id, quiz: example_quiz(), is_example: true } }
+
+// If that quiz has been deleted, this is the newest one.
+pub fn Library.find(self, id: Int) -> Filed {
+  @quizzes.first_where(filed => filed.id == id) else @quizzes[@quizzes.size - 1]
+}
+
+// Returns the new quiz's id.
+pub fn Library.add(edit self, quiz: Quiz) -> Int {
+  @quizzes.push(Filed { id: @next_id, quiz })
+  @next_id += 1
+  @next_id - 1
+}
+
+pub fn Library.change(edit self, id: Int, make_change: pure fn(edit Quiz)) {
+  at = @quizzes.find_where(filed => filed.id == id) else return
+  make_change(edit @quizzes[at].quiz)
+}
+
+pub fn Library.remove(edit self, id: Int) {
+  @quizzes.retain(filed => filed.id != id)
+  if @quizzes.is_empty() {
+    @quizzes.push(example(@next_id))
+    @next_id += 1
+  }
+}
+
+test "a change reaches only its own quiz, and never one that has taken its place" {
+  var library = Library()
+  id = library.add(Quiz("Spelling", [], 1))
+  library.change(id, quiz => quiz.title = "Phonics")
+  expect library.find(id).quiz.title == "Phonics" and library.find(1).quiz == example_quiz()
+  library.remove(id)
+  library.change(id, quiz => quiz.title = "Lost")
+  expect library.find(id).quiz == example_quiz()
+}
