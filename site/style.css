@@ -9,6 +9,7 @@
   --right: light-dark(#bfe0dc, #1d4a4d);
   --right-ink: light-dark(#2a6166, #9fd0cd);
   --miss: light-dark(#f5f1e8, #2b2926);
+  --hatch: light-dark(#d9d4c8, #45423d);
   --red-pen: light-dark(#cf2e2e, #ff8a80);
 }
 
@@ -19,11 +20,13 @@
 .desk { width: 100%; max-width: 82rem; margin-inline: auto; padding: 1.25rem clamp(0.6rem, 2vw, 1.5rem) 2.5rem }
 .card { background: var(--card); min-width: 0 }
 
-/* A marked answer looks the same wherever it's drawn. */
-.mark.right { background: var(--right); color: var(--right-ink) }
-.mark.miss { background: var(--miss); color: var(--foreground); font-weight: 700 }
-.mark.unreached { background: repeating-linear-gradient(135deg, transparent 0 4px, var(--border) 4px 5.5px) }
-.mark.idle { color: var(--muted-foreground) }
+/* Each mistake has a highlighter colour. */
+.ink-1 { --ink: light-dark(#ffd866, #7a5c00) }
+.ink-2 { --ink: light-dark(#ffb3c7, #8a3350) }
+.ink-3 { --ink: light-dark(#cdbcff, #56419e) }
+.ink-4 { --ink: light-dark(#ffbc8a, #914615) }
+.ink-5 { --ink: light-dark(#a9cdff, #27529b) }
+.ink-6 { --ink: light-dark(#d3e66b, #55640f) }
 
 .with-side { display: grid; gap: 1rem; align-items: start; grid-template-columns: minmax(0, 1fr) }
 
@@ -32,6 +35,7 @@
 }
 
 .finding { --gap: 0.6rem; outline: none }
+.finding > .muted { font-size: 0.8rem }
 .finding h2 { font-size: 1.15rem }
 .doubt { --gap: 0.5rem; padding: 0.75rem; border-radius: var(--radius); background: var(--warning-soft) }
 .doubt h3 { font: 700 1em var(--font-sans) }

@@ -63,7 +63,7 @@ const mistakes: List<(Str, Str, Str)> = [
     "Cut toast into quarters. One quarter and two more are still quarters.",
   ),
   (
-    "Thinks a bigger bottom means a bigger fraction",
+    "Thinks a bigger denominator means more",
     ".....B......A.",
     "Share one pizza between two, and then between eight. Which slice is bigger?",
   ),

@@ -1,10 +1,30 @@
 // What the page has noticed in the open quiz. Nothing here is stored.
 import ./doubts { doubts }
-import ./staircase { Staircase }
+import ./misunderstandings { misunderstandings_of, mistake_names, patterns }
+import ./staircase { Staircase, surprises }
 import ./store
 
+const ink_count = 6
+
 pub live stairs = Staircase(store.sheet)
+pub live surprising = surprises(store.sheet)
+pub live shared = patterns(store.quiz)
 
 // The doubts that the teacher hasn't yet answered.
 pub live open_doubts =
   doubts(store.sheet).filter(doubt => not store.quiz.questions[doubt.question].is_key_checked)
+
+live named = store.quiz.children.map(child => misunderstandings_of(store.quiz.questions, child))
+live mistakes = mistake_names(store.quiz.questions)
+
+// The misunderstanding behind a wrong answer, if the child showed it in another question too.
+pub fn misunderstanding_at(child: Int, question: Int) -> Text? {
+  @named[child].first_where(found => found.questions.has(question))?.name
+}
+
+pub fn is_surprising(child: Int, question: Int) -> Bool {
+  @surprising.any(found => found.child == child and found.question == question)
+}
+
+// A mistake has the same highlighter colour on every screen.
+pub fn ink_of(mistake: Str) -> Int { (@mistakes.find(mistake) else 0) % ink_count + 1 }

@@ -1,6 +1,6 @@
 // The grid of marked answers, which slides into its new order whenever that changes.
 import ./findings
-import ./marking { Mark }
+import ./mark_cell { MarkCell }
 import ./store
 import ./words { fraction, key_letters, percent, question_label, sign_of }
 
@@ -13,7 +13,7 @@ live register_order = Order {
   questions: List.filled_by(store.quiz.questions.size, at => at),
 }
 
-pub view StaircaseGrid(is_sorted: Bool) {
+pub view StaircaseGrid(is_sorted: Bool, spotlight: Text?) {
   live order = if is_sorted {
     Order { children: findings.stairs.children, questions: findings.stairs.questions }
   } else {
@@ -41,6 +41,7 @@ pub view StaircaseGrid(is_sorted: Bool) {
               child={child}
               order={@order}
               settled={@settled}
+              spotlight={spotlight}
               style.--down={offset(@settled.children, child, place)}
             />
           }
@@ -60,7 +61,12 @@ view Headings(order: Order, settled: Order) {
     <tr>
       <th scope="col" class="name">"Question"</th>
       for place, at in order.questions key at {
-        <th scope="col" class="question" style.--across={offset(settled.questions, at, place)}>
+        <th
+          scope="col"
+          class="question"
+          class.doubtful={findings.open_doubts.any(doubt => doubt.question == at)}
+          style.--across={offset(settled.questions, at, place)}
+        >
           "{at + 1}"
         </th>
       }
@@ -78,44 +84,20 @@ view Headings(order: Order, settled: Order) {
   </thead>
 }
 
-view ChildRow(child: Int, order: Order, settled: Order, ...tr) {
+view ChildRow(child: Int, order: Order, settled: Order, spotlight: Text?, ...tr) {
   <tr ...>
     <th scope="row" class="name">{store.quiz.children[child].name}</th>
     for place, at in order.questions key at {
-      <MarkCell child={child} question={at} style.--across={offset(settled.questions, at, place)}/>
+      <MarkCell
+        class="cell"
+        spotlight={spotlight}
+        child={child}
+        question={at}
+        style.--across={offset(settled.questions, at, place)}
+      />
     }
     <td class="score">{fraction(findings.stairs.child_scores[child])}</td>
   </tr>
-}
-
-table appearance(mark: Mark) -> Literal {
-  :right                => "right"
-  :wrong(_) or :unclear => "miss"
-  :skipped              => "miss"
-  :unreached            => "unreached"
-  :untyped or :unscored => "idle"
-}
-
-fn describe(mark: Mark) -> Text {
-  match mark {
-    :right => "right"
-    :wrong(choice) => "chose {choice.letter}, which is wrong"
-    :unclear => "unclear"
-    :skipped => "skipped"
-    :unreached => "not reached"
-    :untyped => "not typed"
-    :unscored => "not scored"
-  }
-}
-
-view MarkCell(child: Int, question: Int, ...td) {
-  live mark = store.sheet.rows[child][question]
-  live description =
-    "{store.quiz.children[child].name}, {question_label(question)}: {describe(@mark)}"
-
-  <td ... class="mark {appearance(@mark)}" aria-label={@description} data-tip={@description}>
-    if @mark is not :unreached { {sign_of(store.quiz.children[child].answers[question])} }
-  </td>
 }
 
 view Shares(order: Order, settled: Order) {

@@ -1,14 +1,26 @@
 import ./doubt_list { DoubtList }
+import ./findings
+import ./mark_cell { Legend }
+import ./pattern_list { PatternList, SurpriseList }
 import ./staircase_grid { StaircaseGrid }
 
 pub view StaircaseScreen() {
+  var picked: Text? = none
+
+  // A new key can make the misunderstanding that was picked go away.
+  live spotlight = findings.shared.first_where(pattern => @picked == pattern.name)?.name
+
   <div class="with-side">
-    <GridCard/>
-    <div class="stack"><DoubtList/></div>
+    <GridCard spotlight={@spotlight}/>
+    <div class="stack">
+      <DoubtList/>
+      <PatternList spotlight={edit @picked}/>
+      <SurpriseList/>
+    </div>
   </div>
 }
 
-view GridCard() {
+view GridCard(spotlight: Text?) {
   var is_sorted = true
 
   <section class="card stack" aria-label="Staircase">
@@ -25,6 +37,7 @@ view GridCard() {
         <button aria-pressed={not @is_sorted} on.click={@is_sorted = false}>"As typed"</button>
       </div>
     </div>
-    <StaircaseGrid is_sorted={@is_sorted}/>
+    <StaircaseGrid is_sorted={@is_sorted} spotlight={spotlight}/>
+    <Legend/>
   </section>
 }
