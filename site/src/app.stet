@@ -1,39 +1,83 @@
 import icons { Icon }
+import site
+import widgets/shortcuts { Command }
 import widgets/toasts
 import widgets/tooltips
+import ./answer_grid { grid_id }
+import ./answers_screen { AnswersScreen }
+import ./screens { Screen }
 import ./staircase_screen { StaircaseScreen }
 import ./store
 
+const config = site.Config { base: "./" }
+
+type Step = back | forward
+
+const commands: List<Command<Step>> = [
+  Command { id: :back, label: "Undo", keys: "mod+z" },
+  Command { id: :forward, label: "Redo", keys: "mod+shift+z" },
+  Command { id: :forward, label: "Redo", keys: "mod+y" },
+]
+
+fn step_through_history(step: Step) {
+  match step {
+    :back => store.undo_change()
+    :forward => store.redo_change()
+  }
+
+  if screens.current is :answers { Window.focus(grid_id) }
+}
+
 view Page() {
-  <div class="shell">
-    <header>
-      <span class="brand"><Icon name={icons.grid_3x3}/>"Answer Grid"</span>
-      <div class="row">
-        <button
-          class="ghost icon"
-          aria-label="Undo"
-          data-tip="Undo"
-          disabled={not store.can_undo}
-          on.click={store.undo_change()}
-        >
-          <Icon name={icons.undo_2}/>
-        </button>
-        <button
-          class="ghost icon"
-          aria-label="Redo"
-          data-tip="Redo"
-          disabled={not store.can_redo}
-          on.click={store.redo_change()}
-        >
-          <Icon name={icons.redo_2}/>
-        </button>
-      </div>
-    </header>
-    <main class="desk stack">
+  var listener = shortcuts.Listener()
+
+  <div
+    class="shell"
+    on.keydown={if @listener.press(event, commands) is some(step) { step_through_history(step) }}
+  >
+    <TopBar/>
+    <main class="desk stack" key={store.opened.id}>
       <h1>{store.quiz.title}</h1>
-      <StaircaseScreen/>
+      match screens.current {
+        :answers => <AnswersScreen/>
+        :staircase => <StaircaseScreen/>
+      }
     </main>
     <toasts.ToastList/>
     <tooltips.Tooltips/>
   </div>
+}
+
+view TopBar() {
+  <header>
+    <span class="brand"><Icon name={icons.grid_3x3}/>"Answer Grid"</span>
+    <nav>
+      for screen in Screen.all {
+        <a href={screens.address_of(screen)} aria-current={if screen == screens.current { "page" }}>
+          <Icon name={screen.icon}/>
+          {screen.title}
+        </a>
+      }
+    </nav>
+    <div class="row">
+      <button
+        class="ghost icon"
+        aria-label="Undo"
+        data-tip="Undo"
+        disabled={not store.can_undo}
+        on.click={step_through_history(:back)}
+      >
+        <Icon name={icons.undo_2}/>
+      </button>
+      <button
+        class="ghost icon"
+        aria-label="Redo"
+        data-tip="Redo"
+        disabled={not store.can_redo}
+        on.click={step_through_history(:forward)}
+      >
+        <Icon name={icons.redo_2}/>
+      </button>
+    </div>
+  </header>
 }

@@ -19,3 +19,9 @@ pub fn saved_quiz(tab: BrowserTab) -> Quiz {
   library = json.try_decode<Library>(text) else panic("what's saved can't be read")
   library.find(library.last_opened).quiz
 }
+
+pub fn type_keys(tab: BrowserTab, keys: Str) {
+  for key in keys.chars {
+    tab.press(if key == ' ' { "space" } else { "{key}" })
+  }
+}

@@ -39,6 +39,8 @@ pub fn Question.is_scored(self) -> Bool { not @is_left_out and not @accepted.is_
 // `comment` is a line of the teacher's own for the note home.
 pub data Child { name: Text, answers: List<Answer>, comment: Text = "" }
 
+pub fn Child.is_untouched(self) -> Bool { @answers.all(answer => answer is :untyped) }
+
 pub type Quiz {
   pub title: Text,
   pub choice_count: ChoiceCount = 4,

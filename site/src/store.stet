@@ -1,11 +1,16 @@
 // The saved quizzes, the one that's open in this tab, and its history for Undo.
 import storage
+import extra/data_table/cells { Cell }
 import extra/undo
 import ./library { Library }
 import ./marking { Sheet }
 import ./quiz { Quiz }
+import ./typing { Cursor, Stroke }
 
-var history = undo.History<Quiz>.new(max_steps: 300)
+// Undo brings the cursor back too, or the next letter would go under the wrong question.
+data Snapshot { quiz: Quiz, cursor: Cursor }
+
+var history = undo.History<Snapshot>.new(max_steps: 300)
 
 // The area is the one that outlasts a crash. Undo would erase another tab's work, so it's forgotten
 // when that tab saves.
@@ -13,28 +18,52 @@ live saved =
   storage.slot("answer-grid", Library(), area: :unsent, on.outside_change: @history.clear())
 
 var wanted_id = @saved.value.last_opened
+var left_at: Cursor? = none
 
 pub live opened = @saved.value.find(@wanted_id)
 pub live quiz = @opened.quiz
 pub live sheet = Sheet(@quiz)
+
+pub live cursor = if @left_at is some(left) and typing.is_in(left.cell, @quiz) {
+  left
+} else {
+  Cursor(@quiz)
+}
+
 pub live can_undo = @history.can_undo()
 pub live can_redo = @history.can_redo()
 
 // Changes the open quiz, as one step for Undo.
 pub fn change(make_change: pure fn(edit Quiz)) {
-  before = copy @quiz
+  before = snapshot()
   save(make_change)
-  if @quiz != before { @history.record(before) }
+  if @quiz != before.quiz { @history.record(before) }
 }
 
+pub fn press(stroke: Stroke) {
+  var after = snapshot()
+  after.cursor = typing.press(edit after.quiz, @cursor, stroke)
+  if after.quiz != @quiz { change(it => it = copy after.quiz) }
+  @left_at = after.cursor
+}
+
+pub fn place_cursor(cell: Cell) { @left_at = Cursor.at(cell) }
+
 pub fn undo_change() {
-  var earlier = copy @quiz
-  if @history.undo(edit earlier) { save(it => it = copy earlier) }
+  var earlier = snapshot()
+  if @history.undo(edit earlier) { restore(earlier) }
 }
 
 pub fn redo_change() {
-  var later = copy @quiz
-  if @history.redo(edit later) { save(it => it = copy later) }
+  var later = snapshot()
+  if @history.redo(edit later) { restore(later) }
+}
+
+fn snapshot() -> Snapshot { Snapshot { quiz: @quiz, cursor: @cursor } }
+
+fn restore(state: Snapshot) {
+  save(it => it = copy state.quiz)
+  @left_at = state.cursor
 }
 
 fn save(make_change: pure fn(edit Quiz)) {

@@ -1,0 +1,82 @@
+import icons { Icon }
+import ./answer_grid { AnswerGrid, grid_id }
+import ./store
+import ./typing { Stroke }
+
+pub view AnswersScreen() {
+  <div class="with-side typing">
+    <section class="card" aria-label="Papers"><AnswerGrid/></section>
+    <div class="stack side">
+      <section class="card stack" aria-label="Now typing">
+        <Position/>
+        <Keypad/>
+      </section>
+      <Progress/>
+      <KeyHelp/>
+    </div>
+  </div>
+}
+
+view Position() {
+  live cell = store.cursor.cell
+  live wording = store.quiz.questions.get(@cell.column)?.wording else ""
+
+  <hgroup class="position">
+    <h2>{store.quiz.children.get(@cell.line - 1)?.name else "The key"}</h2>
+    if store.cursor.arrival is :stopped {
+      <p role="status" class="success">"That's the end. Pick a cell to go on typing."</p>
+    } else {
+      <p><b>"Question {@cell.column + 1}"</b> " {@wording}"</p>
+    }
+  </hgroup>
+}
+
+// The same keys as buttons, for a tablet.
+view Keypad() {
+  fn tap(stroke: Stroke) {
+    store.press(stroke)
+    Window.focus(grid_id)
+  }
+
+  <div class="keypad" role="group" aria-label="Keypad">
+    <div class="letters">
+      for choice in store.quiz.choices() {
+        <button on.click={tap(:answer(:chose(choice)))}>{choice.letter}</button>
+      }
+    </div>
+    <div>
+      <button on.click={tap(:answer(:blank))}>"Blank"</button>
+      <button on.click={tap(:answer(:unclear))}>"Unclear"</button>
+      <button on.click={tap(:end_paper)}>"Rest blank"</button>
+      <button aria-label="Backspace" on.click={tap(:backspace)}><Icon name={icons.delete}/></button>
+    </div>
+  </div>
+}
+
+view Progress() {
+  live total = store.quiz.children.size
+  live finished = store.quiz.children.count(child => not child.answers.has(:untyped))
+
+  <label class="card progress">
+    "{@finished} of {@total.with_noun("paper", "papers")} typed"
+    <progress value={@finished} max={max(@total, 1)}></progress>
+  </label>
+}
+
+view KeyHelp() {
+  live count = store.quiz.choice_count
+  live last = store.quiz.choices()[@count - 1]
+
+  <dl class="card keys wide-only">
+    <dt><kbd>"A"</kbd> "–" <kbd>{@last.letter}</kbd></dt>
+    <dd>"The child's answer, or use 1–{@count}"</dd>
+    <dt><kbd>"Space"</kbd></dt>
+    <dd>"Left blank"</dd>
+    <dt><kbd>"X"</kbd></dt>
+    <dd>"Two answers, or can't be read"</dd>
+    <dt><kbd>"Enter"</kbd></dt>
+    <dd>"The rest of this paper is blank"</dd>
+    <dt><kbd>"↓"</kbd></dt>
+    <dd>"Pass over a child who was away"</dd>
+  </dl>
+}

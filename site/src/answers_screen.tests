@@ -1,0 +1,74 @@
+import test_tabs { BrowserTab, css }
+import ./helpers { open_with, saved_quiz, type_keys }
+import ./written { quiz_of }
+
+with test_tabs
+
+fn open_empty() -> BrowserTab {
+  open_with(quiz_of("...", ["Ada ...", "Ben ..."]), "/?show=answers")
+}
+
+fn position(tab: BrowserTab) -> Text { tab.texts(css(".position > *")).join(", ") }
+
+test "the key and the papers are typed without touching the mouse" {
+  tab = open_empty()
+  expect position(tab) == "The key, Question 1"
+  type_keys(tab, "abcA x2")
+  expect position(tab) == "Ben, Question 2" and tab.is_visible("1 of 2 papers typed")
+  tab.press("enter")
+  expect position(tab) == "Ben, That's the end. Pick a cell to go on typing."
+  expect tab.texts(css(".entry td")) == ["A", "B", "C", "A", "–", "?", "B", "–", "–"]
+  expect saved_quiz(tab) == quiz_of("ABC", ["Ada A-?", "Ben B--"])
+  tab.click("Staircase")
+  expect tab.texts(css(".marks tbody .score")) == ["1/3", "0/1"]
+}
+
+test "a letter that isn't a choice is refused, and the teacher is told" {
+  tab = open_empty()
+  type_keys(tab, "aev")
+  expect position(tab) == "The key, Question 2"
+  expect tab.is_visible("E isn't one of this quiz's choices, so the cursor hasn't moved.")
+  expect tab.is_visible("V isn't one of this quiz's choices, so the cursor hasn't moved.")
+}
+
+test "a shortcut such as Ctrl+C types nothing" {
+  tab = open_empty()
+  tab.press("ctrl+c")
+  expect position(tab) == "The key, Question 1"
+}
+
+test "Undo takes the cursor back with the answer, so typing carries on in step" {
+  tab = open_empty()
+  type_keys(tab, "abcddd")
+  tab.press("ctrl+z")
+  expect position(tab) == "Ada, Question 3"
+  tab.click("Undo")
+  type_keys(tab, "ab")
+  expect saved_quiz(tab) == quiz_of("ABC", ["Ada DAB", "Ben ..."])
+}
+
+test "a click or an arrow moves the cursor, and a new key leaves the answers alone" {
+  tab = open_with(quiz_of("ABC", ["Ada ABD", "Ben CCD"]), "/?show=answers")
+  tab.click(css("#cell-1-1"))
+  tab.press("up")
+  tab.press("right")
+  type_keys(tab, "d")
+  expect saved_quiz(tab) == quiz_of("ABD", ["Ada ABD", "Ben CCD"])
+}
+
+test "the keypad types too, and hands the keyboard back" {
+  tab = open_empty()
+  for label in ["A", "B", "C", "D", "Backspace", "Unclear", "Rest blank", "Blank"] {
+    tab.click(test_tabs.role(:button, label))
+  }
+
+  type_keys(tab, "b")
+  expect saved_quiz(tab) == quiz_of("ABC", ["Ada ?--", "Ben -B."])
+}
+
+test "after a reload, typing starts at the first empty paper" {
+  tab = open_empty()
+  type_keys(tab, "abcddd")
+  tab.reload()
+  expect position(tab) == "Ben, Question 1"
+}

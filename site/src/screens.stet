@@ -1,0 +1,13 @@
+// The page's screens, in the order that a teacher works through them.
+import icons
+import router
+
+pub table Screen | title: Str  | icon: icons.Drawing {
+  answers        | "Answers"   | icons.keyboard
+  staircase      | "Staircase" | icons.chart_no_axes_column_decreasing
+}
+
+// The screen is in the query, so that any host can serve the page, and Back still works.
+pub live current = Screen.from_name(router.query("show") else "") else Screen.staircase
+
+pub fn address_of(screen: Screen) -> Href { "?show={screen.name}" }

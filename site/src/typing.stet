@@ -1,0 +1,134 @@
+// What each key does while answers are being typed. Line 0 of the grid is the key, and each line
+// after it is one child's paper.
+import extra/data_table/cells { Cell, Move }
+import ./quiz { Answer, Child, Choice, Quiz }
+
+pub type Stroke = answer(Answer) | end_paper | backspace | delete | move(Move)
+
+// How the cursor came to its cell. It's `stopped` at the end of a paper that has no empty one below
+// it, and then takes no letters, so that one too many can't overwrite the last.
+pub type Arrival = placed | advanced(from: Cell) | stopped
+
+pub type Cursor { pub readonly cell: Cell, pub readonly arrival: Arrival = :placed }
+  claim if @arrival is :advanced(from) { from.line <= @cell.line }
+
+const page_lines = 10
+
+pub fn is_in(cell: Cell, quiz: Quiz) -> Bool {
+  cell.line <= quiz.children.size and cell.column < quiz.questions.size
+}
+
+// Where typing begins, which is the key if that's empty, and otherwise the first empty paper.
+pub fn Cursor.new(quiz: Quiz) -> Cursor {
+  has_key = quiz.questions.any(question => not question.accepted.is_empty())
+  line = if has_key { empty_line_below(quiz, 0) else 0 } else { 0 }
+  Cursor { cell: Cell { line, column: 0 } }
+}
+
+pub fn Cursor.at(cell: Cell) -> Cursor { Cursor { cell } }
+
+fn empty_line_below(quiz: Quiz, line: Size) -> Size? {
+  for at, child in quiz.children {
+    if at + 1 > line and child.is_untouched() { return at + 1 }
+  }
+
+  none
+}
+
+// Changes the quiz as the stroke says, and returns where the cursor goes.
+pub fn press(edit quiz: Quiz, cursor: Cursor, stroke: Stroke) -> Cursor {
+  require is_in(cursor.cell, quiz)
+  claim is_in(result.cell, quiz)
+
+  // Typing never runs on by itself into a paper that already has answers.
+  claim if stroke is :answer(_) | :end_paper and result.cell.line != cursor.cell.line {
+    quiz.children[result.cell.line - 1].is_untouched()
+  }
+
+  // Typing in the key's line changes no answer.
+  claim if cursor.cell.line == 0 { identical(quiz.children, old quiz.children) }
+
+  match stroke {
+    :answer(answer) => type_answer(edit quiz, cursor, answer)
+    :end_paper => end_paper(edit quiz, cursor)
+    :backspace => erase(edit quiz, cell_behind(quiz, cursor))
+    :delete => erase(edit quiz, cursor.cell)
+    :move(move) => {
+      last = Cell { line: quiz.children.size, column: quiz.questions.size - 1 }
+      Cursor { cell: cursor.cell.after(move, last, page_lines) }
+    }
+  }
+}
+
+fn type_answer(edit quiz: Quiz, cursor: Cursor, answer: Answer) -> Cursor {
+  if cursor.arrival is :stopped { return cursor }
+
+  cell = cursor.cell
+  write(edit quiz, cell, answer)
+  if cell.column + 1 == quiz.questions.size { return next_paper(quiz, cell, :advanced(cell)) }
+  Cursor { cell: Cell { ..cell, column: cell.column + 1 }, arrival: :advanced(cell) }
+}
+
+// The rest of the paper is blank. On a paper that hasn't been started this does nothing, so that an
+// Enter from habit, after the cursor has moved on by itself, can't skip a child.
+fn end_paper(edit quiz: Quiz, cursor: Cursor) -> Cursor {
+  cell = cursor.cell
+  if cell.line > 0 {
+    child = cell.line - 1
+    if quiz.children[child].is_untouched() { return cursor }
+    for question in cell.column..quiz.questions.size {
+      if quiz.children[child].answers[question] is :untyped {
+        quiz.set_answer(child, question, :blank)
+      }
+    }
+  }
+
+  next_paper(quiz, cell, :placed)
+}
+
+fn next_paper(quiz: Quiz, from: Cell, arrival: Arrival) -> Cursor {
+  line = empty_line_below(quiz, from.line) else return Cursor { cell: from, arrival: :stopped }
+  Cursor { cell: Cell { line, column: 0 }, arrival }
+}
+
+// Backspace takes back what was just typed, even on the paper before. Otherwise it stays in its
+// line.
+fn cell_behind(quiz: Quiz, cursor: Cursor) -> Cell {
+  cell = cursor.cell
+  if cursor.arrival is :advanced(from) and is_in(from, quiz) { return from }
+  if is_filled(quiz, cell) { cell } else { Cell { ..cell, column: max(cell.column - 1, 0) } }
+}
+
+fn is_filled(quiz: Quiz, cell: Cell) -> Bool {
+  if cell.line == 0 { return not quiz.questions[cell.column].accepted.is_empty() }
+  quiz.children[cell.line - 1].answers[cell.column] is not :untyped
+}
+
+fn erase(edit quiz: Quiz, cell: Cell) -> Cursor {
+  write(edit quiz, cell, :untyped)
+  Cursor { cell }
+}
+
+fn write(edit quiz: Quiz, cell: Cell, answer: Answer) {
+  if cell.line > 0 { return quiz.set_answer(cell.line - 1, cell.column, answer) }
+  if answer is :chose(choice) {
+    quiz.set_key(cell.column, [choice])
+  } else {
+    quiz.set_key(cell.column, [])
+  }
+}
+
+// The digits stand for the letters too, so that a number pad will do.
+pub table stroke_for(key: Str) -> Stroke? {
+  "a" or "A" or "1" => :answer(:chose(:a))
+  "b" or "B" or "2" => :answer(:chose(:b))
+  "c" or "C" or "3" => :answer(:chose(:c))
+  "d" or "D" or "4" => :answer(:chose(:d))
+  "e" or "E" or "5" => :answer(:chose(:e))
+  " " or "-" or "0" => :answer(:blank)
+  "?" or "x" or "X" => :answer(:unclear)
+  "Enter"           => :end_paper
+  "Backspace"       => :backspace
+  "Delete"          => :delete
+  else              => none
+}
