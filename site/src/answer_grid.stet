@@ -6,6 +6,7 @@ import ./typing { Stroke, stroke_for }
 import ./words { key_letters, sign_of }
 
 pub const grid_id = "answer-grid"
+pub const finder_id = "find-child"
 
 fn id_of(cell: Cell) -> HtmlName { "cell-{cell.line}-{cell.column}" }
 
@@ -16,6 +17,11 @@ fn hear(event: KeyEvent) {
   }
 
   if event.ctrl or event.meta or event.alt { return }
+  if event.key == "/" {
+    event.prevent_default()
+    return Window.focus(finder_id)
+  }
+
   stroke = stroke_for(event.key) else return warn_of_stray(event.key)
   event.prevent_default()
 

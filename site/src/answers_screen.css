@@ -1,3 +1,4 @@
+.now { display: grid; grid-template-columns: 1fr auto; align-items: start }
 .position { min-width: 0 }
 .position h2 { font: 700 1.9rem / 1.2 var(--font-heading); overflow-wrap: anywhere }
 
@@ -13,6 +14,7 @@
 .progress progress { width: 100% }
 
 .keys { grid-template-columns: auto 1fr; gap: 0.5rem 0.9rem; align-items: baseline; margin: 0 }
+.keys kbd { border-radius: 4px }
 .keys :is(dt, dd) { margin: 0; padding: 0; border: 0 }
 
 @media (width >= 62rem) {

@@ -1,5 +1,6 @@
 import icons { Icon }
 import ./answer_grid { AnswerGrid, grid_id }
+import ./register { ChildEditor, ChildFinder }
 import ./store
 import ./typing { Stroke }
 
@@ -8,8 +9,14 @@ pub view AnswersScreen() {
     <section class="card" aria-label="Papers"><AnswerGrid/></section>
     <div class="stack side">
       <section class="card stack" aria-label="Now typing">
-        <Position/>
+        <div class="now">
+          <Position/>
+          if store.cursor.cell.line > 0 {
+            <ChildEditor child={store.cursor.cell.line - 1} key={store.cursor.cell.line}/>
+          }
+        </div>
         <Keypad/>
+        <ChildFinder/>
       </section>
       <Progress/>
       <KeyHelp/>
@@ -78,5 +85,7 @@ view KeyHelp() {
     <dd>"The rest of this paper is blank"</dd>
     <dt><kbd>"↓"</kbd></dt>
     <dd>"Pass over a child who was away"</dd>
+    <dt><kbd>"/"</kbd></dt>
+    <dd>"Find the next paper's child by name"</dd>
   </dl>
 }

@@ -140,6 +140,12 @@ pub fn Quiz.rename_child(edit self, child: Size, name: Str) {
   @children[child].name = name
 }
 
+pub fn Quiz.clear_paper(edit self, child: Size) {
+  require child < @children.size
+
+  @children[child].answers.fill(:untyped)
+}
+
 pub fn Quiz.set_comment(edit self, child: Size, comment: Str) {
   require child < @children.size
 

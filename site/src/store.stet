@@ -49,6 +49,8 @@ pub fn press(stroke: Stroke) {
 
 pub fn place_cursor(cell: Cell) { @left_at = Cursor.at(cell) }
 
+pub fn restart_cursor() { @left_at = none }
+
 pub fn undo_change() {
   var earlier = snapshot()
   if @history.undo(edit earlier) { restore(earlier) }

@@ -1,0 +1,106 @@
+// Finds, adds, renames and removes children while their papers are being typed.
+import icons { Icon }
+import text_search
+import unicode
+import extra/data_table/cells { Cell }
+import widgets/combobox
+import widgets/menus
+import widgets/toasts
+import ./answer_grid { finder_id, grid_id }
+import ./store
+
+type Offer = child(Size) | add(Text)
+
+// Names that begin with what's typed come first, so that Enter on "an" finds Ann and not Hassan.
+fn offers_for(typed: Str) -> List<Offer> {
+  wanted = text_search.fold(typed)
+  names = store.quiz.children.map(child => text_search.fold(child.name))
+  found = List
+    .filled_by(names.size, at => at)
+    .filter(at => names[at].contains(wanted))
+    .sorted_by(at => (names[at] != wanted, not names[at].starts_with(wanted)))
+    .map(at => Offer.child(at))
+  if typed.is_empty() or names.has(wanted) { found } else { found + [Offer.add(typed)] }
+}
+
+fn go_to_paper(child: Size) {
+  store.place_cursor(Cell { line: child + 1, column: 0 })
+  Window.focus(grid_id)
+}
+
+// A pile of papers is seldom in the order of the register.
+pub view ChildFinder() {
+  var typed = ""
+
+  fn pick(offer: Offer) {
+    @typed = ""
+    match offer {
+      :child(child) => go_to_paper(child)
+      :add(name) => {
+        store.change(quiz => quiz.add_child(name))
+        go_to_paper(store.quiz.children.size - 1)
+      }
+    }
+  }
+
+  <combobox.Combobox
+    id={finder_id}
+    aria-label="Find or add a child"
+    placeholder="Find or add a child"
+    text={@typed}
+    options={offers_for(unicode.trim(@typed))}
+    mode={:auto_highlight}
+    on.input={@typed = value}
+    on.pick={pick(value)}
+  >
+    view row(offer) {
+      match offer {
+        :child(child) => if store.quiz.children.get(child) is some(found) { "{found.name}" }
+        :add(name) => "Add “{name}”"
+      }
+    }
+  </combobox.Combobox>
+}
+
+pub view ChildEditor(child: Size) {
+  <menus.Popover class="ghost icon" aria-label="Edit this child" popup_label="Edit this child">
+    view label() { <Icon name={icons.pencil}/> }
+    <ChildForm child={child}/>
+  </menus.Popover>
+}
+
+fn back_to_typing() {
+  menus.close_popover()
+  Window.focus(grid_id)
+}
+
+fn rename(child: Size, name: Str) {
+  store.change(quiz => quiz.rename_child(child, unicode.trim(name)))
+  back_to_typing()
+}
+
+fn clear(child: Size) {
+  store.change(quiz => quiz.clear_paper(child))
+  go_to_paper(child)
+  back_to_typing()
+}
+
+fn remove(child: Size) {
+  toasts.show("{store.quiz.children[child].name} has been removed. Undo brings them back.")
+  store.change(quiz => quiz.remove_child(child))
+  store.restart_cursor()
+  back_to_typing()
+}
+
+view ChildForm(child: Size) {
+  var name = store.quiz.children[child].name
+
+  <form class="stack" on.submit={rename(child, @name)}>
+    <label>"Name" <input autofocus value={edit @name}/></label>
+    <div class="row">
+      <button class="primary small" disabled={unicode.trim(@name).is_empty()}>"Rename"</button>
+      <button type="button" class="small" on.click={clear(child)}>"Clear answers"</button>
+      <button type="button" class="small ghost danger" on.click={remove(child)}>"Remove"</button>
+    </div>
+  </form>
+}

@@ -1,0 +1,59 @@
+import test_tabs { BrowserTab, css }
+import ./helpers { open_with, saved_quiz, type_keys }
+import ./written { quiz_of }
+
+with test_tabs
+
+fn open_papers(papers: [Str]) -> BrowserTab { open_with(quiz_of("AB", papers), "/?show=answers") }
+
+test "a paper that's out of order is found by name, without the mouse" {
+  tab = open_papers(["Hassan ..", "Ben ..", "Ánn .."])
+  tab.press("/")
+  expect tab.is_focused("Find or add a child")
+  tab.type("Find or add a child", "an")
+  expect tab.texts(css("[role=option]")) == ["Ánn", "Hassan", "Add “an”"]
+  tab.press("enter")
+  type_keys(tab, "cd")
+  expect saved_quiz(tab) == quiz_of("AB", ["Hassan ..", "Ben ..", "Ánn CD"])
+}
+
+test "a child who isn't on the list is added, but not twice" {
+  tab = open_papers([])
+  for letters in ["cd", "a"] {
+    tab.type("Find or add a child", " Cy ")
+    tab.press("enter")
+    type_keys(tab, letters)
+  }
+
+  expect saved_quiz(tab) == quiz_of("AB", ["Cy AD"])
+}
+
+test "a child can be renamed, but not to nothing" {
+  tab = open_papers(["Ada AB", "Bne .."])
+  tab.click("Edit this child")
+  tab.type("Name", " ")
+  expect tab.is_disabled("Rename")
+  tab.type("Name", "Ben")
+  tab.press("enter")
+  type_keys(tab, "c")
+  expect saved_quiz(tab) == quiz_of("AB", ["Ada AB", "Ben C."])
+}
+
+test "a paper can be cleared and typed again" {
+  tab = open_papers(["Ada AB", "Ben CC"])
+  tab.click(css("#cell-2-1"))
+  tab.click("Edit this child")
+  tab.click("Clear answers")
+  type_keys(tab, "d")
+  expect saved_quiz(tab) == quiz_of("AB", ["Ada AB", "Ben D."])
+}
+
+test "a child who's removed comes back with Undo" {
+  tab = open_papers(["Ada AB", "Ben CC"])
+  tab.click(css("#cell-2-1"))
+  tab.click("Edit this child")
+  tab.click("Remove")
+  expect saved_quiz(tab) == quiz_of("AB", ["Ada AB"])
+  tab.click("Undo")
+  expect saved_quiz(tab) == quiz_of("AB", ["Ada AB", "Ben CC"])
+}
