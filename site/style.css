@@ -28,6 +28,12 @@
 .ink-5 { --ink: light-dark(#a9cdff, #27529b) }
 .ink-6 { --ink: light-dark(#d3e66b, #55640f) }
 
+.quiz-bar h1 { overflow-wrap: anywhere }
+
+@media print {
+  .no-print, .shell > header { display: none }
+}
+
 .with-side { display: grid; gap: 1rem; align-items: start; grid-template-columns: minmax(0, 1fr) }
 
 @media screen and (width >= 62rem) {

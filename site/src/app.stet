@@ -5,6 +5,7 @@ import widgets/toasts
 import widgets/tooltips
 import ./answer_grid { grid_id }
 import ./answers_screen { AnswersScreen }
+import ./quiz_bar { QuizBar }
 import ./screens { Screen }
 import ./staircase_screen { StaircaseScreen }
 import ./store
@@ -37,7 +38,7 @@ view Page() {
   >
     <TopBar/>
     <main class="desk stack" key={store.opened.id}>
-      <h1>{store.quiz.title}</h1>
+      <QuizBar/>
       match screens.current {
         :answers => <AnswersScreen/>
         :staircase => <StaircaseScreen/>

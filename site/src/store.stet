@@ -33,6 +33,15 @@ pub live cursor = if @left_at is some(left) and typing.is_in(left.cell, @quiz) {
 pub live can_undo = @history.can_undo()
 pub live can_redo = @history.can_redo()
 
+pub fn open(id: Int) {
+  @saved.change(library => library.last_opened = id)
+  @wanted_id = id
+  @history.clear()
+  restart_cursor()
+}
+
+pub fn add(new_quiz: Quiz) { open(@saved.change(library => library.add(new_quiz))) }
+
 // Changes the open quiz, as one step for Undo.
 pub fn change(make_change: pure fn(edit Quiz)) {
   before = snapshot()

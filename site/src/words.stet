@@ -1,12 +1,18 @@
 // Small pieces of wording that several screens share.
 import ./marking { Tally }
-import ./quiz { Answer, Question }
+import ./quiz { Answer, Choice, ChoiceCount, Question, Quiz }
 
 // "Ada", "Ada and Ben" or "Ada, Ben and Cy".
 pub fn listed(items: [Text]) -> Text {
   last = items.last() else return ""
   if items.size == 1 { last } else { "{items[..items.size - 1].join(", ")} and {last}" }
 }
+
+pub fn title_of(quiz: Quiz) -> Text {
+  if quiz.title.is_empty() { "Untitled quiz" } else { quiz.title }
+}
+
+pub fn choice_range(count: ChoiceCount) -> Text { "A to {Choice.all[count - 1].letter}" }
 
 pub fn question_label(question: Int) -> Text { "Q{question + 1}" }
 
