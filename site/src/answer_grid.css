@@ -42,7 +42,7 @@
   white-space: nowrap;
 }
 
-.entry .name[scope="row"] { color: var(--foreground); font-size: 0.875rem; cursor: pointer }
+.entry .name[scope="row"] { color: var(--foreground); font-size: 0.875rem }
 .entry .key td { border-bottom: 2px solid var(--input); background: var(--right); color: var(--right-ink) }
 .entry tbody .current :is(td, .name) { background: var(--selected) }
 .entry :is(th.current, .current .name) { color: var(--primary-text); font-weight: 700 }

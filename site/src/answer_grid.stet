@@ -90,11 +90,12 @@ view Line(line: Size, name: Str, signs: [Text], ...tr) {
   }
 
   <tr ... class.current={@cursor_column is not none}>
-    <th scope="row" class="name" on.click={store.place_cursor(Cell { line, column: 0 })}>{name}</th>
+    <th scope="row" class="name">{name}</th>
     for column, sign in signs key column {
       cell = Cell { line, column }
       <td
         id={id_of(cell)}
+        role="gridcell"
         aria-selected={@cursor_column == column}
         on.click={store.place_cursor(cell)}
       >

@@ -1,5 +1,6 @@
 import icons { Icon }
 import site
+import widgets/dialog
 import widgets/shortcuts { Command }
 import widgets/toasts
 import widgets/tooltips
@@ -11,6 +12,9 @@ import ./staircase_screen { StaircaseScreen }
 import ./store
 
 const config = site.Config { base: "./" }
+
+// A deleted quiz is gone for good, so nothing on the page may delete one without asking.
+claim before store.delete_quiz(_) { dialog.confirm returned true }
 
 type Step = back | forward
 
@@ -37,16 +41,21 @@ view Page() {
     on.keydown={if @listener.press(event, commands) is some(step) { step_through_history(step) }}
   >
     <TopBar/>
-    <main class="desk stack" key={store.opened.id}>
+    <main class="desk stack">
       <QuizBar/>
-      match screens.current {
-        :answers => <AnswersScreen/>
-        :staircase => <StaircaseScreen/>
-      }
+      <CurrentScreen key={store.opened.id}/>
     </main>
+    <dialog.ConfirmDialog/>
     <toasts.ToastList/>
     <tooltips.Tooltips/>
   </div>
+}
+
+view CurrentScreen() {
+  match screens.current {
+    :answers => <AnswersScreen/>
+    :staircase => <StaircaseScreen/>
+  }
 }
 
 view TopBar() {

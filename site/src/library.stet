@@ -29,6 +29,20 @@ pub fn Library.add(edit self, quiz: Quiz) -> Int {
   @next_id - 1
 }
 
+// Adds the backup's quizzes that aren't here already, and returns how many those were.
+pub fn Library.merge(edit self, backup: Library) -> Size {
+  claim @quizzes.size == old @quizzes.size + result
+  claim every at, filed in old @quizzes { identical(@quizzes[at], filed) }
+
+  missing = backup.quizzes.filter(theirs => not @quizzes.any(ours => ours.quiz == theirs.quiz))
+  for filed in missing {
+    @quizzes.push(Filed { ..filed, id: @next_id })
+    @next_id += 1
+  }
+
+  missing.size
+}
+
 pub fn Library.change(edit self, id: Int, make_change: pure fn(edit Quiz)) {
   at = @quizzes.find_where(filed => filed.id == id) else return
   make_change(edit @quizzes[at].quiz)

@@ -1,11 +1,13 @@
 // The open quiz's title, with the ways to start another or go back to an earlier one.
 import icons { Icon }
 import ./new_quiz { NewQuizDialog }
+import ./shelf { ShelfDialog }
 import ./store
 import ./words { title_of }
 
 pub view QuizBar() {
   var is_starting = false
+  var is_browsing = false
 
   <div class="row quiz-bar no-print">
     <hgroup>
@@ -15,11 +17,18 @@ pub view QuizBar() {
       }
     </hgroup>
     <div class="row end">
+      <button on.click={@is_browsing = true}><Icon name={icons.folder_open}/>"My quizzes"</button>
       <button class.primary={store.opened.is_example} on.click={@is_starting = true}>
         <Icon name={icons.plus}/>
         "New quiz"
       </button>
     </div>
   </div>
+  if store.is_unreadable {
+    <p class="alert danger" role="alert">
+      "The quizzes that were saved in this browser couldn't be read. If you have a backup, open it under My quizzes."
+    </p>
+  }
+  if @is_browsing { <ShelfDialog on.close={@is_browsing = false}/> }
   if @is_starting { <NewQuizDialog on.close={@is_starting = false}/> }
 }

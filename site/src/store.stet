@@ -20,6 +20,8 @@ live saved =
 var wanted_id = @saved.value.last_opened
 var left_at: Cursor? = none
 
+pub live library = @saved.value
+pub live is_unreadable = @saved.is_unreadable
 pub live opened = @saved.value.find(@wanted_id)
 pub live quiz = @opened.quiz
 pub live sheet = Sheet(@quiz)
@@ -34,13 +36,21 @@ pub live can_undo = @history.can_undo()
 pub live can_redo = @history.can_redo()
 
 pub fn open(id: Int) {
-  @saved.change(library => library.last_opened = id)
+  @saved.change(it => it.last_opened = id)
   @wanted_id = id
   @history.clear()
   restart_cursor()
 }
 
-pub fn add(new_quiz: Quiz) { open(@saved.change(library => library.add(new_quiz))) }
+pub fn add(new_quiz: Quiz) { open(@saved.change(it => it.add(new_quiz))) }
+
+pub fn merge(backup: Library) -> Size { @saved.change(it => it.merge(backup)) }
+
+pub fn delete_quiz(id: Int) {
+  was_open = id == @opened.id
+  @saved.change(it => it.remove(id))
+  if was_open { open(@opened.id) }
+}
 
 // Changes the open quiz, as one step for Undo.
 pub fn change(make_change: pure fn(edit Quiz)) {
@@ -79,5 +89,5 @@ fn restore(state: Snapshot) {
 
 fn save(make_change: pure fn(edit Quiz)) {
   id = @opened.id
-  @saved.change(library => library.change(id, make_change))
+  @saved.change(it => it.change(id, make_change))
 }

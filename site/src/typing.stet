@@ -87,6 +87,8 @@ fn end_paper(edit quiz: Quiz, cursor: Cursor) -> Cursor {
 }
 
 fn next_paper(quiz: Quiz, from: Cell, arrival: Arrival) -> Cursor {
+  proved require arrival == :placed or arrival == :advanced(from)
+
   line = empty_line_below(quiz, from.line) else return Cursor { cell: from, arrival: :stopped }
   Cursor { cell: Cell { line, column: 0 }, arrival }
 }

@@ -1,0 +1,68 @@
+import test_tabs { BrowserTab, css, open_tab, role }
+import ./helpers { open_with, saved_quiz }
+import ./written { quiz_of }
+
+with test_tabs
+
+const example_title = "Fractions, decimals and subtraction"
+
+fn open_shelf() -> BrowserTab {
+  tab = open_with(quiz_of("AB", ["Ada AC"]))
+  tab.click("My quizzes")
+  tab
+}
+
+fn choose_file(tab: BrowserTab, text: Str) {
+  tab.add_file("backup.json", "application/json", text.bytes)
+  tab.type(css("input[type=file]"), "backup.json")
+}
+
+test "the newest quiz is listed first, and an earlier one can be opened" {
+  tab = open_shelf()
+  expect tab.texts(css(".shelf small")) == ["1 child, 2 questions", "23 children, 14 questions"]
+  tab.click(role(:button, example_title))
+  tab.reload()
+  expect tab.texts(css("h1")) == [example_title]
+}
+
+test "a quiz is deleted only after a yes, and the example returns when none is left" {
+  tab = open_shelf()
+  tab.click("Delete {example_title}")
+  tab.click("Cancel")
+  expect tab.count(css(".shelf li")) == 2
+  tab.click("Delete {example_title}")
+  tab.click("Delete")
+  expect tab.texts(css(".shelf .link")) == ["Quiz"]
+  tab.click("Delete Quiz")
+  tab.click("Delete")
+  expect tab.texts(css(".shelf .link")) == [example_title]
+}
+
+test "a backup carries quizzes to another browser, and opening it twice adds nothing" {
+  school = open_shelf()
+  school.click("Save a backup")
+  backup = school.downloads()[0].text()
+
+  home = open_tab("/", browser: "home")
+  home.click("My quizzes")
+  choose_file(home, backup)
+  expect home.is_visible("Added 1 quiz from the backup.")
+  choose_file(home, backup)
+  expect home.is_visible("Every quiz in that backup is already here.")
+  home.click(role(:button, "Quiz"))
+  expect saved_quiz(home) == quiz_of("AB", ["Ada AC"])
+}
+
+test "a file that isn't a backup changes nothing" {
+  tab = open_shelf()
+  choose_file(tab, each("", "Ada,A,B", `{"quizzes":[],"last_opened":1,"next_id":2}`))
+  expect tab.is_visible("That file isn't a backup from this page. Nothing has changed.")
+  expect tab.count(css(".shelf li")) == 2
+}
+
+test "the teacher is told if what was saved can't be read" {
+  tab = open_tab("/")
+  expect tab.count(css(".alert.danger")) == 0
+  tab.store(:unsent, "answer-grid", "damaged")
+  expect tab.has_text(css(".alert.danger"), "couldn't be read")
+}
