@@ -1,0 +1,63 @@
+// The names of skills and mistakes. Questions share one by spelling it the same way, so a name that
+// differs from a known one only in its capitals or spaces is taken to be that one.
+import unicode
+import ./misunderstandings { mistake_names }
+import ./quiz { Choice, Quiz }
+import ./skills { skill_names }
+
+fn spelling_among(known: [Text], typed: Str) -> Text {
+  tidy = unicode.words(typed).join(" ")
+  known.first_where(name => unicode.equals_no_case(name, tidy)) else tidy
+}
+
+// The old name is dropped first, so that its only use can have its capitals corrected.
+pub fn set_skill(edit quiz: Quiz, question: Size, typed: Str) {
+  quiz.change_question(question, it => it.skill = "")
+  skill = spelling_among(skill_names(quiz.questions), typed)
+  quiz.change_question(question, it => it.skill = skill)
+}
+
+pub fn set_mistake(edit quiz: Quiz, question: Size, choice: Choice, typed: Str) {
+  name = spelling_among(mistake_names(quiz.questions), typed)
+  quiz.change_question(question, it => {
+    if name.is_empty() {
+      it.mistakes.retain((other, _) => other != choice)
+    } else {
+      it.mistakes[choice] = name
+    }
+  })
+}
+
+// Renames a mistake in every question. Giving it another mistake's name merges the two.
+pub fn rename_mistake(edit quiz: Quiz, before: Str, typed: Str) {
+  after = spelling_among(mistake_names(quiz.questions).filter(name => name != before), typed)
+  if after.is_empty() or after == before { return }
+
+  for question in 0..quiz.questions.size {
+    quiz.change_question(question, it => {
+      for choice in Choice.all {
+        if it.mistakes.get(choice) == before { it.mistakes[choice] = after }
+      }
+    })
+  }
+
+  if quiz.tips.swap_remove(before) is some(tip) and not quiz.tips.has(after) {
+    quiz.tips[after] = tip
+  }
+}
+
+pub fn set_tip(edit quiz: Quiz, mistake: Str, typed: Str) {
+  tip = unicode.trim(typed)
+  if tip.is_empty() { _ = quiz.tips.swap_remove(mistake) } else { quiz.tips[mistake] = tip }
+}
+
+// The scored questions in which some wrong choice suggests the mistake.
+pub fn questions_testing(quiz: Quiz, mistake: Str) -> List<Int> {
+  List.filled_by(quiz.questions.size, at => at).filter(at => {
+    question = quiz.questions[at]
+    question.is_scored()
+      and question.mistakes.any(
+        (choice, name) => name == mistake and not question.accepted.has(choice)
+      )
+  })
+}

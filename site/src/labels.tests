@@ -1,0 +1,44 @@
+import ./written { quiz_of, tag_mistake }
+
+test "a name that's typed carelessly joins the one that's already there" {
+  var quiz = quiz_of("AA", [])
+  set_skill(edit quiz, 0, "Place value")
+  set_skill(edit quiz, 1, " place  VALUE ")
+  set_mistake(edit quiz, 0, :b, "Counts on")
+  set_mistake(edit quiz, 1, :c, "counts on ")
+  expect skill_names(quiz.questions) == ["Place value"]
+  expect questions_testing(quiz, "Counts on") == [0, 1]
+}
+
+test "a skill that's used once can have its capitals corrected" {
+  var quiz = quiz_of("A", [])
+  set_skill(edit quiz, 0, "adding")
+  set_skill(edit quiz, 0, "Adding")
+  expect skill_names(quiz.questions) == ["Adding"]
+}
+
+test "a blank takes the mistake off a choice" {
+  var quiz = quiz_of("A", [])
+  set_mistake(edit quiz, 0, :b, "Counts on")
+  set_mistake(edit quiz, 0, :b, "  ")
+  expect quiz == quiz_of("A", [])
+}
+
+test "renaming a mistake keeps its tip, and can merge it with another" {
+  var quiz = quiz_of("AAA", [])
+  tag_mistake(edit quiz, "counts on", "BB.")
+  tag_mistake(edit quiz, "Off by one", "..C")
+  set_tip(edit quiz, "counts on", "Use coins.")
+  rename_mistake(edit quiz, "counts on", "")
+  rename_mistake(edit quiz, "counts on", "Counts on")
+  expect mistake_names(quiz.questions) == ["Counts on", "Off by one"]
+  rename_mistake(edit quiz, "Counts on", "off by one")
+  expect questions_testing(quiz, "Off by one") == [0, 1, 2]
+  expect quiz.tips.get("Off by one") == "Use coins." and quiz.tips.size == 1
+}
+
+test "a question doesn't test a mistake through its right answer, or when it isn't scored" {
+  var quiz = quiz_of("AB.", [])
+  tag_mistake(edit quiz, "Counts on", "BBB")
+  expect questions_testing(quiz, "Counts on") == [0]
+}
