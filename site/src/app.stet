@@ -6,6 +6,7 @@ import widgets/toasts
 import widgets/tooltips
 import ./answer_grid { grid_id }
 import ./answers_screen { AnswersScreen }
+import ./questions_screen { QuestionsScreen }
 import ./quiz_bar { QuizBar }
 import ./screens { Screen }
 import ./staircase_screen { StaircaseScreen }
@@ -54,6 +55,7 @@ view Page() {
 view CurrentScreen() {
   match screens.current {
     :answers => <AnswersScreen/>
+    :questions => <QuestionsScreen/>
     :staircase => <StaircaseScreen/>
   }
 }

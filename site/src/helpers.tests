@@ -25,3 +25,9 @@ pub fn type_keys(tab: BrowserTab, keys: Str) {
     tab.press(if key == ' ' { "space" } else { "{key}" })
   }
 }
+
+// Fills in a field, and leaves it.
+pub fn enter(tab: BrowserTab, field: Str, text: Str) {
+  tab.type(field, text)
+  tab.press("tab")
+}

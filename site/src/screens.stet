@@ -4,6 +4,7 @@ import router
 
 pub table Screen | title: Str  | icon: icons.Drawing {
   answers        | "Answers"   | icons.keyboard
+  questions      | "Questions" | icons.tags
   staircase      | "Staircase" | icons.chart_no_axes_column_decreasing
 }
 

@@ -1,0 +1,21 @@
+import icons { Icon }
+import ./question_card { QuestionCard }
+import ./store
+
+pub view QuestionsScreen() {
+  live count = store.quiz.questions.size
+
+  <div class="with-side">
+    <section class="stack" aria-label="Questions">
+      for at in 0..@count {
+        <QuestionCard class="card" at={at} can_remove={@count > 1}/>
+      }
+      <div>
+        <button on.click={store.change(quiz => quiz.add_question())}>
+          <Icon name={icons.plus}/>
+          "Add a question"
+        </button>
+      </div>
+    </section>
+  </div>
+}

@@ -1,0 +1,69 @@
+import test_tabs { BrowserTab, css, open_tab }
+import ./helpers { enter, open_with, saved_quiz }
+import ./written { quiz_of }
+
+with test_tabs
+
+fn open_questions() -> BrowserTab {
+  open_with(quiz_of("AAA", ["Ada BCA", "Ben BAD", "Cy A--"]), "/?show=questions")
+}
+
+test "noting one mistake on two questions names it for the child who chose both" {
+  tab = open_questions()
+  enter(tab, "Q1 B mistake", "Counts on")
+  tab.type("Q2 C mistake", "cou")
+  tab.click(css("[role=option]", text: "Counts on"))
+  expect tab.value("Q2 C mistake") == "Counts on"
+  tab.click("Staircase")
+  expect tab.texts(css(".pattern small")) == ["Ada · Q1, Q2"]
+}
+
+test "what's typed is kept when the teacher clicks straight to another screen" {
+  tab = open_questions()
+  tab.type("Q1 wording", "7 + 5")
+  tab.type("Q1 skill", "Adding")
+  tab.click("Staircase")
+  question = saved_quiz(tab).questions[0]
+  expect (question.wording, question.skill) == ("7 + 5", "Adding")
+}
+
+test "each choice shows how many children chose it" {
+  tab = open_questions()
+  expect tab.texts(css(".chosen")).chunks(4).map(row => row.join(" "))
+    == ["1 2 0 0", "1 0 1 0", "1 0 0 1"]
+}
+
+test "two answers can be right, and a question with none isn't scored" {
+  tab = open_questions()
+  tab.click("Q1 B is right")
+  tab.click("Q3 A is right")
+  expect tab.is_visible("Not scored until you tick the right answer")
+  tab.click("Staircase")
+  expect tab.texts(css(".marks tbody .score")) == ["2/2", "1/1", "1/2"]
+}
+
+test "a question that was left out can be counted again" {
+  tab = open_tab("/")
+  tab.click("Leave out")
+  tab.click("Questions")
+  expect tab.is_visible("Left out of the scores")
+  tab.click("More for Q9")
+  tab.click("Count it again")
+  expect tab.is_visible("Most of the stronger pupils missed this. Is the key right?")
+}
+
+test "removing a question takes its answers and its wording with it" {
+  tab = open_questions()
+  enter(tab, "Q1 wording", "7 + 5")
+  tab.click("More for Q1")
+  tab.click("Remove the question")
+  tab.click("Add a question")
+  expect tab.value("Q1 wording") == ""
+  expect saved_quiz(tab) == quiz_of("AA.", ["Ada CA.", "Ben AD.", "Cy --."])
+}
+
+test "the only question can't be removed" {
+  tab = open_with(quiz_of("A", []), "/?show=questions")
+  tab.click("More for Q1")
+  expect tab.texts(css("[role=menuitem]")) == ["Leave out of the scores"]
+}
