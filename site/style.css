@@ -47,3 +47,5 @@
 .doubt h3 { font: 700 1em var(--font-sans) }
 .doubt h3 span { font-weight: 400 }
 .doubt .row { --gap: 0.35rem }
+
+.question-dialog { width: min(44rem, 100vw - 1.5rem); max-width: none }

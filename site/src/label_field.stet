@@ -12,16 +12,18 @@ pub view LabelField(label: Str, hint: Str, saved: Str, known: [Text], on.finish:
     on.finish(name)
   }
 
-  <combobox.Combobox
-    aria-label={label}
-    placeholder={hint}
-    text={@draft else saved}
-    options={@offered}
-    no_options=""
-    on.input={@draft = value}
-    on.pick={finish(value)}
-    on.change={if @draft is some(draft) { finish(draft) }}
-  >
-    view row(name) { {name} }
-  </combobox.Combobox>
+  <div>
+    <combobox.Combobox
+      aria-label={label}
+      placeholder={hint}
+      text={@draft else saved}
+      options={@offered}
+      no_options=""
+      on.input={@draft = value}
+      on.pick={finish(value)}
+      on.change={if @draft is some(draft) { finish(draft) }}
+    >
+      view row(name) { {name} }
+    </combobox.Combobox>
+  </div>
 }

@@ -46,15 +46,13 @@ pub view QuestionCard(at: Size, can_remove: Bool, ...article) {
         value={@question.wording}
         on.change={set_wording(at, value)}
       />
-      <div class="skill">
-        <LabelField
-          label="{@label} skill"
-          hint="Skill"
-          saved={@question.skill}
-          known={skill_names(store.quiz.questions)}
-          on.finish={set_skill(at, value)}
-        />
-      </div>
+      <LabelField
+        label="{@label} skill"
+        hint="Skill"
+        saved={@question.skill}
+        known={skill_names(store.quiz.questions)}
+        on.finish={set_skill(at, value)}
+      />
       <menus.Menu class="ghost icon" aria-label="More for {@label}">
         view label() { <Icon name={icons.ellipsis}/> }
         <menus.MenuItem on.click={toggle_left_out(at)}>

@@ -1,5 +1,6 @@
 import icons { Icon }
 import ./question_card { QuestionCard }
+import ./quiz_details { MistakeList, QuizDetails }
 import ./store
 
 pub view QuestionsScreen() {
@@ -17,5 +18,9 @@ pub view QuestionsScreen() {
         </button>
       </div>
     </section>
+    <div class="stack">
+      <QuizDetails/>
+      <MistakeList/>
+    </div>
   </div>
 }

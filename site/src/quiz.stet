@@ -67,6 +67,16 @@ pub fn Quiz.choices(self) -> List<Choice> {
   Choice.all.filter(choice => Int(choice) < @choice_count)
 }
 
+// The fewest choices that would still show every letter that's in use.
+pub fn Quiz.least_choice_count(self) -> Int {
+  last_used = Choice.all.find_last_where(choice => {
+    @questions.any(question => question.accepted.has(choice) or question.mistakes.has(choice))
+      or @children.any(child => child.answers.has(:chose(choice)))
+  })
+
+  max(2, (last_used else 0) + 1)
+}
+
 pub fn Quiz.set_answer(edit self, child: Size, question: Size, answer: Answer) {
   require child < @children.size and question < @questions.size
   claim @children[child].answers[question] == answer

@@ -2,7 +2,7 @@
 import ./findings
 import ./mark_cell { MarkCell }
 import ./store
-import ./words { fraction, key_letters, percent, question_label, sign_of }
+import ./words { fraction, key_letters, percent, question_label }
 
 const slide_time = 1100ms
 
@@ -13,7 +13,7 @@ live register_order = Order {
   questions: List.filled_by(store.quiz.questions.size, at => at),
 }
 
-pub view StaircaseGrid(is_sorted: Bool, spotlight: Text?) {
+pub view StaircaseGrid(is_sorted: Bool, spotlight: Text?, on.open: Size) {
   live order = if is_sorted {
     Order { children: findings.stairs.children, questions: findings.stairs.questions }
   } else {
@@ -34,7 +34,7 @@ pub view StaircaseGrid(is_sorted: Bool, spotlight: Text?) {
   <div class="scroller" tabindex="0" role="region" aria-label="Marked answers">
     <div class="board" style.--columns={@order.questions.size}>
       <table class="marks" class.sliding={@is_sliding}>
-        <Headings order={@order} settled={@settled}/>
+        <Headings order={@order} settled={@settled} on.open={on.open(value)}/>
         <tbody>
           for place, child in @order.children key child {
             <ChildRow
@@ -56,7 +56,12 @@ pub view StaircaseGrid(is_sorted: Bool, spotlight: Text?) {
 // How many places from `now` an item used to be.
 fn offset(earlier: [Int], item: Int, now: Int) -> Int { (earlier.find(item) else now) - now }
 
-view Headings(order: Order, settled: Order) {
+fn reminder_of(at: Int) -> Text {
+  question = store.quiz.questions[at]
+  [question_label(at), question.skill, question.wording].filter(it => not it.is_empty()).join(" · ")
+}
+
+view Headings(order: Order, settled: Order, on.open: Size) {
   <thead>
     <tr>
       <th scope="col" class="name">"Question"</th>
@@ -67,7 +72,14 @@ view Headings(order: Order, settled: Order) {
           class.doubtful={findings.open_doubts.any(doubt => doubt.question == at)}
           style.--across={offset(settled.questions, at, place)}
         >
-          "{at + 1}"
+          <button
+            class="plain"
+            aria-label="Open {question_label(at)}"
+            data-tip={reminder_of(at)}
+            on.click={on.open(at)}
+          >
+            "{at + 1}"
+          </button>
         </th>
       }
       <th scope="col" class="score">"Score"</th>

@@ -1,8 +1,11 @@
+import widgets/dialog
 import ./doubt_list { DoubtList }
 import ./findings
 import ./mark_cell { Legend }
 import ./pattern_list { PatternList, SurpriseList }
+import ./question_card { QuestionCard }
 import ./staircase_grid { StaircaseGrid }
+import ./store
 
 pub view StaircaseScreen() {
   var picked: Text? = none
@@ -22,6 +25,7 @@ pub view StaircaseScreen() {
 
 view GridCard(spotlight: Text?) {
   var is_sorted = true
+  var open_question: Size? = none
 
   <section class="card stack" aria-label="Staircase">
     <div class="row">
@@ -37,7 +41,28 @@ view GridCard(spotlight: Text?) {
         <button aria-pressed={not @is_sorted} on.click={@is_sorted = false}>"As typed"</button>
       </div>
     </div>
-    <StaircaseGrid is_sorted={@is_sorted} spotlight={spotlight}/>
+    <StaircaseGrid is_sorted={@is_sorted} spotlight={spotlight} on.open={@open_question = value}/>
     <Legend/>
   </section>
+  if @open_question is some(at) and at < store.quiz.questions.size {
+    <QuestionDialog at={at} on.close={@open_question = none}/>
+  }
+}
+
+view QuestionDialog(at: Size, on.close) {
+  // Escape would otherwise take a field away before it had handed over what was typed in it.
+  action close() {
+    skip if running
+
+    Window.focus("close-question")
+    await next_draw()
+    await on.close()
+  }
+
+  <dialog.Dialog class="question-dialog" aria-label="Question" on.close={close()}>
+    <QuestionCard at={at} can_remove={false}/>
+    <footer>
+      <button id="close-question" class="primary" autofocus on.click={close()}>"Done"</button>
+    </footer>
+  </dialog.Dialog>
 }

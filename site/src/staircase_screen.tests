@@ -58,3 +58,22 @@ test "a doubtful question is flagged in the grid until it's settled" {
   tab.click("Key is right")
   expect tab.count(css(".marks .doubtful")) == 0
 }
+
+test "a question's number opens it, so that its key can be corrected beside the grid" {
+  tab = open_tab("/")
+  tab.click("Open Q9")
+  expect tab.texts(css("dialog .chosen")) == ["2", "4", "14", "2"]
+  tab.click("Q9 C is right")
+  tab.click("Done")
+  expect tab.texts(css(".marks .key td")).has("BC")
+  expect tab.texts(css(".marks tbody .score"))[0] == "14/14"
+}
+
+test "Escape closes a question without losing what was being typed" {
+  tab = open_tab("/")
+  tab.click("Open Q1")
+  tab.type("Q1 wording", "68 take 25")
+  tab.press("escape")
+  expect tab.count(css("dialog")) == 0
+  expect tab.attribute("Open Q1", "data-tip") == "Q1 · Subtraction · 68 take 25"
+}
