@@ -6,6 +6,7 @@ import widgets/toasts
 import widgets/tooltips
 import ./answer_grid { grid_id }
 import ./answers_screen { AnswersScreen }
+import ./groups_screen { GroupsScreen }
 import ./questions_screen { QuestionsScreen }
 import ./quiz_bar { QuizBar }
 import ./screens { Screen }
@@ -57,6 +58,7 @@ view CurrentScreen() {
     :answers => <AnswersScreen/>
     :questions => <QuestionsScreen/>
     :staircase => <StaircaseScreen/>
+    :groups => <GroupsScreen/>
   }
 }
 

@@ -3,8 +3,9 @@ import widgets/toasts
 import ./doubts { Doubt }
 import ./findings
 import ./quiz { Choice }
+import ./screens
 import ./store
-import ./words { key_in_words, question_label }
+import ./words { key_in_words, listed, question_label }
 
 pub view DoubtList() {
   <section class="card stack finding doubts" tabindex="-1">
@@ -60,4 +61,18 @@ fn keep_key(question: Size) {
 fn leave_out(question: Size) {
   store.change(quiz => quiz.change_question(question, it => it.is_left_out = true))
   toasts.show("{question_label(question)} no longer counts. Its answers are kept.")
+}
+
+// Groups and notes rest on the key, so their screens say when that's in doubt.
+pub view DoubtWarning() {
+  live labels = findings.open_doubts.map(doubt => question_label(doubt.question))
+
+  if not @labels.is_empty() {
+    <p class="alert warning no-print">
+      <span>
+        "The key for {listed(@labels)} may be wrong, which would change what's below. "
+        <a href={screens.address_of(:staircase)}>"Check it in the staircase"</a>
+      </span>
+    </p>
+  }
 }

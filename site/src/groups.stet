@@ -1,4 +1,5 @@
 // Forms small groups of children who need the same thing taught again.
+import ./marking { marks_of }
 import ./misunderstandings { misunderstandings_of, patterns }
 import ./quiz { Child, GroupSize, Question, Quiz }
 import ./skills { skill_names, skill_scores }
@@ -11,6 +12,23 @@ pub fn needs_of(questions: [Question], child: Child) -> List<Need> {
   weak_skills = skill_scores(questions, child).filter(score => score.needs_practice())
   misunderstandings_of(questions, child).map(found => Need.misunderstanding(found.name))
     + weak_skills.map(score => Need.practice(score.skill))
+}
+
+// The questions in which a child showed a need.
+pub fn evidence_for(quiz: Quiz, child: Size, need: Need) -> List<Int> {
+  paper = quiz.children[child]
+  named = misunderstandings_of(quiz.questions, paper)
+  match need {
+    :misunderstanding(name) =>
+      named.filter(found => found.name == name).flat_map(found => found.questions)
+    :practice(skill) => {
+      marks = marks_of(quiz.questions, paper)
+      List
+        .filled_by(marks.size, at => at)
+        .filter(at => quiz.questions[at].skill == skill and marks[at].is_miss())
+        .filter(at => not named.any(found => found.questions.has(at)))
+    }
+  }
 }
 
 // `children` are positions in the register.

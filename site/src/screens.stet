@@ -6,6 +6,7 @@ pub table Screen | title: Str  | icon: icons.Drawing {
   answers        | "Answers"   | icons.keyboard
   questions      | "Questions" | icons.tags
   staircase      | "Staircase" | icons.chart_no_axes_column_decreasing
+  groups         | "Groups"    | icons.users
 }
 
 // The screen is in the query, so that any host can serve the page, and Back still works.
