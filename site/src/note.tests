@@ -1,0 +1,74 @@
+import ./example { example_quiz }
+import ./quiz { Answer }
+import ./written { quiz_of, tag_mistake, tag_skill }
+
+test "a note says how a child did, in plain words" {
+  var quiz = quiz_of("AAAAAAAA", ["Ada AABBCC--"])
+  tag_skill(edit quiz, "Adding", [0, 1])
+  tag_skill(edit quiz, "Halving", [4, 5])
+  tag_mistake(edit quiz, "Counts on", "..BB")
+  quiz.tips["Counts on"] = "Use coins."
+  quiz.signature = "Mr Lee"
+  quiz.set_comment(0, "She checked her work.")
+  expect note_for(quiz, 0) == [
+    "Dear family of Ada,",
+    "We did a short quiz in class, “Quiz”. Ada got 2 out of 6. Another 2 questions weren't reached, and aren't counted.",
+    "What went well: Adding.",
+    "A mix-up showed in more than one question: “Counts on”. We will go over it in class.\nTo try at home: Use coins.",
+    "More practice would help with: Halving.",
+    "She checked her work.",
+    "Best wishes,\nMr Lee",
+  ]
+}
+
+fn summary(key: Str, answers: Str) -> Text? {
+  var quiz = quiz_of(key, ["Ada {answers}"])
+  quiz.title = ""
+  (try note_for(quiz, 0))[1].replace("We did a short quiz in class. ", "")
+}
+
+test "a note never counts what wasn't reached" {
+  expect summary("AA", "AB") == "Ada got 1 out of 2."
+  expect summary("AA", "A-")
+    == "Ada got 1 out of 1. One more question wasn't reached, and isn't counted."
+  expect summary("AA", "--") == "Ada didn't reach the questions, so there is no score this time."
+}
+
+test "there's no note for a paper that's half typed, or a quiz with no key" {
+  expect summary("AA", "A.") is none and summary("..", "AB") is none
+  expect summary("A.", "A.") == "Ada got 1 out of 1."
+}
+
+test "no note in the example has another child's name" {
+  quiz = example_quiz()
+  for child in 0..quiz.children.size {
+    text = (note_for(quiz, child) else continue).join(" ")
+    expect quiz.children.filter(other => text.contains(other.name)) == [quiz.children[child]]
+  }
+}
+
+type Phrase = Int where 0 <= it < 4
+
+const phrases: List<Str> = ["Sharing", "Like Zoë", "zoë's way", "(ZOË)"]
+
+test "wherever the teacher writes a classmate's name, it stays out of the note" (
+  answers: [Answer; 4],
+  picks: [Phrase; 6],
+) {
+  var quiz = quiz_of("AAAAAAAAAA", ["Ada AABBCC----", "Zoë AAAAAAAAAA"])
+  for at, answer in answers {
+    quiz.set_answer(0, 6 + at, if answer is :untyped { :blank } else { answer })
+  }
+
+  [title, skill, mistake, tip, comment, signature] =
+    picks.map(pick => phrases[pick]) else panic("there are six")
+  (quiz.title, quiz.signature) = (title, signature)
+  tag_skill(edit quiz, skill, [0, 1, 6])
+  tag_skill(edit quiz, "{skill} too", [4, 5, 7])
+  tag_mistake(edit quiz, mistake, "..BB....BB")
+  quiz.tips[mistake] = tip
+  quiz.set_comment(0, comment)
+
+  note = note_for(quiz, 0) else panic("the paper is all typed")
+  expect not note.join(" ").lower_ascii().contains("zo")
+}
