@@ -31,7 +31,7 @@
 .quiz-bar h1 { overflow-wrap: anywhere }
 
 @media print {
-  .no-print, .shell > header { display: none }
+  .no-print, .shell > header, .toasts { display: none !important }
 }
 
 .with-side { display: grid; gap: 1rem; align-items: start; grid-template-columns: minmax(0, 1fr) }

@@ -7,6 +7,7 @@ import widgets/tooltips
 import ./answer_grid { grid_id }
 import ./answers_screen { AnswersScreen }
 import ./groups_screen { GroupsScreen }
+import ./notes_screen { NotesScreen }
 import ./questions_screen { QuestionsScreen }
 import ./quiz_bar { QuizBar }
 import ./screens { Screen }
@@ -59,6 +60,7 @@ view CurrentScreen() {
     :questions => <QuestionsScreen/>
     :staircase => <StaircaseScreen/>
     :groups => <GroupsScreen/>
+    :notes => <NotesScreen/>
   }
 }
 

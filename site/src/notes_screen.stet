@@ -1,0 +1,113 @@
+import icons { Icon }
+import unicode
+import widgets/toasts
+import ./doubt_list { DoubtWarning }
+import ./note { note_for }
+import ./report { held_back }
+import ./store
+import ./words { listed }
+
+live notes = List.filled_by(store.quiz.children.size, child => note_for(store.quiz, child))
+live everyone = List.filled_by(@notes.size, child => child)
+
+fn set_signature(typed: Str) { store.change(quiz => quiz.signature = unicode.trim(typed)) }
+
+fn set_comment(child: Size, typed: Str) {
+  store.change(quiz => quiz.set_comment(child, unicode.trim(typed)))
+}
+
+action copy_note(name: Text, paragraphs: List<Text>) {
+  queue if running
+
+  if await Clipboard.write(paragraphs.join("\n\n")) {
+    toasts.show("Copied the note for {name}.")
+  } else {
+    toasts.show("This browser wouldn't copy it. Select the note and copy it by hand.", kind: :error)
+  }
+}
+
+pub view NotesScreen() {
+  var chosen: Int? = none
+  live ready = @everyone.filter(child => @notes[child] is not none)
+  live shown = if @chosen is some(child) and @ready.has(child) { [child] } else { @ready }
+
+  <DoubtWarning/>
+  <div class="row toolbar no-print">
+    <h2>"Notes for home"</h2>
+    <div class="row end">
+      <input
+        aria-label="Signed by"
+        placeholder="Signed by"
+        value={store.quiz.signature}
+        on.change={set_signature(value)}
+      />
+      <select aria-label="Whose note" value={edit @chosen}>
+        <option value="">"Everyone"</option>
+        for child in @ready {
+          <option value={child}>{store.quiz.children[child].name}</option>
+        }
+      </select>
+      <button disabled={@shown.is_empty()} on.click={Window.print()}>
+        <Icon name={icons.printer}/>
+        "Print {@shown.size.with_noun("note", "notes")}"
+      </button>
+    </div>
+  </div>
+  if @ready.is_empty() {
+    <p class="card empty no-print">
+      "A child's note appears here once the key and their whole paper are typed."
+    </p>
+  } else {
+    <Waiting/>
+  }
+  <div class="notes">
+    for child in @shown {
+      paragraphs = @notes[child] else continue
+      <NoteCard child={child} paragraphs={paragraphs}/>
+    }
+  </div>
+}
+
+view Waiting() {
+  live names =
+    @everyone.filter(child => @notes[child] is none).map(child => store.quiz.children[child].name)
+
+  <p class="muted waiting no-print">
+    "Each note prints on its own sheet."
+    if not @names.is_empty() {
+      " There's none for {listed(@names)}, whose answers aren't all typed."
+    }
+  </p>
+}
+
+// Only the note itself is printed. What's round it is for the teacher, and may name another child.
+view NoteCard(child: Size, paragraphs: List<Text>) {
+  live pupil = store.quiz.children[child]
+
+  <article class="card sheet" aria-label="Note for {@pupil.name}">
+    <button
+      class="ghost icon copy no-print"
+      aria-label="Copy the note for {@pupil.name}"
+      data-tip="Copy"
+      on.click={copy_note(@pupil.name, paragraphs)}
+    >
+      <Icon name={icons.copy_icon}/>
+    </button>
+    <div class="note">
+      for at, paragraph in paragraphs key at { <p>{paragraph}</p> }
+    </div>
+    <div class="stack no-print">
+      for at, held in held_back(store.quiz, child) key at {
+        <p class="alert warning held" role="status">
+          "“{held.phrase}” is left out of this note, since it may mention {held.name}. Reword it to put it back."
+        </p>
+      }
+      <textarea
+        aria-label="Your own line for {@pupil.name}"
+        placeholder="Add a line of your own"
+        value={@pupil.comment}
+        on.change={set_comment(child, value)}
+      ></textarea>
+    </div>
+  </article>
+}
