@@ -17,6 +17,7 @@
   body, .shell { background: var(--desk) }
 }
 
+.shell > header { padding-inline: calc(max(0rem, (100% - 82rem) / 2) + clamp(0.6rem, 2vw, 1.5rem)) }
 .desk { width: 100%; max-width: 82rem; margin-inline: auto; padding: 1.25rem clamp(0.6rem, 2vw, 1.5rem) 2.5rem }
 .card { background: var(--card); min-width: 0 }
 
@@ -28,10 +29,18 @@
 .ink-5 { --ink: light-dark(#a9cdff, #27529b) }
 .ink-6 { --ink: light-dark(#d3e66b, #55640f) }
 
+.desk h2 { font: 700 1.25rem var(--font-heading); letter-spacing: 0 }
+.quiz-bar p { max-width: none }
 .quiz-bar h1 { overflow-wrap: anywhere }
 
 @media print {
+  .desk { padding: 0 }
+  .mark, .band, .count { print-color-adjust: exact }
   .no-print, .shell > header, .toasts { display: none !important }
+}
+
+@media (width < 40rem) {
+  .desk .card:not(.group) { padding: 0.75rem }
 }
 
 .with-side { display: grid; gap: 1rem; align-items: start; grid-template-columns: minmax(0, 1fr) }
@@ -42,7 +51,6 @@
 
 .finding { --gap: 0.6rem; outline: none }
 .finding > .muted { font-size: 0.8rem }
-.finding h2 { font-size: 1.15rem }
 .doubt { --gap: 0.5rem; padding: 0.75rem; border-radius: var(--radius); background: var(--warning-soft) }
 .doubt h3 { font: 700 1em var(--font-sans) }
 .doubt h3 span { font-weight: 400 }

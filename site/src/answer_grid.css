@@ -55,5 +55,5 @@
 }
 
 @media screen and (width < 62rem) {
-  .scroller { --name: 5.5rem; max-height: 50dvh }
+  .scroller { --name: 5.5rem; max-height: max(12rem, 100dvh - 27rem) }
 }

@@ -1,4 +1,6 @@
 import test_tabs { css, open_tab }
+import ./helpers { open_with, saved_quiz, type_keys }
+import ./written { quiz_of, tag_mistake, tag_skill }
 
 with test_tabs
 
@@ -10,4 +12,36 @@ test "a first visit shows the example, sorted" {
   expect tab.texts(css(".marks tbody .score"))[20..] == ["3/12", "1/11", "–"]
   tab.click("As typed")
   expect tab.texts(css(".marks tbody th"))[..3] == ["Amara", "Ben", "Chloe"]
+}
+
+test "every screen fits a phone" {
+  tab = open_tab("/?show={each(Screen.all).name}")
+  tab.resize(360, 740)
+  expect not tab.overflows_horizontally(css("html"))
+}
+
+test "no run of clicks and keys makes the page panic" {
+  set_time_limit(120s)
+  var quiz = quiz_of("AAB", ["Ada BB-", "Ben A.?", "Cy ..."])
+  tag_mistake(edit quiz, "Counts on", "BB.")
+  tag_skill(edit quiz, "Adding", [0, 2])
+  tab = open_with(quiz, "/?show={each(Screen.all).name}")
+  tab.run_random_steps(40)
+}
+
+test "two tabs typing different papers in turn lose nothing" {
+  first = open_with(quiz_of("AB", ["Ada ..", "Ben .."]), "/?show=answers")
+  second = open_tab("/?show=answers")
+  second.press("down")
+  for (tab, key) in [(first, "a"), (second, "c"), (first, "b"), (second, "d")] { tab.press(key) }
+  expect saved_quiz(first) == quiz_of("AB", ["Ada AB", "Ben CD"])
+  expect first.texts(css(".entry td")) == second.texts(css(".entry td"))
+}
+
+test "when the browser's storage is full, the teacher is told" {
+  tab = open_with(quiz_of("AB", ["Ada .."]), "/?show=answers")
+  tab.set_storage_full(true)
+  type_keys(tab, "cd")
+  expect tab.is_visible("Your changes couldn't be saved on this device.")
+  expect tab.texts(css(".entry tbody td")) == ["C", "D"]
 }

@@ -9,8 +9,8 @@
 .surprising span {
   display: inline-grid;
   place-items: center;
-  width: 1.55rem;
-  height: 1.35rem;
+  width: min(1.55rem, 100%);
+  height: calc(var(--row, 1.7rem) - 0.35rem);
   border: 2px solid var(--red-pen);
   border-radius: 55% 45% 52% 48% / 48% 56% 44% 52%;
 }

@@ -1,5 +1,6 @@
 .toolbar :is(input, select) { width: 10rem }
-.waiting { max-width: none }
+.signed { display: flex; gap: 0.5rem; align-items: center; font-weight: 400 }
+.waiting { max-width: none; margin-top: -0.9rem }
 
 .note { font: 1.02rem / 1.45 var(--font-heading); overflow-wrap: anywhere }
 .note p { margin: 0 0 0.7em; white-space: pre-line }

@@ -35,12 +35,10 @@ pub view NotesScreen() {
   <div class="row toolbar no-print">
     <h2>"Notes for home"</h2>
     <div class="row end">
-      <input
-        aria-label="Signed by"
-        placeholder="Signed by"
-        value={store.quiz.signature}
-        on.change={set_signature(value)}
-      />
+      <label class="signed">
+        "Signed by"
+        <input value={store.quiz.signature} on.change={set_signature(value)}/>
+      </label>
       <select aria-label="Whose note" value={edit @chosen}>
         <option value="">"Everyone"</option>
         for child in @ready {

@@ -1,4 +1,4 @@
-article { display: grid; gap: 0.6rem; container-type: inline-size }
+article { display: grid; grid-template-columns: minmax(0, 1fr); gap: 0.6rem; container-type: inline-size }
 article :global(input:not([type="checkbox"])) { width: 100%; min-width: 0; text-overflow: ellipsis }
 
 .top { display: grid; grid-template-columns: 2.6rem minmax(0, 1fr) 11rem auto; gap: 0.5rem; align-items: center }
@@ -25,7 +25,7 @@ article :global(input:not([type="checkbox"])) { width: 100%; min-width: 0; text-
 .choice :global([role="combobox"]:is(:hover, :focus)) { border-color: var(--input); background: var(--card) }
 .verdict { padding-inline: 0.45rem; font-weight: 600 }
 .chosen { display: flex; gap: 0.2rem; align-items: center; font-size: 0.85rem; font-variant-numeric: tabular-nums }
-.status { margin: 0 }
+.status { margin: 0; white-space: normal }
 
 @container (width < 30rem) {
   .top { grid-template-columns: 2.6rem minmax(0, 1fr) auto }

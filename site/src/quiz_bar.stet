@@ -1,6 +1,7 @@
 // The open quiz's title, with the ways to start another or go back to an earlier one.
 import icons { Icon }
 import ./new_quiz { NewQuizDialog }
+import ./screens
 import ./shelf { ShelfDialog }
 import ./store
 import ./words { title_of }
@@ -9,14 +10,17 @@ pub view QuizBar() {
   var is_starting = false
   var is_browsing = false
 
-  <div class="row quiz-bar no-print">
+  // A printed note has the title only if it has passed the check for names.
+  <div class="row quiz-bar" class.no-print={screens.current is :notes}>
     <hgroup>
       <h1>{title_of(store.quiz)}</h1>
       if store.opened.is_example {
-        <p>"This is a made-up class to try things on. Start a new quiz when you're ready."</p>
+        <p>
+          "This class is made up. Type in your own pile of quizzes, and see who misunderstands what."
+        </p>
       }
     </hgroup>
-    <div class="row end">
+    <div class="row end no-print">
       <button on.click={@is_browsing = true}><Icon name={icons.folder_open}/>"My quizzes"</button>
       <button class.primary={store.opened.is_example} on.click={@is_starting = true}>
         <Icon name={icons.plus}/>

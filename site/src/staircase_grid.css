@@ -5,7 +5,8 @@
   --name: 7.5rem;
   --score: 4rem;
   --row: 1.7rem;
-  --column: clamp(2.1rem, (100cqw - var(--name) - var(--score)) / var(--columns), 4rem);
+  --narrowest: 1.9rem;
+  --column: clamp(var(--narrowest), (100cqw - var(--name) - var(--score)) / var(--columns), 4rem);
   position: relative;
   width: calc(var(--name) + var(--columns) * var(--column) + var(--score));
 }
@@ -40,6 +41,7 @@
 }
 
 .marks .score { width: var(--score); color: var(--muted-foreground) }
+.marks tfoot td { letter-spacing: -0.04em }
 .marks :is(thead, tfoot) :is(.name, td) { color: var(--muted-foreground); font-size: 0.75rem; font-weight: 400 }
 .marks .question { color: var(--foreground); font-weight: 700 }
 
@@ -83,5 +85,10 @@
 }
 
 @media (width < 40rem) {
-  .board { --name: 5rem; --score: 3rem }
+  .board { --name: 3.6rem; --score: 2.4rem; --narrowest: 1.1rem; --row: 1.45rem }
+  .marks :is(th, td) { font-size: 0.72rem }
+  .marks .name { padding-right: 0.3rem }
+  .marks :is(thead, tfoot) .name { font-size: 0.62rem }
+  .marks tfoot tr td { height: 2.4rem; font-size: 0.62rem; writing-mode: vertical-rl }
+  .marks .cell { border-radius: 3px }
 }

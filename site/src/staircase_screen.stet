@@ -4,6 +4,7 @@ import ./findings
 import ./mark_cell { Legend }
 import ./pattern_list { PatternList, SurpriseList }
 import ./question_card { QuestionCard }
+import ./screens
 import ./staircase_grid { StaircaseGrid }
 import ./store
 
@@ -13,6 +14,14 @@ pub view StaircaseScreen() {
   // A new key can make the misunderstanding that was picked go away.
   live spotlight = findings.shared.first_where(pattern => @picked == pattern.name)?.name
 
+  if findings.stairs.child_scores.all(score => score.tried == 0) {
+    <p class="card empty">
+      <span>
+        "The grid sorts itself once there's something to score. "
+        <a href={screens.address_of(:answers)}>"Type the key and some answers"</a>
+      </span>
+    </p>
+  }
   <div class="with-side">
     <GridCard spotlight={@spotlight}/>
     <div class="stack">
@@ -36,7 +45,7 @@ view GridCard(spotlight: Text?) {
           "The answers are as you typed them."
         }
       </p>
-      <div class="segmented end" role="group" aria-label="Order">
+      <div class="segmented end no-print" role="group" aria-label="Order">
         <button aria-pressed={@is_sorted} on.click={@is_sorted = true}>"Sorted"</button>
         <button aria-pressed={not @is_sorted} on.click={@is_sorted = false}>"As typed"</button>
       </div>

@@ -77,3 +77,9 @@ test "Escape closes a question without losing what was being typed" {
   expect tab.count(css("dialog")) == 0
   expect tab.attribute("Open Q1", "data-tip") == "Q1 · Subtraction · 68 take 25"
 }
+
+test "with nothing to score, the page says where to start" {
+  tab = open_with(quiz_of("..", []))
+  tab.click("Type the key and some answers")
+  expect tab.is_focused(css(".entry"))
+}
