@@ -120,3 +120,18 @@ spec fn with_key(quiz: Quiz, question: Size, accepted: [Choice]) -> Quiz {
   corrected.set_key(question, accepted)
   corrected
 }
+
+// A child's score can't be helped or harmed by a question that they never reached, whatever its
+// key.
+pub proof fn unreached_questions_change_no_score(
+  questions: [Question],
+  others: [Question],
+  child: Child,
+) {
+  require child.answers.size == questions.size == others.size
+  require every at in 0..questions.size {
+    never_reached(child.answers, at) or identical(questions[at], others[at])
+  }
+
+  claim tally(marks_of(questions, child)) == tally(marks_of(others, child))
+}
