@@ -31,6 +31,10 @@ fn hear(event: KeyEvent) {
     return warn_of_stray(event.key)
   }
 
+  if stroke is :answer(_) and store.cursor.arrival is :stopped {
+    return toasts.show("That wasn't typed, since the line has ended. Pick where to go on.")
+  }
+
   store.press(stroke)
 }
 

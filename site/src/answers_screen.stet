@@ -31,7 +31,7 @@ view Position() {
   <hgroup class="position">
     <h2>{store.quiz.children.get(@cell.line - 1)?.name else "The key"}</h2>
     if store.cursor.arrival is :stopped {
-      <p role="status" class="success">"That's the end. Pick a cell to go on typing."</p>
+      <p role="status" class="success">"End of the line. Pick a cell or a child to go on."</p>
     } else {
       <p><b>"Question {@cell.column + 1}"</b> " {@wording}"</p>
     }

@@ -16,7 +16,7 @@ test "the key and the papers are typed without touching the mouse" {
   type_keys(tab, "abcA x2")
   expect position(tab) == "Ben, Question 2" and tab.is_visible("1 of 2 papers typed")
   tab.press("enter")
-  expect position(tab) == "Ben, That's the end. Pick a cell to go on typing."
+  expect position(tab) == "Ben, End of the line. Pick a cell or a child to go on."
   expect tab.texts(css(".entry td")) == ["A", "B", "C", "A", "–", "?", "B", "–", "–"]
   expect saved_quiz(tab) == quiz_of("ABC", ["Ada A-?", "Ben B--"])
   tab.click("Staircase")
@@ -71,4 +71,11 @@ test "after a reload, typing starts at the first empty paper" {
   type_keys(tab, "abcddd")
   tab.reload()
   expect position(tab) == "Ben, Question 1"
+}
+
+test "a letter after the last paper is refused, and the teacher is told" {
+  tab = open_empty()
+  type_keys(tab, "abcabcabcd")
+  expect tab.is_visible("That wasn't typed, since the line has ended. Pick where to go on.")
+  expect saved_quiz(tab) == quiz_of("ABC", ["Ada ABC", "Ben ABC"])
 }

@@ -50,3 +50,11 @@ test "a second tab sees a change, and its own Undo can't erase it" {
   first.click("Leave out")
   expect top_score(second) == "13/13" and second.is_disabled("Undo")
 }
+
+test "a double click answers one doubt, and not the one that takes its place" {
+  papers: List<Str> = ["A AAABB", "B AAABB", "C AAABB", "D BBBCC", "E BBBCC", "F BBBCC"]
+  tab = open_with(quiz_of("AAAAA", papers))
+  tab.resize(1360, 900)
+  tab.double_click(css("[aria-label='Doubt about Q4'] .primary"))
+  expect saved_quiz(tab) == quiz_of("AAABA", papers)
+}
