@@ -79,3 +79,11 @@ test "a letter after the last paper is refused, and the teacher is told" {
   expect tab.is_visible("That wasn't typed, since the line has ended. Pick where to go on.")
   expect saved_quiz(tab) == quiz_of("ABC", ["Ada ABC", "Ben ABC"])
 }
+
+test "a key that's held down types one answer" {
+  tab = open_empty()
+  tab.key_down("a")
+  for _ in 0..3 { tab.key_repeat("a") }
+  tab.key_up("a")
+  expect position(tab) == "The key, Question 2"
+}

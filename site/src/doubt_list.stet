@@ -37,25 +37,15 @@ view DoubtCard(doubt: Doubt) {
     </p>
     <div class="row">
       if doubt.rival is some(rival) {
-        <button
-          class="primary small"
-          on.click={if is_first(event) { correct_key(doubt.question, rival.choice) }}
-        >
+        <button class="primary small" on.click={correct_key(doubt.question, rival.choice)}>
           "Change key to {rival.choice.letter}"
         </button>
       }
-      <button class="small" on.click={if is_first(event) { keep_key(doubt.question) }}>
-        "Key is right"
-      </button>
-      <button class="small" on.click={if is_first(event) { leave_out(doubt.question) }}>
-        "Leave out"
-      </button>
+      <button class="small" on.click={keep_key(doubt.question)}>"Key is right"</button>
+      <button class="small" on.click={leave_out(doubt.question)}>"Leave out"</button>
     </div>
   </article>
 }
-
-// The next doubt moves up under the pointer, so a double click would answer that one too.
-fn is_first(click: PointerEvent) -> Bool { click.click_count <= 1 }
 
 fn correct_key(question: Size, choice: Choice) {
   store.change(quiz => quiz.set_key(question, [choice]))

@@ -38,3 +38,12 @@ test "a quiz isn't started without a sensible number of questions" {
   tab.click("Cancel")
   expect tab.texts(css("h1")) == ["Fractions, decimals and subtraction"]
 }
+
+test "a new quiz keeps the teacher's signature" {
+  var signed = quiz_of("A", [])
+  signed.signature = "Mr Lee"
+  tab = open_with(signed)
+  tab.click("New quiz")
+  tab.click("Start typing")
+  expect saved_quiz(tab).signature == "Mr Lee" and saved_quiz(tab).questions.size == 10
+}

@@ -54,3 +54,12 @@ test "with nothing typed, there's nothing to print" {
   tab = open_with(quiz_of("A", ["Ada ."]), "/?show=notes")
   expect tab.is_disabled("Print 0 notes") and tab.has_text(css(".empty"), "whole paper")
 }
+
+test "a title that names a classmate isn't printed above the note either" {
+  var quiz = quiz_of("A", ["Ada A", "Leo ."])
+  quiz.title = "Leo's quiz"
+  tab = open_with(quiz, "/?show=notes")
+  expect tab.screen().contains("Leo's quiz")
+  tab.set_printing(true)
+  expect tab.screen().contains("Ada got 1 out of 1.") and not tab.screen().contains("Leo")
+}
