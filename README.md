@@ -32,7 +32,7 @@ The brief leaves these open, and this is what the page does.
 | Correcting the key rescores everyone, and changes no typed answer | Setting a key, or typing in the key's line, leaves every paper as it was. On a question that counts, a child is then right just when their letter is in the new key, and their other marks don't change. | That the buttons set the key that they say, and that the screens follow. |
 | A misunderstanding is named only when it shows in more than one question | It's named for a child exactly when they chose a wrong answer that suggests it in two different scored questions. The class's list and the facts for a note name it only for such a child. | That the class's list leaves nobody out, and which cells are highlighted. |
 | Questions a child never reached aren't evidence | Such a question is neither right nor a miss, and nothing about it can change the child's score. Only a miss can be surprising, and only a chosen letter can show a misunderstanding. | That a question nobody reached, or a child who reached none, changes no step, doubt or group. |
-| A parent's note mentions no other child | Each of the teacher's phrases in a note has passed the check for every classmate's name. Apart from that check, the facts for a note don't depend on anyone else's paper. | How names are recognised, the sentences that are made from the facts, and that the teacher's warnings aren't printed. |
+| A parent's note mentions no other child | Each of the teacher's phrases in a note has passed the check for every classmate's name. Apart from that check, the facts for a note don't depend on anyone else's paper. | How names are recognised, that harmless phrases are kept, the sentences that are made from the facts, and that the teacher's warnings aren't printed. |
 
 These are proved too.
 

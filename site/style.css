@@ -18,7 +18,14 @@
 }
 
 .shell > header { padding-inline: calc(max(0rem, (100% - 82rem) / 2) + clamp(0.6rem, 2vw, 1.5rem)) }
-.desk { width: 100%; max-width: 82rem; margin-inline: auto; padding: 1.25rem clamp(0.6rem, 2vw, 1.5rem) 2.5rem }
+
+.desk {
+  width: 100%;
+  max-width: 82rem;
+  margin-inline: auto;
+  padding: 1.25rem clamp(0.6rem, 2vw, 1.5rem) 2.5rem;
+}
+
 .card { background: var(--card); min-width: 0 }
 
 /* Each mistake has a highlighter colour. */
@@ -51,7 +58,14 @@
 
 .finding { --gap: 0.6rem; outline: none }
 .finding > .muted { font-size: 0.8rem }
-.doubt { --gap: 0.5rem; padding: 0.75rem; border-radius: var(--radius); background: var(--warning-soft) }
+
+.doubt {
+  --gap: 0.5rem;
+  padding: 0.75rem;
+  border-radius: var(--radius);
+  background: var(--warning-soft);
+}
+
 .doubt h3 { font: 700 1em var(--font-sans) }
 .doubt h3 span { font-weight: 400 }
 .doubt .row { --gap: 0.35rem }

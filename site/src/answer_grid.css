@@ -6,7 +6,14 @@
   scroll-padding: calc(3 * var(--row)) 2.5rem calc(1.5 * var(--row)) calc(var(--name) + 2.5rem);
 }
 
-.entry { width: max-content; border-collapse: separate; border-spacing: 0; outline: none; user-select: none }
+.entry {
+  width: max-content;
+  border-collapse: separate;
+  border-spacing: 0;
+  outline: none;
+  user-select: none;
+}
+
 .entry thead { position: sticky; top: 0; z-index: 2; background: var(--card) }
 .entry tr { background: none }
 
@@ -43,12 +50,23 @@
 }
 
 .entry .name[scope="row"] { color: var(--foreground); font-size: 0.875rem }
-.entry .key td { border-bottom: 2px solid var(--input); background: var(--right); color: var(--right-ink) }
+
+.entry .key td {
+  border-bottom: 2px solid var(--input);
+  background: var(--right);
+  color: var(--right-ink);
+}
+
 .entry tbody .current :is(td, .name) { background: var(--selected) }
 .entry :is(th.current, .current .name) { color: var(--primary-text); font-weight: 700 }
 
 .entry td[aria-selected="true"] { outline: 2px dashed var(--input); outline-offset: -2px }
-.entry:focus tr td[aria-selected="true"] { outline: 3px solid var(--primary-text); outline-offset: -3px; background: var(--card) }
+
+.entry:focus tr td[aria-selected="true"] {
+  outline: 3px solid var(--primary-text);
+  outline-offset: -3px;
+  background: var(--card);
+}
 
 @media screen {
   .scroller { max-height: max(16rem, 100dvh - 13.5rem) }

@@ -1,4 +1,5 @@
 // Finds the questions that stronger pupils get wrong, which may mean that the key is faulty.
+import ./lists { positions }
 import ./marking { Mark, Sheet, Tally, tally }
 import ./quiz { Choice }
 
@@ -19,9 +20,7 @@ pub fn stronger_pupils(sheet: Sheet, question: Size) -> List<Int> {
   claim every child in result { 0 <= child < sheet.rows.size }
 
   scores = sheet.rows.map(row => tally(row[..question] + row[question + 1..]))
-  ranked = List
-    .filled_by(scores.size, child => child)
-    .filter(child => scores[child].tried >= least_other_answers)
+  ranked = positions(scores.size).filter(child => scores[child].tried >= least_other_answers)
   if ranked.size < least_class { return [] }
 
   places = max(least_stronger, ranked.size.ceil_div(3))

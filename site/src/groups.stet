@@ -1,4 +1,5 @@
 // Forms small groups of children who need the same thing taught again.
+import ./lists { positions }
 import ./marking { marks_of }
 import ./misunderstandings { misunderstandings_of, patterns }
 import ./quiz { Child, GroupSize, Question, Quiz }
@@ -23,8 +24,7 @@ pub fn evidence_for(quiz: Quiz, child: Size, need: Need) -> List<Int> {
       named.filter(found => found.name == name).flat_map(found => found.questions)
     :practice(skill) => {
       marks = marks_of(quiz.questions, paper)
-      List
-        .filled_by(marks.size, at => at)
+      positions(marks.size)
         .filter(at => quiz.questions[at].skill == skill and marks[at].is_miss())
         .filter(at => not named.any(found => found.questions.has(at)))
     }
@@ -60,8 +60,7 @@ fn groups_for(quiz: Quiz, need: Need) -> List<Group> {
     }
   }
 
-  members = List
-    .filled_by(quiz.children.size, child => child)
+  members = positions(quiz.children.size)
     .filter(child => needs_of(quiz.questions, quiz.children[child]).has(need))
   split_evenly(members, quiz.group_size).map(children => Group { need, children })
 }

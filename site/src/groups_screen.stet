@@ -2,6 +2,7 @@ import icons { Icon }
 import ./doubt_list { DoubtWarning }
 import ./findings
 import ./groups { Group, evidence_for }
+import ./lists { positions }
 import ./markbook { Markbook }
 import ./quiz { GroupSize }
 import ./store
@@ -41,8 +42,7 @@ pub view GroupsScreen() {
 
 view GroupCard(number: Int, group: Group) {
   live ink = if group.need is :misunderstanding(name) { findings.ink_of(name) } else { 0 }
-  live questions = List
-    .filled_by(store.quiz.questions.size, at => at)
+  live questions = positions(store.quiz.questions.size)
     .filter(at => group.children.any(child => evidence_for(store.quiz, child, group.need).has(at)))
 
   <article class="card group ink-{@ink}" aria-label="Group {number}">
@@ -69,8 +69,7 @@ view GroupCard(number: Int, group: Group) {
 }
 
 view Member(child: Int, group: Group) {
-  live elsewhere = List
-    .filled_by(@formed.size, at => at)
+  live elsewhere = positions(@formed.size)
     .filter(at => @formed[at] != group and @formed[at].children.has(child))
     .map(at => "{at + 1}")
 
@@ -84,8 +83,7 @@ view Member(child: Int, group: Group) {
 }
 
 view Ungrouped() {
-  live outside = List
-    .filled_by(store.quiz.children.size, child => child)
+  live outside = positions(store.quiz.children.size)
     .filter(child => not @formed.any(group => group.children.has(child)))
 
   fn names(has_marks: Bool) -> List<Text> {

@@ -1,6 +1,7 @@
 // The names of skills and mistakes. Questions share one by spelling it the same way, so a name that
 // differs from a known one only in its capitals or spaces is taken to be that one.
 import unicode
+import ./lists { positions }
 import ./misunderstandings { mistake_names }
 import ./quiz { Choice, Quiz }
 import ./skills { skill_names }
@@ -53,7 +54,7 @@ pub fn set_tip(edit quiz: Quiz, mistake: Str, typed: Str) {
 
 // The scored questions in which some wrong choice suggests the mistake.
 pub fn questions_testing(quiz: Quiz, mistake: Str) -> List<Int> {
-  List.filled_by(quiz.questions.size, at => at).filter(at => {
+  positions(quiz.questions.size).filter(at => {
     question = quiz.questions[at]
     question.is_scored()
       and question.mistakes.any(

@@ -1,7 +1,11 @@
 .mark { transition: opacity 200ms }
 .right { background: var(--right); color: var(--right-ink) }
 .miss { background: var(--ink, var(--miss)); color: var(--foreground); font-weight: 700 }
-.unreached { background: repeating-linear-gradient(135deg, transparent 0 4px, var(--hatch) 4px 5.5px) }
+
+.unreached {
+  background: repeating-linear-gradient(135deg, transparent 0 4px, var(--hatch) 4px 5.5px);
+}
+
 .idle { color: var(--muted-foreground) }
 .dimmed { opacity: 0.25 }
 
@@ -26,4 +30,12 @@
 }
 
 .legend li { display: flex; align-items: center; gap: 0.35rem; margin: 0 }
-.legend i { display: grid; place-items: center; width: 1.8rem; height: 1.5rem; border-radius: 4px; font-style: normal }
+
+.legend i {
+  display: grid;
+  place-items: center;
+  width: 1.8rem;
+  height: 1.5rem;
+  border-radius: 4px;
+  font-style: normal;
+}

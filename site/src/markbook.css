@@ -1,4 +1,9 @@
-.skill-bar { display: inline-flex; gap: 0.5rem; align-items: center; font-variant-numeric: tabular-nums }
+.skill-bar {
+  display: inline-flex;
+  gap: 0.5rem;
+  align-items: center;
+  font-variant-numeric: tabular-nums;
+}
 
 .skill-bar::before {
   content: "";

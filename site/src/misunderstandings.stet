@@ -1,5 +1,6 @@
 // Names the misunderstandings behind a child's wrong answers. One wrong answer may be a slip, so a
 // mistake is only named once it shows in a second question.
+import ./lists { positions }
 import ./marking { Mark, marks_of }
 import ./quiz { Answer, Child, Question, Quiz }
 
@@ -46,8 +47,7 @@ pub fn misunderstandings_of(questions: [Question], child: Child) -> List<Misunde
   var named = List<Misunderstanding>()
   for at, suggestion in suggested {
     name = suggestion else continue
-    places =
-      List.filled_by(suggested.size, place => place).filter(place => suggested[place] == name)
+    places = positions(suggested.size).filter(place => suggested[place] == name)
     if places.size > 1 and places[0] == at {
       named.push(Misunderstanding { name, questions: places })
     }

@@ -7,7 +7,12 @@
 .note p:first-child { padding-right: 2rem; font-size: 1.2em; font-weight: 700 }
 
 @media screen {
-  .notes { display: grid; gap: 1rem; grid-template-columns: repeat(auto-fill, minmax(min(100%, 23rem), 1fr)) }
+  .notes {
+    display: grid;
+    gap: 1rem;
+    grid-template-columns: repeat(auto-fill, minmax(min(100%, 23rem), 1fr));
+  }
+
   .sheet { position: relative; display: grid; grid-template-rows: 1fr auto; border-radius: 4px }
   .copy { position: absolute; top: 0.7rem; right: 0.7rem }
   .sheet .stack { --gap: 0.5rem }

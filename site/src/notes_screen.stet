@@ -2,13 +2,14 @@ import icons { Icon }
 import unicode
 import widgets/toasts
 import ./doubt_list { DoubtWarning }
+import ./lists { positions }
 import ./note { note_for }
 import ./report { held_back }
 import ./store
 import ./words { listed }
 
 live notes = List.filled_by(store.quiz.children.size, child => note_for(store.quiz, child))
-live everyone = List.filled_by(@notes.size, child => child)
+live everyone = positions(@notes.size)
 
 fn set_signature(typed: Str) { store.change(quiz => quiz.signature = unicode.trim(typed)) }
 

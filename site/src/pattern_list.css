@@ -26,5 +26,12 @@
 }
 
 .surprises { display: flex; flex-wrap: wrap; gap: 0.35rem; margin: 0; padding: 0; list-style: none }
-.surprises li { margin: 0; padding: 0.1rem 0.6rem; border: 1px solid var(--border); border-radius: 1rem }
+
+.surprises li {
+  margin: 0;
+  padding: 0.1rem 0.6rem;
+  border: 1px solid var(--border);
+  border-radius: 1rem;
+}
+
 .surprises b { color: var(--red-pen) }

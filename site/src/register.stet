@@ -7,6 +7,7 @@ import widgets/combobox
 import widgets/menus
 import widgets/toasts
 import ./answer_grid { finder_id, grid_id }
+import ./lists { positions }
 import ./store
 
 type Offer = child(Size) | add(Text)
@@ -15,8 +16,7 @@ type Offer = child(Size) | add(Text)
 fn offers_for(typed: Str) -> List<Offer> {
   wanted = text_search.fold(typed)
   names = store.quiz.children.map(child => text_search.fold(child.name))
-  found = List
-    .filled_by(names.size, at => at)
+  found = positions(names.size)
     .filter(at => names[at].contains(wanted))
     .sorted_by(at => (names[at] != wanted, not names[at].starts_with(wanted)))
     .map(at => Offer.child(at))

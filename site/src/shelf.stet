@@ -77,7 +77,7 @@ view ShelfRow(filed: Filed, on.open) {
       <button class="link" on.click={open()}>{@title}</button>
       <small>"{@children}, {@questions}"</small>
     </div>
-    if filed.id == store.opened.id { <span class="badge primary">"Open"</span> }
+    if filed.id == store.opened.id { <span class="badge primary">"Showing"</span> }
     <button class="ghost icon" aria-label="Delete {@title}" on.click={delete(filed)}>
       <Icon name={icons.trash_2}/>
     </button>

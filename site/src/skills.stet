@@ -1,4 +1,5 @@
 // How one child did at each skill that the questions are tagged with.
+import ./lists { positions }
 import ./marking { Tally, marks_of, tally }
 import ./misunderstandings { misunderstandings_of }
 import ./quiz { Child, Question }
@@ -21,7 +22,7 @@ pub fn skill_scores(questions: [Question], child: Child) -> List<SkillScore> {
   marks = marks_of(questions, child)
   explained = misunderstandings_of(questions, child).flat_map(found => found.questions)
   skill_names(questions).map(skill => {
-    tagged = List.filled_by(questions.size, at => at).filter(at => questions[at].skill == skill)
+    tagged = positions(questions.size).filter(at => questions[at].skill == skill)
     SkillScore {
       skill,
       score: tally(tagged.map(at => marks[at])),

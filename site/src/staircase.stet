@@ -1,5 +1,6 @@
 // Sorts children and questions so that right answers gather at the top left, and finds the misses
 // that break that pattern.
+import ./lists { positions }
 import ./marking { Mark, Sheet, Tally, tally }
 
 // It takes this many lower scorers to make a miss surprising.
@@ -14,9 +15,7 @@ pub fn best_first(tallies: [Tally]) -> List<Int> {
     tallies[result[i - 1]].standing() >= tallies[result[i]].standing()
   }
 
-  List
-    .filled_by(tallies.size, at => at)
-    .sorted_by(at => (-tallies[at].standing(), -tallies[at].tried))
+  positions(tallies.size).sorted_by(at => (-tallies[at].standing(), -tallies[at].tried))
 }
 
 // `children` and `questions` are positions in the quiz, in the order that they're drawn. The
@@ -76,9 +75,8 @@ fn surprises_for(sheet: Sheet, scores: [Tally], child: Size) -> List<Surprise> {
       and sheet.rows[child][found.question].is_miss()
   }
 
-  lower_scorers = List
-    .filled_by(scores.size, other => other)
-    .filter(other => scores[other].standing() < scores[child].standing())
+  lower_scorers =
+    positions(scores.size).filter(other => scores[other].standing() < scores[child].standing())
 
   var misses = List<Surprise>()
   for question, mark in sheet.rows[child] {

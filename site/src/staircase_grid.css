@@ -42,10 +42,25 @@
 
 .marks .score { width: var(--score); color: var(--muted-foreground) }
 .marks tfoot td { letter-spacing: -0.04em }
-.marks :is(thead, tfoot) :is(.name, td) { color: var(--muted-foreground); font-size: 0.75rem; font-weight: 400 }
+
+.marks :is(thead, tfoot) :is(.name, td) {
+  color: var(--muted-foreground);
+  font-size: 0.75rem;
+  font-weight: 400;
+}
+
 .marks .question { color: var(--foreground); font-weight: 700 }
 
-.question button { display: block; width: 100%; height: var(--row); border-radius: 5px; font: inherit; text-align: center; outline-offset: -2px }
+.question button {
+  display: block;
+  width: 100%;
+  height: var(--row);
+  border-radius: 5px;
+  font: inherit;
+  text-align: center;
+  outline-offset: -2px;
+}
+
 .question button:hover { background: var(--accent) }
 .marks .doubtful { border-radius: 5px; background: var(--warning-soft); color: var(--warning) }
 .marks .cell { border: 1px solid var(--card); border-radius: 5px; cursor: default }

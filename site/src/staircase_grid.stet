@@ -1,5 +1,6 @@
 // The grid of marked answers, which slides into its new order whenever that changes.
 import ./findings
+import ./lists { positions }
 import ./mark_cell { MarkCell }
 import ./store
 import ./words { fraction, key_letters, percent, question_label }
@@ -9,8 +10,8 @@ const slide_time = 1100ms
 data Order { children: List<Int>, questions: List<Int> }
 
 live register_order = Order {
-  children: List.filled_by(store.quiz.children.size, at => at),
-  questions: List.filled_by(store.quiz.questions.size, at => at),
+  children: positions(store.quiz.children.size),
+  questions: positions(store.quiz.questions.size),
 }
 
 pub view StaircaseGrid(is_sorted: Bool, spotlight: Text?, on.open: Size) {
