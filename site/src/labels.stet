@@ -11,14 +11,28 @@ fn spelling_among(known: [Text], typed: Str) -> Text {
   known.first_where(name => unicode.equals_no_case(name, tidy)) else tidy
 }
 
+// Labelling a question never changes how anyone is marked.
+spec fn keeps_answers_and_key(was: Quiz, now: Quiz) -> Bool {
+  now.children == was.children
+    and now.questions.size == was.questions.size
+    and every at, question in was.questions {
+      now.questions[at].accepted == question.accepted
+        and now.questions[at].is_left_out == question.is_left_out
+    }
+}
+
 // The old name is dropped first, so that its only use can have its capitals corrected.
 pub fn set_skill(edit quiz: Quiz, question: Size, typed: Str) {
+  claim keeps_answers_and_key(old quiz, quiz)
+
   quiz.change_question(question, it => it.skill = "")
   skill = spelling_among(skill_names(quiz.questions), typed)
   quiz.change_question(question, it => it.skill = skill)
 }
 
 pub fn set_mistake(edit quiz: Quiz, question: Size, choice: Choice, typed: Str) {
+  claim keeps_answers_and_key(old quiz, quiz)
+
   name = spelling_among(mistake_names(quiz.questions), typed)
   quiz.change_question(question, it => {
     if name.is_empty() {
@@ -31,6 +45,8 @@ pub fn set_mistake(edit quiz: Quiz, question: Size, choice: Choice, typed: Str) 
 
 // Renames a mistake in every question. Giving it another mistake's name merges the two.
 pub fn rename_mistake(edit quiz: Quiz, before: Str, typed: Str) {
+  claim keeps_answers_and_key(old quiz, quiz)
+
   after = spelling_among(mistake_names(quiz.questions).filter(name => name != before), typed)
   if after.is_empty() or after == before { return }
 

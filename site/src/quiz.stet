@@ -101,6 +101,13 @@ pub fn Quiz.set_key(edit self, question: Size, accepted: [Choice]) {
     other == question or identical(@questions[other], (old @questions)[other])
   }
 
+  spec was = (old @questions)[question]
+  claim identical(@questions[question], Question {
+    ..was,
+    accepted,
+    is_key_checked: was.is_key_checked and was.accepted == accepted,
+  })
+
   if @questions[question].accepted == accepted { return }
   @questions[question].accepted = accepted
   @questions[question].is_key_checked = false
@@ -109,7 +116,22 @@ pub fn Quiz.set_key(edit self, question: Size, accepted: [Choice]) {
 // Accepts a choice beside those that are already right, or stops accepting it.
 pub fn Quiz.toggle_key(edit self, question: Size, choice: Choice) {
   require question < @questions.size
-  claim identical(@children, old @children)
+  claim identical(@children, old @children) and @questions.size == old @questions.size
+  spec was = (old @questions)[question]
+  claim @questions[question].accepted.has(choice) == not was.accepted.has(choice)
+  claim every other: Choice {
+    other == choice or @questions[question].accepted.has(other) == was.accepted.has(other)
+  }
+
+  claim identical(@questions[question], Question {
+    ..was,
+    accepted: @questions[question].accepted,
+    is_key_checked: false,
+  })
+
+  claim every other in 0..@questions.size {
+    other == question or identical(@questions[other], (old @questions)[other])
+  }
 
   accepted = @questions[question].accepted
   @set_key(question, Choice.all.filter(other => accepted.has(other) != (other == choice)))
@@ -122,42 +144,77 @@ pub fn Quiz.change_question(edit self, question: Size, change: pure fn(edit Ques
   change(edit @questions[question])
 }
 
+// Children and questions are known by their positions. So each change to either list says where
+// everything else ends up, or an answer could slide under the wrong name or question.
 pub fn Quiz.add_question(edit self) {
+  claim identical(@questions, old @questions + [Question {}])
+  claim @children.size == old @children.size
+  claim every row, was in old @children {
+    @children[row] == Child { ..was, answers: was.answers + [:untyped] }
+  }
+
   @questions.push(Question {})
   for edit child in @children { child.answers.push(:untyped) }
 }
 
 pub fn Quiz.remove_question(edit self, question: Size) {
   require question < @questions.size
+  claim identical(@questions, (old @questions).without(question))
+  claim @children.size == old @children.size
+  claim every row, was in old @children {
+    @children[row] == Child { ..was, answers: was.answers.without(question) }
+  }
 
   @questions.remove(question)
   for edit child in @children { child.answers.remove(question) }
 }
 
 pub fn Quiz.add_child(edit self, name: Str) {
+  claim identical(@questions, old @questions)
+  claim @children.size == old @children.size + 1
+  claim every row, was in old @children { @children[row] == was }
+  claim @children.last() is some(added) and added.name == name and added.is_untouched()
+
   @children.push(Child { name, answers: List.filled(@questions.size, :untyped) })
 }
 
 pub fn Quiz.remove_child(edit self, child: Size) {
   require child < @children.size
+  claim identical(@questions, old @questions)
+  claim @children == (old @children).without(child)
 
   @children.remove(child)
 }
 
 pub fn Quiz.rename_child(edit self, child: Size, name: Str) {
   require child < @children.size
+  claim @differs_only_in_child(old self, child)
+  claim @children[child] == Child { ..(old @children)[child], name }
 
   @children[child].name = name
 }
 
 pub fn Quiz.clear_paper(edit self, child: Size) {
   require child < @children.size
+  claim @differs_only_in_child(old self, child)
+  claim @children[child].is_untouched()
+  claim @children[child] == Child { ..(old @children)[child], answers: @children[child].answers }
 
   @children[child].answers.fill(:untyped)
 }
 
 pub fn Quiz.set_comment(edit self, child: Size, comment: Str) {
   require child < @children.size
+  claim @differs_only_in_child(old self, child)
+  claim @children[child] == Child { ..(old @children)[child], comment }
 
   @children[child].comment = comment
+}
+
+spec fn Quiz.differs_only_in_child(self, was: Quiz, child: Int) -> Bool {
+  identical(@questions, was.questions)
+    and @children.size == was.children.size
+    and every other in 0..@children.size {
+      other == child or @children[other] == was.children[other]
+    }
 }
