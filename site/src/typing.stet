@@ -35,6 +35,49 @@ fn empty_line_below(quiz: Quiz, line: Size) -> Size? {
   none
 }
 
+// The cell holds this answer. In the key's line, anything but a letter leaves the question no key.
+spec fn holds(quiz: Quiz, cell: Cell, answer: Answer) -> Bool {
+  require is_in(cell, quiz)
+
+  if cell.line > 0 {
+    return quiz.children[cell.line - 1].answers[cell.column] == answer
+  }
+
+  accepted = quiz.questions[cell.column].accepted
+  if answer is :chose(choice) { accepted == [choice] } else { accepted.is_empty() }
+}
+
+// The same children are in the same lines, under as many questions.
+spec fn keeps_register(was: Quiz, now: Quiz) -> Bool {
+  now.questions.size == was.questions.size
+    and now.children.size == was.children.size
+    and every row, child in was.children {
+      now.children[row].name == child.name and now.children[row].comment == child.comment
+    }
+}
+
+spec fn changes_only(was: Quiz, now: Quiz, cell: Cell) -> Bool {
+  keeps_register(was, now) and every column, question in was.questions {
+    (cell == Cell { line: 0, column } or identical(now.questions[column], question))
+      and every row, child in was.children {
+        (row + 1 == cell.line and column == cell.column)
+          or now.children[row].answers[column] == child.answers[column]
+      }
+  }
+}
+
+// The cursor is at the start of the nearest empty paper below, or has stopped because there's none.
+spec fn goes_to_next_paper(quiz: Quiz, from: Cell, cursor: Cursor) -> Bool {
+  if cursor.arrival is :stopped {
+    return cursor.cell == from
+      and every row, child in quiz.children { row < from.line or not child.is_untouched() }
+  }
+
+  cursor.cell.line > from.line and cursor.cell.column == 0 and every row, child in quiz.children {
+    if from.line < row + 1 < cursor.cell.line { not child.is_untouched() }
+  }
+}
+
 // Changes the quiz as the stroke says, and returns where the cursor goes.
 pub fn press(edit quiz: Quiz, cursor: Cursor, stroke: Stroke) -> Cursor {
   require is_in(cursor.cell, quiz)
@@ -47,6 +90,54 @@ pub fn press(edit quiz: Quiz, cursor: Cursor, stroke: Stroke) -> Cursor {
 
   // Typing in the key's line changes no answer.
   claim if cursor.cell.line == 0 { identical(quiz.children, old quiz.children) }
+
+  // A letter lands in the cursor's cell and nowhere else, unless the cursor has stopped.
+  claim if stroke is :answer(answer) {
+    if cursor.arrival is :stopped {
+      identical(quiz, old quiz) and result == cursor
+    } else {
+      holds(quiz, cursor.cell, answer) and changes_only(old quiz, quiz, cursor.cell)
+    }
+  }
+
+  // Then the cursor goes to the next question, so that the next letter is in step with the paper.
+  claim if stroke is :answer(_) and cursor.arrival is not :stopped {
+    if cursor.cell.column + 1 < quiz.questions.size {
+      result.cell == Cell { ..cursor.cell, column: cursor.cell.column + 1 }
+        and result.arrival == :advanced(cursor.cell)
+    } else {
+      goes_to_next_paper(quiz, cursor.cell, result)
+    }
+  }
+
+  // Enter makes blanks of the empty cells from the cursor on, in a paper that has been started.
+  claim if stroke is :end_paper {
+    identical(quiz.questions, old quiz.questions)
+      and keeps_register(old quiz, quiz)
+      and every row, child in old quiz.children {
+        every column, answer in child.answers {
+          is_in_rest = row + 1 == cursor.cell.line and column >= cursor.cell.column
+          quiz.children[row].answers[column]
+            == if is_in_rest and answer is :untyped and not child.is_untouched() {
+              :blank
+            } else {
+              answer
+            }
+        }
+      }
+  }
+
+  // Backspace and Delete empty one cell, and leave the cursor on it.
+  claim if stroke is :backspace | :delete {
+    holds(quiz, result.cell, :untyped) and changes_only(old quiz, quiz, result.cell)
+  }
+
+  claim if stroke is :delete { result.cell == cursor.cell }
+  claim if stroke is :backspace and cursor.arrival is :advanced(from) and is_in(from, old quiz) {
+    result.cell == from
+  }
+
+  claim if stroke is :move(_) { identical(quiz, old quiz) }
 
   match stroke {
     :answer(answer) => type_answer(edit quiz, cursor, answer)
@@ -77,6 +168,11 @@ fn end_paper(edit quiz: Quiz, cursor: Cursor) -> Cursor {
     child = cell.line - 1
     if quiz.children[child].is_untouched() { return cursor }
     for question in cell.column..quiz.questions.size {
+      invariant every column, answer in (old quiz).children[child].answers {
+        quiz.children[child].answers[column]
+          == if cell.column <= column < question and answer is :untyped { :blank } else { answer }
+      }
+
       if quiz.children[child].answers[question] is :untyped {
         quiz.set_answer(child, question, :blank)
       }

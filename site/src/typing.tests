@@ -58,3 +58,11 @@ test "the cursor passes over papers that are already typed" {
   start = quiz_of("AB", ["Ada ..", "Ben AB", "Cy .."])
   expect typed(start, "ccdd").0 == quiz_of("AB", ["Ada CC", "Ben AB", "Cy DD"])
 }
+
+test "each key stands for the answer that the help says" {
+  keys = "abcdeABCDE12345 -0xX?"
+  expect typed(quiz_of("A".repeat(21), ["Ada {".".repeat(21)}"]), keys).0.children
+    == quiz_of("A".repeat(21), ["Ada ABCDEABCDEABCDE---???"]).children
+  expect stroke_for("Enter") == :end_paper and stroke_for("Backspace") == :backspace
+  expect stroke_for("Delete") == :delete and stroke_for("f") is none and stroke_for("6") is none
+}
