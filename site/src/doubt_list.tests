@@ -58,3 +58,15 @@ test "a double click answers one doubt, and not the one that takes its place" {
   tab.double_click(css("[aria-label='Doubt about Q4'] .primary"))
   expect saved_quiz(tab) == quiz_of("AAABA", papers)
 }
+
+test "a key that's kept puts away only its own doubt, and only until it changes" {
+  papers: List<Str> = ["A AAABB", "B AAABB", "C AAABB", "D BBBCC", "E BBBCC", "F BBBCC"]
+  tab = open_with(quiz_of("AAAAA", papers))
+  expect tab.texts(css(".doubt h3")) == ["Q4", "Q5"]
+  tab.click(css("[aria-label='Doubt about Q5'] button", text: "Key is right"))
+  expect tab.texts(css(".doubt h3")) == ["Q4"]
+  tab.click("Open Q5")
+  tab.click("Q5 D is right")
+  tab.click("Done")
+  expect tab.texts(css(".doubt h3")) == ["Q4", "Q5"]
+}

@@ -1,5 +1,5 @@
 // What the page has noticed in the open quiz. Nothing here is stored.
-import ./doubts { doubts }
+import ./doubts { unanswered_doubts }
 import ./misunderstandings { misunderstandings_of, mistake_names, patterns }
 import ./staircase { Staircase, surprises }
 import ./store
@@ -9,10 +9,7 @@ const ink_count = 6
 pub live stairs = Staircase(store.sheet)
 pub live surprising = surprises(store.sheet)
 pub live shared = patterns(store.quiz)
-
-// The doubts that the teacher hasn't yet answered.
-pub live open_doubts =
-  doubts(store.sheet).filter(doubt => not store.quiz.questions[doubt.question].is_key_checked)
+pub live open_doubts = unanswered_doubts(store.quiz.questions, store.sheet)
 
 live named = store.quiz.children.map(child => misunderstandings_of(store.quiz.questions, child))
 live mistakes = mistake_names(store.quiz.questions)

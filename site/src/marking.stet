@@ -113,7 +113,7 @@ pub proof fn a_new_key_rescores_everyone(before: Quiz, question: Size, accepted:
   }
 }
 
-spec fn with_key(quiz: Quiz, question: Size, accepted: [Choice]) -> Quiz {
+pub spec fn with_key(quiz: Quiz, question: Size, accepted: [Choice]) -> Quiz {
   require question < quiz.questions.size
 
   var corrected = quiz
