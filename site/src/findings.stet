@@ -1,6 +1,6 @@
 // What the page has noticed in the open quiz. Nothing here is stored.
 import ./doubts { unanswered_doubts }
-import ./misunderstandings { misunderstandings_of, mistake_names, patterns }
+import ./misunderstandings { mistake_names, names_by_question, patterns }
 import ./staircase { Staircase, surprises }
 import ./store
 
@@ -11,13 +11,10 @@ pub live surprising = surprises(store.sheet)
 pub live shared = patterns(store.quiz)
 pub live open_doubts = unanswered_doubts(store.quiz.questions, store.sheet)
 
-live named = store.quiz.children.map(child => misunderstandings_of(store.quiz.questions, child))
+live named = store.quiz.children.map(child => names_by_question(store.quiz.questions, child))
 live mistakes = mistake_names(store.quiz.questions)
 
-// The misunderstanding behind a wrong answer, if the child showed it in another question too.
-pub fn misunderstanding_at(child: Int, question: Int) -> Text? {
-  @named[child].first_where(found => found.questions.has(question))?.name
-}
+pub fn misunderstanding_at(child: Int, question: Int) -> Text? { @named[child][question] }
 
 pub fn is_surprising(child: Int, question: Int) -> Bool {
   @surprising.any(found => found.child == child and found.question == question)
