@@ -17,8 +17,8 @@ pub data Rival { choice: Choice, count: Size }
 spec fn is_in_top_third(scores: [Tally], child: Int) -> Bool {
   require 0 <= child < scores.size
 
-  ranked = scores.filter(score => score.tried >= 3)
-  ahead = ranked.count(score => score.standing() > scores[child].standing())
+  ranked = scores.filter(score => score.tried >= 3).map(score => score.millionths())
+  ahead = ranked.count(share => share > scores[child].millionths())
   ranked.size >= 6 and scores[child].tried >= 3 and (ahead < 3 or 3 * ahead < ranked.size)
 }
 
@@ -64,13 +64,15 @@ fn top_third(scores: [Tally]) -> List<Int> {
   claim is_ascending(result)
   claim every child in 0..scores.size { result.has(child) == is_in_top_third(scores, child) }
 
-  ranked = scores.filter(score => score.tried >= least_other_answers)
+  ranked = scores.filter(score => score.tried >= least_other_answers).map(score => score.standing())
+  prove ranked == scores.filter(score => score.tried >= 3).map(score => score.millionths())
   if ranked.size < least_class { return [] }
 
   places = max(least_stronger, ranked.size.ceil_div(3))
+  standings = scores.map(score => score.standing())
   positions(scores.size).filter(child => {
     scores[child].tried >= least_other_answers
-      and ranked.count(score => score.standing() > scores[child].standing()) < places
+      and ranked.count(other => other > standings[child]) < places
   })
 }
 

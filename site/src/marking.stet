@@ -31,6 +31,9 @@ pub fn mark(question: Question, answers: [Answer], at: Size) -> Mark {
   }
 
   claim if result is :right | :wrong(_) { answers[at] is :chose(_) }
+  claim (result is :unscored) == not counts
+  claim (result is :untyped) == (counts and answers[at] is :untyped)
+  claim (result is :unreached) == (counts and answers[at] is :blank and never_reached(answers, at))
 
   if not question.is_scored() { return :unscored }
   match answers[at] {
@@ -63,11 +66,26 @@ pub fn Tally.missed(self) -> Size { @tried - @right }
 // The share that's right, in millionths, for putting tallies in order. With no evidence it's -1,
 // which comes after everything else.
 pub fn Tally.standing(self) -> Int {
+  claim result == @millionths()
+
   if @tried == 0 { -1 } else { @right * 1_000_000 / @tried }
+}
+
+// The same for claims, where it can't overflow.
+pub spec fn Tally.millionths(self) -> Int {
+  claim (result < 0) == (@tried == 0)
+  claim if @tried > 0 {
+    result * @tried <= @right * 1_000_000 < (result + 1) * @tried
+  }
+
+  if @tried > 0 { 1_000_000 * @right / @tried } else { -1 }
 }
 
 // The share that's right, to the nearest part in `whole`.
 pub fn Tally.out_of(self, whole: Size) -> Int? {
+  claim (result is none) == (@tried == 0)
+  claim if result is some(parts) { -@tried < 2 * (parts * @tried - @right * whole) <= @tried }
+
   if @tried == 0 { none } else { (2 * @right * whole + @tried) / (2 * @tried) }
 }
 
