@@ -19,6 +19,28 @@ pub spec fn never_reached(answers: [Answer], at: Int) -> Bool {
   every later in at..answers.size { answers[later] is :blank | :untyped }
 }
 
+// These two say what's evidence for and against a child, straight from what was typed.
+pub spec fn got_right(question: Question, answer: Answer) -> Bool {
+  not question.is_left_out and answer is :chose(choice) and question.accepted.has(choice)
+}
+
+pub spec fn missed(question: Question, answers: [Answer], at: Int) -> Bool {
+  require 0 <= at < answers.size
+
+  not question.is_left_out
+    and question.accepted.size > 0
+    and answers[at] != :untyped
+    and not never_reached(answers, at)
+    and not got_right(question, answers[at])
+}
+
+// Two versions of a quiz's questions that differ, if at all, only where this child never reached.
+pub spec fn agree_where_reached(questions: [Question], others: [Question], child: Child) -> Bool {
+  child.answers.size == questions.size == others.size and every at in 0..questions.size {
+    never_reached(child.answers, at) or identical(questions[at], others[at])
+  }
+}
+
 pub fn mark(question: Question, answers: [Answer], at: Size) -> Mark {
   require at < answers.size
   spec counts = not question.is_left_out and question.accepted.size > 0
@@ -31,6 +53,8 @@ pub fn mark(question: Question, answers: [Answer], at: Size) -> Mark {
   }
 
   claim if result is :right | :wrong(_) { answers[at] is :chose(_) }
+  claim (result is :right) == got_right(question, answers[at])
+  claim result.is_miss() == missed(question, answers, at)
   claim (result is :unscored) == not counts
   claim (result is :untyped) == (counts and answers[at] is :untyped)
   claim (result is :unreached) == (counts and answers[at] is :blank and never_reached(answers, at))
@@ -146,10 +170,6 @@ pub proof fn unreached_questions_change_no_score(
   others: [Question],
   child: Child,
 ) {
-  require child.answers.size == questions.size == others.size
-  require every at in 0..questions.size {
-    never_reached(child.answers, at) or identical(questions[at], others[at])
-  }
-
+  require agree_where_reached(questions, others, child)
   claim tally(marks_of(questions, child)) == tally(marks_of(others, child))
 }
