@@ -1,28 +1,66 @@
 // Forms small groups of children who need the same thing taught again.
 import ./lists { positions }
-import ./marking { marks_of }
-import ./misunderstandings { misunderstandings_of, patterns }
+import ./marking { agree_where_reached, marks_of, missed }
+import ./misunderstandings {
+  is_named_at, misunderstandings_of, patterns, questions_naming, shows_twice,
+}
 import ./quiz { Child, GroupSize, Question, Quiz }
-import ./skills { skill_names, skill_scores }
+import ./skills { calls_for_practice, is_explained, skill_names, skill_scores }
 
 pub type Need = misunderstanding(Text) | practice(skill: Text)
 
+spec fn has_need(questions: [Question], child: Child, need: Need) -> Bool {
+  require child.answers.size == questions.size
+
+  match need {
+    :misunderstanding(name) => shows_twice(questions, child, name)
+    :practice(skill) => calls_for_practice(questions, child, skill)
+  }
+}
+
 pub fn needs_of(questions: [Question], child: Child) -> List<Need> {
   require child.answers.size == questions.size
+  claim every need: Need { result.has(need) == has_need(questions, child, need) }
 
   weak_skills = skill_scores(questions, child).filter(score => score.needs_practice())
   misunderstandings_of(questions, child).map(found => Need.misunderstanding(found.name))
     + weak_skills.map(score => Need.practice(score.skill))
 }
 
+// No child is put in a group, or kept out of one, by a question that they never reached.
+pub proof fn unreached_questions_change_no_need(
+  questions: [Question],
+  others: [Question],
+  child: Child,
+  need: Need,
+) {
+  require agree_where_reached(questions, others, child)
+  claim has_need(questions, child, need) == has_need(others, child, need)
+
+  if need is :practice(skill) {
+    skills.unreached_questions_change_no_skill(questions, others, child, skill)
+  }
+}
+
 // The questions in which a child showed a need.
 pub fn evidence_for(quiz: Quiz, child: Size, need: Need) -> List<Int> {
+  require child < quiz.children.size
+  spec pupil = quiz.children[child]
+  claim every at in result { missed(quiz.questions[at], pupil.answers, at) }
+  claim every at, question in quiz.questions {
+    result.has(at) == match need {
+      :misunderstanding(name) => is_named_at(quiz.questions, pupil, at, name)
+      :practice(skill) => question.skill == skill
+        and missed(question, pupil.answers, at)
+        and not is_explained(quiz.questions, pupil, at)
+    }
+  }
+
   paper = quiz.children[child]
-  named = misunderstandings_of(quiz.questions, paper)
   match need {
-    :misunderstanding(name) =>
-      named.filter(found => found.name == name).flat_map(found => found.questions)
+    :misunderstanding(name) => questions_naming(quiz.questions, paper, name)
     :practice(skill) => {
+      named = misunderstandings_of(quiz.questions, paper)
       marks = marks_of(quiz.questions, paper)
       positions(marks.size)
         .filter(at => quiz.questions[at].skill == skill and marks[at].is_miss())
@@ -34,6 +72,16 @@ pub fn evidence_for(quiz: Quiz, child: Size, need: Need) -> List<Int> {
 // `children` are positions in the register.
 pub data Group { need: Need, children: List<Int> }
 
+// Everyone in the groups for one need, in order.
+spec fn placed_for(formed: [Group], need: Need) -> [Int] {
+  formed.flat_map(group => if group.need == need { group.children } else { [] })
+}
+
+spec fn those_with(quiz: Quiz, need: Need) -> [Int] {
+  range_list(0, quiz.children.size)
+    .filter(child => has_need(quiz.questions, quiz.children[child], need))
+}
+
 // A child is in one group for each thing that they need. The most widely shared misunderstandings
 // come first, and practice comes last.
 pub fn groups(quiz: Quiz) -> List<Group> {
@@ -44,9 +92,54 @@ pub fn groups(quiz: Quiz) -> List<Group> {
     }
   }
 
-  needs = patterns(quiz).map(pattern => Need.misunderstanding(pattern.name))
-    + skill_names(quiz.questions).map(skill => Need.practice(skill))
-  needs.flat_map(need => groups_for(quiz, need))
+  // Nobody is left out, or placed twice for the same need.
+  claim every need: Need { placed_for(result, need) == those_with(quiz, need) }
+
+  needs = needs_to_teach(quiz)
+  var formed = List<Group>()
+  for at, need in needs {
+    invariant every other: Need {
+      placed_for(formed, other) == if needs[..at].has(other) { those_with(quiz, other) } else { [] }
+    }
+
+    formed.append(groups_for(quiz, need))
+  }
+
+  formed
+}
+
+fn needs_to_teach(quiz: Quiz) -> List<Need> {
+  claim result.all_distinct(need => need)
+  claim every need: Need {
+    every child in quiz.children {
+      result.has(need) or not has_need(quiz.questions, child, need)
+    }
+  }
+
+  prove every skill: Text {
+    every child in quiz.children {
+      if calls_for_practice(quiz.questions, child, skill) {
+        any question in quiz.questions { question.skill == skill }
+      }
+    }
+  }
+
+  shared = patterns(quiz).map(pattern => Need.misunderstanding(pattern.name))
+  tags = skill_names(quiz.questions)
+  practice = tags.map(skill => Need.practice(skill))
+  prove every question in quiz.questions { question.skill == "" or tags.has(question.skill) }
+  prove every at, skill in tags { practice[at] == :practice(skill) }
+  prove every child in quiz.children {
+    every name: Text {
+      if shows_twice(quiz.questions, child, name) { shared.has(:misunderstanding(name)) }
+    }
+  }
+
+  prove every question in quiz.questions {
+    question.skill == "" or practice.has(:practice(question.skill))
+  }
+
+  shared + practice
 }
 
 fn groups_for(quiz: Quiz, need: Need) -> List<Group> {
@@ -60,14 +153,27 @@ fn groups_for(quiz: Quiz, need: Need) -> List<Group> {
     }
   }
 
+  claim placed_for(result, need) == those_with(quiz, need)
+  claim every other: Need { other == need or placed_for(result, other).is_empty() }
+
   members = positions(quiz.children.size)
     .filter(child => needs_of(quiz.questions, quiz.children[child]).has(need))
-  split_evenly(members, quiz.group_size).map(children => Group { need, children })
+  prove members == those_with(quiz, need)
+  parts = split_evenly(members, quiz.group_size)
+  formed = parts.map(children => Group { need, children })
+  proof flat_map_same(
+    formed,
+    group => if group.need == need { group.children } else { [] },
+    parts,
+    part => part,
+  )
+  formed
 }
 
 // Makes as few groups as will do, so six children in groups of five are three and three.
 fn split_evenly(members: [Int], limit: GroupSize) -> List<List<Int>> {
   claim result.flat_map(part => part) == members
+  claim result.size <= members.size.ceil_div(limit)
   claim every part in result {
     1 <= part.size <= limit and part.all(child => members.has(child))
   }
@@ -75,9 +181,15 @@ fn split_evenly(members: [Int], limit: GroupSize) -> List<List<Int>> {
   var parts = List<List<Int>>(), placed = 0
   while placed < members.size {
     invariant 0 <= placed <= members.size and parts.flat_map(part => part) == members[..placed]
+    invariant parts.size + (members.size - placed).ceil_div(limit) <= members.size.ceil_div(limit)
 
     left = members.size - placed
     size = left.ceil_div(left.ceil_div(limit))
+    spec count = left.ceil_div(limit)
+    prove size * count >= left and count * limit >= left
+    prove (count - 1) * (count * limit - left) >= 0
+    prove count * (left - size) <= count * (count - 1) * limit
+    prove left - size <= (count - 1) * limit
     parts.push(members[placed..placed + size])
     placed += size
   }
