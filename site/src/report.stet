@@ -1,10 +1,10 @@
 // Gathers what a note home may say about one child. The page's own sentences have no names in them,
 // but the teacher's words might, so each of her phrases is checked before it's let in.
-import ./marking { Tally, marks_of, tally }
+import ./marking { Tally, agree_where_reached, marks_of, tally }
 import ./misunderstandings { misunderstandings_of, shows_twice }
 import ./names { mentions }
 import ./quiz { Child, Quiz }
-import ./skills { skill_scores }
+import ./skills { calls_for_practice, skill_scores, went_well }
 
 pub data MixUp { name: Text, tip: Text }
 
@@ -30,6 +30,20 @@ spec fn Report.all_phrases(self, passes: fn(Str) -> Bool) -> Bool {
     and @mix_ups.all(mix_up => passes(mix_up.name) and passes(mix_up.tip))
 }
 
+// The search for the name ends, and doesn't find it.
+spec fn is_without(phrase: Str, name: Str) -> Bool {
+  mentions(phrase, name) returns _ and not mentions(phrase, name)
+}
+
+// The phrase has the name of no child in the quiz, unless it's this one.
+pub spec fn names_no_classmate(quiz: Quiz, child: Int, phrase: Str) -> Bool {
+  every other, classmate in quiz.children { other == child or is_without(phrase, classmate.name) }
+}
+
+spec fn kept(quiz: Quiz, child: Int, phrase: Str) -> Str {
+  if names_no_classmate(quiz, child, phrase) { phrase } else { "" }
+}
+
 pub fn report_for(quiz: Quiz, child: Size) -> Report {
   require child < quiz.children.size
   claim every other, classmate in quiz.children {
@@ -41,18 +55,48 @@ pub fn report_for(quiz: Quiz, child: Size) -> Report {
     shows_twice(quiz.questions, quiz.children[child], mix_up.name)
   }
 
-  draft(quiz, quiz.children[child]).without(classmates(quiz, child))
+  // It's about this child, and a classmate's name is the only reason that anything is left out.
+  spec pupil = quiz.children[child]
+  claim result.score == tally(marks_of(quiz.questions, pupil))
+  claim result.title == kept(quiz, child, quiz.title)
+  claim result.comment == kept(quiz, child, pupil.comment)
+  claim result.signature == kept(quiz, child, quiz.signature)
+  claim every skill: Text {
+    result.strengths.has(skill)
+      == (went_well(quiz.questions, pupil, skill) and names_no_classmate(quiz, child, skill))
+  }
+
+  claim every skill: Text {
+    result.practice.has(skill)
+      == (calls_for_practice(quiz.questions, pupil, skill)
+        and names_no_classmate(quiz, child, skill))
+  }
+
+  claim every name: Text {
+    result.mix_ups.any(mix_up => mix_up.name == name)
+      == (shows_twice(quiz.questions, pupil, name) and names_no_classmate(quiz, child, name))
+  }
+
+  claim every mix_up in result.mix_ups {
+    mix_up.tip == kept(quiz, child, quiz.tips.get(mix_up.name) else "")
+  }
+
+  names = classmates(quiz, child)
+  prove every phrase: Text {
+    is_clear(phrase, names) == names_no_classmate(quiz, child, phrase)
+  }
+
+  draft(quiz, quiz.children[child]).without(names)
 }
 
 fn classmates(quiz: Quiz, child: Size) -> List<Text> {
+  require child < quiz.children.size
   claim every other, classmate in quiz.children { other == child or result.has(classmate.name) }
+  claim result == quiz.children.map(it => it.name).without(child)
 
-  var found = List<Text>()
-  for other, classmate in quiz.children {
-    if other != child { found.push(classmate.name) }
-  }
-
-  found
+  var names = quiz.children.map(it => it.name)
+  names.remove(child)
+  names
 }
 
 fn Report.without(self, names: [Text]) -> Report {
@@ -60,8 +104,20 @@ fn Report.without(self, names: [Text]) -> Report {
     result.all_phrases(phrase => phrase.is_empty() or not mentions(phrase, name))
   }
 
-  claim every kept in result.mix_ups {
-    any mix_up in @mix_ups { mix_up.name == kept.name }
+  claim every left in result.mix_ups {
+    any mix_up in @mix_ups { mix_up.name == left.name }
+  }
+
+  claim every skill: Text {
+    result.strengths.has(skill) == (@strengths.has(skill) and is_clear(skill, names))
+  }
+
+  claim every skill: Text {
+    result.practice.has(skill) == (@practice.has(skill) and is_clear(skill, names))
+  }
+
+  claim every mix_up in @mix_ups {
+    result.mix_ups.any(it => it.name == mix_up.name) == is_clear(mix_up.name, names)
   }
 
   Report {
@@ -77,7 +133,15 @@ fn Report.without(self, names: [Text]) -> Report {
   }
 }
 
-fn is_free_of(phrase: Str, names: [Text]) -> Bool { names.all(name => not mentions(phrase, name)) }
+spec fn is_clear(phrase: Str, names: [Text]) -> Bool {
+  every name in names { is_without(phrase, name) }
+}
+
+fn is_free_of(phrase: Str, names: [Text]) -> Bool {
+  claim result == is_clear(phrase, names)
+
+  names.all(name => not mentions(phrase, name))
+}
 
 fn screened(phrase: Str, names: [Text]) -> Text {
   if is_free_of(phrase, names) { phrase } else { "" }
@@ -85,6 +149,19 @@ fn screened(phrase: Str, names: [Text]) -> Text {
 
 fn draft(quiz: Quiz, child: Child) -> Report {
   require child.answers.size == quiz.questions.size
+  claim every skill: Text {
+    result.strengths.has(skill) == went_well(quiz.questions, child, skill)
+  }
+
+  claim every skill: Text {
+    result.practice.has(skill) == calls_for_practice(quiz.questions, child, skill)
+  }
+
+  claim every name: Text {
+    result.mix_ups.any(mix_up => mix_up.name == name) == shows_twice(quiz.questions, child, name)
+  }
+
+  claim every mix_up in result.mix_ups { mix_up.tip == (quiz.tips.get(mix_up.name) else "") }
 
   marks = marks_of(quiz.questions, child)
   skills = skill_scores(quiz.questions, child)
@@ -125,4 +202,32 @@ pub proof fn ignores_other_papers(one: Quiz, another: Quiz, child: Child) {
     (another.title, another.tips, another.signature),
   )
   claim draft(one, child) == draft(another, child)
+}
+
+// What a note says went well, or needs work, never rests on a question that the child didn't reach.
+pub proof fn unreached_questions_change_no_report(
+  one: Quiz,
+  another: Quiz,
+  child: Size,
+  label: Text,
+) {
+  require child < one.children.size and identical(one.children, another.children)
+  require agree_where_reached(one.questions, another.questions, one.children[child])
+
+  spec first = report_for(one, child)
+  spec second = report_for(another, child)
+  claim first.score == second.score
+  claim first.strengths.has(label) == second.strengths.has(label)
+  claim first.practice.has(label) == second.practice.has(label)
+  claim first.mix_ups.any(it => it.name == label) == second.mix_ups.any(it => it.name == label)
+
+  prove shows_twice(one.questions, one.children[child], label)
+    == shows_twice(another.questions, one.children[child], label)
+  marking.unreached_questions_change_no_score(one.questions, another.questions, one.children[child])
+  skills.unreached_questions_change_no_skill(
+    one.questions,
+    another.questions,
+    one.children[child],
+    label,
+  )
 }
