@@ -1,58 +1,175 @@
 // Puts a child's report into plain sentences for their parents.
-import ./marking { marks_of }
+import ./marking { Tally, marks_of }
+import ./names { mentions }
 import ./quiz { Quiz }
 import ./report { MixUp, Report, report_for }
-import ./words { listed }
+
+// A paragraph is put together from pieces, so that a claim can tell whose words are whose. Only a
+// string that's written in the source is a Literal, so whatever the teacher typed is a `phrase`.
+type Piece = fixed(Literal) | number(Size) | own_name | phrase(Text)
+type Paragraph = List<Piece>
 
 // Returns the note's paragraphs. There's no note until something is scored and all of it has been
 // typed, since the score would be for part of a paper.
 pub fn note_for(quiz: Quiz, child: Size) -> List<Text>? {
+  require child < quiz.children.size
+  spec pupil = quiz.children[child]
+  claim (result is not none)
+    == (quiz.questions.any(question => question.is_scored())
+      and every at, question in quiz.questions {
+        not (question.is_scored() and pupil.answers[at] is :untyped)
+      })
+
+  // The note is these pieces and nothing else, and no phrase among them mentions another child.
+  claim if result is some(texts) {
+    written = paragraphs(report_for(quiz, child))
+    texts.size == written.size and every at, pieces in written {
+      texts[at].bytes == spelling(pieces, pupil.name) and every piece in pieces {
+        every other, classmate in quiz.children {
+          if other != child and piece is :phrase(phrase) {
+            phrase.is_empty() or not mentions(phrase, classmate.name)
+          }
+        }
+      }
+    }
+  }
+
   paper = quiz.children[child]
   marks = marks_of(quiz.questions, paper)
   if marks.has(:untyped) or marks.all(mark => mark is :unscored) { return none }
 
-  paragraphs(paper.name, report_for(quiz, child))
+  paragraphs(report_for(quiz, child)).map(pieces => spell(pieces, paper.name))
 }
 
-// This is given only one name and one report, so it has no way to mention anyone else.
-fn paragraphs(name: Str, report: Report) -> List<Text> {
-  var parts: List<Text> = ["Dear family of {name},", "{opening(report)} {score(name, report)}"]
-  if not report.strengths.is_empty() { parts.push("What went well: {listed(report.strengths)}.") }
-  for mix_up in report.mix_ups { parts.push(about_mix_up(mix_up)) }
-  if not report.practice.is_empty() {
-    parts.push("More practice would help with: {listed(report.practice)}.")
+spec fn spelling(pieces: [Piece], name: Str) -> [u8] {
+  pieces.flat_map(piece => match piece {
+    :fixed(words) => words.bytes
+    :number(number) => signed_decimal(number)
+    :own_name => name.bytes
+    :phrase(phrase) => phrase.bytes
+  })
+}
+
+fn spell(pieces: [Piece], name: Str) -> Text {
+  claim result.bytes == spelling(pieces, name)
+
+  var text = ""
+  for piece in pieces {
+    match piece {
+      :fixed(words) => text.add(words)
+      :number(number) => text.add("{number}")
+      :own_name => text.add(name)
+      :phrase(phrase) => text.add(phrase)
+    }
   }
 
-  if not report.comment.is_empty() { parts.push(report.comment) }
-  parts.push(
-    if report.signature.is_empty() { "Best wishes" } else { "Best wishes,\n{report.signature}" }
-  )
+  text
+}
+
+fn paragraphs(report: Report) -> List<Paragraph> {
+  // So a new phrase can't get into a note until it's among those that the report has checked.
+  claim every pieces in result { quotes_only(pieces, report) }
+
+  var parts: List<Paragraph> = [
+    [:fixed("Dear family of "), :own_name, :fixed(",")],
+    opening(report) + score(report),
+  ]
+  if not report.strengths.is_empty() { parts.push(listing("What went well: ", report.strengths)) }
+  for mix_up in report.mix_ups { parts.push(about_mix_up(mix_up)) }
+  if not report.practice.is_empty() {
+    parts.push(listing("More practice would help with: ", report.practice))
+  }
+
+  if not report.comment.is_empty() { parts.push([:phrase(report.comment)]) }
+  parts.push(closing(report))
   parts
 }
 
-fn opening(report: Report) -> Text {
-  if report.title.is_empty() {
-    "We did a short quiz in class."
-  } else {
-    "We did a short quiz in class, “{report.title}”."
+spec fn quotes_only(pieces: [Piece], report: Report) -> Bool {
+  every piece in pieces {
+    if piece is :phrase(phrase) { report.has_phrase(phrase) }
   }
 }
 
-fn score(name: Str, report: Report) -> Text {
-  if report.score.tried == 0 {
-    return "{name} didn't reach the questions, so there is no score this time."
+fn opening(report: Report) -> Paragraph {
+  if report.title.is_empty() { return [:fixed("We did a short quiz in class. ")] }
+  [:fixed("We did a short quiz in class, “"), :phrase(report.title), :fixed("”. ")]
+}
+
+fn score(report: Report) -> Paragraph {
+  Tally { right, tried } = report.score
+  if tried == 0 {
+    return [:own_name, :fixed(" didn't reach the questions, so there is no score this time.")]
   }
 
-  marked = "{name} got {report.score.right} out of {report.score.tried}."
+  marked: Paragraph = [
+    :own_name,
+    :fixed(" got "),
+    :number(right),
+    :fixed(" out of "),
+    :number(tried),
+    :fixed("."),
+  ]
   match report.unreached {
     0 => marked
-    1 => "{marked} One more question wasn't reached, and isn't counted."
-    else => "{marked} Another {report.unreached} questions weren't reached, and aren't counted."
+    1 => marked + [:fixed(" One more question wasn't reached, and isn't counted.")]
+    else => marked + [
+      :fixed(" Another "),
+      :number(report.unreached),
+      :fixed(" questions weren't reached, and aren't counted."),
+    ]
   }
 }
 
-fn about_mix_up(mix_up: MixUp) -> Text {
-  noticed =
-    "A mix-up showed in more than one question: “{mix_up.name}”. We will go over it in class."
-  if mix_up.tip.is_empty() { noticed } else { "{noticed}\nTo try at home: {mix_up.tip}" }
+// "Adding.", "Adding and Halving." or "Adding, Halving and Sharing.", after the heading.
+fn listing(heading: Literal, skills: [Text]) -> Paragraph {
+  claim every piece in result {
+    if piece is :phrase(phrase) { skills.has(phrase) }
+  }
+
+  var pieces: Paragraph = [:fixed(heading)]
+  for at, skill in skills {
+    if at > 0 {
+      pieces.push(if at == skills.size - 1 { :fixed(" and ") } else { :fixed(", ") })
+    }
+
+    pieces.push(:phrase(skill))
+  }
+
+  pieces + [:fixed(".")]
+}
+
+fn about_mix_up(mix_up: MixUp) -> Paragraph {
+  noticed: Paragraph = [
+    :fixed("A mix-up showed in more than one question: “"),
+    :phrase(mix_up.name),
+    :fixed("”. We will go over it in class."),
+  ]
+  if mix_up.tip.is_empty() {
+    noticed
+  } else {
+    noticed + [:fixed("\nTo try at home: "), :phrase(mix_up.tip)]
+  }
+}
+
+fn closing(report: Report) -> Paragraph {
+  if report.signature.is_empty() { return [:fixed("Best wishes")] }
+  [:fixed("Best wishes,\n"), :phrase(report.signature)]
+}
+
+// Whatever the other children answered, and whatever the teacher wrote for them, a note is the
+// same.
+pub proof fn a_note_ignores_other_papers(one: Quiz, another: Quiz, child: Size) {
+  require child < one.children.size == another.children.size
+  require one.children[child] == another.children[child]
+  require every at, classmate in one.children { classmate.name == another.children[at].name }
+  require identical(
+    (one.questions, one.title, one.tips, one.signature),
+    (another.questions, another.title, another.tips, another.signature),
+  )
+  claim note_for(one, child) == note_for(another, child)
+
+  report.ignores_other_papers(one, another, one.children[child])
+  prove one.children.map(it => it.name) == another.children.map(it => it.name)
+  prove report_for(one, child) == report_for(another, child)
 }

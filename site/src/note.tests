@@ -21,6 +21,20 @@ test "a note says how a child did, in plain words" {
   ]
 }
 
+test "several skills are listed as they would be said" {
+  var quiz = quiz_of("AAAAAAAAAA", ["Ada AAAAAABBBB"])
+  for at, skill in ["Adding", "Halving", "Sharing", "Coins", "Time"] {
+    tag_skill(edit quiz, skill, [2 * at, 2 * at + 1])
+  }
+
+  note = note_for(quiz, 0) else panic("the paper is all typed")
+  expect note[2..] == [
+    "What went well: Adding, Halving and Sharing.",
+    "More practice would help with: Coins and Time.",
+    "Best wishes",
+  ]
+}
+
 fn summary(key: Str, answers: Str) -> Text? {
   var quiz = quiz_of(key, ["Ada {answers}"])
   quiz.title = ""

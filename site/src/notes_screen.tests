@@ -1,6 +1,7 @@
 import test_tabs { BrowserTab, css, open_tab }
 import ./helpers { enter, open_with }
-import ./written { quiz_of }
+import ./written { quiz_of, tag_mistake, tag_skill }
+import ./quiz { Quiz }
 
 with test_tabs
 
@@ -62,4 +63,35 @@ test "a title that names a classmate isn't printed above the note either" {
   expect tab.screen().contains("Leo's quiz")
   tab.set_printing(true)
   expect tab.screen().contains("Ada got 1 out of 1.") and not tab.screen().contains("Leo")
+}
+
+// Leo's name is in every kind of phrase, and Ada comes last, so her card isn't at her own position.
+fn full_of_leo() -> Quiz {
+  var quiz = quiz_of("AAAAAAAA", ["Ben ........", "Leo AAAAAAAA", "Ada AABBCCDD"])
+  (quiz.title, quiz.signature) = ("Leo's quiz", "Leo's mum")
+  tag_skill(edit quiz, "Leo's sums", [0, 1])
+  tag_skill(edit quiz, "Leo's shapes", [6, 7])
+  tag_mistake(edit quiz, "Copies Leo", "..BB")
+  tag_mistake(edit quiz, "Counts on", "....CC")
+  quiz.tips["Counts on"] = "Ask Leo."
+  quiz.set_comment(1, "Top of the class.")
+  quiz.set_comment(2, "Nearly as good as Leo.")
+  quiz
+}
+
+test "what's shown, copied and printed is the note, and not a word more" {
+  note: List<Text> = [
+    "Dear family of Ada,",
+    "We did a short quiz in class. Ada got 2 out of 8.",
+    "A mix-up showed in more than one question: “Counts on”. We will go over it in class.",
+    "Best wishes",
+  ]
+  tab = open_with(full_of_leo(), "/?show=notes")
+  expect tab.texts(css("[aria-label='Note for Ada'] .note p")) == note
+  tab.click("Copy the note for Ada")
+  expect tab.copied() == note.join("\n\n")
+
+  tab.type("Whose note", "Ada")
+  tab.set_printing(true)
+  expect tab.screen().words().list().join(" ") == "at {tab.address()} {note.join(" ")}"
 }

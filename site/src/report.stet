@@ -20,14 +20,23 @@ pub data Report {
   signature: Text,
 }
 
-// Whether every one of the teacher's phrases passes a test.
-spec fn Report.all_phrases(self, passes: fn(Str) -> Bool) -> Bool {
-  passes(@title)
-    and passes(@comment)
-    and passes(@signature)
-    and @strengths.all(skill => passes(skill))
-    and @practice.all(skill => passes(skill))
-    and @mix_ups.all(mix_up => passes(mix_up.name) and passes(mix_up.tip))
+// These are the phrases that are checked for names. `note` is proved to quote no others, so one
+// that's missing here can't reach a parent.
+pub spec fn Report.has_phrase(self, phrase: Text) -> Bool {
+  phrase == @title
+    or phrase == @comment
+    or phrase == @signature
+    or @strengths.has(phrase)
+    or @practice.has(phrase)
+    or any mix_up in @mix_ups { phrase == mix_up.name or phrase == mix_up.tip }
+}
+
+// They're in the order that a note has them.
+fn Report.phrases(self) -> List<Text> {
+  claim every phrase: Text { result.has(phrase) == @has_phrase(phrase) }
+
+  about_mix_ups = @mix_ups.flat_map(mix_up => [mix_up.name, mix_up.tip])
+  [@title] + @strengths + about_mix_ups + @practice + [@comment, @signature]
 }
 
 // The search for the name ends, and doesn't find it.
@@ -47,8 +56,11 @@ spec fn kept(quiz: Quiz, child: Int, phrase: Str) -> Str {
 pub fn report_for(quiz: Quiz, child: Size) -> Report {
   require child < quiz.children.size
   claim every other, classmate in quiz.children {
-    other == child
-      or result.all_phrases(phrase => phrase.is_empty() or not mentions(phrase, classmate.name))
+    every phrase: Text {
+      if other != child and result.has_phrase(phrase) {
+        phrase.is_empty() or is_without(phrase, classmate.name)
+      }
+    }
   }
 
   claim every mix_up in result.mix_ups {
@@ -100,8 +112,8 @@ fn classmates(quiz: Quiz, child: Size) -> List<Text> {
 }
 
 fn Report.without(self, names: [Text]) -> Report {
-  claim every name in names {
-    result.all_phrases(phrase => phrase.is_empty() or not mentions(phrase, name))
+  claim every phrase: Text {
+    if result.has_phrase(phrase) { phrase.is_empty() or is_clear(phrase, names) }
   }
 
   claim every left in result.mix_ups {
@@ -184,10 +196,14 @@ pub data HeldBack { phrase: Text, name: Text }
 pub fn held_back(quiz: Quiz, child: Size) -> List<HeldBack> {
   require child < quiz.children.size
 
-  whole = draft(quiz, quiz.children[child])
-  mix_ups = whole.mix_ups.flat_map(mix_up => [mix_up.name, mix_up.tip])
-  phrases =
-    [whole.title] + whole.strengths + mix_ups + whole.practice + [whole.comment, whole.signature]
+  // No phrase is dropped without her being told.
+  claim every phrase: Text {
+    result.any(held => held.phrase == phrase)
+      == (draft(quiz, quiz.children[child]).has_phrase(phrase)
+        and not names_no_classmate(quiz, child, phrase))
+  }
+
+  phrases = draft(quiz, quiz.children[child]).phrases()
   names = classmates(quiz, child)
   phrases.filter_map(phrase => {
     HeldBack { phrase, name: try names.first_where(name => mentions(phrase, name)) }
