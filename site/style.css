@@ -44,6 +44,8 @@
   .desk { padding: 0 }
   .mark, .band, .count { print-color-adjust: exact }
   .no-print, .shell > header, .toasts { display: none !important }
+  /* One that's left open would be printed over every note, and may have the class list in it. */
+  dialog { display: none !important }
 }
 
 @media (width < 40rem) {

@@ -95,3 +95,15 @@ test "what's shown, copied and printed is the note, and not a word more" {
   tab.set_printing(true)
   expect tab.screen().words().list().join(" ") == "at {tab.address()} {note.join(" ")}"
 }
+
+test "a dialog that's left open isn't printed over the notes" {
+  tab = open_with(full_of_leo(), "/?show=notes")
+  tab.type("Whose note", "Ada")
+  tab.set_printing(true)
+  alone = tab.screen()
+  tab.set_printing(false)
+  tab.click(each("New quiz", "My quizzes"))
+  expect tab.is_visible(css("dialog h2"))
+  tab.set_printing(true)
+  expect tab.screen() == alone
+}
