@@ -21,3 +21,39 @@ test "a name is found in a script that has endings, or no spaces" {
 test "a name with no letters is never found" {
   expect not mentions("12 and 13", "12") and not mentions("", "")
 }
+
+test "a name is found with or without its hyphen or apostrophe" {
+  (one, other) = each(("O'Neil", "ONeil"), ("Mary-Jane", "Maryjane"), ("D’Arcy", "Darcy"))
+  expect mentions("Like {one}.", other) and mentions("{other}'s way", one)
+  expect mentions("{one}'s way", other)
+}
+
+test "a child who goes by two initials is found by them" {
+  expect mentions("Sits with {each("T.J.", "TJ", "T. J.")}", each("T.J. Smith", "T. J.", "T.J."))
+  expect mentions("Sits with T.J.", "TJ Smith")
+}
+
+test "a name is found where it touches another script" {
+  expect mentions("和Leo一样", "Leo")
+    and mentions("Leo와 같이", "Leo")
+    and mentions("Like Leo", "小明Leo")
+}
+
+test "a given name is found when the register has no space before it" {
+  expect mentions("和小明一样", "王小明") and mentions("민준이처럼", "김민준")
+  expect mentions("山田さんと", "山田太郎") and not mentions("小数", "王小明")
+}
+
+test "everyday words aren't run together to make a name" {
+  expect not mentions("It is a good time, as always.", each("Isa", "Tim E.", "A.S.", "A. S. Khan"))
+}
+
+test "any name that's written as the register has it is found, whatever is round it" (
+  letters: List<Char>,
+  before: Text,
+  after: Text,
+) {
+  name = letters.map(c => "{c}").join("")
+  if not text_search.fold(name).chars.any(unicode.is_letter) { return }
+  expect mentions("{before} {name}{each(" ", ", ", ".\n", "'s ")}{after}", name)
+}
