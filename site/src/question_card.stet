@@ -29,7 +29,7 @@ fn toggle_left_out(at: Size) {
 }
 
 fn remove(at: Size) {
-  store.change(quiz => quiz.remove_question(at))
+  store.remove_question(at)
   toasts.show("{question_label(at)} and its answers have been removed. Undo brings them back.")
 }
 

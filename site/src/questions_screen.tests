@@ -1,5 +1,5 @@
 import test_tabs { BrowserTab, css, open_tab }
-import ./helpers { enter, open_with, saved_quiz }
+import ./helpers { enter, open_with, saved_quiz, type_keys }
 import ./written { quiz_of }
 
 with test_tabs
@@ -66,4 +66,15 @@ test "the only question can't be removed" {
   tab = open_with(quiz_of("A", []), "/?show=questions")
   tab.click("More for Q1")
   expect tab.texts(css("[role=menuitem]")) == ["Leave out of the scores"]
+}
+
+test "typing carries on at the same child and question after another question is removed" {
+  tab = open_with(quiz_of("AAA", ["Ada ...", "Ben ..."]), "/?show=answers")
+  type_keys(tab, "bc")
+  tab.click("Questions")
+  tab.click("More for Q1")
+  tab.click("Remove the question")
+  tab.click("Answers")
+  type_keys(tab, "d")
+  expect saved_quiz(tab) == quiz_of("AA", ["Ada CD", "Ben .."])
 }

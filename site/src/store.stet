@@ -66,6 +66,12 @@ pub fn press(stroke: Stroke) {
   @left_at = after.cursor
 }
 
+pub fn remove_question(question: Size) {
+  moved = @cursor.without_question(question, @quiz.questions.size - 1)
+  change(it => it.remove_question(question))
+  if @left_at is not none { @left_at = moved }
+}
+
 pub fn place_cursor(cell: Cell) { @left_at = Cursor.at(cell) }
 
 pub fn restart_cursor() { @left_at = none }

@@ -27,6 +27,26 @@ pub fn Cursor.new(quiz: Quiz) -> Cursor {
 
 pub fn Cursor.at(cell: Cell) -> Cursor { Cursor { cell } }
 
+// Where the cursor is once a question has been removed from the quiz. It stays with its own
+// question, or takes the next if its own has gone, and stops if there's no next.
+pub fn Cursor.without_question(self, removed: Size, remaining: Size) -> Cursor {
+  require removed <= remaining and @cell.column <= remaining and remaining > 0
+  claim result.cell.line == @cell.line and result.cell.column < remaining
+  claim if @cell.column > removed { result.cell.column == @cell.column - 1 }
+  claim if @cell.column <= removed { result.cell.column == min(@cell.column, remaining - 1) }
+  claim (result.arrival is :stopped)
+    == (@arrival is :stopped or @cell.column == removed == remaining)
+
+  is_past_end = @cell.column == removed and removed == remaining
+  Cursor {
+    cell: Cell {
+      ..@cell,
+      column: if @cell.column > removed or is_past_end { @cell.column - 1 } else { @cell.column },
+    },
+    arrival: if is_past_end or @arrival is :stopped { :stopped } else { :placed },
+  }
+}
+
 fn empty_line_below(quiz: Quiz, line: Size) -> Size? {
   for at, child in quiz.children {
     if at + 1 > line and child.is_untouched() { return at + 1 }
