@@ -7,6 +7,7 @@ import widgets/tooltips
 import ./answer_grid { grid_id }
 import ./answers_screen { AnswersScreen }
 import ./groups_screen { GroupsScreen }
+import ./library
 import ./notes_screen { NotesScreen }
 import ./questions_screen { QuestionsScreen }
 import ./quiz_bar { QuizBar }
@@ -18,6 +19,7 @@ const config = site.Config { base: "./" }
 
 // A deleted quiz is gone for good, so nothing on the page may delete one without asking.
 claim before store.delete_quiz(_) { dialog.confirm returned true }
+claim never uses library.Library.remove except [store.delete_quiz]
 
 type Step = back | forward
 

@@ -8,10 +8,21 @@ pub data Filed { key id: Int, quiz: Quiz, is_example: Bool = false }
 // There's always a quiz to show, since deleting the last one brings the example back.
 pub type Library { pub readonly quizzes: List<Filed>, pub last_opened: Int, next_id: Int }
   claim not @quizzes.is_empty()
+  claim every method {
+    not have_own_ids(old @quizzes, old @next_id) or have_own_ids(@quizzes, @next_id)
+  }
+
+// An id means one quiz, so that a change or a deletion can't reach a second. It isn't asked of a
+// backup, whose quizzes get new ids.
+spec fn have_own_ids(quizzes: [Filed], next_id: Int) -> Bool {
+  quizzes.all_distinct(filed => filed.id) and quizzes.all(filed => filed.id < next_id)
+}
 
 pub Library is Json
 
 pub fn Library.new() -> Library {
+  claim have_own_ids(result.quizzes, result.next_id)
+
   Library { quizzes: [example(1)], last_opened: 1, next_id: 2 }
 }
 
@@ -24,6 +35,8 @@ pub fn Library.find(self, id: Int) -> Filed {
 
 // Returns the new quiz's id.
 pub fn Library.add(edit self, quiz: Quiz) -> Int {
+  claim identical(@quizzes, old @quizzes + [Filed { id: result, quiz }])
+
   @quizzes.push(Filed { id: @next_id, quiz })
   @next_id += 1
   @next_id - 1
@@ -33,9 +46,17 @@ pub fn Library.add(edit self, quiz: Quiz) -> Int {
 pub fn Library.merge(edit self, backup: Library) -> Size {
   claim @quizzes.size == old @quizzes.size + result
   claim every at, filed in old @quizzes { identical(@quizzes[at], filed) }
+  claim every theirs in backup.quizzes {
+    any ours in @quizzes { ours.quiz == theirs.quiz }
+  }
 
   missing = backup.quizzes.filter(theirs => not @quizzes.any(ours => ours.quiz == theirs.quiz))
-  for filed in missing {
+  for at, filed in missing {
+    invariant @quizzes.size == old @quizzes.size + at
+    invariant every done in 0..at {
+      identical(@quizzes[old @quizzes.size + done].quiz, missing[done].quiz)
+    }
+
     @quizzes.push(Filed { ..filed, id: @next_id })
     @next_id += 1
   }
@@ -44,11 +65,17 @@ pub fn Library.merge(edit self, backup: Library) -> Size {
 }
 
 pub fn Library.change(edit self, id: Int, make_change: pure fn(edit Quiz)) {
+  claim @quizzes.size == old @quizzes.size
+  claim every at, filed in old @quizzes { filed.id == id or identical(@quizzes[at], filed) }
+
   at = @quizzes.find_where(filed => filed.id == id) else return
   make_change(edit @quizzes[at].quiz)
 }
 
 pub fn Library.remove(edit self, id: Int) {
+  spec others = (old @quizzes).filter(filed => filed.id != id)
+  claim others.is_empty() or identical(@quizzes, others)
+
   @quizzes.retain(filed => filed.id != id)
   if @quizzes.is_empty() {
     @quizzes.push(example(@next_id))

@@ -69,6 +69,13 @@ pub fn Quiz.choices(self) -> List<Choice> {
 
 // The fewest choices that would still show every letter that's in use.
 pub fn Quiz.least_choice_count(self) -> Int {
+  claim every choice: Choice {
+    if @children.any(child => child.answers.has(:chose(choice)))
+        or @questions.any(question => question.accepted.has(choice)) {
+      Int(choice) < result
+    }
+  }
+
   last_used = Choice.all.find_last_where(choice => {
     @questions.any(question => question.accepted.has(choice) or question.mistakes.has(choice))
       or @children.any(child => child.answers.has(:chose(choice)))
