@@ -144,7 +144,12 @@ pub fn doubts(sheet: Sheet) -> List<Doubt> {
 
   claim is_in_order(result)
 
-  positions(sheet.question_count).filter_map(question => doubt_about(sheet, question))
+  var found = List<Doubt>()
+  for question in 0..sheet.question_count {
+    if doubt_about(sheet, question) is some(doubt) { found.push(doubt) }
+  }
+
+  found
 }
 
 // The doubts that the page shows, which are those that "Key is right" hasn't put away.

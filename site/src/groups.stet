@@ -116,25 +116,10 @@ fn needs_to_teach(quiz: Quiz) -> List<Need> {
     }
   }
 
-  prove every skill: Text {
-    every child in quiz.children {
-      if calls_for_practice(quiz.questions, child, skill) {
-        any question in quiz.questions { question.skill == skill }
-      }
-    }
-  }
-
   shared = patterns(quiz).map(pattern => Need.misunderstanding(pattern.name))
   tags = skill_names(quiz.questions)
   practice = tags.map(skill => Need.practice(skill))
   prove every question in quiz.questions { question.skill == "" or tags.has(question.skill) }
-  prove every at, skill in tags { practice[at] == :practice(skill) }
-  prove every child in quiz.children {
-    every name: Text {
-      if shows_twice(quiz.questions, child, name) { shared.has(:misunderstanding(name)) }
-    }
-  }
-
   prove every question in quiz.questions {
     question.skill == "" or practice.has(:practice(question.skill))
   }
@@ -180,16 +165,12 @@ fn split_evenly(members: [Int], limit: GroupSize) -> List<List<Int>> {
 
   var parts = List<List<Int>>(), placed = 0
   while placed < members.size {
+    // The parts so far hold the first members, and the rest still fit in the groups that are left.
     invariant 0 <= placed <= members.size and parts.flat_map(part => part) == members[..placed]
     invariant parts.size + (members.size - placed).ceil_div(limit) <= members.size.ceil_div(limit)
 
     left = members.size - placed
     size = left.ceil_div(left.ceil_div(limit))
-    spec count = left.ceil_div(limit)
-    prove size * count >= left and count * limit >= left
-    prove (count - 1) * (count * limit - left) >= 0
-    prove count * (left - size) <= count * (count - 1) * limit
-    prove left - size <= (count - 1) * limit
     parts.push(members[placed..placed + size])
     placed += size
   }

@@ -169,7 +169,5 @@ pub proof fn a_note_ignores_other_papers(one: Quiz, another: Quiz, child: Size) 
   )
   claim note_for(one, child) == note_for(another, child)
 
-  report.ignores_other_papers(one, another, one.children[child])
   prove one.children.map(it => it.name) == another.children.map(it => it.name)
-  prove report_for(one, child) == report_for(another, child)
 }

@@ -45,7 +45,7 @@ spec fn is_without(phrase: Str, name: Str) -> Bool {
 }
 
 // The phrase has the name of no child in the quiz, unless it's this one.
-pub spec fn names_no_classmate(quiz: Quiz, child: Int, phrase: Str) -> Bool {
+spec fn names_no_classmate(quiz: Quiz, child: Int, phrase: Str) -> Bool {
   every other, classmate in quiz.children { other == child or is_without(phrase, classmate.name) }
 }
 

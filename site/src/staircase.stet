@@ -94,9 +94,7 @@ pub fn surprises(sheet: Sheet) -> List<Surprise> {
 
   scores = sheet.rows.map(row => tally(row))
   standings = scores.map(score => score.standing())
-  prove every other, row in sheet.rows { standings[other] == tally(row).millionths() }
   order = best_first(scores)
-  prove every child in 0..sheet.rows.size { order.has(child) }
   var misses = List<Surprise>()
   for place, child in order {
     invariant every found in misses {
