@@ -87,3 +87,12 @@ test "a key that's held down types one answer" {
   tab.key_up("a")
   expect position(tab) == "The key, Question 2"
 }
+
+test "Delete empties just the cursor's cell, in a paper or in the key" {
+  tab = open_with(quiz_of("ABC", ["Ada ABD", "Ben CCD"]), "/?show=answers")
+  tab.click(css("#cell-2-1"))
+  tab.press("delete")
+  tab.click(css("#cell-0-2"))
+  tab.press(each("delete", "backspace"))
+  expect saved_quiz(tab) == quiz_of("AB.", ["Ada ABD", "Ben C.D"])
+}

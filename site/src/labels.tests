@@ -42,3 +42,10 @@ test "a question doesn't test a mistake through its right answer, or when it isn
   tag_mistake(edit quiz, "Counts on", "BBB")
   expect questions_testing(quiz, "Counts on") == [0]
 }
+
+test "a blank takes a tip away" {
+  var quiz = quiz_of("A", [])
+  set_tip(edit quiz, "Counts on", "Use coins.")
+  set_tip(edit quiz, "Counts on", " ")
+  expect quiz.tips.is_empty()
+}

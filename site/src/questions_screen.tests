@@ -78,3 +78,17 @@ test "typing carries on at the same child and question after another question is
   type_keys(tab, "d")
   expect saved_quiz(tab) == quiz_of("AA", ["Ada CD", "Ben .."])
 }
+
+test "typing stops if the last question is removed from under the cursor, until that's undone" {
+  tab = open_with(quiz_of("AAA", ["Ada ...", "Ben ..."]), "/?show=answers")
+  type_keys(tab, "bc")
+  tab.click("Questions")
+  tab.click("More for Q3")
+  tab.click("Remove the question")
+  tab.click("Answers")
+  type_keys(tab, "d")
+  expect saved_quiz(tab) == quiz_of("AA", ["Ada BC", "Ben .."])
+  tab.click("Undo")
+  type_keys(tab, "d")
+  expect saved_quiz(tab) == quiz_of("AAA", ["Ada BCD", "Ben ..."])
+}
