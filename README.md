@@ -23,27 +23,30 @@ The brief leaves these open, and this is what the page does.
 
 - **What counts as never reached?** The blanks after a child's last answer. A blank before a later answer was skipped, and counts as a miss. So a child who read the last question and gave up isn't marked down for it.
 - **Whose "more than one question"?** Each child's own. Two children who each make a mistake once don't share a misunderstanding.
-- **What if a child is called Will or Mark?** A phrase of the teacher's with that word in it is left out of the other children's notes, and she's shown why, so that she can reword it. That's the safe side to err on. Nicknames, misspellings and children who aren't in the quiz aren't recognised.
+- **What if a child is called Will or Mark?** A phrase of the teacher's with that word in it is left out of the other children's notes, and she's shown why, so that she can reword it. That's the safe side to err on. Nicknames, misspellings, names with no letters, and children who aren't in the quiz aren't recognised. The page's own sentences and the child's own name aren't checked, so a note may still have the word "will", or a surname that's shared.
 
 ## The rules it keeps
 
 | Rule | Proved | Only tested |
 |-|-|-|
-| Correcting the key rescores everyone, and changes no typed answer | Setting a key, or typing in the key's line, leaves every paper as it was. On a question that counts, a child is then right just when their letter is in the new key, and their other marks don't change. | That the buttons set the key that they say, and that the screens follow. |
-| A misunderstanding is named only when it shows in more than one question | It's named for a child exactly when they chose a wrong answer that suggests it in two different scored questions. The class's list and the facts for a note name it only for such a child. | That the class's list leaves nobody out, and which cells are highlighted. |
-| Questions a child never reached aren't evidence | Such a question is neither right nor a miss, and nothing about it can change the child's score. Only a miss can be surprising, and only a chosen letter can show a misunderstanding. | That a question nobody reached, or a child who reached none, changes no step, doubt or group. |
-| A parent's note mentions no other child | Each of the teacher's phrases in a note has passed the check for every classmate's name. Apart from that check, the facts for a note don't depend on anyone else's paper. | How names are recognised, that harmless phrases are kept, the sentences that are made from the facts, and that the teacher's warnings aren't printed. |
+| Correcting the key rescores everyone, and changes no typed answer | Setting a key, ticking a choice or typing in the key's line gives just the key that was asked for, and leaves every paper as it was. On a question that counts, a child is then right just when their letter is in the new key, and their other marks don't change. | That each button passes its own question and letter, and that the screens follow. |
+| A misunderstanding is named only when it shows in more than one question | It's named for a child exactly when they chose a wrong answer that suggests it in two different scored questions. The class's list has every such misunderstanding once, with just those children and the questions in which they showed it. Just those cells are picked for highlighting. The groups and the facts for a note name it only for such a child. | That two spellings are taken for one name, and the colours. |
+| Questions a child never reached aren't evidence | Such a question is neither right nor a miss. Whatever its key, skill and mistakes, the child has the same score, marks by skill and needs for a group, and the facts for their note have the same strengths, mix-ups and practice. Shares, doubts and surprises count only right answers and misses. | Where the stair line steps, and a note's count of the questions that weren't reached. |
+| A parent's note mentions no other child | The text of a note is made only of words from the page's source, numbers, the child's own name, and phrases of the teacher's in which the check found no classmate's name. A phrase that's added later has to pass it too. The note is the same whatever anyone else answered. Only a classmate's name keeps a phrase out of its facts, and each such phrase is on the teacher's list. | The check itself, which is how names are recognised. That the sentences say what the facts do. That the page shows, copies and prints that text and nothing else. |
 
 These are proved too.
 
-- Every paper has one place for each question.
-- The staircase has each child and each question once, in order of the share that's right. Working out that share is only tested.
-- A question is in doubt exactly when at least three stronger pupils reached it and most of those missed it. Picking the stronger pupils is only tested.
-- No group is empty or larger than the teacher chose, and each member has the group's need. Deciding who needs practice, and that nobody is left out, are only tested.
-- The cursor stays in the grid, and a letter or Enter never carries it on to another paper that already has answers.
-- A backup never changes a quiz that's already there, and a quiz is deleted only after a yes.
+- **Answers stay put.** Every paper has one place for each question. Adding or removing a question or a child, renaming a child, clearing a paper and naming a skill or a mistake all leave every other answer with its own child and question.
+- **Typing.** A letter lands in the cursor's cell and changes no other, or does nothing if the cursor has stopped. The cursor then goes to the next question, or to the nearest empty paper below. Enter fills only the empty cells from the cursor on. Backspace and Delete empty one cell. The cursor stays in the grid, and with its own question when another is removed. Which key stands for what, where the arrows go and Undo are only tested.
+- **The staircase** has each child and each question once, in order of the share that's right, to a millionth. The surprising misses are just those that the rule below gives.
+- **Doubts.** A question is listed exactly when at least three stronger pupils reached it, most of those missed it, and its key hasn't been marked as right. The stronger pupils are those that the rule below gives. A new key is offered exactly when most of them who reached it chose the same wrong letter, and taking it ends the doubt.
+- **Groups.** Each child is in one group for each of their needs, by the rule below, and in no other. No group is empty or larger than the teacher chose. The order of the groups, and how evenly they're split, are only tested.
+- **A note** exists exactly when some question is scored, and the child's answer to each scored one is typed.
+- **Saved quizzes.** A backup brings in all its quizzes, and changes none that's already there. Changing or deleting a quiz leaves the others alone, and one is deleted only after a yes.
 
-No claim covers what's drawn. Page tests read back the grid, the stair line, the lists, the groups, the marks and the notes.
+The proofs are about the rules' functions, for the calls that return, and they stop there. No claim covers what's drawn, what's saved in the browser, or the lines that hand the open quiz to those functions. Page tests read back the grid, the stair line, the lists, the groups, the marks and the notes. That each note prints on its own sheet has only been seen by hand.
+
+The shape of a saved quiz or a backup is checked as it's read, and a child's or a question's position is checked at run time wherever it isn't proved.
 
 ## How it decides
 
@@ -54,7 +57,8 @@ No claim covers what's drawn. Page tests read back the grid, the stair line, the
 - **A group** shares a misunderstanding, or needs practice at a skill. That takes two misses that no named misunderstanding explains, and no fewer misses than right answers. A child is in one group for each need.
 - **A skill went well** if the child got three quarters of it right, with at least two right answers, and no misunderstanding shows in it.
 - **A note** is written once a child's whole paper is typed, so a child who was away has none.
-- **Typing** stops at the end of a paper that has no empty one below it. Enter fills only the cells that are empty, and does nothing on a paper that hasn't been started.
+- **A name** is found by any of its parts, whatever the capitals and accents, and with or without its hyphen or apostrophe. Two initials count when they're in capitals, as in "T.J.". A Chinese, Japanese or Korean name with no space is also found by its first or last two characters.
+- **Typing** stops at the end of a paper that has no empty one below it. Enter fills only the cells that are empty, and does nothing on a paper that hasn't been started. Each tab has its own cursor, which keeps its line and column if another tab removes a child or a question.
 - **Undo** covers the open quiz, until the page is reloaded, another quiz is opened or another tab saves.
 
 ## The code
