@@ -44,6 +44,7 @@ spec fn is_agreed_on(marks: [Mark], choice: Choice) -> Bool {
 pub fn stronger_pupils(sheet: Sheet, question: Size) -> List<Int> {
   require question < sheet.question_count
   claim every child in result { 0 <= child < sheet.rows.size }
+  claim is_ascending(result)
   claim every child in 0..sheet.rows.size {
     result.has(child) == is_in_top_third(scores_without(sheet, question), child)
   }
