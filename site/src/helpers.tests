@@ -13,10 +13,14 @@ pub fn open_with(quiz: Quiz, address: Str = "/") -> BrowserTab {
   tab
 }
 
+pub fn saved_library(tab: BrowserTab) -> Library {
+  text = tab.stored(:unsent, "answer-grid") else panic("nothing is saved")
+  json.try_decode<Library>(text) else panic("what's saved can't be read")
+}
+
 // The open quiz, as it's saved.
 pub fn saved_quiz(tab: BrowserTab) -> Quiz {
-  text = tab.stored(:unsent, "answer-grid") else panic("nothing is saved")
-  library = json.try_decode<Library>(text) else panic("what's saved can't be read")
+  library = saved_library(tab)
   library.find(library.last_opened).quiz
 }
 
