@@ -36,6 +36,9 @@ fn hear(event: KeyEvent) {
   }
 
   store.press(stroke)
+  if store.cursor.arrival is :nowhere {
+    toasts.show("That changed nothing. Pick a cell or a child first.")
+  }
 }
 
 // The teacher is looking at the papers, so a slip of the finger would otherwise go unnoticed, and
@@ -59,7 +62,7 @@ pub view AnswerGrid() {
       class="entry"
       role="grid"
       aria-label="Answers"
-      aria-activedescendant={id_of(store.cursor.cell)}
+      aria-activedescendant={if store.cursor.shown_cell() is some(cell) { id_of(cell) }}
       tabindex="0"
       autofocus
       on.keydown={hear(event)}
@@ -68,7 +71,9 @@ pub view AnswerGrid() {
         <tr>
           <th scope="col" class="name">"Question"</th>
           for column in 0..store.quiz.questions.size {
-            <th scope="col" class.current={column == store.cursor.cell.column}>"{column + 1}"</th>
+            <th scope="col" class.current={store.cursor.shown_cell()?.column == column}>
+              "{column + 1}"
+            </th>
           }
         </tr>
         <Line class="key" line={0} name="Key" signs={store.quiz.questions.map(key_letters)}/>
@@ -87,8 +92,8 @@ pub view AnswerGrid() {
 }
 
 view Line(line: Size, name: Str, signs: [Text], ...tr) {
-  live cursor_column = if store.cursor.cell.line == line {
-    some(store.cursor.cell.column)
+  live cursor_column = if store.cursor.shown_cell() is some(cell) and cell.line == line {
+    some(cell.column)
   } else {
     none
   }

@@ -27,13 +27,20 @@ pub view AnswersScreen() {
 view Position() {
   live cell = store.cursor.cell
   live wording = store.quiz.questions.get(@cell.column)?.wording else ""
+  live heading = if store.cursor.arrival is :nowhere {
+    "Which paper?"
+  } else {
+    store.quiz.children.get(@cell.line - 1)?.name else "The key"
+  }
 
   <hgroup class="position">
-    <h2>{store.quiz.children.get(@cell.line - 1)?.name else "The key"}</h2>
-    if store.cursor.arrival is :stopped {
-      <p role="status" class="success">"End of the line. Pick a cell or a child to go on."</p>
-    } else {
-      <p><b>"Question {@cell.column + 1}"</b> " {@wording}"</p>
+    <h2>{@heading}</h2>
+    match store.cursor.arrival {
+      :nowhere => <p role="status">"Pick a cell or a child to type."</p>
+      :stopped => <p role="status" class="success">
+        "End of the line. Pick a cell or a child to go on."
+      </p>
+      else => <p><b>"Question {@cell.column + 1}"</b> " {@wording}"</p>
     }
   </hgroup>
 }

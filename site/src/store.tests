@@ -21,6 +21,15 @@ test "a letter doesn't land on the child who moved up when another tab removed o
   other.click("Remove")
   type_keys(tab, "d")
   expect saved_quiz(tab).children == quiz_of("ABC", ["Ben B..", "Cy CCC"]).children
+  expect tab.is_visible("That changed nothing. Pick a cell or a child first.")
+  expect tab.texts(css(".position h2")) == ["Which paper?"]
+  expect tab.count(css("[aria-selected=true]")) == 0
+
+  tab.press("down")
+  tab.press("right")
+  type_keys(tab, "d")
+  expect saved_quiz(tab) == quiz_of("ABC", ["Ben BD.", "Cy CCC"])
+  expect tab.texts(css(".entry [aria-selected=true]")) == [""]
 }
 
 test "a letter doesn't land in the quiz that's shown when another tab deletes this one" {
@@ -40,6 +49,24 @@ test "a tab that slept through another's save doesn't erase it with its next let
   tab.store(:unsent, "answer-grid", text.replace(`"Cy"`, `"Cyrus"`), is_heard: false)
   type_keys(tab, "d")
   expect saved_quiz(tab) == quiz_of("ABC", ["Ada AAA", "Ben BD.", "Cyrus CCC"])
+}
+
+test "a tab that has slept shows the other's work as soon as it's looked at" {
+  tab = open_at_ben()
+  text = tab.stored(:unsent, "answer-grid") else panic("a letter has been typed")
+  tab.hide()
+  tab.store(:unsent, "answer-grid", text.replace(`"Cy"`, `"Cyrus"`), is_heard: false)
+  tab.show()
+  expect tab.texts(css(".entry tbody th")) == ["Ada", "Ben", "Cyrus"]
+}
+
+test "another tab's work on a different quiz leaves the cursor and Undo alone" {
+  tab = open_at_ben()
+  other = open_tab("/")
+  other.click("New quiz")
+  other.click("Start typing")
+  type_keys(other, "abc")
+  expect tab.texts(css(".position > *")) == ["Ben", "Question 2"] and tab.is_enabled("Undo")
 }
 
 type Place = Int where 0 <= it < 3
@@ -83,16 +110,35 @@ fn as_meant(theirs: Quiz, key: Str) -> Quiz {
   meant
 }
 
-test "whatever another tab has done, a key does what was meant or nothing at all" (
-  edits: [Edit; 2],
-  is_heard: Bool,
+test "whatever another tab has done, the cursor is where it was meant to be or nowhere" (
+  edits: [Edit; 3],
 ) {
+  var ours = quiz_of("ABC", ["Ada AAA", "Ben ...", "Cy CCC"])
+  left = typing.press(edit ours, Cursor(ours), :answer(:chose(:b)))
+  var theirs = copy ours
+  for one in edits { make(edit theirs, one) }
+
+  (key, stroke) = each(
+    ("d", Stroke.answer(:chose(:d))),
+    ("enter", Stroke.end_paper),
+    ("backspace", Stroke.backspace),
+  )
+  var typed = copy theirs
+  _ = typing.press(edit typed, left.after_outside_change(ours, theirs), stroke)
+  expect typed == theirs or typed == as_meant(theirs, key)
+}
+
+const each_kind: List<Edit> = [
+  :remove_child(0), :remove_question(0), :answer(1, 2), :add_child, :add_question, :retitle,
+]
+
+test "a key does what was meant or nothing, whether or not this tab heard of the other's edit" {
+  set_time_limit(120s)
   tab = open_at_ben()
   var stored = saved_library(tab)
-  for theirs in edits {
-    stored.change(stored.last_opened, it => make(edit it, theirs))
-    tab.store(:unsent, "answer-grid", json.encode(stored), is_heard: is_heard)
-  }
+  their_edit = each(each_kind)
+  stored.change(stored.last_opened, it => make(edit it, their_edit))
+  tab.store(:unsent, "answer-grid", json.encode(stored), is_heard: each(true, false))
 
   theirs = saved_quiz(tab)
   key = each("d", "enter", "backspace", "delete", "ctrl+z")

@@ -6,11 +6,13 @@ import ./quiz { Answer, Child, Choice, Quiz }
 pub type Stroke = answer(Answer) | end_paper | backspace | delete | move(Move)
 
 // How the cursor came to its cell. It's `stopped` at the end of a paper that has no empty one below
-// it, and then takes no letters, so that one too many can't overwrite the last.
-pub type Arrival = placed | advanced(from: Cell) | stopped
+// it, and then takes no letters, so that one too many can't overwrite the last. When it's `nowhere`
+// it isn't shown, and no key changes anything until the teacher has picked a cell.
+pub type Arrival = placed | advanced(from: Cell) | stopped | nowhere
 
 pub type Cursor { pub readonly cell: Cell, pub readonly arrival: Arrival = :placed }
   claim if @arrival is :advanced(from) { from.line <= @cell.line }
+  claim if @arrival is :nowhere { @cell == Cell { line: 0, column: 0 } }
 
 const page_lines = 10
 
@@ -27,6 +29,23 @@ pub fn Cursor.new(quiz: Quiz) -> Cursor {
 
 pub fn Cursor.at(cell: Cell) -> Cursor { Cursor { cell } }
 
+pub const nowhere = Cursor { cell: Cell { line: 0, column: 0 }, arrival: :nowhere }
+
+pub fn Cursor.shown_cell(self) -> Cell? {
+  if @arrival is :nowhere { none } else { @cell }
+}
+
+// Where the cursor is once another tab has changed the quiz. A line and a column are all that it
+// knows, so it stays only if the questions, and the papers that a key could reach, are as they
+// were.
+pub fn Cursor.after_outside_change(self, was: Quiz, now: Quiz) -> Cursor {
+  last_typed = if @arrival is :advanced(from) { from } else { @cell }
+  are_papers_kept = [@cell, last_typed].all(
+    cell => was.children.get(cell.line - 1) == now.children.get(cell.line - 1)
+  )
+  if was.questions == now.questions and are_papers_kept { self } else { nowhere }
+}
+
 // Where the cursor is once a question has been removed from the quiz. It stays with its own
 // question, or takes the next if its own has gone, and stops if there's no next.
 pub fn Cursor.without_question(self, removed: Size, remaining: Size) -> Cursor {
@@ -36,6 +55,7 @@ pub fn Cursor.without_question(self, removed: Size, remaining: Size) -> Cursor {
   claim if @cell.column <= removed { result.cell.column == min(@cell.column, remaining - 1) }
   claim (result.arrival is :stopped)
     == (@arrival is :stopped or @cell.column == removed == remaining)
+  claim (result.arrival is :nowhere) == (@arrival is :nowhere)
 
   is_past_end = @cell.column == removed and removed == remaining
   Cursor {
@@ -43,7 +63,13 @@ pub fn Cursor.without_question(self, removed: Size, remaining: Size) -> Cursor {
       ..@cell,
       column: if @cell.column > removed or is_past_end { @cell.column - 1 } else { @cell.column },
     },
-    arrival: if is_past_end or @arrival is :stopped { :stopped } else { :placed },
+    arrival: if is_past_end {
+      :stopped
+    } else if @arrival is :advanced(_) {
+      :placed
+    } else {
+      @arrival
+    },
   }
 }
 
@@ -111,8 +137,12 @@ pub fn press(edit quiz: Quiz, cursor: Cursor, stroke: Stroke) -> Cursor {
   // Typing in the key's line changes no answer.
   claim if cursor.cell.line == 0 { identical(quiz.children, old quiz.children) }
 
+  // With no cursor, only an arrow does anything.
+  spec has_cursor = cursor.arrival is not :nowhere
+  claim has_cursor or stroke is :move(_) or (identical(quiz, old quiz) and result == cursor)
+
   // A letter lands in the cursor's cell and nowhere else, unless the cursor has stopped.
-  claim if stroke is :answer(answer) {
+  claim if has_cursor and stroke is :answer(answer) {
     if cursor.arrival is :stopped {
       identical(quiz, old quiz) and result == cursor
     } else {
@@ -121,7 +151,7 @@ pub fn press(edit quiz: Quiz, cursor: Cursor, stroke: Stroke) -> Cursor {
   }
 
   // Then the cursor goes to the next question, so that the next letter is in step with the paper.
-  claim if stroke is :answer(_) and cursor.arrival is not :stopped {
+  claim if has_cursor and stroke is :answer(_) and cursor.arrival is not :stopped {
     if cursor.cell.column + 1 < quiz.questions.size {
       result.cell == Cell { ..cursor.cell, column: cursor.cell.column + 1 }
         and result.arrival == :advanced(cursor.cell)
@@ -148,7 +178,7 @@ pub fn press(edit quiz: Quiz, cursor: Cursor, stroke: Stroke) -> Cursor {
   }
 
   // Backspace and Delete empty one cell, and leave the cursor on it.
-  claim if stroke is :backspace | :delete {
+  claim if has_cursor and stroke is :backspace | :delete {
     holds(quiz, result.cell, :untyped) and changes_only(old quiz, quiz, result.cell)
   }
 
@@ -159,6 +189,7 @@ pub fn press(edit quiz: Quiz, cursor: Cursor, stroke: Stroke) -> Cursor {
 
   claim if stroke is :move(_) { identical(quiz, old quiz) }
 
+  if cursor.arrival is :nowhere and stroke is not :move(_) { return cursor }
   match stroke {
     :answer(answer) => type_answer(edit quiz, cursor, answer)
     :end_paper => end_paper(edit quiz, cursor)
