@@ -96,3 +96,16 @@ test "Delete empties just the cursor's cell, in a paper or in the key" {
   tab.press(each("delete", "backspace"))
   expect saved_quiz(tab) == quiz_of("AB.", ["Ada ABD", "Ben C.D"])
 }
+
+test "a key that's pressed on opening a finished quiz doesn't change its key" {
+  finished = quiz_of("ABC", ["Ada ABD", "Ben CC."])
+  tab = open_with(finished, "/?show=answers")
+  tab.press(each("space", "d", "backspace"))
+  expect saved_quiz(tab) == finished
+}
+
+test "a quiz with no questions, from a backup that was edited by hand, takes no keys" {
+  tab = open_with(quiz_of("", ["Ada "]), "/?show=answers")
+  tab.press(each("a", "down"))
+  expect saved_quiz(tab) == quiz_of("", ["Ada "])
+}
