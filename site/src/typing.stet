@@ -22,6 +22,10 @@ pub fn is_in(cell: Cell, quiz: Quiz) -> Bool {
 
 // Where typing begins, which is the key if that's empty, and otherwise the first empty paper.
 pub fn Cursor.new(quiz: Quiz) -> Cursor {
+  // The teacher didn't put it there, so it's never on something that she has typed.
+  claim result.arrival is :nowhere
+    or (is_in(result.cell, quiz) and holds(quiz, result.cell, :untyped))
+
   has_key = quiz.questions.any(question => not question.accepted.is_empty())
   line = if has_key { empty_line_below(quiz, 0) else 0 } else { 0 }
   Cursor { cell: Cell { line, column: 0 } }
