@@ -58,7 +58,7 @@ The shape of a saved quiz or a backup is checked as it's read, and a child's or 
 - **A skill went well** if the child got three quarters of it right, with at least two right answers, and no misunderstanding shows in it.
 - **A note** is written once a child's whole paper is typed, so a child who was away has none.
 - **A name** is found by any of its parts, whatever the capitals and accents, and with or without its hyphen or apostrophe. Two initials count when they're in capitals, as in "T.J.". A Chinese, Japanese or Korean name with no space is also found by its first or last two characters.
-- **Typing** stops at the end of a paper that has no empty one below it. Enter fills only the cells that are empty, and does nothing on a paper that hasn't been started. Each tab has its own cursor. If another tab changes a question, or changes or moves the paper that's being typed, this tab takes no more keys until a cell or a child is picked.
+- **Typing** begins at the key if that's empty, or else at the first empty paper. With neither, there's no cursor until a cell or a child is picked. It stops at the end of a paper that has no empty one below it. Enter fills only the cells that are empty, and does nothing on a paper that hasn't been started. Each tab has its own cursor. If another tab changes a question, or changes or moves the paper that's being typed, this tab takes no more keys until a cell or a child is picked.
 - **Undo** covers the open quiz, until the page is reloaded, another quiz is opened or another tab changes this one.
 
 ## The code

@@ -102,6 +102,7 @@ test "a key that's pressed on opening a finished quiz doesn't change its key" {
   tab = open_with(finished, "/?show=answers")
   tab.press(each("space", "d", "backspace"))
   expect saved_quiz(tab) == finished
+  expect position(tab) == "Which paper?, Pick a cell or a child to type."
 }
 
 test "a quiz with no questions, from a backup that was edited by hand, takes no keys" {

@@ -93,6 +93,8 @@ pub fn change(make_change: pure fn(edit Quiz)) {
 
 pub fn press(stroke: Stroke) {
   catch_up()
+  if @quiz.questions.is_empty() { return }
+
   var after = snapshot()
   after.cursor = typing.press(edit after.quiz, @cursor, stroke)
   if after.quiz != @quiz { change(it => it = copy after.quiz) }

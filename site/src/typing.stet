@@ -26,8 +26,10 @@ pub fn Cursor.new(quiz: Quiz) -> Cursor {
   claim result.arrival is :nowhere
     or (is_in(result.cell, quiz) and holds(quiz, result.cell, :untyped))
 
+  if quiz.questions.is_empty() { return nowhere }
+
   has_key = quiz.questions.any(question => not question.accepted.is_empty())
-  line = if has_key { empty_line_below(quiz, 0) else 0 } else { 0 }
+  line = if has_key { empty_line_below(quiz, 0) else return nowhere } else { 0 }
   Cursor { cell: Cell { line, column: 0 } }
 }
 
