@@ -31,13 +31,13 @@ The brief leaves these open, and this is what the page does.
 |-|-|-|
 | Correcting the key rescores everyone, and changes no typed answer | Setting a key, ticking a choice or typing in the key's line gives just the key that was asked for, and leaves every paper as it was. On a question that counts, a child is then right just when their letter is in the new key, and their other marks don't change. | That each button passes its own question and letter, and that the screens follow. |
 | A misunderstanding is named only when it shows in more than one question | It's named for a child exactly when they chose a wrong answer that suggests it in two different scored questions. The class's list has every such misunderstanding once, with just those children and the questions in which they showed it. Just those cells are picked for highlighting. The groups and the facts for a note name it only for such a child. | That two spellings are taken for one name, and the colours. |
-| Questions a child never reached aren't evidence | Such a question is neither right nor a miss. Whatever its key, skill and mistakes, the child has the same score, marks by skill and needs for a group, and the facts for their note have the same strengths, mix-ups and practice. Shares, doubts and surprises count only right answers and misses. | Where the stair line steps, and a note's count of the questions that weren't reached. |
+| Questions a child never reached aren't evidence | Such a question is neither right nor a miss. Whatever its key, skill and mistakes, the child has the same score, marks by skill and needs for a group, and the facts for their note have the same strengths, mix-ups and practice. The facts also have the right count of such questions. Shares, doubts and surprises count only right answers and misses. | Where the stair line steps. |
 | A parent's note mentions no other child | The text of a note is made only of words from the page's source, numbers, the child's own name, and phrases of the teacher's in which the check found no classmate's name. A phrase that's added later has to pass it too. The note is the same whatever anyone else answered. Only a classmate's name keeps a phrase out of its facts, though a mix-up takes its tip with it, and each phrase that has one is on the teacher's list. | The check itself, which is how names are recognised. That the sentences say what the facts do. That the page shows, copies and prints that text and nothing else. |
 
 These are proved too.
 
 - **Answers stay put.** Every paper has one place for each question. Adding or removing a question or a child, renaming a child, clearing a paper and naming a skill or a mistake all leave every other answer with its own child and question.
-- **Typing.** A letter lands in the cursor's cell and changes no other, or does nothing if the cursor has stopped. The cursor then goes to the next question, or to the nearest empty paper below. Enter fills only the empty cells from the cursor on. Backspace and Delete empty one cell. The cursor stays in the grid, and with its own question when another is removed. Which key stands for what, where the arrows go and Undo are only tested.
+- **Typing.** A letter lands in the cursor's cell and changes no other, or does nothing if the cursor has stopped. The cursor then goes to the next question, or to the nearest empty paper below. Enter fills only the empty cells from the cursor on, and goes on to the next empty paper. Delete empties the cursor's cell, and Backspace the last one typed, or else the cursor's or the one before. The cursor never begins on something typed, and with no cursor no key changes anything. It stays in the grid, and with its own question when another is removed. Which key stands for what, where the arrows go, Undo and what happens when another tab saves are only tested.
 - **The staircase** has each child and each question once, in order of the share that's right, to a millionth. The surprising misses are just those that the rule below gives.
 - **Doubts.** A question is listed exactly when at least three stronger pupils reached it, most of those missed it, and its key hasn't been marked as right. The stronger pupils are those that the rule below gives. A new key is offered exactly when most of them who reached it chose the same wrong letter, and taking it ends the doubt.
 - **Groups.** Each child is in one group for each of their needs, by the rule below, and in no other. No group is empty or larger than the teacher chose. The order of the groups, and how evenly they're split, are only tested.

@@ -30,6 +30,8 @@ fn example(id: Int) -> Filed { Filed { id, quiz: example_quiz(), is_example: tru
 
 // If that quiz has been deleted, this is the newest one.
 pub fn Library.find(self, id: Int) -> Filed {
+  claim result.id == id or @quizzes.all(filed => filed.id != id)
+
   @quizzes.first_where(filed => filed.id == id) else @quizzes[@quizzes.size - 1]
 }
 

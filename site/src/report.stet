@@ -70,6 +70,7 @@ pub fn report_for(quiz: Quiz, child: Size) -> Report {
   // It's about this child, and a classmate's name is the only reason that anything is left out.
   spec pupil = quiz.children[child]
   claim result.score == tally(marks_of(quiz.questions, pupil))
+  claim result.unreached == marks_of(quiz.questions, pupil).count(mark => mark is :unreached)
   claim result.title == kept(quiz, child, quiz.title)
   claim result.comment == kept(quiz, child, pupil.comment)
   claim result.signature == kept(quiz, child, quiz.signature)

@@ -183,6 +183,15 @@ pub fn press(edit quiz: Quiz, cursor: Cursor, stroke: Stroke) -> Cursor {
       }
   }
 
+  // Then it goes on to the next paper, but never away from one that hasn't been started.
+  claim if has_cursor and stroke is :end_paper {
+    if cursor.cell.line > 0 and (old quiz).children[cursor.cell.line - 1].is_untouched() {
+      result == cursor
+    } else {
+      goes_to_next_paper(quiz, cursor.cell, result)
+    }
+  }
+
   // Backspace and Delete empty one cell, and leave the cursor on it.
   claim if has_cursor and stroke is :backspace | :delete {
     holds(quiz, result.cell, :untyped) and changes_only(old quiz, quiz, result.cell)
@@ -191,6 +200,12 @@ pub fn press(edit quiz: Quiz, cursor: Cursor, stroke: Stroke) -> Cursor {
   claim if stroke is :delete { result.cell == cursor.cell }
   claim if stroke is :backspace and cursor.arrival is :advanced(from) and is_in(from, old quiz) {
     result.cell == from
+  }
+
+  // Unless it's taking back the last letter, Backspace reaches no further than the cell before.
+  claim if stroke is :backspace and cursor.arrival is not :advanced(_) {
+    result.cell.line == cursor.cell.line
+      and cursor.cell.column - 1 <= result.cell.column <= cursor.cell.column
   }
 
   claim if stroke is :move(_) { identical(quiz, old quiz) }
