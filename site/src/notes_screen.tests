@@ -107,3 +107,17 @@ test "a dialog that's left open isn't printed over the notes" {
   tab.set_printing(true)
   expect tab.screen() == alone
 }
+
+test "a line that's still being typed isn't lost to Back or a reload" {
+  tab = open_with(quiz_of("AA", ["Ada AB"]))
+  tab.click("Notes")
+  tab.type("Your own line for Ada", "She checked her work.")
+  if each(true, false) {
+    tab.back()
+    tab.forward()
+  } else {
+    tab.reload()
+  }
+
+  expect tab.has_text(css(".note"), "She checked her work.")
+}
