@@ -1,4 +1,5 @@
-import test_tabs { css, open_tab }
+import json
+import test_tabs { BrowserTab, css, open_tab }
 import ./helpers { open_with, saved_quiz, type_keys }
 import ./written { quiz_of, tag_mistake, tag_skill }
 
@@ -44,4 +45,38 @@ test "when the browser's storage is full, the teacher is told" {
   type_keys(tab, "cd")
   expect tab.is_visible("Your changes couldn't be saved on this device.")
   expect tab.texts(css(".entry tbody td")) == ["C", "D"]
+}
+
+const focused_field = ":is(input:not([type=checkbox]), textarea):focus"
+
+type Exit = back | reload | close | hide
+
+// They're found with Tab, so a field that's added later is tried too.
+fn focus_field(tab: BrowserTab, number: Size) {
+  tab.focus("New quiz")
+  for _ in 0..number {
+    tab.press("tab")
+    while tab.count(css(focused_field)) == 0 { tab.press("tab") }
+  }
+}
+
+test "whichever field is being typed in, and however the page is left, the text is saved" {
+  set_time_limit(120s)
+  var quiz = quiz_of("A", ["Ada B"])
+  quiz.choice_count = 2
+  tag_mistake(edit quiz, "Counts on", "B")
+  tab = open_with(quiz)
+  tab.click(each("Questions", "Notes"))
+  fields = tab.count(css("input:not([type=checkbox]), textarea"))
+  focus_field(tab, each(1..=fields))
+  tab.type(css(focused_field), "Half done")
+
+  match each(Exit.all) {
+    :back => tab.back()
+    :reload => tab.reload()
+    :close => tab.close()
+    :hide => tab.hide()
+  }
+
+  expect json.encode(saved_quiz(open_tab("/"))).contains("Half done")
 }
