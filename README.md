@@ -59,11 +59,12 @@ The shape of a saved quiz or a backup is checked as it's read, and a child's or 
 - **A note** is written once a child's whole paper is typed, so a child who was away has none.
 - **A name** is found by any of its parts, whatever the capitals and accents, and with or without its hyphen or apostrophe. Two initials count when they're in capitals, as in "T.J.". A Chinese, Japanese or Korean name with no space is also found by its first or last two characters.
 - **Typing** begins at the key if that's empty, or else at the first empty paper. With neither, there's no cursor until a cell or a child is picked. It stops at the end of a paper that has no empty one below it. Enter fills only the cells that are empty, and does nothing on a paper that hasn't been started. Each tab has its own cursor. If another tab changes a question, or changes or moves the paper that's being typed, this tab takes no more keys until a cell or a child is picked.
+- **A text field** is saved when it's left, or when the page is. The New quiz form isn't kept until its quiz is started.
 - **Undo** covers the open quiz, until the page is reloaded, another quiz is opened or another tab changes this one.
 
 ## The code
 
-It's all in site/src. The rules have no vars or views: `quiz`, `marking`, `staircase`, `doubts`, `misunderstandings`, `skills`, `groups`, `labels`, `names`, `report`, `note`, `typing` and `library`. `store` saves the quizzes, `findings` derives what's shown, and `app` leads to the five screens.
+It's all in site/src. The rules have no vars or views: `quiz`, `marking`, `staircase`, `doubts`, `misunderstandings`, `skills`, `groups`, `labels`, `text_field`, `names`, `report`, `note`, `typing` and `library`. `store` saves the quizzes, `findings` derives what's shown, and `app` leads to the five screens.
 
 The page uses Stet's look, icons, dialog, toasts, menus, tooltips, shortcuts, combobox, uploads and undo, and extra/data_table for the marks by skill. It leaves these parts.
 

@@ -65,7 +65,7 @@ test "whichever field is being typed in, and however the page is left, the text 
   var quiz = quiz_of("A", ["Ada B"])
   quiz.choice_count = 2
   tag_mistake(edit quiz, "Counts on", "B")
-  tab = open_with(quiz)
+  tab = open_with(quiz, "/?show=answers")
   tab.click(each("Questions", "Notes"))
   fields = tab.count(css("input:not([type=checkbox]), textarea"))
   focus_field(tab, each(1..=fields))
@@ -78,5 +78,5 @@ test "whichever field is being typed in, and however the page is left, the text 
     :hide => tab.hide()
   }
 
-  expect json.encode(saved_quiz(open_tab("/"))).contains("Half done")
+  expect json.encode(saved_quiz(open_tab("/?show=answers"))).contains("Half done")
 }

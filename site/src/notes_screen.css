@@ -1,4 +1,4 @@
-.toolbar :is(input, select) { width: 10rem }
+.toolbar :global(input), .toolbar select { width: 10rem }
 .signed { display: flex; gap: 0.5rem; align-items: center; font-weight: 400 }
 .waiting { max-width: none; margin-top: -0.9rem }
 
@@ -16,7 +16,7 @@
   .sheet { position: relative; display: grid; grid-template-rows: 1fr auto; border-radius: 4px }
   .copy { position: absolute; top: 0.7rem; right: 0.7rem }
   .sheet .stack { --gap: 0.5rem }
-  .sheet textarea { min-height: 0; border-style: dashed; resize: none }
+  .sheet :global(textarea) { min-height: 0; border-style: dashed; resize: none }
   .held { font-size: 0.8rem }
 }
 

@@ -1,7 +1,7 @@
 import icons { Icon }
-import unicode
 import widgets/toasts
 import ./doubt_list { DoubtWarning }
+import ./inputs { TextBox, TextLine }
 import ./lists { positions }
 import ./note { note_for }
 import ./report { held_back }
@@ -10,12 +10,6 @@ import ./words { listed }
 
 live notes = List.filled_by(store.quiz.children.size, child => note_for(store.quiz, child))
 live everyone = positions(@notes.size)
-
-fn set_signature(typed: Str) { store.change(quiz => quiz.signature = unicode.trim(typed)) }
-
-fn set_comment(child: Size, typed: Str) {
-  store.change(quiz => quiz.set_comment(child, unicode.trim(typed)))
-}
 
 action copy_note(name: Text, paragraphs: List<Text>) {
   queue if running
@@ -38,7 +32,7 @@ pub view NotesScreen() {
     <div class="row end">
       <label class="signed">
         "Signed by"
-        <input value={store.quiz.signature} on.change={set_signature(value)}/>
+        <TextLine field={:signature}/>
       </label>
       <select aria-label="Whose note" value={edit @chosen}>
         <option value="">"Everyone"</option>
@@ -101,12 +95,11 @@ view NoteCard(child: Size, paragraphs: List<Text>) {
           "“{held.phrase}” is left out of this note, since it may mention {held.name}. Reword it to put it back."
         </p>
       }
-      <textarea
+      <TextBox
+        field={:comment(child)}
         aria-label="Your own line for {@pupil.name}"
         placeholder="Add a line of your own"
-        value={@pupil.comment}
-        on.change={set_comment(child, value)}
-      ></textarea>
+      />
     </div>
   </article>
 }

@@ -15,8 +15,8 @@ article :global(input:not([type="checkbox"])) { width: 100%; min-width: 0; text-
 }
 
 .top h3 { margin: 0; font: 700 1.15rem var(--font-heading) }
-.top > input { font-weight: 600 }
-.top > input::placeholder { font-weight: 400 }
+.top > :global(input) { font-weight: 600 }
+.top > :global(input)::placeholder { font-weight: 400 }
 
 .choices {
   display: grid;
@@ -64,5 +64,5 @@ article :global(input:not([type="checkbox"])) { width: 100%; min-width: 0; text-
 
 @container (width < 30rem) {
   .top { grid-template-columns: 2.6rem minmax(0, 1fr) auto }
-  .top > input { order: 1; grid-column: 1 / -1 }
+  .top > :global(input) { order: 1; grid-column: 1 / -1 }
 }

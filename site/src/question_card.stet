@@ -1,26 +1,14 @@
 // One question: its skill, its key, who chose what, and the mistake that each choice suggests.
 import icons { Icon }
-import unicode
 import widgets/menus
 import widgets/toasts
 import ./findings
-import ./label_field { LabelField }
-import ./labels
+import ./inputs { LabelField, TextLine }
 import ./misunderstandings { mistake_names }
 import ./quiz { Choice }
 import ./skills { skill_names }
 import ./store
 import ./words { listed, question_label }
-
-fn set_wording(at: Size, typed: Str) {
-  store.change(quiz => quiz.change_question(at, it => it.wording = unicode.trim(typed)))
-}
-
-fn set_skill(at: Size, typed: Str) { store.change(quiz => labels.set_skill(edit quiz, at, typed)) }
-
-fn set_mistake(at: Size, choice: Choice, typed: Str) {
-  store.change(quiz => labels.set_mistake(edit quiz, at, choice, typed))
-}
 
 fn toggle_key(at: Size, choice: Choice) { store.change(quiz => quiz.toggle_key(at, choice)) }
 
@@ -40,18 +28,16 @@ pub view QuestionCard(at: Size, can_remove: Bool, ...article) {
   <article ... aria-label={@label}>
     <div class="top">
       <h3>{@label}</h3>
-      <input
+      <TextLine
+        field={:wording(at)}
         aria-label="{@label} wording"
         placeholder="The question, if you'd like a reminder"
-        value={@question.wording}
-        on.change={set_wording(at, value)}
       />
       <LabelField
+        field={:skill(at)}
         label="{@label} skill"
         hint="Skill"
-        saved={@question.skill}
         known={skill_names(store.quiz.questions)}
-        on.finish={set_skill(at, value)}
       />
       <menus.Menu class="ghost icon" aria-label="More for {@label}">
         view label() { <Icon name={icons.ellipsis}/> }
@@ -106,11 +92,10 @@ view ChoiceRow(at: Size, choice: Choice) {
       <span class="verdict">"Right answer"</span>
     } else {
       <LabelField
+        field={:mistake(at, choice)}
         label="{@label} mistake"
         hint="Suggests which mistake?"
-        saved={@mistake}
         known={mistake_names(store.quiz.questions)}
-        on.finish={set_mistake(at, choice, value)}
       />
     }
     <span class="chosen" data-tip={if not @choosers.is_empty() { listed(@choosers) }}>

@@ -7,5 +7,5 @@
   border-left: 5px solid var(--ink);
 }
 
-.mistake input { font-weight: 600; text-overflow: ellipsis }
-.mistake textarea { min-height: 0 }
+.mistake :global(input) { font-weight: 600; text-overflow: ellipsis }
+.mistake :global(textarea) { min-height: 0 }

@@ -1,29 +1,19 @@
 // What belongs to the whole quiz: its title, its choices, and the mistakes that its questions
 // share.
-import unicode
 import ./findings
+import ./inputs { TextBox, TextLine }
 import ./labels { questions_testing }
 import ./misunderstandings { mistake_names }
 import ./quiz { ChoiceCount }
 import ./store
 import ./words { choice_range, listed, question_label }
 
-fn set_title(typed: Str) { store.change(quiz => quiz.title = unicode.trim(typed)) }
-
 fn set_choice_count(count: ChoiceCount) { store.change(quiz => quiz.choice_count = count) }
-
-fn rename(mistake: Str, typed: Str) {
-  store.change(quiz => labels.rename_mistake(edit quiz, mistake, typed))
-}
-
-fn set_tip(mistake: Str, typed: Str) {
-  store.change(quiz => labels.set_tip(edit quiz, mistake, typed))
-}
 
 pub view QuizDetails() {
   <section class="card stack finding">
     <h2>"This quiz"</h2>
-    <label>"Quiz title" <input value={store.quiz.title} on.change={set_title(value)}/></label>
+    <label>"Quiz title" <TextLine field={:title}/></label>
     <label>
       "Choices in each question"
       <select value={store.quiz.choice_count} on.change={set_choice_count(value)}>
@@ -51,13 +41,12 @@ view MistakeForm(mistake: Str) {
   live questions = questions_testing(store.quiz, mistake).map(question_label)
 
   <div class="mistake ink-{findings.ink_of(mistake)}">
-    <input aria-label="Rename {mistake}" value={mistake} on.change={rename(mistake, value)}/>
-    <textarea
+    <TextLine field={:name_of(mistake)} aria-label="Rename {mistake}"/>
+    <TextBox
+      field={:tip(mistake)}
       aria-label="Tip for {mistake}"
       placeholder="Something to try at home"
-      value={store.quiz.tips.get(mistake) else ""}
-      on.change={set_tip(mistake, value)}
-    ></textarea>
+    />
     match @questions[..] {
       [] => <small class="warning">"It isn't on any wrong choice that's scored."</small>
       [only] => <small class="warning">"It's only in {only}, so it can't be named yet."</small>

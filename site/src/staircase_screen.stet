@@ -59,19 +59,16 @@ view GridCard(spotlight: Text?) {
 }
 
 view QuestionDialog(at: Size, on.close) {
-  // Escape would otherwise take a field away before it had handed over what was typed in it.
-  action close() {
-    skip if running
-
-    Window.focus("close-question")
-    await next_draw()
-    await on.close()
+  // Escape takes a field away without its losing the focus.
+  fn close() {
+    store.finish_draft()
+    on.close()
   }
 
   <dialog.Dialog class="question-dialog" aria-label="Question" on.close={close()}>
     <QuestionCard at={at} can_remove={false}/>
     <footer>
-      <button id="close-question" class="primary" autofocus on.click={close()}>"Done"</button>
+      <button class="primary" autofocus on.click={close()}>"Done"</button>
     </footer>
   </dialog.Dialog>
 }

@@ -5,6 +5,7 @@ import extra/undo
 import ./library { Library }
 import ./marking { Sheet }
 import ./quiz { Quiz }
+import ./text_field { TextField, have_same_fields }
 import ./typing { Cursor, Stroke }
 
 // Undo brings the cursor back too, or the next letter would go under the wrong question.
@@ -18,6 +19,10 @@ live saved =
 
 var wanted_id = @saved.value.last_opened
 var left_at: Cursor? = none
+
+// What's being typed in a field. It's kept here so that it outlasts the field, which Back removes.
+data Draft { field: TextField, text: Text }
+var draft: Draft? = none
 
 pub live library = @saved.value
 pub live is_unreadable = @saved.is_unreadable
@@ -37,12 +42,14 @@ pub live cursor = if @left_at is some(left) and typing.is_in(left.cell, @quiz) {
 pub live can_undo = @history.can_undo()
 pub live can_redo = @history.can_redo()
 
-// Undo would erase another tab's work, and the cursor's line may now be another child's.
+// Undo would erase another tab's work, and the cursor or a draft may now be at another child.
 fn take_in_news() {
   if @opened == @seen { return }
 
+  is_same_quiz = @opened.id == @seen.id
   @history.clear()
-  @left_at = if @opened.id == @seen.id {
+  if not (is_same_quiz and have_same_fields(@seen.quiz, @quiz)) { @draft = none }
+  @left_at = if is_same_quiz {
     (@left_at else Cursor(@seen.quiz)).after_outside_change(@seen.quiz, @quiz)
   } else {
     typing.nowhere
@@ -58,10 +65,11 @@ fn catch_up() {
   take_in_news()
 }
 
-task catch_up_on_return {
+// Leaving saves the draft, since a field doesn't hear of that. Coming back catches up.
+task follow_comings_and_goings {
   loop {
-    await Window.wait_for(["focus", "pageshow", "visibilitychange"])
-    catch_up()
+    await Window.wait_for(["blur", "focus", "pagehide", "pageshow", "popstate", "visibilitychange"])
+    finish_draft()
   }
 }
 
@@ -89,6 +97,20 @@ pub fn change(make_change: pure fn(edit Quiz)) {
   before = snapshot()
   save(make_change)
   if @quiz != before.quiz { @history.record(before) }
+}
+
+pub fn draft_of(field: TextField) -> Text? {
+  if @draft is some(draft) and draft.field == field { draft.text } else { none }
+}
+
+pub fn text_of(field: TextField) -> Text { draft_of(field) else field.text_in(@quiz) }
+
+pub fn set_draft(field: TextField, text: Str) { @draft = Draft { field, text } }
+
+pub fn finish_draft() {
+  catch_up()
+  Draft { field, text } = @draft.take() else return
+  change(it => field.write(edit it, text))
 }
 
 pub fn press(stroke: Stroke) {

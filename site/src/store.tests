@@ -69,6 +69,17 @@ test "another tab's work on a different quiz leaves the cursor and Undo alone" {
   expect tab.texts(css(".position > *")) == ["Ben", "Question 2"] and tab.is_enabled("Undo")
 }
 
+test "a line for one child never goes to the next, when another tab removes the first" {
+  tab = open_with(quiz_of("A", ["Ada A", "Ben B"]), "/?show=notes")
+  tab.type("Your own line for Ada", "She may need glasses.")
+  other = open_tab("/?show=answers")
+  other.click(css("#cell-1-0"))
+  other.click("Edit this child")
+  other.click("Remove")
+  tab.press("tab")
+  expect saved_quiz(tab).children == quiz_of("A", ["Ben B"]).children
+}
+
 type Place = Int where 0 <= it < 3
 
 type Edit =

@@ -1,0 +1,47 @@
+// The places in a quiz where the teacher writes her own words.
+import unicode
+import ./labels { rename_mistake, set_mistake, set_skill, set_tip }
+import ./quiz { Choice, Quiz }
+
+pub type TextField =
+  | title
+  | signature
+  | wording(question: Size)
+  | skill(question: Size)
+  | mistake(question: Size, choice: Choice)
+  | name_of(mistake: Text)
+  | tip(mistake: Text)
+  | comment(child: Size)
+
+pub fn TextField.text_in(self, quiz: Quiz) -> Text {
+  match self {
+    :title => quiz.title
+    :signature => quiz.signature
+    :wording(at) => quiz.questions[at].wording
+    :skill(at) => quiz.questions[at].skill
+    :mistake(at, choice) => quiz.questions[at].mistakes.get(choice) else ""
+    :name_of(mistake) => mistake
+    :tip(mistake) => quiz.tips.get(mistake) else ""
+    :comment(child) => quiz.children[child].comment
+  }
+}
+
+pub fn TextField.write(self, edit quiz: Quiz, typed: Str) {
+  text = unicode.trim(typed)
+  match self {
+    :title => quiz.title = text
+    :signature => quiz.signature = text
+    :wording(at) => quiz.change_question(at, question => question.wording = text)
+    :skill(at) => set_skill(edit quiz, at, text)
+    :mistake(at, choice) => set_mistake(edit quiz, at, choice, text)
+    :name_of(mistake) => rename_mistake(edit quiz, mistake, text)
+    :tip(mistake) => set_tip(edit quiz, mistake, text)
+    :comment(child) => quiz.set_comment(child, text)
+  }
+}
+
+// Whether a field's position means the same child or question in both.
+pub fn have_same_fields(was: Quiz, now: Quiz) -> Bool {
+  was.questions.size == now.questions.size
+    and was.children.map(child => child.name) == now.children.map(child => child.name)
+}
