@@ -121,3 +121,13 @@ test "a line that's still being typed isn't lost to Back or a reload" {
 
   expect tab.has_text(css(".note"), "She checked her work.")
 }
+
+test "a child who's been removed from the quiz is still kept out of the notes" {
+  var quiz = quiz_of("A", ["Ada A", "Leo ."])
+  quiz.set_comment(0, "She missed Leo, who is in hospital.")
+  tab = open_with(quiz, "/?show=answers")
+  tab.click("Edit this child")
+  tab.click("Remove")
+  tab.click("Notes")
+  expect tab.has_text(css(".note"), "Ada got 1 out of 1.") and not tab.has_text(css(".note"), "Leo")
+}
