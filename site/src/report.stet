@@ -248,3 +248,22 @@ pub proof fn unreached_questions_change_no_report(
     label,
   )
 }
+
+// Taking a child off the register doesn't make it right to name them to another family.
+pub proof fn a_removed_child_stays_out(quiz: Quiz, removed: Size, child: Size, phrase: Text) {
+  require removed < quiz.children.size and child < quiz.children.size - 1
+
+  spec name = quiz.children[removed].name
+  spec after = without_child(quiz, removed)
+  claim if report_for(after, child).has_phrase(phrase) and after.children[child].name != name {
+    phrase.is_empty() or is_without(phrase, name)
+  }
+}
+
+spec fn without_child(quiz: Quiz, child: Size) -> Quiz {
+  require child < quiz.children.size
+
+  var rest = quiz
+  rest.remove_child(child)
+  rest
+}
