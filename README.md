@@ -23,7 +23,7 @@ The brief leaves these open, and this is what the page does.
 
 - **What counts as never reached?** The blanks after a child's last answer. A blank before a later answer was skipped, and counts as a miss. So a child who read the last question and gave up isn't marked down for it.
 - **Whose "more than one question"?** Each child's own. Two children who each make a mistake once don't share a misunderstanding.
-- **What if a child is called Will or Mark?** A phrase of the teacher's with that word in it is left out of the other children's notes, and she's shown why, so that she can reword it. That's the safe side to err on. Nicknames, misspellings, names with no letters, and children who aren't in the quiz aren't recognised. The page's own sentences and the child's own name aren't checked, so a note may still have the word "will", or a surname that's shared.
+- **What if a child is called Will or Mark?** A phrase of the teacher's with that word in it is left out of the other children's notes, and she's shown why, so that she can reword it. That's the safe side to err on. Nicknames, misspellings, names with no letters, and children who were never in the quiz aren't recognised. The page's own sentences and the child's own name aren't checked, so a note may still have the word "will", or a surname that's shared.
 
 ## The rules it keeps
 
@@ -32,7 +32,7 @@ The brief leaves these open, and this is what the page does.
 | Correcting the key rescores everyone, and changes no typed answer | Setting a key, ticking a choice or typing in the key's line gives just the key that was asked for, and leaves every paper as it was. On a question that counts, a child is then right just when their letter is in the new key, and their other marks don't change. | That each button passes its own question and letter, and that the screens follow. |
 | A misunderstanding is named only when it shows in more than one question | It's named for a child exactly when they chose a wrong answer that suggests it in two different scored questions. The class's list has every such misunderstanding once, with just those children and the questions in which they showed it. Just those cells are picked for highlighting. The groups and the facts for a note name it only for such a child. | That two spellings are taken for one name, and the colours. |
 | Questions a child never reached aren't evidence | Such a question is neither right nor a miss. Whatever its key, skill and mistakes, the child has the same score, marks by skill and needs for a group, and the facts for their note have the same strengths, mix-ups and practice. The facts also have the right count of such questions. Shares, doubts and surprises count only right answers and misses. | Where the stair line steps. |
-| A parent's note mentions no other child | The text of a note is made only of words from the page's source, numbers, the child's own name, and phrases of the teacher's in which the check found no classmate's name. A phrase that's added later has to pass it too. The note is the same whatever anyone else answered. Only a classmate's name keeps a phrase out of its facts, though a mix-up takes its tip with it, and each phrase that has one is on the teacher's list. | The check itself, which is how names are recognised. That the sentences say what the facts do. That the page shows, copies and prints that text and nothing else. |
+| A parent's note mentions no other child | The text of a note is made only of words from the page's source, numbers, the child's own name, and phrases of the teacher's in which the check found no classmate's name. A classmate includes a child who has been removed. A phrase that's added later has to pass it too. The note is the same whatever anyone else answered. Only a classmate's name keeps a phrase out of its facts, though a mix-up takes its tip with it, and each phrase that has one is on the teacher's list. | The check itself, which is how names are recognised. That the sentences say what the facts do. That the page shows, copies and prints that text and nothing else. |
 
 These are proved too.
 
@@ -58,6 +58,7 @@ The shape of a saved quiz or a backup is checked as it's read, and a child's or 
 - **A skill went well** if the child got three quarters of it right, with at least two right answers, and no misunderstanding shows in it.
 - **A note** is written once a child's whole paper is typed, so a child who was away has none.
 - **A name** is found by any of its parts, whatever the capitals and accents, and with or without its hyphen or apostrophe. Two initials count when they're in capitals, as in "T.J.". A Chinese, Japanese or Korean name with no space is also found by its first or last two characters.
+- **A child who's removed** is still kept out of the notes, so the quiz keeps their name. If it was added by mistake, a button beside a phrase that it holds back forgets it.
 - **Typing** begins at the key if that's empty, or else at the first empty paper. With neither, there's no cursor until a cell or a child is picked. It stops at the end of a paper that has no empty one below it. Enter fills only the cells that are empty, and does nothing on a paper that hasn't been started. Each tab has its own cursor. If another tab changes a question, or changes or moves the paper that's being typed, this tab takes no more keys until a cell or a child is picked.
 - **A text field** is saved when it's left, or when the page is. The New quiz form isn't kept until its quiz is started.
 - **Undo** covers the open quiz, until the page is reloaded, another quiz is opened or another tab changes this one.

@@ -34,6 +34,17 @@ pub fn note_for(quiz: Quiz, child: Size) -> List<Text>? {
     }
   }
 
+  // Nor does any mention a child who has been removed.
+  claim result is none or every pieces in paragraphs(report_for(quiz, child)) {
+    every piece in pieces {
+      every name in quiz.removed_names {
+        if name != pupil.name and piece is :phrase(phrase) {
+          phrase.is_empty() or not mentions(phrase, name)
+        }
+      }
+    }
+  }
+
   paper = quiz.children[child]
   marks = marks_of(quiz.questions, paper)
   if marks.has(:untyped) or marks.all(mark => mark is :unscored) { return none }
@@ -164,10 +175,12 @@ pub proof fn a_note_ignores_other_papers(one: Quiz, another: Quiz, child: Size) 
   require one.children[child] == another.children[child]
   require every at, classmate in one.children { classmate.name == another.children[at].name }
   require identical(
-    (one.questions, one.title, one.tips, one.signature),
-    (another.questions, another.title, another.tips, another.signature),
+    (one.questions, one.title, one.tips, one.signature, one.removed_names),
+    (another.questions, another.title, another.tips, another.signature, another.removed_names),
   )
   claim note_for(one, child) == note_for(another, child)
 
   prove one.children.map(it => it.name) == another.children.map(it => it.name)
+  prove one.removed_names.filter(name => name != one.children[child].name)
+    == another.removed_names.filter(name => name != another.children[child].name)
 }

@@ -4,7 +4,7 @@ import ./doubt_list { DoubtWarning }
 import ./inputs { TextBox, TextLine }
 import ./lists { positions }
 import ./note { note_for }
-import ./report { held_back }
+import ./report { HeldBack, held_back }
 import ./store
 import ./words { listed }
 
@@ -90,11 +90,7 @@ view NoteCard(child: Size, paragraphs: List<Text>) {
       for at, paragraph in paragraphs key at { <p>{paragraph}</p> }
     </div>
     <div class="stack no-print">
-      for at, held in held_back(store.quiz, child) key at {
-        <p class="alert warning held" role="status">
-          "“{held.phrase}” is left out of this note, since it may mention {held.name}. Reword it to put it back."
-        </p>
-      }
+      for at, held in held_back(store.quiz, child) key at { <HeldPhrase held={held}/> }
       <TextBox
         field={:comment(child)}
         aria-label="Your own line for {@pupil.name}"
@@ -102,4 +98,15 @@ view NoteCard(child: Size, paragraphs: List<Text>) {
       />
     </div>
   </article>
+}
+
+fn forget(name: Text) { store.change(quiz => quiz.forget_removed(name)) }
+
+view HeldPhrase(held: HeldBack) {
+  <p class="alert warning held" role="status">
+    "“{held.phrase}” is left out of this note, since it may mention {held.name}. Reword it to put it back."
+  </p>
+  if not store.quiz.children.any(child => child.name == held.name) {
+    <button class="small" on.click={forget(held.name)}>"“{held.name}” isn't a child"</button>
+  }
 }

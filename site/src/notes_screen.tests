@@ -131,3 +131,15 @@ test "a child who's been removed from the quiz is still kept out of the notes" {
   tab.click("Notes")
   expect tab.has_text(css(".note"), "Ada got 1 out of 1.") and not tab.has_text(css(".note"), "Leo")
 }
+
+test "a name that was added by mistake and removed can be let into the notes again" {
+  var quiz = quiz_of("A", ["Ada A", "an .", "Ada .", "Leo ."])
+  quiz.remove_child(2)
+  quiz.remove_child(1)
+  quiz.set_comment(0, "Ada made an effort.")
+  quiz.signature = "Leo's mum"
+  tab = open_with(quiz, "/?show=notes")
+  expect tab.texts(css(".sheet button.small")) == ["“an” isn't a child"]
+  tab.click("“an” isn't a child")
+  expect tab.has_text(css(".note"), "Ada made an effort.") and tab.count(css(".held")) == 1
+}

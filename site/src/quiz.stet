@@ -46,6 +46,8 @@ pub type Quiz {
   pub choice_count: ChoiceCount = 4,
   pub readonly questions: List<Question> = [],
   pub readonly children: List<Child> = [],
+  // The children who have been taken off the register, whom a note still mustn't mention.
+  pub readonly removed_names: List<Text> = [],
   // What parents can try at home, for each mistake.
   pub tips: Map<Text, Text> = Map(),
   pub group_size: GroupSize = 5,
@@ -189,9 +191,14 @@ pub fn Quiz.remove_child(edit self, child: Size) {
   require child < @children.size
   claim identical(@questions, old @questions)
   claim @children == (old @children).without(child)
+  claim @removed_names == old @removed_names + [(old @children)[child].name]
 
+  @removed_names.push(@children[child].name)
   @children.remove(child)
 }
+
+// This is for a name that was added by mistake.
+pub fn Quiz.forget_removed(edit self, name: Str) { @removed_names.retain(other => other != name) }
 
 pub fn Quiz.rename_child(edit self, child: Size, name: Str) {
   require child < @children.size

@@ -30,6 +30,8 @@ test "answers stay with their children as children come and go" {
   quiz.remove_child(0)
   quiz.add_child("Cy")
   quiz.rename_child(0, "Benji")
+  expect quiz.removed_names == ["Ada"]
+  quiz.forget_removed("Ada")
   expect quiz == quiz_of("AB", ["Benji CD", "Cy .."])
 }
 

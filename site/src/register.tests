@@ -53,7 +53,8 @@ test "a child who's removed comes back with Undo" {
   tab.click(css("#cell-2-1"))
   tab.click("Edit this child")
   tab.click("Remove")
-  expect saved_quiz(tab) == quiz_of("AB", ["Ada AB"])
+  expect saved_quiz(tab).children == quiz_of("AB", ["Ada AB"]).children
+  expect saved_quiz(tab).removed_names == ["Ben"]
   tab.click("Undo")
   expect saved_quiz(tab) == quiz_of("AB", ["Ada AB", "Ben CC"])
 }

@@ -44,12 +44,19 @@ spec fn is_without(phrase: Str, name: Str) -> Bool {
   mentions(phrase, name) returns _ and not mentions(phrase, name)
 }
 
-// The phrase has the name of no child in the quiz, unless it's this one.
+// The phrase has the name of no child who is or was in the quiz, unless it's this one.
 spec fn names_no_classmate(quiz: Quiz, child: Int, phrase: Str) -> Bool {
-  every other, classmate in quiz.children { other == child or is_without(phrase, classmate.name) }
+  require 0 <= child < quiz.children.size
+
+  (every other, classmate in quiz.children { other == child or is_without(phrase, classmate.name) })
+    and every name in quiz.removed_names {
+      name == quiz.children[child].name or is_without(phrase, name)
+    }
 }
 
 spec fn kept(quiz: Quiz, child: Int, phrase: Str) -> Str {
+  require 0 <= child < quiz.children.size
+
   if names_no_classmate(quiz, child, phrase) { phrase } else { "" }
 }
 
@@ -59,6 +66,14 @@ pub fn report_for(quiz: Quiz, child: Size) -> Report {
     every phrase: Text {
       if other != child and result.has_phrase(phrase) {
         phrase.is_empty() or is_without(phrase, classmate.name)
+      }
+    }
+  }
+
+  claim every name in quiz.removed_names {
+    every phrase: Text {
+      if name != quiz.children[child].name and result.has_phrase(phrase) {
+        phrase.is_empty() or is_without(phrase, name)
       }
     }
   }
@@ -95,21 +110,24 @@ pub fn report_for(quiz: Quiz, child: Size) -> Report {
   }
 
   names = classmates(quiz, child)
-  prove every phrase: Text {
-    is_clear(phrase, names) == names_no_classmate(quiz, child, phrase)
-  }
-
   draft(quiz, quiz.children[child]).without(names)
 }
 
+// A removed name that's the child's own was theirs, if they were listed twice or have been put
+// back.
 fn classmates(quiz: Quiz, child: Size) -> List<Text> {
   require child < quiz.children.size
   claim every other, classmate in quiz.children { other == child or result.has(classmate.name) }
-  claim result == quiz.children.map(it => it.name).without(child)
+  claim result
+    == quiz.children.map(it => it.name).without(child)
+      + quiz.removed_names.filter(name => name != quiz.children[child].name)
+  claim every phrase: Text {
+    is_clear(phrase, result) == names_no_classmate(quiz, child, phrase)
+  }
 
   var names = quiz.children.map(it => it.name)
-  names.remove(child)
-  names
+  own = names.remove(child)
+  names + quiz.removed_names.filter(name => name != own)
 }
 
 fn Report.without(self, names: [Text]) -> Report {
@@ -229,6 +247,7 @@ pub proof fn unreached_questions_change_no_report(
   label: Text,
 ) {
   require child < one.children.size and identical(one.children, another.children)
+  require identical(one.removed_names, another.removed_names)
   require agree_where_reached(one.questions, another.questions, one.children[child])
 
   spec first = report_for(one, child)
@@ -247,23 +266,4 @@ pub proof fn unreached_questions_change_no_report(
     one.children[child],
     label,
   )
-}
-
-// Taking a child off the register doesn't make it right to name them to another family.
-pub proof fn a_removed_child_stays_out(quiz: Quiz, removed: Size, child: Size, phrase: Text) {
-  require removed < quiz.children.size and child < quiz.children.size - 1
-
-  spec name = quiz.children[removed].name
-  spec after = without_child(quiz, removed)
-  claim if report_for(after, child).has_phrase(phrase) and after.children[child].name != name {
-    phrase.is_empty() or is_without(phrase, name)
-  }
-}
-
-spec fn without_child(quiz: Quiz, child: Size) -> Quiz {
-  require child < quiz.children.size
-
-  var rest = quiz
-  rest.remove_child(child)
-  rest
 }

@@ -28,7 +28,7 @@ test "a letter doesn't land on the child who moved up when another tab removed o
   tab.press("down")
   tab.press("right")
   type_keys(tab, "d")
-  expect saved_quiz(tab) == quiz_of("ABC", ["Ben BD.", "Cy CCC"])
+  expect saved_quiz(tab).children == quiz_of("ABC", ["Ben BD.", "Cy CCC"]).children
   expect tab.texts(css(".entry [aria-selected=true]")) == [""]
 }
 
