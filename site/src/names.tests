@@ -57,3 +57,16 @@ test "any name that's written as the register has it is found, whatever is round
   if not text_search.fold(name).chars.any(unicode.is_letter) { return }
   expect mentions("{before} {name}{each(" ", ", ", ".\n", "'s ")}{after}", name)
 }
+
+test "parts of a name are found when they're run together, or the register has them so" {
+  (written, listed) = each(
+    ("Darcy", "D'Arcy-Smith"),
+    ("O'Neil-Smith", "Oneil"),
+    ("Minjun", "Kim Min Jun"),
+    ("MaryJane", "Mary Jane"),
+    ("LeoP", "Leo P"),
+    ("Leo", "LeoP"),
+    ("T. J.", "TJ"),
+  )
+  expect mentions("Sits with {written} now.", listed)
+}
