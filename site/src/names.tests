@@ -70,3 +70,14 @@ test "parts of a name are found when they're run together, or the register has t
   )
   expect mentions("Sits with {written} now.", listed)
 }
+
+const syllables: List<Str> = ["Kim", "Min", "Jun"]
+const joints: List<Str> = [" ", "-", "'", ""]
+
+test "any neighbouring parts of a name are found, however either side has joined them" {
+  listed = "Kim{each(joints)}Min{each(joints)}Jun"
+  first = each(0..3)
+  parts = syllables[first..each(first + 1..=3)]
+  written = each(parts.join(" "), parts.join("-"), parts.join(""), parts.join("").lower_ascii())
+  expect mentions("Ask {each("", "ex-")}{written}{each("", "'s", "-Smith")} first.", listed)
+}
