@@ -57,7 +57,7 @@ The shape of a saved quiz or a backup is checked as it's read, and a child's or 
 - **A group** shares a misunderstanding, or needs practice at a skill. That takes two misses that no named misunderstanding explains, and no fewer misses than right answers. A child is in one group for each need.
 - **A skill went well** if the child got three quarters of it right, with at least two right answers, and no misunderstanding shows in it.
 - **A note** is written once a child's whole paper is typed, so a child who was away has none.
-- **A name** is found by any of its parts, whatever the capitals and accents, and with or without its hyphen or apostrophe. Two initials count when they're in capitals, as in "T.J.". A Chinese, Japanese or Korean name with no space is also found by its first or last two characters.
+- **A name** is found by any of its parts, whatever the capitals and accents, and by neighbouring parts that are run together. A space, a hyphen, an apostrophe or a capital inside a word divides the parts. Two initials count when they're in capitals, as in "T.J.". A Chinese, Japanese or Korean name with no space is also found by its first or last two characters.
 - **A child who's removed** is still kept out of the notes, so the quiz keeps their name. If it was added by mistake, a button beside a phrase that it holds back forgets it.
 - **Typing** begins at the key if that's empty, or else at the first empty paper. With neither, there's no cursor until a cell or a child is picked. It stops at the end of a paper that has no empty one below it. Enter fills only the cells that are empty, and does nothing on a paper that hasn't been started. Each tab has its own cursor. If another tab changes a question, or changes or moves the paper that's being typed, this tab takes no more keys until a cell or a child is picked.
 - **A text field** is saved when it's left, or when the page is. The New quiz form isn't kept until its quiz is started.

@@ -3,24 +3,38 @@
 import text_search
 import unicode
 
-const joiners = ascii_set("'-.")
+const longest_run = 5
 const first_non_latin = '\u{370}'
 const first_east_asian = '\u{2e80}'
 
 // Any part of the name counts, whatever its capitals and accents. An initial only counts beside
 // another, or in a name that's all initials, and then they all have to be there.
 pub fn mentions(text: Str, name: Str) -> Bool {
-  (plain_text, plain_name) = (text_search.fold(text), text_search.fold(name))
-  words = words_of(plain_text) + run_together(plain_text)
+  (plain_text, plain_name) = (plain(text), plain(name))
+  words = words_of(plain_text) + run_together(plain_text.replace(". ", "."))
   parts = words_of(plain_name)
   if has_two_initials(text, parts) { return true }
   if parts.all(is_initial) {
     return not parts.is_empty() and parts.all(part => words.has(part))
   }
 
-  // Two letters that are run together are initials, and "A.S." isn't meant by every "as".
-  forms = parts + run_together(plain_name).filter(form => form.size > 2)
+  // "A.S." isn't meant by every "as", nor "Tim E." by every "time".
+  forms = parts
+    + run_together(plain_name).filter(form => form.size > 2)
+    + runs_of(parts.filter(part => not is_initial(part)))
   forms.any(form => not is_initial(form) and words.any(word => is_form_of(word, form)))
+}
+
+// Without capitals or accents. A capital inside a word, as in "MaryJane", begins a new part.
+fn plain(text: Str) -> Text {
+  var parted = "", was_lower = false
+  for c in text.chars {
+    if was_lower and unicode.is_upper(c) { parted.push('-') }
+    parted.push_char(c)
+    was_lower = unicode.is_lower(c)
+  }
+
+  text_search.fold(parted)
 }
 
 fn words_of(text: Str) -> List<Text> {
@@ -40,10 +54,21 @@ fn words_of(text: Str) -> List<Text> {
   words
 }
 
-// The words again, with "O'Neil" as "ONeil" and "Mary-Jane" as "MaryJane".
+// The words that have no space between them, joined, as "O'Neil-Smith" gives "ONeil".
 fn run_together(text: Str) -> List<Text> {
-  if text.bytes.find_in(joiners) is none { return [] }
-  words_of(text.replace("'", "").replace("-", "").replace(".", ""))
+  unicode.words(text).flat_map(unspaced => runs_of(words_of(unspaced)))
+}
+
+// Each two or more neighbours, as one word.
+fn runs_of(words: [Text]) -> List<Text> {
+  var runs = List<Text>()
+  for first in 0..words.size {
+    for end in first + 2..=min(first + longest_run, words.size) {
+      runs.push(words[first..end].join(""))
+    }
+  }
+
+  runs
 }
 
 fn is_initial(part: Text) -> Bool { part.char_count() == 1 and part.chars.all(unicode.is_lower) }
