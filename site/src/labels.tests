@@ -49,3 +49,17 @@ test "a blank takes a tip away" {
   set_tip(edit quiz, "Counts on", " ")
   expect quiz.tips.is_empty()
 }
+
+test "a tip that's showing isn't lost when its mistake takes another's name" {
+  var quiz = quiz_of("AA", [])
+  tag_mistake(edit quiz, "Counts on", "B.")
+  tag_mistake(edit quiz, "Off by one", ".B")
+  set_tip(edit quiz, "Counts on", "Use coins.")
+  set_tip(edit quiz, "Off by one", "Use a number line.")
+  is_in_use = each(true, false)
+  if not is_in_use { set_mistake(edit quiz, 1, :b, "") }
+
+  rename_mistake(edit quiz, "Counts on", "Off by one")
+  expect quiz.tips.get("Off by one")
+    == if is_in_use { "Use a number line.\nUse coins." } else { "Use coins." }
+}
