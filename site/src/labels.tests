@@ -63,3 +63,30 @@ test "a tip that's showing isn't lost when its mistake takes another's name" {
   expect quiz.tips.get("Off by one")
     == if is_in_use { "Use a number line.\nUse coins." } else { "Use coins." }
 }
+
+type Name = Int where 0 <= it < 3
+
+const names: List<Str> = ["One", "Two", "Three"]
+
+// The lines that the teacher can see beside her mistakes.
+fn shown_tips(quiz: Quiz) -> List<Text> {
+  mistake_names(quiz.questions)
+    .flat_map(name => (quiz.tips.get(name) else "").lines().map(line => "{line}"))
+    .sorted()
+}
+
+test "no renaming loses a tip that's showing, or brings back one that isn't" (
+  used: [Name; 3],
+  tipped: [Bool; 3],
+  typed: Name,
+) {
+  var quiz = quiz_of("AAA", [])
+  for at, name in used { set_mistake(edit quiz, at, :b, names[name]) }
+  for at, name in names {
+    if tipped[at] { set_tip(edit quiz, name, "Tip {at}") }
+  }
+
+  shown = shown_tips(quiz)
+  rename_mistake(edit quiz, names[used[0]], names[typed])
+  expect shown_tips(quiz) == shown
+}
