@@ -43,11 +43,13 @@ pub fn set_mistake(edit quiz: Quiz, question: Size, choice: Choice, typed: Str) 
   })
 }
 
-// Renames a mistake in every question. Giving it another mistake's name merges the two.
+// Renames a mistake in every question. Giving it another mistake's name merges the two, and
+// their tips.
 pub fn rename_mistake(edit quiz: Quiz, before: Str, typed: Str) {
   claim keeps_answers_and_key(old quiz, quiz)
 
-  after = spelling_among(mistake_names(quiz.questions).filter(name => name != before), typed)
+  others = mistake_names(quiz.questions).filter(name => name != before)
+  after = spelling_among(others, typed)
   if after.is_empty() or after == before { return }
 
   for question in 0..quiz.questions.size {
@@ -58,9 +60,12 @@ pub fn rename_mistake(edit quiz: Quiz, before: Str, typed: Str) {
     })
   }
 
-  if quiz.tips.swap_remove(before) is some(tip) and not quiz.tips.has(after) {
-    quiz.tips[after] = tip
-  }
+  own = quiz.tips.swap_remove(before) else ""
+
+  // A name that's no longer in use may still have a tip, which the teacher can't see.
+  theirs = if others.has(after) { quiz.tips.get(after) else "" } else { "" }
+  both = if own == theirs { own } else { "{theirs}\n{own}" }
+  set_tip(edit quiz, after, both)
 }
 
 pub fn set_tip(edit quiz: Quiz, mistake: Str, typed: Str) {
