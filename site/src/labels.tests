@@ -90,3 +90,10 @@ test "no renaming loses a tip that's showing, or brings back one that isn't" (
   rename_mistake(edit quiz, names[used[0]], names[typed])
   expect shown_tips(quiz) == shown
 }
+
+test "a name is the same whether its accent is one character or two" {
+  var quiz = quiz_of("AA", [])
+  set_mistake(edit quiz, 0, :b, "D\u{e9}cimale")
+  set_mistake(edit quiz, 1, :b, "De\u{301}cimale")
+  expect questions_testing(quiz, "D\u{e9}cimale") == [0, 1]
+}
