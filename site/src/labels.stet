@@ -8,7 +8,7 @@ import ./skills { skill_names }
 
 fn spelling_among(known: [Text], typed: Str) -> Text {
   tidy = unicode.words(typed).join(" ")
-  known.first_where(name => unicode.equals_no_case(name, tidy)) else tidy
+  known.first_where(name => unicode.name_key(name) == unicode.name_key(tidy)) else tidy
 }
 
 // Labelling a question never changes how anyone is marked.
