@@ -1,5 +1,5 @@
 import test_tabs { BrowserTab, css, open_tab, role }
-import ./helpers { open_with, saved_quiz }
+import ./helpers { open_with, saved_quiz, type_keys }
 import ./written { quiz_of }
 
 with test_tabs
@@ -65,4 +65,12 @@ test "the teacher is told if what was saved can't be read" {
   expect tab.count(css(".alert.danger")) == 0
   tab.store(:unsent, "answer-grid", "damaged")
   expect tab.has_text(css(".alert.danger"), "couldn't be read")
+}
+
+test "typing and Undo carry on after a visit to My quizzes that opens no other" {
+  tab = open_with(quiz_of("AB", ["Ada ..", "Ben .."]), "/?show=answers")
+  type_keys(tab, "c")
+  tab.click("My quizzes")
+  tab.click(role(:button, "Quiz"))
+  expect tab.texts(css(".position > *")) == ["Ada", "Question 2"] and tab.is_enabled("Undo")
 }
