@@ -1,5 +1,6 @@
+import json
 import test_tabs { BrowserTab, css, open_tab, role }
-import ./helpers { open_with, saved_quiz, type_keys }
+import ./helpers { open_with, saved_library, saved_quiz, type_keys }
 import ./written { quiz_of }
 
 with test_tabs
@@ -71,6 +72,15 @@ test "typing and Undo carry on after a visit to My quizzes that opens no other" 
   tab = open_with(quiz_of("AB", ["Ada ..", "Ben .."]), "/?show=answers")
   type_keys(tab, "c")
   tab.click("My quizzes")
-  tab.click(role(:button, "Quiz"))
+  match each("back up", "restore", "delete another") {
+    "back up" => tab.click("Save a backup")
+    "restore" => choose_file(tab, json.encode(saved_library(tab)))
+    else => {
+      tab.click("Delete {example_title}")
+      tab.click("Delete")
+    }
+  }
+
+  tab.click(role(:button, each("Done", "Quiz")))
   expect tab.texts(css(".position > *")) == ["Ada", "Question 2"] and tab.is_enabled("Undo")
 }
