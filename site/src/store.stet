@@ -76,6 +76,8 @@ task follow_comings_and_goings {
 pub fn open(id: Int) {
   @saved.change(it => it.last_opened = id)
   @wanted_id = id
+  if id == @seen.id { return }
+
   @seen = @opened
   @history.clear()
   restart_cursor()
