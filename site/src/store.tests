@@ -80,6 +80,17 @@ test "a line for one child never goes to the next, when another tab removes the 
   expect saved_quiz(tab).children == quiz_of("A", ["Ben B"]).children
 }
 
+test "a click in a tab that has slept doesn't remove whatever has taken its question's place" {
+  tab = open_with(quiz_of("ABC", ["Ada AAA"]), "/?show=questions")
+  tab.click("More for Q2")
+  var stored = saved_library(tab)
+  id = stored.last_opened
+  if each(true, false) { stored.change(id, it => it.remove_question(0)) } else { stored.remove(id) }
+  tab.store(:unsent, "answer-grid", json.encode(stored), is_heard: false)
+  tab.click("Remove the question")
+  expect saved_library(tab) == stored
+}
+
 type Place = Int where 0 <= it < 3
 
 type Edit =
