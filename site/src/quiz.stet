@@ -232,3 +232,9 @@ spec fn Quiz.differs_only_in_child(self, was: Quiz, child: Int) -> Bool {
       other == child or @children[other] == was.children[other]
     }
 }
+
+// Whether a position means the same child or question in both.
+pub fn have_same_positions(was: Quiz, now: Quiz) -> Bool {
+  was.questions.size == now.questions.size
+    and was.children.map(child => child.name) == now.children.map(child => child.name)
+}

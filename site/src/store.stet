@@ -4,8 +4,8 @@ import extra/data_table/cells { Cell }
 import extra/undo
 import ./library { Library }
 import ./marking { Sheet }
-import ./quiz { Quiz }
-import ./text_field { TextField, have_same_fields }
+import ./quiz { Quiz, have_same_positions }
+import ./text_field { TextField }
 import ./typing { Cursor, Stroke }
 
 // Undo brings the cursor back too, or the next letter would go under the wrong question.
@@ -48,7 +48,7 @@ fn take_in_news() {
 
   is_same_quiz = @opened.id == @seen.id
   @history.clear()
-  if not (is_same_quiz and have_same_fields(@seen.quiz, @quiz)) { @draft = none }
+  if not (is_same_quiz and have_same_positions(@seen.quiz, @quiz)) { @draft = none }
   @left_at = if is_same_quiz {
     (@left_at else Cursor(@seen.quiz)).after_outside_change(@seen.quiz, @quiz)
   } else {
@@ -63,6 +63,13 @@ fn take_in_news() {
 fn catch_up() {
   @saved.read_again()
   take_in_news()
+}
+
+// Catches up, and says whether a position on the screen still means the same child or question.
+fn was_screen_current() -> Bool {
+  drawn = @opened
+  catch_up()
+  @opened.id == drawn.id and have_same_positions(drawn.quiz, @quiz)
 }
 
 // Leaving saves the draft, since a field doesn't hear of that. Coming back catches up.
@@ -95,7 +102,8 @@ pub fn delete_quiz(id: Int) {
 
 // Changes the open quiz, as one step for Undo.
 pub fn change(make_change: pure fn(edit Quiz)) {
-  catch_up()
+  if not was_screen_current() { return }
+
   before = snapshot()
   save(make_change)
   if @quiz != before.quiz { @history.record(before) }
@@ -126,6 +134,8 @@ pub fn press(stroke: Stroke) {
 }
 
 pub fn remove_question(question: Size) {
+  if not was_screen_current() { return }
+
   moved = @cursor.without_question(question, @quiz.questions.size - 1)
   change(it => it.remove_question(question))
   if @left_at is not none { @left_at = moved }

@@ -39,9 +39,3 @@ pub fn TextField.write(self, edit quiz: Quiz, typed: Str) {
     :comment(child) => quiz.set_comment(child, text)
   }
 }
-
-// Whether a field's position means the same child or question in both.
-pub fn have_same_fields(was: Quiz, now: Quiz) -> Bool {
-  was.questions.size == now.questions.size
-    and was.children.map(child => child.name) == now.children.map(child => child.name)
-}
