@@ -20,7 +20,7 @@
   .held { font-size: 0.8rem }
 }
 
-/* Two families' notes never share a sheet of paper. */
+/* Two families' notes never share a page. */
 @media print {
   .sheet { padding: 1cm; border: 0; box-shadow: none }
   .sheet + .sheet { break-before: page }

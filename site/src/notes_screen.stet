@@ -66,7 +66,7 @@ view Waiting() {
     @everyone.filter(child => @notes[child] is none).map(child => store.quiz.children[child].name)
 
   <p class="muted waiting no-print">
-    "Each note prints on its own sheet."
+    "Each note starts a new page. Print on one side only, or two families will share a sheet."
     if not @names.is_empty() {
       " There's none for {listed(@names)}, whose answers aren't all typed."
     }

@@ -13,7 +13,7 @@ test "each finished paper has a note, and the teacher is told whose haven't" {
   tab = open_notes()
   expect tab.texts(css(".note p:first-child")) == ["Dear family of Ada,", "Dear family of Leo,"]
   expect tab.has_text(css(".waiting"), "There's none for Ben, whose answers aren't all typed.")
-  expect tab.is_visible("Print 2 notes")
+  expect tab.is_visible("Print 2 notes") and tab.has_text(css(".waiting"), "on one side only")
 }
 
 test "one note can be picked, signed, added to and copied" {
