@@ -146,6 +146,7 @@ pub fn press(edit quiz: Quiz, cursor: Cursor, stroke: Stroke) -> Cursor {
   // With no cursor, only an arrow does anything.
   spec has_cursor = cursor.arrival is not :nowhere
   claim has_cursor or stroke is :move(_) or (identical(quiz, old quiz) and result == cursor)
+  claim (result.arrival is :nowhere) == (not has_cursor and stroke is not :move(_))
 
   // A letter lands in the cursor's cell and nowhere else, unless the cursor has stopped.
   claim if has_cursor and stroke is :answer(answer) {
