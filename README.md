@@ -23,7 +23,15 @@ The brief leaves these open, and this is what the page does.
 
 - **What counts as never reached?** The blanks after a child's last answer. A blank before a later answer was skipped, and counts as a miss. So a child who read the last question and gave up isn't marked down for it.
 - **Whose "more than one question"?** Each child's own. Two children who each make a mistake once don't share a misunderstanding.
-- **What if a child is called Will or Mark?** A phrase of the teacher's with that word in it is left out of the other children's notes, and she's shown why, so that she can reword it. That's the safe side to err on. Nicknames, misspellings, names with no letters, and children who were never in the quiz aren't recognised. The page's own sentences and the child's own name aren't checked, so a note may still have the word "will", or a surname that's shared.
+- **What if a child is called Will or Mark?** A phrase of the teacher's with that word in it is left out of the other children's notes, and she's shown why, so that she can reword it. That's the safe side to err on. The page's own sentences aren't checked, so a note may still have the word "will".
+
+Each of these can do harm, and needs the owner's decision.
+
+- **Should the teacher have to approve her own words in each note?** The check knows only the register, so these still reach another family: a nickname or a misspelling ("Tommy" for Tom), a child's name from before they were renamed, a name whose ending changes ("Машей" for Маша), a child who's listed by a number, and one who was never in the quiz. The child's own name isn't checked either, so "Sam (Leo's twin)" is printed as it stands. Holding back more by guesswork would drop many harmless phrases.
+- **Should all the notes print in one go?** They do, a page each, and the screen says to print on one side only. A printer that uses both sides puts two families' notes on one sheet. Printing one note at a time would rule that out.
+- **Can a child who stopped early be one of the strongest?** Yes, since shares are of what was reached. So 1/1 is above 13/14 in the staircase. And in a class of nine, three children who got 3/3 and stopped take all the stronger pupils' places, so a faulty key for a later question raises no doubt, even if the other six all chose the same letter. The alternative is to rank only those who reached that question.
+- **Where should typing resume after a reload?** At the first empty paper. If one was half typed, the teacher has to go back to it, or the rest of it goes under the next child. The alternative is the first gap in a started paper, which may be one that she left on purpose.
+- **May two children have the same name?** A pasted list may. Nothing then tells their notes apart, so they could go to the wrong homes. The alternative is to ask for an initial.
 
 ## The rules it keeps
 
@@ -37,14 +45,14 @@ The brief leaves these open, and this is what the page does.
 These are proved too.
 
 - **Answers stay put.** Every paper has one place for each question. Adding or removing a question or a child, renaming a child, clearing a paper and naming a skill or a mistake all leave every other answer with its own child and question.
-- **Typing.** A letter lands in the cursor's cell and changes no other, or does nothing if the cursor has stopped. The cursor then goes to the next question, or to the nearest empty paper below. Enter fills only the empty cells from the cursor on, and goes on to the next empty paper. Delete empties the cursor's cell, and Backspace the last one typed, or else the cursor's or the one before. The cursor never begins on something typed, and with no cursor no key changes anything. It stays in the grid, and with its own question when another is removed. Which key stands for what, where the arrows go, Undo and what happens when another tab saves are only tested.
+- **Typing.** A letter lands in the cursor's cell and changes no other, or does nothing if the cursor has stopped. The cursor then goes to the next question, or to the nearest empty paper below. Enter fills only the empty cells from the cursor on, and goes on to the next empty paper. Delete empties the cursor's cell, and Backspace the last one typed, or else the cursor's or the one before. The cursor never begins on something typed, and with no cursor no key changes the quiz. It stays in the grid, and with its own question when another is removed. Which key stands for what, where the arrows go, Undo and what happens when another tab saves are only tested.
 - **The staircase** has each child and each question once, in order of the share that's right, to a millionth. The surprising misses are just those that the rule below gives.
 - **Doubts.** A question is listed exactly when at least three stronger pupils reached it, most of those missed it, and its key hasn't been marked as right. The stronger pupils are those that the rule below gives. A new key is offered exactly when most of them who reached it chose the same wrong letter, and taking it ends the doubt.
 - **Groups.** Each child is in one group for each of their needs, by the rule below, and in no other. No group is empty or larger than the teacher chose. The order of the groups, and how evenly they're split, are only tested.
 - **A note** exists exactly when some question is scored, and the child's answer to each scored one is typed.
 - **Saved quizzes.** A backup brings in all its quizzes, and changes none that's already there. Changing or deleting a quiz leaves the others alone, and one is deleted only after a yes.
 
-The proofs are about the rules' functions, for the calls that return, and they stop there. No claim covers what's drawn, what's saved in the browser, or the lines that hand the open quiz to those functions. Page tests read back the grid, the stair line, the lists, the groups, the marks and the notes. That each note prints on its own sheet has only been seen by hand.
+The proofs are about the rules' functions, for the calls that return, and they stop there. No claim covers what's drawn, what's saved in the browser, or the lines that hand the open quiz to those functions. Page tests read back the grid, the stair line, the lists, the groups, the marks and the notes. That each note starts a new page has only been checked by hand, in a PDF.
 
 The shape of a saved quiz or a backup is checked as it's read, and a child's or a question's position is checked at run time wherever it isn't proved.
 
@@ -59,7 +67,8 @@ The shape of a saved quiz or a backup is checked as it's read, and a child's or 
 - **A note** is written once a child's whole paper is typed, so a child who was away has none.
 - **A name** is found by any of its parts, whatever the capitals and accents, and by neighbouring parts that are run together. A space, a hyphen, an apostrophe or a capital inside a word divides the parts. Two initials count when they're in capitals, as in "T.J.". A Chinese, Japanese or Korean name with no space is also found by its first or last two characters.
 - **A child who's removed** is still kept out of the notes, so the quiz keeps their name. If it was added by mistake, a button beside a phrase that it holds back forgets it.
-- **Typing** begins at the key if that's empty, or else at the first empty paper. With neither, there's no cursor until a cell or a child is picked. It stops at the end of a paper that has no empty one below it. Enter fills only the cells that are empty, and does nothing on a paper that hasn't been started. Each tab has its own cursor. If another tab changes a question, or changes or moves the paper that's being typed, this tab takes no more keys until a cell or a child is picked.
+- **Typing** begins at the key if that's empty, or else at the first empty paper. With neither, there's no cursor until a cell or a child is picked. It stops at the end of a paper that has no empty one below it. Enter fills only the cells that are empty, and does nothing on a paper that hasn't been started. Each tab has its own cursor. If another tab changes a question, or changes or moves the paper that's being typed, this tab types nothing until a cell or a child is picked.
+- **Merging two mistakes,** by giving one the other's name, keeps both their tips.
 - **A text field** is saved when it's left, or when the page is. The New quiz form isn't kept until its quiz is started.
 - **Undo** covers the open quiz, until the page is reloaded, another quiz is opened or another tab changes this one.
 
