@@ -70,3 +70,18 @@ test "a key that's kept puts away only its own doubt, and only until it changes"
   tab.click("Done")
   expect tab.texts(css(".doubt h3")) == ["Q4", "Q5"]
 }
+
+test "children who stopped early don't hide a faulty key" {
+  papers: List<Str> = [
+    "Ada AAA-----", "Ben AAA-----", "Cy AAA-----", "Dev AAAAAABC", "Eva AAAAABAC", "Finn AAAABAAC",
+    "Gus AABBAAAC", "Hana ABABABAC", "Ivy BBBAABAC",
+  ]
+  tab = open_with(quiz_of("AAAAAAAA", papers))
+  expect tab.texts(css(".doubt h3")) == ["Q8"]
+  expect tab.texts(css(".doubt p")) == [
+    "The key says A, but 3 of the 3 stronger pupils chose C. Of the other 3, 0 matched the key.",
+  ]
+  tab.click("Change key to C")
+  expect tab.count(css(".doubt")) == 0
+  expect tab.texts(test_tabs.in_row("Dev", css(".score"))) == ["7/8"]
+}

@@ -48,3 +48,12 @@ test "stronger pupils are picked without the question itself, and ties are all k
   papers: List<Str> = ["Ada AAAB", "Ben AAAB", "Cy AABB", "Di AABA", "Ed ABBA", "Flo BBBA"]
   expect stronger_pupils(sheet_of("AAAA", papers), 3) == [0, 1, 2, 3]
 }
+
+test "a doubt takes a class of six, though only three of them need have reached the question" {
+  var quiz =
+    quiz_of("AAAAA", ["Ada AAAAC", "Ben AAAAC", "Cy AAABC", "Dev ABBBA", "Eva AAAA-", "Finn AAAA-"])
+  expect doubts(Sheet(quiz)).map(doubt => (doubt.question, doubt.stronger.tried, doubt.rival))
+    == [(4, 3, some(Rival { choice: :c, count: 3 }))]
+  quiz.remove_child(5)
+  expect doubts(Sheet(quiz)).is_empty()
+}
