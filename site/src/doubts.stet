@@ -49,6 +49,9 @@ pub fn stronger_pupils(sheet: Sheet, question: Size) -> List<Int> {
     result.has(child) == is_in_top_third(scores_without(sheet, question), child)
   }
 
+  // A child who never reached the question takes nobody's place.
+  claim every child in result { sheet.rows[child][question].is_evidence() }
+
   top_third(scores_without(sheet, question))
 }
 

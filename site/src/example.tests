@@ -1,5 +1,5 @@
 // The brief's rules, tried on a whole class at once.
-import ./doubts { doubts }
+import ./doubts { doubts, stronger_pupils }
 import ./groups { groups }
 import ./marking { Sheet }
 import ./misunderstandings { patterns }
@@ -43,6 +43,25 @@ test "a child who reached nothing changes no conclusion" (changes: List<(Seat, P
   larger.add_child("Wren")
   for question in 0..14 { larger.set_answer(23, question, :blank) }
   expect conclusions(larger) == conclusions(quiz)
+}
+
+test "however well they did, children who stopped before a question take nobody's place for it" (
+  changes: List<(Seat, Place, Answer)>,
+  stop: Place,
+  copied: List<Seat>,
+) {
+  quiz = varied(changes)
+  var larger = copy quiz
+  for at, seat in copied {
+    larger.add_child("Wren {at}")
+    for question, answer in quiz.children[seat].answers {
+      larger.set_answer(23 + at, question, if question < stop { answer } else { :blank })
+    }
+  }
+
+  for question in stop..14 {
+    expect stronger_pupils(Sheet(larger), question) == stronger_pupils(Sheet(quiz), question)
+  }
 }
 
 test "the stair line only ever steps to the left" (changes: List<(Seat, Place, Answer)>) {
