@@ -29,7 +29,6 @@ Each of these can do harm, and needs the owner's decision.
 
 - **Should the teacher have to approve her own words in each note?** The check knows only the register, so these still reach another family: a nickname or a misspelling ("Tommy" for Tom), a child's name from before they were renamed, a name whose ending changes ("Машей" for Маша), a child who's listed by a number, and one who was never in the quiz. The child's own name isn't checked either, so "Sam (Leo's twin)" is printed as it stands. Holding back more by guesswork would drop many harmless phrases.
 - **Should all the notes print in one go?** They do, a page each, and the screen says to print on one side only. A printer that uses both sides puts two families' notes on one sheet. Printing one note at a time would rule that out.
-- **Can a child who stopped early be one of the strongest?** Yes, since shares are of what was reached. So 1/1 is above 13/14 in the staircase. And in a class of nine, three children who got 3/3 and stopped take all the stronger pupils' places, so a faulty key for a later question raises no doubt, even if the other six all chose the same letter. The alternative is to rank only those who reached that question.
 - **Where should typing resume after a reload?** At the first empty paper. If one was half typed, the teacher has to go back to it, or the rest of it goes under the next child. The alternative is the first gap in a started paper, which may be one that she left on purpose.
 - **May two children have the same name?** A pasted list may. Nothing then tells their notes apart, so they could go to the wrong homes. The alternative is to ask for an initial.
 
@@ -47,7 +46,7 @@ These are proved too.
 - **Answers stay put.** Every paper has one place for each question. Adding or removing a question or a child, renaming a child, clearing a paper and naming a skill or a mistake all leave every other answer with its own child and question.
 - **Typing.** A letter lands in the cursor's cell and changes no other, or does nothing if the cursor has stopped. The cursor then goes to the next question, or to the nearest empty paper below. Enter fills only the empty cells from the cursor on, and goes on to the next empty paper. Delete empties the cursor's cell, and Backspace the last one typed, or else the cursor's or the one before. The cursor never begins on something typed, and with no cursor no key changes the quiz. It stays in the grid, and with its own question when another is removed. Which key stands for what, where the arrows go, Undo and what happens when another tab saves are only tested.
 - **The staircase** has each child and each question once, in order of the share that's right, to a millionth. The surprising misses are just those that the rule below gives.
-- **Doubts.** A question is listed exactly when at least three stronger pupils reached it, most of those missed it, and its key hasn't been marked as right. The stronger pupils are those that the rule below gives. A new key is offered exactly when most of them who reached it chose the same wrong letter, and taking it ends the doubt.
+- **Doubts.** A question is listed exactly when at least three stronger pupils reached it, most of those missed it, and its key hasn't been marked as right. The stronger pupils are those that the rule below gives, so a child who never reached the question takes nobody's place. A new key is offered exactly when most of them who reached it chose the same wrong letter, and taking it ends the doubt.
 - **Groups.** Each child is in one group for each of their needs, by the rule below, and in no other. No group is empty or larger than the teacher chose. The order of the groups, and how evenly they're split, are only tested.
 - **A note** exists exactly when some question is scored, and the child's answer to each scored one is typed.
 - **Saved quizzes.** A backup brings in all its quizzes, and changes none that's already there. Changing or deleting a quiz leaves the others alone, and one is deleted only after a yes.
@@ -60,7 +59,7 @@ The shape of a saved quiz or a backup is checked as it's read, and a child's or 
 
 - **A score** is out of the questions that the child reached, and the staircase is sorted by that share. The line steps at each child's score, scaled up to the whole quiz.
 - **A surprising miss** is one that at least two thirds of the lower scorers got right, where at least three of them reached it.
-- **Stronger pupils** are the top third by the *other* questions, with ties, and at least three. It takes six children, each with three other marks, to raise a doubt. "Key is right" puts a doubt away until that key changes.
+- **Stronger pupils** are picked for each question, from the children who reached it and have three other marks. They're the top third of those by the *other* questions, with ties, and at least three. A child whose answer to it isn't typed yet isn't ranked. A doubt takes six children in the class with three other marks, of whom three or more reached the question. "Key is right" puts a doubt away until that key changes.
 - **A question** can have several right answers. With none, or if it's left out, it counts for nobody, and its answers are kept.
 - **A group** shares a misunderstanding, or needs practice at a skill. That takes two misses that no named misunderstanding explains, and no fewer misses than right answers. A child is in one group for each need.
 - **A skill went well** if the child got three quarters of it right, with at least two right answers, and no misunderstanding shows in it.

@@ -13,13 +13,20 @@ const least_other_answers = 3
 pub data Doubt { question: Size, stronger: Tally, others: Tally, rival: Rival? }
 pub data Rival { choice: Choice, count: Size }
 
-// These say what the words in README.md mean, apart from the code that they check.
-spec fn is_in_top_third(scores: [Tally], child: Int) -> Bool {
-  require 0 <= child < scores.size
+// A child's score on the other questions, and whether they have a mark for this one.
+data Candidate { score: Tally, has_reached: Bool }
 
-  ranked = scores.filter(score => score.tried >= 3).map(score => score.millionths())
-  ahead = ranked.count(share => share > scores[child].millionths())
-  ranked.size >= 6 and scores[child].tried >= 3 and (ahead < 3 or 3 * ahead < ranked.size)
+// These say what the words in README.md mean, apart from the code that they check.
+spec fn is_in_top_third(class: [Candidate], child: Int) -> Bool {
+  require 0 <= child < class.size
+
+  ranked =
+    class.filter(it => it.has_reached and it.score.tried >= 3).map(it => it.score.millionths())
+  ahead = ranked.count(share => share > class[child].score.millionths())
+  class.count(it => it.score.tried >= 3) >= 6
+    and class[child].has_reached
+    and class[child].score.tried >= 3
+    and (ahead < 3 or 3 * ahead < ranked.size)
 }
 
 spec fn stronger_marks(sheet: Sheet, question: Size) -> [Mark] {
@@ -39,44 +46,52 @@ spec fn is_agreed_on(marks: [Mark], choice: Choice) -> Bool {
   2 * marks.count(mark => mark == :wrong(choice)) > tally(marks).tried
 }
 
-// The top third of the class, with any who tie with them. They're ranked by the other questions, so
-// that a faulty key can't push down the very children who would expose it.
+// The top third of those who reached the question, with any who tie with them. They're ranked by
+// the other questions, so that a faulty key can't push down the very children who would expose it.
 pub fn stronger_pupils(sheet: Sheet, question: Size) -> List<Int> {
   require question < sheet.question_count
   claim every child in result { 0 <= child < sheet.rows.size }
   claim is_ascending(result)
   claim every child in 0..sheet.rows.size {
-    result.has(child) == is_in_top_third(scores_without(sheet, question), child)
+    result.has(child) == is_in_top_third(candidates(sheet, question), child)
   }
 
   // A child who never reached the question takes nobody's place.
   claim every child in result { sheet.rows[child][question].is_evidence() }
 
-  top_third(scores_without(sheet, question))
+  top_third(candidates(sheet, question))
 }
 
-fn scores_without(sheet: Sheet, question: Size) -> List<Tally> {
+fn candidates(sheet: Sheet, question: Size) -> List<Candidate> {
   require question < sheet.question_count
   claim result.size == sheet.rows.size
-  claim every child, row in sheet.rows { result[child] == tally(row.without(question)) }
+  claim every child, row in sheet.rows {
+    result[child].score == tally(row.without(question))
+      and result[child].has_reached == row[question].is_evidence()
+  }
 
-  sheet.rows.map(row => tally(row[..question] + row[question + 1..]))
+  sheet.rows.map(row => Candidate {
+    score: tally(row[..question] + row[question + 1..]),
+    has_reached: row[question].is_evidence(),
+  })
 }
 
-fn top_third(scores: [Tally]) -> List<Int> {
-  claim every child in result { 0 <= child < scores.size }
+fn Candidate.is_ranked(self) -> Bool { @has_reached and @score.tried >= least_other_answers }
+
+fn top_third(class: [Candidate]) -> List<Int> {
+  claim every child in result { 0 <= child < class.size }
   claim is_ascending(result)
-  claim every child in 0..scores.size { result.has(child) == is_in_top_third(scores, child) }
+  claim every child in 0..class.size { result.has(child) == is_in_top_third(class, child) }
 
-  ranked = scores.filter(score => score.tried >= least_other_answers).map(score => score.standing())
-  prove ranked == scores.filter(score => score.tried >= 3).map(score => score.millionths())
-  if ranked.size < least_class { return [] }
+  if class.count(it => it.score.tried >= least_other_answers) < least_class { return [] }
 
+  ranked = class.filter(it => it.is_ranked()).map(it => it.score.standing())
+  prove ranked
+    == class.filter(it => it.has_reached and it.score.tried >= 3).map(it => it.score.millionths())
   places = max(least_stronger, ranked.size.ceil_div(3))
-  standings = scores.map(score => score.standing())
-  positions(scores.size).filter(child => {
-    scores[child].tried >= least_other_answers
-      and ranked.count(other => other > standings[child]) < places
+  standings = class.map(it => it.score.standing())
+  positions(class.size).filter(child => {
+    class[child].is_ranked() and ranked.count(other => other > standings[child]) < places
   })
 }
 
@@ -190,14 +205,14 @@ pub proof fn the_offered_key_settles_the_doubt(quiz: Quiz, question: Size, choic
     after.rows[child].without(question) == before.rows[child].without(question)
   }
 
-  prove scores_without(after, question) == scores_without(before, question)
-  prove stronger_pupils(after, question) == stronger_pupils(before, question)
   prove every child in 0..quiz.children.size {
     is_rekeyed(before.rows[child][question], after.rows[child][question], choice)
   } by {
     rekeying(quiz, question, choice, child)
   }
 
+  prove candidates(after, question) == candidates(before, question)
+  prove stronger_pupils(after, question) == stronger_pupils(before, question)
   a_majority_turns(stronger_marks(before, question), stronger_marks(after, question), choice)
 }
 

@@ -36,7 +36,15 @@ test "a question that most stronger pupils get right isn't in doubt" {
 
 test "stronger pupils who didn't reach a question cast no doubt on it" {
   expect doubts_where("-", "-", "-").is_empty()
-  expect doubts_where("C", "C", "-").is_empty()
+}
+
+test "the next who reached the question take the place of one who didn't" {
+  expect doubts_where("C", "C", "-").map(doubt => doubt.stronger) == [Tally { right: 2, tried: 5 }]
+}
+
+test "two who reached a question are too few to judge by" {
+  papers: List<Str> = ["Ada AAAC", "Ben AAAC", "Cy AAA-", "Di ABB-", "Ed BAB-", "Flo BBA-"]
+  expect doubts(sheet_of("AAAA", papers)).is_empty()
 }
 
 test "five children are too few to judge by" {
@@ -56,4 +64,11 @@ test "a doubt takes a class of six, though only three of them need have reached 
     == [(4, 3, some(Rival { choice: :c, count: 3 }))]
   quiz.remove_child(5)
   expect doubts(Sheet(quiz)).is_empty()
+}
+
+test "the third is of those who reached the question, and an untyped answer takes no place" {
+  var papers: List<Text> = ["Ada AAAAC", "Ben AAAAC", "Cy AAABC", "Di AABBA", "Ed ABBBA"]
+  last = each("-", ".")
+  for at in 0..7 { papers.push("Wren {at} AAAA{last}") }
+  expect stronger_pupils(sheet_of("AAAAA", papers.map(paper => paper[..])), 4) == [0, 1, 2]
 }
