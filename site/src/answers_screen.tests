@@ -73,6 +73,36 @@ test "after a reload, typing starts at the first empty paper" {
   expect position(tab) == "Ben, Question 1"
 }
 
+test "after a reload, a half-typed paper goes on where it was left" {
+  tab = open_with(quiz_of("ABCD", ["Ada A.CD", "Ben AB..", "Cy ...."]), "/?show=answers")
+  type_keys(tab, "cda")
+  expect saved_quiz(tab) == quiz_of("ABCD", ["Ada A.CD", "Ben ABCD", "Cy A..."])
+}
+
+test "with several half-typed papers, nothing is typed until a child is picked" {
+  quiz = quiz_of("ABCD", ["Ada A...", "Ben AB..", "Cy ...."])
+  tab = open_with(quiz, "/?show=answers")
+  type_keys(tab, "cda")
+  expect saved_quiz(tab) == quiz
+  expect position(tab) == "Which paper?, Pick a cell or a child to type."
+
+  tab.type("Find or add a child", "Ben")
+  tab.press("enter")
+  type_keys(tab, "cda")
+  expect saved_quiz(tab) == quiz_of("ABCD", ["Ada A...", "Ben ABCD", "Cy A..."])
+}
+
+test "after a reload, a half-typed key goes on where it was left" {
+  tab = open_with(quiz_of("AB..", ["Ada ...."]), "/?show=answers")
+  type_keys(tab, "cda")
+  expect saved_quiz(tab) == quiz_of("ABCD", ["Ada A..."])
+}
+
+test "a half-typed key isn't resumed once a paper is started" {
+  tab = open_with(quiz_of("AB..", ["Ada ABCD", "Ben ...."]), "/?show=answers")
+  expect position(tab) == "Ben, Question 1"
+}
+
 test "a letter after the last paper is refused, and the teacher is told" {
   tab = open_empty()
   type_keys(tab, "abcabcabcd")
