@@ -22,9 +22,22 @@ pub fn is_in(cell: Cell, quiz: Quiz) -> Bool {
 
 // Where typing begins, which is the key if that's empty, and otherwise the first empty paper.
 pub fn Cursor.new(quiz: Quiz) -> Cursor {
-  // The teacher didn't put it there, so it's never on something that she has typed.
-  claim result.arrival is :nowhere
-    or (is_in(result.cell, quiz) and holds(quiz, result.cell, :untyped))
+  // The teacher didn't put it there, so going on overwrites nothing, and skips nothing.
+  claim result.arrival is :nowhere or (result.arrival is :placed and carries_on(quiz, result.cell))
+
+  spec unfinished = quiz.children.count(is_unfinished)
+  claim if unfinished > 1 { result.arrival is :nowhere }
+  claim if unfinished == 1 {
+    result.cell.line > 0 and is_unfinished(quiz.children[result.cell.line - 1])
+  }
+
+  claim if unfinished == 0 and not quiz.questions.is_empty() {
+    if is_key_next(quiz) {
+      result.shown_cell()?.line == 0
+    } else {
+      is_at_first_empty_paper(quiz, result)
+    }
+  }
 
   if quiz.questions.is_empty() { return nowhere }
 
@@ -97,6 +110,34 @@ spec fn holds(quiz: Quiz, cell: Cell, answer: Answer) -> Bool {
 
   accepted = quiz.questions[cell.column].accepted
   if answer is :chose(choice) { accepted == [choice] } else { accepted.is_empty() }
+}
+
+// The cell is the one after the last that's typed in its line, or the first if none is.
+spec fn carries_on(quiz: Quiz, cell: Cell) -> Bool {
+  is_in(cell, quiz)
+    and (cell.column == 0 or not holds(quiz, Cell { ..cell, column: cell.column - 1 }, :untyped))
+    and every column in cell.column..quiz.questions.size {
+      holds(quiz, Cell { ..cell, column }, :untyped)
+    }
+}
+
+spec fn is_unfinished(child: Child) -> Bool {
+  not child.is_untouched() and child.answers.last() == :untyped
+}
+
+// The key is empty, or it's unfinished and no paper is started.
+spec fn is_key_next(quiz: Quiz) -> Bool {
+  require not quiz.questions.is_empty()
+
+  quiz.questions.all(question => question.accepted.is_empty())
+    or (quiz.questions[quiz.questions.size - 1].accepted.is_empty()
+      and quiz.children.all(child => child.is_untouched()))
+}
+
+// It's nowhere if there's no such paper.
+spec fn is_at_first_empty_paper(quiz: Quiz, cursor: Cursor) -> Bool {
+  first = quiz.children.find_where(child => child.is_untouched()) else return cursor == nowhere
+  cursor.cell.line == first + 1
 }
 
 // The same children are in the same lines, under as many questions.

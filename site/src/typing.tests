@@ -66,3 +66,9 @@ test "each key stands for the answer that the help says" {
   expect stroke_for("Enter") == :end_paper and stroke_for("Backspace") == :backspace
   expect stroke_for("Delete") == :delete and stroke_for("f") is none and stroke_for("6") is none
 }
+
+test "a reload at any point in a pile changes nothing about where the letters go" {
+  keys = "abcA x312"
+  cut = each(0..=keys.size)
+  expect typed(typed(empty(), keys[..cut]).0, keys[cut..]).0 == typed(empty(), keys).0
+}
