@@ -29,7 +29,6 @@ Each of these can do harm, and needs the owner's decision.
 
 - **Should the teacher have to approve her own words in each note?** The check knows only the register, so these still reach another family: a nickname or a misspelling ("Tommy" for Tom), a child's name from before they were renamed, a name whose ending changes ("Машей" for Маша), a child who's listed by a number, and one who was never in the quiz. The child's own name isn't checked either, so "Sam (Leo's twin)" is printed as it stands. Holding back more by guesswork would drop many harmless phrases.
 - **Should all the notes print in one go?** They do, a page each, and the screen says to print on one side only. A printer that uses both sides puts two families' notes on one sheet. Printing one note at a time would rule that out.
-- **Where should typing resume after a reload?** At the first empty paper. If one was half typed, the teacher has to go back to it, or the rest of it goes under the next child. The alternative is the first gap in a started paper, which may be one that she left on purpose.
 - **May two children have the same name?** A pasted list may. Nothing then tells their notes apart, so they could go to the wrong homes. The alternative is to ask for an initial.
 
 ## The rules it keeps
@@ -44,7 +43,7 @@ Each of these can do harm, and needs the owner's decision.
 These are proved too.
 
 - **Answers stay put.** Every paper has one place for each question. Adding or removing a question or a child, renaming a child, clearing a paper and naming a skill or a mistake all leave every other answer with its own child and question.
-- **Typing.** A letter lands in the cursor's cell and changes no other, or does nothing if the cursor has stopped. The cursor then goes to the next question, or to the nearest empty paper below. Enter fills only the empty cells from the cursor on, and goes on to the next empty paper. Delete empties the cursor's cell, and Backspace the last one typed, or else the cursor's or the one before. The cursor never begins on something typed, and with no cursor no key changes the quiz. It stays in the grid, and with its own question when another is removed. Which key stands for what, where the arrows go, Undo and what happens when another tab saves are only tested.
+- **Typing.** A letter lands in the cursor's cell and changes no other, or does nothing if the cursor has stopped. The cursor then goes to the next question, or to the nearest empty paper below. Enter fills only the empty cells from the cursor on, and goes on to the next empty paper. Delete empties the cursor's cell, and Backspace the last one typed, or else the cursor's or the one before. Typing begins where the rule below says. Unless the teacher picked a cell or a finished paper, nothing is typed from there to the end of the line, so going on overwrites no answer. With no cursor, no key changes the quiz. The cursor stays in the grid, and with its own question when another is removed. Which key stands for what, where the arrows go, Undo and what happens when another tab saves are only tested.
 - **The staircase** has each child and each question once, in order of the share that's right, to a millionth. The surprising misses are just those that the rule below gives.
 - **Doubts.** A question is listed exactly when at least three stronger pupils reached it, most of those missed it, and its key hasn't been marked as right. The stronger pupils are those that the rule below gives, so a child who never reached the question takes nobody's place. A new key is offered exactly when most of them who reached it chose the same wrong letter, and taking it ends the doubt.
 - **Groups.** Each child is in one group for each of their needs, by the rule below, and in no other. No group is empty or larger than the teacher chose. The order of the groups, and how evenly they're split, are only tested.
@@ -66,7 +65,8 @@ The shape of a saved quiz or a backup is checked as it's read, and a child's or 
 - **A note** is written once a child's whole paper is typed, so a child who was away has none.
 - **A name** is found by any of its parts, whatever the capitals and accents, and by neighbouring parts that are run together. A space, a hyphen, an apostrophe or a capital inside a word divides the parts. Two initials count when they're in capitals, as in "T.J.". A Chinese, Japanese or Korean name with no space is also found by its first or last two characters.
 - **A child who's removed** is still kept out of the notes, so the quiz keeps their name. If it was added by mistake, a button beside a phrase that it holds back forgets it.
-- **Typing** begins at the key if that's empty, or else at the first empty paper. With neither, there's no cursor until a cell or a child is picked. It stops at the end of a paper that has no empty one below it. Enter fills only the cells that are empty, and does nothing on a paper that hasn't been started. Each tab has its own cursor. If another tab changes a question, or changes or moves the paper that's being typed, this tab types nothing until a cell or a child is picked.
+- **Typing begins** after the last typed answer of the unfinished paper, which is one that's started and whose last cell is untyped. With several, there's no cursor until a cell or a child is picked. With none, it begins at the key if that's empty, after the last letter of an unfinished key if no paper is started, or else at the first empty paper, and failing those there's no cursor. Picking a child by name goes on with their paper if it's unfinished, and otherwise goes to its first question, where a finished one can be typed over.
+- **Typing** stops at the end of a paper that has no empty one below it. Enter fills only the cells that are empty, and does nothing on a paper that hasn't been started. Each tab has its own cursor. If another tab changes a question, or changes or moves the paper that's being typed, this tab types nothing until a cell or a child is picked.
 - **Merging two mistakes,** by giving one the other's name, keeps both their tips.
 - **A text field** is saved when it's left, or when the page is. The New quiz form isn't kept until its quiz is started.
 - **Undo** covers the open quiz, until the page is reloaded, another quiz is opened or another tab changes this one.

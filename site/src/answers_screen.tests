@@ -92,6 +92,15 @@ test "with several half-typed papers, nothing is typed until a child is picked" 
   expect saved_quiz(tab) == quiz_of("ABCD", ["Ada A...", "Ben ABCD", "Cy A..."])
 }
 
+test "a half-typed paper goes on after another child is removed, even with no key" {
+  tab = open_with(quiz_of("...", ["Ada ...", "Ben .B.", "Cy ABC"]), "/?show=answers")
+  expect position(tab) == "Ben, Question 3"
+  tab.click(css("#cell-1-0"))
+  tab.click("Edit this child")
+  tab.click("Remove")
+  expect position(tab) == "Ben, Question 3"
+}
+
 test "after a reload, a half-typed key goes on where it was left" {
   tab = open_with(quiz_of("AB..", ["Ada ...."]), "/?show=answers")
   type_keys(tab, "cda")
@@ -128,7 +137,7 @@ test "Delete empties just the cursor's cell, in a paper or in the key" {
 }
 
 test "a key that's pressed on opening a finished quiz doesn't change its key" {
-  finished = quiz_of("ABC", ["Ada ABD", "Ben CC."])
+  finished = quiz_of("ABC", ["Ada ABD", "Ben C.C"])
   tab = open_with(finished, "/?show=answers")
   tab.press(each("space", "d", "backspace"))
   expect saved_quiz(tab) == finished

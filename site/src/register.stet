@@ -2,7 +2,6 @@
 import icons { Icon }
 import text_search
 import unicode
-import extra/data_table/cells { Cell }
 import widgets/combobox
 import widgets/menus
 import widgets/toasts
@@ -24,7 +23,7 @@ fn offers_for(typed: Str) -> List<Offer> {
 }
 
 fn go_to_paper(child: Size) {
-  store.place_cursor(Cell { line: child + 1, column: 0 })
+  store.pick_paper(child)
   Window.focus(grid_id)
 }
 

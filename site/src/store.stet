@@ -143,6 +143,8 @@ pub fn remove_question(question: Size) {
 
 pub fn place_cursor(cell: Cell) { @left_at = Cursor.at(cell) }
 
+pub fn pick_paper(child: Size) { @left_at = Cursor.on_paper(@quiz, child) }
+
 pub fn restart_cursor() { @left_at = none }
 
 pub fn undo_change() {

@@ -20,7 +20,7 @@ pub fn is_in(cell: Cell, quiz: Quiz) -> Bool {
   cell.line <= quiz.children.size and cell.column < quiz.questions.size
 }
 
-// Where typing begins, which is the key if that's empty, and otherwise the first empty paper.
+// Where typing begins, which is where it was left off, if the grid shows where that was.
 pub fn Cursor.new(quiz: Quiz) -> Cursor {
   // The teacher didn't put it there, so going on overwrites nothing, and skips nothing.
   claim result.arrival is :nowhere or (result.arrival is :placed and carries_on(quiz, result.cell))
@@ -41,9 +41,39 @@ pub fn Cursor.new(quiz: Quiz) -> Cursor {
 
   if quiz.questions.is_empty() { return nowhere }
 
-  has_key = quiz.questions.any(question => not question.accepted.is_empty())
-  line = if has_key { empty_line_below(quiz, 0) else return nowhere } else { 0 }
-  Cursor { cell: Cell { line, column: 0 } }
+  if quiz.children.count(child => resume_at(child) is not none) > 1 { return nowhere }
+  if quiz.children.find_where(child => resume_at(child) is not none) is some(child) {
+    return Cursor.on_paper(quiz, child)
+  }
+
+  keyed = (quiz.questions.find_last_where(question => not question.accepted.is_empty()) else -1) + 1
+  if keyed == 0
+      or (keyed < quiz.questions.size and quiz.children.all(child => child.is_untouched())) {
+    return Cursor { cell: Cell { line: 0, column: keyed } }
+  }
+
+  Cursor { cell: Cell { line: empty_line_below(quiz, 0) else return nowhere, column: 0 } }
+}
+
+// Where typing begins on one child's paper. A finished one is picked to be typed again.
+pub fn Cursor.on_paper(quiz: Quiz, child: Size) -> Cursor {
+  require child < quiz.children.size
+  claim result.arrival is :placed and result.cell.line == child + 1
+  claim if is_unfinished(quiz.children[child]) {
+    carries_on(quiz, result.cell)
+  } else {
+    result.cell.column == 0
+  }
+
+  Cursor { cell: Cell { line: child + 1, column: resume_at(quiz.children[child]) else 0 } }
+}
+
+// The question after the last typed answer, if the paper has both.
+fn resume_at(child: Child) -> Size? {
+  claim (result is not none) == is_unfinished(child)
+
+  next = (try child.answers.find_last_where(answer => answer is not :untyped)) + 1
+  if next < child.answers.size { next } else { none }
 }
 
 pub fn Cursor.at(cell: Cell) -> Cursor { Cursor { cell } }
