@@ -1,4 +1,4 @@
-import test_tabs { BrowserTab, css, open_tab }
+import test_tabs { BrowserTab, css, open_tab, role }
 import ./helpers { enter, open_with }
 import ./written { quiz_of, tag_mistake, tag_skill }
 import ./quiz { Quiz }
@@ -142,4 +142,54 @@ test "a name that was added by mistake and removed can be let into the notes aga
   expect tab.texts(css(".sheet button.small")) == ["“an” isn't a child"]
   tab.click("“an” isn't a child")
   expect tab.has_text(css(".note"), "Ada made an effort.") and tab.count(css(".held")) == 1
+}
+
+fn edit_second_child(tab: BrowserTab) {
+  tab.click("Answers")
+  tab.click(css("#cell-2-0"))
+  tab.click("Edit this child")
+}
+
+fn note_of(name: Str) -> Text { css("[aria-label='Note for {name}'] .note") }
+
+fn holds_back_tom(tab: BrowserTab) -> Bool {
+  tab.click("Notes")
+  tab.has_text(note_of("Ada"), "Ada got 1 out of 1.")
+    and not tab.has_text(note_of("Ada"), "Tom")
+    and tab.texts(css(".held")) == [
+      "“She worked well with Tom.” is left out of this note, since it may mention Tom. Reword it to put it back.",
+    ]
+}
+
+test "a child's earlier name stays out of the other notes until it's forgotten" {
+  var quiz = quiz_of("A", ["Ada A", "Tom A"])
+  quiz.set_comment(0, "She worked well with Tom.")
+  quiz.set_comment(1, "Tom tried hard.")
+  school = open_with(quiz)
+  for name in ["Thomas", "Thomas Reed"] {
+    edit_second_child(school)
+    school.type("Name", name)
+    school.click("Rename")
+  }
+
+  school.reload()
+  expect holds_back_tom(school) and school.has_text(note_of("Thomas Reed"), "Tom tried hard.")
+
+  school.click("My quizzes")
+  school.click("Save a backup")
+  home = open_tab("/", browser: "home")
+  home.click("My quizzes")
+  home.add_file("backup.json", "application/json", school.downloads()[0].text().bytes)
+  home.type(css("input[type=file]"), "backup.json")
+  home.click(role(:button, "Quiz"))
+  expect holds_back_tom(home) and home.has_text(note_of("Thomas Reed"), "Tom tried hard.")
+
+  if each(true, false) {
+    edit_second_child(home)
+    home.click("Remove")
+    expect holds_back_tom(home)
+  }
+
+  home.click("“Tom” isn't a child")
+  expect home.has_text(note_of("Ada"), "She worked well with Tom.")
 }
