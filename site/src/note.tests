@@ -1,3 +1,4 @@
+import json
 import ./example { example_quiz }
 import ./quiz { Answer }
 import ./written { quiz_of, tag_mistake, tag_skill }
@@ -85,4 +86,54 @@ test "wherever the teacher writes a classmate's name, it stays out of the note" 
 
   note = note_for(quiz, 0) else panic("the paper is all typed")
   expect not note.join(" ").lower_ascii().contains("zo")
+}
+
+type Name = Int where 0 <= it < 5
+type Seat = Int where 0 <= it < 3
+type Change = add(Name) | rename(Seat, Name) | remove(Seat) | forget(Name) | reload
+
+const pool: List<Str> = ["Ada", "Ben", "Cy", "Dev", "Eva"]
+
+test "a note has no name that another child has had, whatever has been done to the register" (
+  changes: List<Change>,
+) {
+  var quiz = quiz_of("A", ["Ada A", "Ben A"])
+
+  // Every name that each child has had, with their present one last.
+  var had: List<List<Name>> = [[0], [1]], gone = List<Name>()
+  for change in changes {
+    match change {
+      :add(name) => if had.all(own => own.last() != name) {
+        quiz.add_child(pool[name])
+        quiz.set_answer(had.size, 0, :blank)
+        had.push([name])
+      }
+      :rename(child, name) => if child < had.size and had.all(own => own.last() != name) {
+        quiz.rename_child(child, pool[name])
+        had[child].push(name)
+      }
+      :remove(child) => if child < had.size {
+        quiz.remove_child(child)
+        gone += had.remove(child)
+      }
+      :forget(name) => {
+        quiz.forget_removed(pool[name])
+        gone.retain(other => other != name)
+        for edit own in had {
+          own = own[..own.size - 1].filter(other => other != name) + own[own.size - 1..]
+        }
+      }
+      :reload => quiz = json.try_decode<Quiz>(json.encode(quiz)) else panic("it reads back")
+    }
+  }
+
+  for child, own in had {
+    for name in 0..pool.size {
+      line = "Works with {pool[name]}."
+      quiz.set_comment(child, line)
+      is_anothers = had.count(it => it.has(name)) > (if own.has(name) { 1 } else { 0 })
+        or (gone.has(name) and own.last() != name)
+      expect (note_for(quiz, child) else panic("the paper is typed")).has(line) == not is_anothers
+    }
+  }
 }

@@ -54,8 +54,18 @@ pub type Quiz {
   pub signature: Text = "",
 }
   claim every child in @children { child.answers.size == @questions.size }
+  // A name can only be kept out of the notes while the quiz has it.
+  claim every method except [forget_removed] {
+    every name: Text {
+      if is_known(name, old @children, old @removed_names) { is_known(name, @children, @removed_names) }
+    }
+  }
 
 pub Quiz is Json
+
+spec fn is_known(name: Text, children: [Child], removed_names: [Text]) -> Bool {
+  removed_names.has(name) or any child in children { child.name == name }
+}
 
 pub fn Quiz.new(title: Str, names: [Text], question_count: Size) -> Quiz {
   Quiz {
