@@ -20,14 +20,16 @@ pub fn note_for(quiz: Quiz, child: Size) -> List<Text>? {
         not (question.is_scored() and pupil.answers[at] is :untyped)
       })
 
-  // The note is these pieces and nothing else, and no phrase among them mentions another child.
+  // The note is these pieces and nothing else, and no phrase among them mentions another child, by
+  // any name that they've had.
   claim if result is some(texts) {
     written = paragraphs(report_for(quiz, child))
     texts.size == written.size and every at, pieces in written {
       texts[at].bytes == spelling(pieces, pupil.name) and every piece in pieces {
         every other, classmate in quiz.children {
           if other != child and piece is :phrase(phrase) {
-            phrase.is_empty() or not mentions(phrase, classmate.name)
+            phrase.is_empty()
+              or every name: Text { not classmate.has_had(name) or not mentions(phrase, name) }
           }
         }
       }
@@ -173,7 +175,11 @@ fn closing(report: Report) -> Paragraph {
 pub proof fn a_note_ignores_other_papers(one: Quiz, another: Quiz, child: Size) {
   require child < one.children.size == another.children.size
   require one.children[child] == another.children[child]
-  require every at, classmate in one.children { classmate.name == another.children[at].name }
+  require every at, classmate in one.children {
+    classmate.name == another.children[at].name
+      and classmate.earlier_names == another.children[at].earlier_names
+  }
+
   require identical(
     (one.questions, one.title, one.tips, one.signature, one.removed_names),
     (another.questions, another.title, another.tips, another.signature, another.removed_names),
@@ -181,6 +187,7 @@ pub proof fn a_note_ignores_other_papers(one: Quiz, another: Quiz, child: Size) 
   claim note_for(one, child) == note_for(another, child)
 
   prove one.children.map(it => it.name) == another.children.map(it => it.name)
+  prove one.children.map(it => it.earlier_names) == another.children.map(it => it.earlier_names)
   prove one.removed_names.filter(name => name != one.children[child].name)
     == another.removed_names.filter(name => name != another.children[child].name)
 }

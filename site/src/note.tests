@@ -117,7 +117,7 @@ test "a note has no name that another child has had, whatever has been done to t
         gone += had.remove(child)
       }
       :forget(name) => {
-        quiz.forget_removed(pool[name])
+        quiz.forget_name(pool[name])
         gone.retain(other => other != name)
         for edit own in had {
           own = own[..own.size - 1].filter(other => other != name) + own[own.size - 1..]

@@ -90,7 +90,9 @@ view NoteCard(child: Size, paragraphs: List<Text>) {
       for at, paragraph in paragraphs key at { <p>{paragraph}</p> }
     </div>
     <div class="stack no-print">
-      for at, held in held_back(store.quiz, child) key at { <HeldPhrase held={held}/> }
+      for at, held in held_back(store.quiz, child) key at {
+        <HeldPhrase child={child} held={held}/>
+      }
       <TextBox
         field={:comment(child)}
         aria-label="Your own line for {@pupil.name}"
@@ -100,13 +102,13 @@ view NoteCard(child: Size, paragraphs: List<Text>) {
   </article>
 }
 
-fn forget(name: Text) { store.change(quiz => quiz.forget_removed(name)) }
+fn forget(name: Text) { store.change(quiz => quiz.forget_name(name)) }
 
-view HeldPhrase(held: HeldBack) {
+view HeldPhrase(child: Size, held: HeldBack) {
   <p class="alert warning held" role="status">
     "“{held.phrase}” is left out of this note, since it may mention {held.name}. Reword it to put it back."
   </p>
-  if not store.quiz.children.any(child => child.name == held.name) {
+  if @everyone.all(other => other == child or store.quiz.children[other].name != held.name) {
     <button class="small" on.click={forget(held.name)}>"“{held.name}” isn't a child"</button>
   }
 }

@@ -193,3 +193,14 @@ test "a child's earlier name stays out of the other notes until it's forgotten" 
   home.click("“Tom” isn't a child")
   expect home.has_text(note_of("Ada"), "She worked well with Tom.")
 }
+
+test "a new child who has another's earlier name can have it let into their own note alone" {
+  var quiz = quiz_of("A", ["Ada A", "Tom A", "New A"])
+  quiz.rename_child(1, "Thomas")
+  quiz.rename_child(2, "Tom")
+  for child in [0, 2] { quiz.set_comment(child, "Tom tried hard.") }
+  tab = open_with(quiz, "/?show=notes")
+  expect tab.count(css(".held")) == 2
+  tab.click("“Tom” isn't a child")
+  expect tab.has_text(note_of("Tom"), "tried hard") and not tab.has_text(note_of("Ada"), "Tom")
+}

@@ -36,8 +36,16 @@ pub data Question {
 
 pub fn Question.is_scored(self) -> Bool { not @is_left_out and not @accepted.is_empty() }
 
-// `comment` is a line of the teacher's own for the note home.
-pub data Child { name: Text, answers: List<Answer>, comment: Text = "" }
+pub data Child {
+  name: Text,
+  answers: List<Answer>,
+  // A line of the teacher's own for the note home.
+  comment: Text = "",
+  // What they were called before being renamed, which the other notes still mustn't mention.
+  earlier_names: List<Text> = [],
+}
+
+pub spec fn Child.has_had(self, name: Text) -> Bool { @name == name or @earlier_names.has(name) }
 
 pub fn Child.is_untouched(self) -> Bool { @answers.all(answer => answer is :untyped) }
 
@@ -46,7 +54,8 @@ pub type Quiz {
   pub choice_count: ChoiceCount = 4,
   pub readonly questions: List<Question> = [],
   pub readonly children: List<Child> = [],
-  // The children who have been taken off the register, whom a note still mustn't mention.
+  // Every name of the children who have been taken off the register, which a note still mustn't
+  // mention.
   pub readonly removed_names: List<Text> = [],
   // What parents can try at home, for each mistake.
   pub tips: Map<Text, Text> = Map(),
@@ -55,16 +64,18 @@ pub type Quiz {
 }
   claim every child in @children { child.answers.size == @questions.size }
   // A name can only be kept out of the notes while the quiz has it.
-  claim every method except [forget_removed] {
+  claim every method except [forget_name] {
     every name: Text {
-      if is_known(name, old @children, old @removed_names) { is_known(name, @children, @removed_names) }
+      if is_known(name, old @children, old @removed_names) {
+        is_known(name, @children, @removed_names)
+      }
     }
   }
 
 pub Quiz is Json
 
 spec fn is_known(name: Text, children: [Child], removed_names: [Text]) -> Bool {
-  removed_names.has(name) or any child in children { child.name == name }
+  removed_names.has(name) or any child in children { child.has_had(name) }
 }
 
 pub fn Quiz.new(title: Str, names: [Text], question_count: Size) -> Quiz {
@@ -201,21 +212,39 @@ pub fn Quiz.remove_child(edit self, child: Size) {
   require child < @children.size
   claim identical(@questions, old @questions)
   claim @children == (old @children).without(child)
-  claim @removed_names == old @removed_names + [(old @children)[child].name]
+  spec was = (old @children)[child]
+  claim @removed_names == old @removed_names + [was.name] + was.earlier_names
 
   @removed_names.push(@children[child].name)
+  @removed_names.extend(@children[child].earlier_names)
   @children.remove(child)
 }
 
-// This is for a name that was added by mistake.
-pub fn Quiz.forget_removed(edit self, name: Str) { @removed_names.retain(other => other != name) }
+// This is for a removed or earlier name that was a mistake. Nobody loses the name they have now.
+pub fn Quiz.forget_name(edit self, name: Str) {
+  claim identical(@questions, old @questions) and @children.size == old @children.size
+  claim @removed_names == (old @removed_names).filter(other => other != name)
+  claim every row, was in old @children {
+    @children[row]
+      == Child { ..was, earlier_names: was.earlier_names.filter(other => other != name) }
+  }
+
+  @removed_names.retain(other => other != name)
+  for edit child in @children { child.earlier_names.retain(other => other != name) }
+}
 
 pub fn Quiz.rename_child(edit self, child: Size, name: Str) {
   require child < @children.size
   claim @differs_only_in_child(old self, child)
-  claim @children[child] == Child { ..(old @children)[child], name }
+  spec was = (old @children)[child]
+  claim @children[child] == Child { ..was, name, earlier_names: @children[child].earlier_names }
+  claim every other: Text {
+    @children[child].has_had(other) == (other == name or was.has_had(other))
+  }
 
-  @children[child].name = name
+  edit renamed = @children[child]
+  renamed.earlier_names = (renamed.earlier_names + [renamed.name]).filter(other => other != name)
+  renamed.name = name
 }
 
 pub fn Quiz.clear_paper(edit self, child: Size) {

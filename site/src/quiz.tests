@@ -30,8 +30,9 @@ test "answers stay with their children as children come and go" {
   quiz.remove_child(0)
   quiz.add_child("Cy")
   quiz.rename_child(0, "Benji")
-  expect quiz.removed_names == ["Ada"]
-  quiz.forget_removed("Ada")
+  expect quiz.removed_names == ["Ada"] and quiz.children[0].earlier_names == ["Ben"]
+  quiz.forget_name("Ada")
+  quiz.forget_name("Ben")
   expect quiz == quiz_of("AB", ["Benji CD", "Cy .."])
 }
 
@@ -40,4 +41,10 @@ test "a quiz reads back as it was saved, unless a paper has the wrong number of 
   saved = json.encode(quiz)
   expect json.try_decode<Quiz>(saved) == quiz
   expect json.try_decode<Quiz>(saved.replace(`"blank",`, "")) is none
+}
+
+test "a child who was saved before earlier names were kept has none" {
+  quiz = quiz_of("A", ["Ada A"])
+  older = json.encode(quiz).replace(`,"earlier_names":[]`, "")
+  expect not older.contains("earlier") and json.try_decode<Quiz>(older) == quiz
 }

@@ -36,7 +36,9 @@ test "a child can be renamed, but not to nothing" {
   tab.type("Name", "Ben")
   tab.press("enter")
   type_keys(tab, "c")
-  expect saved_quiz(tab) == quiz_of("AB", ["Ada AB", "Ben C."])
+  var expected = quiz_of("AB", ["Ada AB", "Bne C."])
+  expected.rename_child(1, "Ben")
+  expect saved_quiz(tab) == expected and tab.texts(css(".entry tbody th")) == ["Ada", "Ben"]
 }
 
 test "a paper can be cleared and typed again" {

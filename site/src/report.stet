@@ -44,11 +44,14 @@ spec fn is_without(phrase: Str, name: Str) -> Bool {
   mentions(phrase, name) returns _ and not mentions(phrase, name)
 }
 
-// The phrase has the name of no child who is or was in the quiz, unless it's this one.
+// The phrase has no name that another child has had, whether or not they're still in the quiz.
 spec fn names_no_classmate(quiz: Quiz, child: Int, phrase: Str) -> Bool {
   require 0 <= child < quiz.children.size
 
-  (every other, classmate in quiz.children { other == child or is_without(phrase, classmate.name) })
+  (every other, classmate in quiz.children {
+    other == child
+      or (is_without(phrase, classmate.name) and is_clear(phrase, classmate.earlier_names))
+  })
     and every name in quiz.removed_names {
       name == quiz.children[child].name or is_without(phrase, name)
     }
@@ -65,7 +68,8 @@ pub fn report_for(quiz: Quiz, child: Size) -> Report {
   claim every other, classmate in quiz.children {
     every phrase: Text {
       if other != child and result.has_phrase(phrase) {
-        phrase.is_empty() or is_without(phrase, classmate.name)
+        phrase.is_empty()
+          or (is_without(phrase, classmate.name) and is_clear(phrase, classmate.earlier_names))
       }
     }
   }
@@ -120,6 +124,7 @@ fn classmates(quiz: Quiz, child: Size) -> List<Text> {
   claim every other, classmate in quiz.children { other == child or result.has(classmate.name) }
   claim result
     == quiz.children.map(it => it.name).without(child)
+      + quiz.children.map(it => it.earlier_names).without(child).flat_map(names => names)
       + quiz.removed_names.filter(name => name != quiz.children[child].name)
   claim every phrase: Text {
     is_clear(phrase, result) == names_no_classmate(quiz, child, phrase)
@@ -127,7 +132,9 @@ fn classmates(quiz: Quiz, child: Size) -> List<Text> {
 
   var names = quiz.children.map(it => it.name)
   own = names.remove(child)
-  names + quiz.removed_names.filter(name => name != own)
+  var earlier = quiz.children.map(it => it.earlier_names)
+  earlier.remove(child)
+  names + earlier.flat_map(theirs => theirs) + quiz.removed_names.filter(name => name != own)
 }
 
 fn Report.without(self, names: [Text]) -> Report {

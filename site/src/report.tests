@@ -45,3 +45,10 @@ test "a child's own name may be in their note" {
   quiz.set_comment(0, "Well done, Ada.")
   expect report_for(quiz, 0).comment == "Well done, Ada."
 }
+
+test "correcting a child's name holds nothing out of their own note" {
+  var quiz = quiz_of("A", ["Ada Smiht A", "Leo A"])
+  quiz.rename_child(0, "Ada Smith")
+  quiz.set_comment(0, "Well done, Ada.")
+  expect report_for(quiz, 0).comment == "Well done, Ada." and held_back(quiz, 0).is_empty()
+}

@@ -175,7 +175,7 @@ spec fn keeps_register(was: Quiz, now: Quiz) -> Bool {
   now.questions.size == was.questions.size
     and now.children.size == was.children.size
     and every row, child in was.children {
-      now.children[row].name == child.name and now.children[row].comment == child.comment
+      now.children[row] == Child { ..child, answers: now.children[row].answers }
     }
 }
 
