@@ -204,3 +204,29 @@ test "a new child who has another's earlier name can have it let into their own 
   tab.click("“Tom” isn't a child")
   expect tab.has_text(note_of("Tom"), "tried hard") and not tab.has_text(note_of("Ada"), "Tom")
 }
+
+test "a reminder in the register that names a classmate doesn't go home" {
+  papers: List<Str> = ["Sam (Leo's twin) ABCD", "Leo ABCD", "Mia (Year 3) ABCD"]
+  tab = open_with(quiz_of("ABCD", papers), "/?show=notes")
+  expect tab.texts(css(".note p:first-child"))
+    == ["Dear family of Sam,", "Dear family of Leo,", "Dear family of Mia (Year 3),"]
+  expect tab.texts(css(".held")) == [
+    "“(Leo's twin)” is left out of this note, since it may mention Leo. Reword it to put it back.",
+  ]
+
+  note: List<Text> = [
+    "Dear family of Sam,",
+    "We did a short quiz in class, “Quiz”. Sam got 4 out of 4.",
+    "Best wishes",
+  ]
+  tab.type("Whose note", "Sam (Leo's twin)")
+  expect tab.texts(css(".note p")) == note
+  tab.click("Copy the note for Sam (Leo's twin)")
+  expect tab.copied() == note.join("\n\n")
+  tab.set_printing(true)
+  expect tab.screen().words().list().join(" ") == "at {tab.address()} {note.join(" ")}"
+
+  tab.set_printing(false)
+  tab.click("Answers")
+  expect tab.texts(css(".entry tbody th"))[0] == "Sam (Leo's twin)"
+}
