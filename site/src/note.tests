@@ -137,3 +137,30 @@ test "a note has no name that another child has had, whatever has been done to t
     }
   }
 }
+
+// In each of these, * stands for the reminder.
+const entries: List<Str> = [
+  "Sam (*) Khan", "(*) Sam Khan", "Sam Khan(*)", "Sam Khan ( * )", "Sam (*) (*) Khan",
+  "Sam (twin (of *)) Khan", "Sam ((twin) of *) Khan", "Sam Khan (*", "Sam Khan（*）",
+]
+
+test "whatever brackets a reminder is in, it's left out just when it names another child" {
+  (reminder, is_harmless) = each(
+    ("Leo's twin", false),
+    ("sits by ZOE", false),
+    ("with Tom", false),
+    ("not Ivy", false),
+    ("Year 3", true),
+    ("Sam", true),
+  )
+  entry = each(entries).replace("*", reminder)
+  var quiz = quiz_of("A", ["{entry} {each("A", "-")}", "Leo A", "Zoë A", "Tom A", "Ivy A"])
+  quiz.remove_child(4)
+  quiz.rename_child(3, "Thomas")
+
+  note = note_for(quiz, 0) else panic("the paper is all typed")
+  name = if is_harmless { entry } else { "Sam Khan" }
+  expect note[0] == "Dear family of {name}," and note[1].contains(". {name} ")
+  expect note.join(" ").contains(reminder) == is_harmless
+  expect report.held_back(quiz, 0).is_empty() == is_harmless
+}
