@@ -27,7 +27,7 @@ The brief leaves these open, and this is what the page does.
 
 Each of these can do harm, and needs the owner's decision.
 
-- **Should the teacher have to approve her own words in each note?** The check knows only the register, so these still reach another family: a nickname or a misspelling ("Tommy" for Tom), a name whose ending changes ("Машей" for Маша), a child who's listed by a number, and one who was never in the quiz. The child's own name isn't checked either, so "Sam (Leo's twin)" is printed as it stands. Holding back more by guesswork would drop many harmless phrases.
+- **Should the teacher have to approve her own words in each note?** The check knows only the register, so these still reach another family: a nickname or a misspelling ("Tommy" for Tom), a name whose ending changes ("Машей" for Маша), a child who's listed by a number, and one who was never in the quiz. Holding back more by guesswork would drop many harmless phrases.
 - **Should all the notes print in one go?** They do, a page each, and the screen says to print on one side only. A printer that uses both sides puts two families' notes on one sheet. Printing one note at a time would rule that out.
 - **May two children have the same name?** A pasted list may. Nothing then tells their notes apart, so they could go to the wrong homes. The alternative is to ask for an initial.
 
@@ -38,7 +38,7 @@ Each of these can do harm, and needs the owner's decision.
 | Correcting the key rescores everyone, and changes no typed answer | Setting a key, ticking a choice or typing in the key's line gives just the key that was asked for, and leaves every paper as it was. On a question that counts, a child is then right just when their letter is in the new key, and their other marks don't change. | That each button passes its own question and letter, and that the screens follow. |
 | A misunderstanding is named only when it shows in more than one question | It's named for a child exactly when they chose a wrong answer that suggests it in two different scored questions. The class's list has every such misunderstanding once, with just those children and the questions in which they showed it. Just those cells are picked for highlighting. The groups and the facts for a note name it only for such a child. | That two spellings are taken for one name, and the colours. |
 | Questions a child never reached aren't evidence | Such a question is neither right nor a miss. Whatever its key, skill and mistakes, the child has the same score, marks by skill and needs for a group, and the facts for their note have the same strengths, mix-ups and practice. The facts also have the right count of such questions. Shares, doubts and surprises count only right answers and misses. | Where the stair line steps. |
-| A parent's note mentions no other child | The text of a note is made only of words from the page's source, numbers, the child's own name, and phrases of the teacher's in which the check found no classmate's name. That's any name that a classmate has had, even one who has been removed, and nothing but forgetting makes the quiz lose a name. A phrase that's added later has to pass it too. The note is the same whatever anyone else answered. Only a classmate's name keeps a phrase out of its facts, though a mix-up takes its tip with it, and each phrase that has one is on the teacher's list. | The check itself, which is how names are recognised. That the sentences say what the facts do. That the page shows, copies and prints that text and nothing else. |
+| A parent's note mentions no other child | The text of a note is made only of words from the page's source, numbers, the child's own name, and phrases of the teacher's in which the check found no classmate's name. Each part of the child's name that was found to be in brackets is such a phrase. That's any name that a classmate has had, even one who has been removed, and nothing but forgetting makes the quiz lose a name. A phrase that's added later has to pass it too. The note is the same whatever anyone else answered. Only a classmate's name keeps a phrase out of its facts, though a mix-up takes its tip with it, and each phrase that has one is on the teacher's list. | The check itself, which is how names are recognised. Finding a name's brackets, and joining what's left. That the sentences say what the facts do. That the page shows, copies and prints that text and nothing else. |
 
 These are proved too.
 
@@ -64,6 +64,7 @@ The shape of a saved quiz or a backup is checked as it's read, and a child's or 
 - **A skill went well** if the child got three quarters of it right, with at least two right answers, and no misunderstanding shows in it.
 - **A note** is written once a child's whole paper is typed, so a child who was away has none.
 - **A name** is found by any of its parts, whatever the capitals and accents, and by neighbouring parts that are run together. A space, a hyphen, an apostrophe or a capital inside a word divides the parts. Two initials count when they're in capitals, as in "T.J.". A Chinese, Japanese or Korean name with no space is also found by its first or last two characters.
+- **A part of a name in round brackets** is checked like any phrase. If it may name another child, it's left out of the note with its brackets, and the teacher is shown why. A bracket that's never closed runs to the end of the name. The other screens keep the whole name, and all of it is looked for in the other notes, since the brackets may hold a nickname. So "Sam (Leo's twin)" holds "Leo tried hard" out of Leo's own note, and two children marked "(Year 3)" both lose it.
 - **A child who's renamed or removed** is still kept out of the other notes, so the quiz keeps every name that they've had. A button beside a phrase that such a name holds back forgets it. A child's earlier names hold nothing out of their own note, unless another child has had the name too. A removed name holds nothing out for a child who has exactly that name now, since they were listed twice or put back.
 - **Typing begins** after the last typed answer of the unfinished paper, which is one that's started and whose last cell is untyped. With several, there's no cursor until a cell or a child is picked. With none, it begins at the key if that's empty, after the last letter of an unfinished key if no paper is started, or else at the first empty paper, and failing those there's no cursor. Picking a child by name goes on with their paper if it's unfinished, and otherwise goes to its first question, where a finished one can be typed over.
 - **Typing** stops at the end of a paper that has no empty one below it. Enter fills only the cells that are empty, and does nothing on a paper that hasn't been started. Each tab has its own cursor. If another tab changes a question, or changes or moves the paper that's being typed, this tab types nothing until a cell or a child is picked.
@@ -73,7 +74,7 @@ The shape of a saved quiz or a backup is checked as it's read, and a child's or 
 
 ## The code
 
-It's all in site/src. The rules have no vars or views: `quiz`, `marking`, `staircase`, `doubts`, `misunderstandings`, `skills`, `groups`, `labels`, `text_field`, `names`, `report`, `note`, `typing` and `library`. `store` saves the quizzes, `findings` derives what's shown, and `app` leads to the five screens.
+It's all in site/src. The rules have no vars or views: `quiz`, `marking`, `staircase`, `doubts`, `misunderstandings`, `skills`, `groups`, `labels`, `text_field`, `names`, `brackets`, `report`, `note`, `typing` and `library`. `store` saves the quizzes, `findings` derives what's shown, and `app` leads to the five screens.
 
 The page uses Stet's look, icons, dialog, toasts, menus, tooltips, shortcuts, combobox, uploads and undo, and extra/data_table for the marks by skill. It leaves these parts.
 

@@ -1,11 +1,13 @@
 // Puts a child's report into plain sentences for their parents.
+import ./brackets { joined }
 import ./marking { Tally, marks_of }
 import ./names { mentions }
 import ./quiz { Quiz }
 import ./report { MixUp, Report, report_for }
 
 // A paragraph is put together from pieces, so that a claim can tell whose words are whose. Only a
-// string that's written in the source is a Literal, so whatever the teacher typed is a `phrase`.
+// string that's written in the source is a Literal, so whatever the teacher typed is a `phrase`,
+// apart from the child's name as the report has it.
 type Piece = fixed(Literal) | number(Size) | own_name | phrase(Text)
 type Paragraph = List<Piece>
 
@@ -25,14 +27,15 @@ pub fn note_for(quiz: Quiz, child: Size) -> List<Text>? {
   claim if result is some(texts) {
     written = paragraphs(report_for(quiz, child))
     texts.size == written.size and every at, pieces in written {
-      texts[at].bytes == spelling(pieces, pupil.name) and every piece in pieces {
-        every other, classmate in quiz.children {
-          if other != child and piece is :phrase(phrase) {
-            phrase.is_empty()
-              or every name: Text { not classmate.has_had(name) or not mentions(phrase, name) }
+      texts[at].bytes == spelling(pieces, joined(report_for(quiz, child).name))
+        and every piece in pieces {
+          every other, classmate in quiz.children {
+            if other != child and piece is :phrase(phrase) {
+              phrase.is_empty()
+                or every name: Text { not classmate.has_had(name) or not mentions(phrase, name) }
+            }
           }
         }
-      }
     }
   }
 
@@ -47,11 +50,12 @@ pub fn note_for(quiz: Quiz, child: Size) -> List<Text>? {
     }
   }
 
-  paper = quiz.children[child]
-  marks = marks_of(quiz.questions, paper)
+  marks = marks_of(quiz.questions, quiz.children[child])
   if marks.has(:untyped) or marks.all(mark => mark is :unscored) { return none }
 
-  paragraphs(report_for(quiz, child)).map(pieces => spell(pieces, paper.name))
+  facts = report_for(quiz, child)
+  name = joined(facts.name)
+  paragraphs(facts).map(pieces => spell(pieces, name))
 }
 
 spec fn spelling(pieces: [Piece], name: Str) -> [u8] {
@@ -83,10 +87,7 @@ fn paragraphs(report: Report) -> List<Paragraph> {
   // So a new phrase can't get into a note until it's among those that the report has checked.
   claim every pieces in result { quotes_only(pieces, report) }
 
-  var parts: List<Paragraph> = [
-    [:fixed("Dear family of "), :own_name, :fixed(",")],
-    opening(report) + score(report),
-  ]
+  var parts: List<Paragraph> = [greeting(report), opening(report) + score(report)]
   if not report.strengths.is_empty() { parts.push(listing("What went well: ", report.strengths)) }
   for mix_up in report.mix_ups { parts.push(about_mix_up(mix_up)) }
   if not report.practice.is_empty() {
@@ -104,6 +105,14 @@ spec fn quotes_only(pieces: [Piece], report: Report) -> Bool {
   }
 }
 
+// A name that's all in brackets may have been held back whole.
+fn has_name(report: Report) -> Bool { not joined(report.name).is_empty() }
+
+fn greeting(report: Report) -> Paragraph {
+  if not has_name(report) { return [:fixed("Dear family,")] }
+  [:fixed("Dear family of "), :own_name, :fixed(",")]
+}
+
 fn opening(report: Report) -> Paragraph {
   if report.title.is_empty() { return [:fixed("We did a short quiz in class. ")] }
   [:fixed("We did a short quiz in class, “"), :phrase(report.title), :fixed("”. ")]
@@ -111,12 +120,13 @@ fn opening(report: Report) -> Paragraph {
 
 fn score(report: Report) -> Paragraph {
   Tally { right, tried } = report.score
+  who: Piece = if has_name(report) { :own_name } else { :fixed("Your child") }
   if tried == 0 {
-    return [:own_name, :fixed(" didn't reach the questions, so there is no score this time.")]
+    return [who, :fixed(" didn't reach the questions, so there is no score this time.")]
   }
 
   marked: Paragraph = [
-    :own_name,
+    who,
     :fixed(" got "),
     :number(right),
     :fixed(" out of "),

@@ -164,3 +164,15 @@ test "whatever brackets a reminder is in, it's left out just when it names anoth
   expect note.join(" ").contains(reminder) == is_harmless
   expect report.held_back(quiz, 0).is_empty() == is_harmless
 }
+
+fn opening_for(entry: Str) -> Text {
+  note = note_for(quiz_of("A", ["{entry} A", "Leo A"]), 0) else panic("the paper is all typed")
+  note[..2].join(" ").replace("We did a short quiz in class, “Quiz”. ", "")
+}
+
+test opening_for {
+  "Sam (Leo's twin) (Year 3)" => "Dear family of Sam (Year 3), Sam (Year 3) got 1 out of 1."
+  "Khan (Leo's twin), Sam"    => "Dear family of Khan, Sam, Khan, Sam got 1 out of 1."
+  "Leo K. (Leo's cousin)"     => "Dear family of Leo K., Leo K. got 1 out of 1."
+  "(Leo's twin)"              => "Dear family, Your child got 1 out of 1."
+}

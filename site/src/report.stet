@@ -1,5 +1,6 @@
 // Gathers what a note home may say about one child. The page's own sentences have no names in them,
 // but the teacher's words might, so each of her phrases is checked before it's let in.
+import ./brackets { NamePart, parts_of }
 import ./marking { Tally, agree_where_reached, marks_of, tally }
 import ./misunderstandings { misunderstandings_of, shows_twice }
 import ./names { mentions }
@@ -10,6 +11,7 @@ pub data MixUp { name: Text, tip: Text }
 
 // A text is empty if the teacher gave none, or if it was held back.
 pub data Report {
+  name: List<NamePart>,
   title: Text,
   score: Tally,
   unreached: Size,
@@ -29,6 +31,7 @@ pub spec fn Report.has_phrase(self, phrase: Text) -> Bool {
     or @strengths.has(phrase)
     or @practice.has(phrase)
     or any mix_up in @mix_ups { phrase == mix_up.name or phrase == mix_up.tip }
+    or any part in @name { part.is_bracketed and phrase == part.text }
 }
 
 // They're in the order that a note has them.
@@ -36,7 +39,8 @@ fn Report.phrases(self) -> List<Text> {
   claim every phrase: Text { result.has(phrase) == @has_phrase(phrase) }
 
   about_mix_ups = @mix_ups.flat_map(mix_up => [mix_up.name, mix_up.tip])
-  [@title] + @strengths + about_mix_ups + @practice + [@comment, @signature]
+  reminders = @name.filter(part => part.is_bracketed).map(part => part.text)
+  reminders + [@title] + @strengths + about_mix_ups + @practice + [@comment, @signature]
 }
 
 // The search for the name ends, and doesn't find it.
@@ -90,6 +94,13 @@ pub fn report_for(quiz: Quiz, child: Size) -> Report {
   spec pupil = quiz.children[child]
   claim result.score == tally(marks_of(quiz.questions, pupil))
   claim result.unreached == marks_of(quiz.questions, pupil).count(mark => mark is :unreached)
+  claim result.name.size == parts_of(pupil.name).size
+  claim every at, part in parts_of(pupil.name) {
+    result.name[at].is_bracketed == part.is_bracketed
+      and result.name[at].text
+        == if part.is_bracketed { kept(quiz, child, part.text) } else { part.text }
+  }
+
   claim result.title == kept(quiz, child, quiz.title)
   claim result.comment == kept(quiz, child, pupil.comment)
   claim result.signature == kept(quiz, child, quiz.signature)
@@ -160,6 +171,7 @@ fn Report.without(self, names: [Text]) -> Report {
 
   Report {
     ..self,
+    name: screened_name(@name, names),
     title: screened(@title, names),
     strengths: @strengths.filter(skill => is_free_of(skill, names)),
     mix_ups: @mix_ups
@@ -185,6 +197,14 @@ fn screened(phrase: Str, names: [Text]) -> Text {
   if is_free_of(phrase, names) { phrase } else { "" }
 }
 
+fn screened_name(parts: [NamePart], names: [Text]) -> List<NamePart> {
+  parts.map(part => if part.is_bracketed {
+    NamePart { ..part, text: screened(part.text, names) }
+  } else {
+    part
+  })
+}
+
 fn draft(quiz: Quiz, child: Child) -> Report {
   require child.answers.size == quiz.questions.size
   claim every skill: Text {
@@ -204,6 +224,7 @@ fn draft(quiz: Quiz, child: Child) -> Report {
   marks = marks_of(quiz.questions, child)
   skills = skill_scores(quiz.questions, child)
   Report {
+    name: parts_of(child.name),
     title: quiz.title,
     score: tally(marks),
     unreached: marks.count(mark => mark is :unreached),

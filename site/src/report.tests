@@ -12,6 +12,7 @@ fn tagged(skill: Str, mistake: Str, tip: Str) -> Quiz {
 test "a report has a child's score, strengths, mix-ups and what to practise" {
   quiz = tagged("Adding", "Counts on", "Use coins.")
   expect report_for(quiz, 0) == Report {
+    name: [NamePart { text: "Ada", is_bracketed: false }],
     title: "Quiz",
     score: Tally { right: 2, tried: 6 },
     unreached: 1,
