@@ -47,3 +47,19 @@ test "a new quiz keeps the teacher's signature" {
   tab.click("Start typing")
   expect saved_quiz(tab).signature == "Mr Lee" and saved_quiz(tab).questions.size == 10
 }
+
+test "a list with the same name twice starts nothing, and is kept to be corrected" {
+  tab = open_tab("/")
+  tab.click("New quiz")
+  tab.type(css("textarea"), "Sam Khan\nAda\nsam  khan")
+  tab.click("Start typing")
+  expect tab.texts(css("h1")) == ["Fractions, decimals and subtraction"]
+  expect tab.texts(css("dialog [role=alert]"))
+    == ["More than one child is called Sam Khan. Add an initial to tell them apart."]
+  expect tab.value(css("textarea")) == "Sam Khan\nAda\nsam  khan"
+
+  tab.type(css("textarea"), "Sam Khan\nAda\nSam Long")
+  expect tab.count(css("dialog [role=alert]")) == 0
+  tab.click("Start typing")
+  expect tab.texts(css(".entry tbody th")) == ["Sam Khan", "Ada", "Sam Long"]
+}

@@ -1,3 +1,4 @@
+import json
 import test_tabs { BrowserTab, css, open_tab, role }
 import ./helpers { enter, open_with }
 import ./written { quiz_of, tag_mistake, tag_skill }
@@ -229,4 +230,25 @@ test "a reminder in the register that names a classmate doesn't go home" {
   tab.set_printing(false)
   tab.click("Answers")
   expect tab.texts(css(".entry tbody th"))[0] == "Sam (Leo's twin)"
+}
+
+test "a saved quiz with two children of one name opens, with a warning that doesn't go home" {
+  older = json.encode(quiz_of("AA", ["Sam AA", "Twin AB"])).replace("Twin", "Sam")
+  tab = open_with(json.try_decode<Quiz>(older) else panic("it still opens"), "/?show=notes")
+  expect tab.texts(css(".note p:first-child")) == ["Dear family of Sam,", "Dear family of Sam,"]
+  expect tab.texts(css(".namesakes")) == [
+    "More than one child goes by Sam, so a note could go to the wrong home. Add an initial under Answers.",
+  ]
+
+  tab.click(css(".sheet:first-child .copy"))
+  expect tab.copied()
+    == "Dear family of Sam,\n\nWe did a short quiz in class, “Quiz”. Sam got 2 out of 2.\n\nBest wishes"
+  tab.set_printing(true)
+  expect tab.screen().contains("Sam got 1 out of 2.") and not tab.screen().contains("initial")
+}
+
+test "there's a warning too if two names are the same once their brackets are left out" {
+  tab = open_with(quiz_of("A", ["Sam (Leo's twin) A", "Leo A", "sam A"]), "/?show=notes")
+  expect tab.count(css(".namesakes")) == 1 and tab.has_text(css(".namesakes"), "goes by Sam,")
+  expect open_notes().count(css(".namesakes")) == 0
 }

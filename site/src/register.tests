@@ -60,3 +60,26 @@ test "a child who's removed comes back with Undo" {
   tab.click("Undo")
   expect saved_quiz(tab) == quiz_of("AB", ["Ada AB", "Ben CC"])
 }
+
+test "a child can't be given another's name, but can have their own respelled" {
+  papers: List<Str> = ["Sam Khan AB", "Ada ..", "Sam Long AB"]
+  tab = open_papers(papers)
+  tab.click("Edit this child")
+  tab.type("Name", "SAM LONG")
+  tab.click("Rename")
+  expect saved_quiz(tab) == quiz_of("AB", papers) and tab.value("Name") == "SAM LONG"
+  expect tab.texts(css("form [role=alert]"))
+    == ["Another child is called Sam Long. Add an initial to tell them apart."]
+
+  tab.type("Name", "ADA")
+  expect tab.count(css("form [role=alert]")) == 0
+  tab.click("Rename")
+  expect tab.texts(css(".entry tbody th")) == ["Sam Khan", "ADA", "Sam Long"]
+}
+
+test "a name with an extra space finds its child, and isn't added again" {
+  (listed, typed) = each(("Sam Khan", "sam  khan"), ("Sam  Khan", "Sam Khan"))
+  tab = open_papers(["{listed} .."])
+  tab.type("Find or add a child", typed)
+  expect tab.texts(css("[role=option]")) == ["Sam Khan"]
+}
