@@ -1,6 +1,7 @@
 // A quiz as the teacher typed it. It holds no marks or scores. Those are worked out afresh from the
 // key each time, so correcting the key can't leave one out of date.
 import json { Json }
+import ./namesakes { are_different }
 
 pub table Choice | letter: Str {
   a              | "A"
@@ -71,14 +72,24 @@ pub type Quiz {
       }
     }
   }
+  // No change gives two children the same name. A quiz that was saved with two still has to open.
+  claim every method {
+    not have_own_names(old @children) or have_own_names(@children)
+  }
 
 pub Quiz is Json
+
+spec fn have_own_names(children: [Child]) -> Bool {
+  are_different(children.map(child => child.name))
+}
 
 spec fn is_known(name: Text, children: [Child], removed_names: [Text]) -> Bool {
   removed_names.has(name) or any child in children { child.has_had(name) }
 }
 
 pub fn Quiz.new(title: Str, names: [Text], question_count: Size) -> Quiz {
+  claim have_own_names(result.children)
+
   Quiz {
     title,
     questions: List.filled(question_count, Question {}),
