@@ -29,7 +29,6 @@ Each of these can do harm, and needs the owner's decision.
 
 - **Should the teacher have to approve her own words in each note?** The check knows only the register, so these still reach another family: a nickname or a misspelling ("Tommy" for Tom), a name whose ending changes ("Машей" for Маша), a child who's listed by a number, and one who was never in the quiz. Holding back more by guesswork would drop many harmless phrases.
 - **Should all the notes print in one go?** They do, a page each, and the screen says to print on one side only. A printer that uses both sides puts two families' notes on one sheet. Printing one note at a time would rule that out.
-- **May two children have the same name?** A pasted list may. Nothing then tells their notes apart, so they could go to the wrong homes. The alternative is to ask for an initial.
 
 ## The rules it keeps
 
@@ -43,6 +42,7 @@ Each of these can do harm, and needs the owner's decision.
 These are proved too.
 
 - **Answers stay put.** Every paper has one place for each question. Adding or removing a question or a child, renaming a child, clearing a paper and naming a skill or a mistake all leave every other answer with its own child and question.
+- **Names differ.** If no two children have the same name, no change to the quiz gives two the same, and none starts that way. That's because each call is checked, and stops if the name is taken. If a saved quiz has two, the list of names to warn of isn't empty. Which spellings count as the same, the forms' refusals and the warning itself are only tested.
 - **Typing.** A letter lands in the cursor's cell and changes no other, or does nothing if the cursor has stopped. The cursor then goes to the next question, or to the nearest empty paper below. Enter fills only the empty cells from the cursor on, and goes on to the next empty paper. Delete empties the cursor's cell, and Backspace the last one typed, or else the cursor's or the one before. Typing begins where the rule below says. Unless the teacher picked a cell or a finished paper, nothing is typed from there to the end of the line, so going on overwrites no answer. With no cursor, no key changes the quiz. The cursor stays in the grid, and with its own question when another is removed. Which key stands for what, where the arrows go, Undo and what happens when another tab saves are only tested.
 - **The staircase** has each child and each question once, in order of the share that's right, to a millionth. The surprising misses are just those that the rule below gives.
 - **Doubts.** A question is listed exactly when at least three stronger pupils reached it, most of those missed it, and its key hasn't been marked as right. The stronger pupils are those that the rule below gives, so a child who never reached the question takes nobody's place. A new key is offered exactly when most of them who reached it chose the same wrong letter, and taking it ends the doubt.
@@ -64,6 +64,7 @@ The shape of a saved quiz or a backup is checked as it's read, and a child's or 
 - **A skill went well** if the child got three quarters of it right, with at least two right answers, and no misunderstanding shows in it.
 - **A note** is written once a child's whole paper is typed, so a child who was away has none.
 - **A name** is found by any of its parts, whatever the capitals and accents, and by neighbouring parts that are run together. A space, a hyphen, an apostrophe or a capital inside a word divides the parts. Two initials count when they're in capitals, as in "T.J.". A Chinese, Japanese or Korean name with no space is also found by its first or last two characters.
+- **Two children can't be given the same name,** whatever its capitals and extra spaces. Accents count. New quiz and Rename ask for an initial, and Find or add a child finds the one who's there. A saved quiz or a backup that has two still opens, and Notes warns of the name, on the screen only. It also warns if two names are the same once their brackets are left out.
 - **A part of a name in round brackets** is checked like any phrase. If it may name another child, it's left out of the note with its brackets, and the teacher is shown why. A bracket that's never closed runs to the end of the name. The other screens keep the whole name, and all of it is looked for in the other notes, since the brackets may hold a nickname. So "Sam (Leo's twin)" holds "Leo tried hard" out of Leo's own note, and two children marked "(Year 3)" both lose it.
 - **A child who's renamed or removed** is still kept out of the other notes, so the quiz keeps every name that they've had. A button beside a phrase that such a name holds back forgets it. A child's earlier names hold nothing out of their own note, unless another child has had the name too. A removed name holds nothing out for a child who has exactly that name now, since they were listed twice or put back.
 - **Typing begins** after the last typed answer of the unfinished paper, which is one that's started and whose last cell is untyped. With several, there's no cursor until a cell or a child is picked. With none, it begins at the key if that's empty, after the last letter of an unfinished key if no paper is started, or else at the first empty paper, and failing those there's no cursor. Picking a child by name goes on with their paper if it's unfinished, and otherwise goes to its first question, where a finished one can be typed over.
@@ -74,7 +75,7 @@ The shape of a saved quiz or a backup is checked as it's read, and a child's or 
 
 ## The code
 
-It's all in site/src. The rules have no vars or views: `quiz`, `marking`, `staircase`, `doubts`, `misunderstandings`, `skills`, `groups`, `labels`, `text_field`, `names`, `brackets`, `report`, `note`, `typing` and `library`. `store` saves the quizzes, `findings` derives what's shown, and `app` leads to the five screens.
+It's all in site/src. The rules have no vars or views: `quiz`, `marking`, `staircase`, `doubts`, `misunderstandings`, `skills`, `groups`, `labels`, `text_field`, `names`, `namesakes`, `brackets`, `report`, `note`, `typing` and `library`. `store` saves the quizzes, `findings` derives what's shown, and `app` leads to the five screens.
 
 The page uses Stet's look, icons, dialog, toasts, menus, tooltips, shortcuts, combobox, uploads and undo, and extra/data_table for the marks by skill. It leaves these parts.
 

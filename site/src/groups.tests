@@ -31,7 +31,7 @@ test "every need of every child is met by exactly one group" (
   var quiz = tagged(["Ada BBBB", "Ben BBCC", "Cy BBAA"])
   quiz.group_size = size
   for answers in papers {
-    quiz.add_child("Another")
+    quiz.add_child("Child {quiz.children.size}")
     for at, answer in answers { quiz.set_answer(quiz.children.size - 1, at, answer) }
   }
 

@@ -10,5 +10,22 @@ pub spec fn are_different(names: [Text]) -> Bool {
   }
 }
 
+// Each name that's listed more than once, as it's first spelled.
+pub fn repeated(names: [Text]) -> List<Text> {
+  claim result.is_empty() == are_different(names)
+
+  keys = names.map(name => key_of(name))
+  var found = List<Text>()
+  for at, key in keys {
+    invariant found.is_empty() == are_different(names[..at])
+
+    first = keys[..at].find(key) else continue
+    if not found.has(names[first]) { found.push(names[first]) }
+  }
+
+  found
+}
+
+expect repeated(["Ada", "Sam", "Cy", "SAM", "sam", "ada"]) == ["Sam", "Ada"]
 expect key_of("Zoë Khan") == key_of(each("ZOË KHAN", " zoë \u{a0} khan\t", "Zoe\u{308} Khan"))
 expect key_of("Zoë Khan") != key_of(each("Zoe Khan", "ZoëKhan", "Zoë K"))

@@ -2,13 +2,16 @@
 import router
 import unicode
 import widgets/dialog
+import ./namesakes { repeated }
 import ./quiz { ChoiceCount, Quiz }
 import ./screens
 import ./store
-import ./words { choice_range }
+import ./words { choice_range, listed }
 
 // This only catches a slip such as 200 for 20. More can be added later.
 type QuestionCount = Size where 1 <= it <= 100, "Enter a number from 1 to 100."
+
+const refusal_id = "same-names"
 
 // A list of one line is split at its commas. In a longer one, a comma may be part of a name.
 fn names_in(text: Str) -> List<Text> {
@@ -34,9 +37,14 @@ pub view NewQuizDialog(on.close) {
   var class_list = last_class()
   var question_count: QuestionCount? = 10
   var choice_count: ChoiceCount = 4
+  var was_refused = false
   live names = names_in(@class_list)
+  live shared = repeated(@names)
 
   fn start() {
+    @was_refused = not @shared.is_empty()
+    if @was_refused { return Window.scroll_into_view(refusal_id) }
+
     var quiz = Quiz(unicode.trim(@title), @names, @question_count else return)
     quiz.choice_count = @choice_count
     if not store.opened.is_example { quiz.signature = store.quiz.signature }
@@ -73,6 +81,11 @@ pub view NewQuizDialog(on.close) {
           "{@names.size.with_noun("name", "names")}. You can add more as you type. They're kept only in this browser."
         </small>
       </label>
+      if @was_refused and not @shared.is_empty() {
+        <p id={refusal_id} class="alert danger" role="alert">
+          "More than one child is called {listed(@shared)}. Add an initial to tell them apart."
+        </p>
+      }
       <footer>
         <button type="button" on.click={on.close()}>"Cancel"</button>
         <button class="primary">"Start typing"</button>

@@ -4,7 +4,7 @@ import ./doubt_list { DoubtWarning }
 import ./inputs { TextBox, TextLine }
 import ./lists { positions }
 import ./note { note_for }
-import ./report { HeldBack, held_back }
+import ./report { HeldBack, held_back, shared_names }
 import ./store
 import ./words { listed }
 
@@ -27,6 +27,11 @@ pub view NotesScreen() {
   live shown = if @chosen is some(child) and @ready.has(child) { [child] } else { @ready }
 
   <DoubtWarning/>
+  for name in shared_names(store.quiz) {
+    <p class="alert warning namesakes no-print">
+      "More than one child goes by {name}, so a note could go to the wrong home. Add an initial under Answers."
+    </p>
+  }
   <div class="row toolbar no-print">
     <h2>"Notes for home"</h2>
     <div class="row end">

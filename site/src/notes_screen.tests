@@ -133,8 +133,13 @@ test "a child who's been removed from the quiz is still kept out of the notes" {
   expect tab.has_text(css(".note"), "Ada got 1 out of 1.") and not tab.has_text(css(".note"), "Leo")
 }
 
+// Only a quiz that was saved earlier can have the same name twice.
+fn with_twin_called(name: Str, quiz: Quiz) -> Quiz {
+  json.try_decode<Quiz>(json.encode(quiz).replace("Twin", name)) else panic("it still opens")
+}
+
 test "a name that was added by mistake and removed can be let into the notes again" {
-  var quiz = quiz_of("A", ["Ada A", "an .", "Ada .", "Leo ."])
+  var quiz = with_twin_called("Ada", quiz_of("A", ["Ada A", "an .", "Twin .", "Leo ."]))
   quiz.remove_child(2)
   quiz.remove_child(1)
   quiz.set_comment(0, "Ada made an effort.")
@@ -233,8 +238,7 @@ test "a reminder in the register that names a classmate doesn't go home" {
 }
 
 test "a saved quiz with two children of one name opens, with a warning that doesn't go home" {
-  older = json.encode(quiz_of("AA", ["Sam AA", "Twin AB"])).replace("Twin", "Sam")
-  tab = open_with(json.try_decode<Quiz>(older) else panic("it still opens"), "/?show=notes")
+  tab = open_with(with_twin_called("Sam", quiz_of("AA", ["Sam AA", "Twin AB"])), "/?show=notes")
   expect tab.texts(css(".note p:first-child")) == ["Dear family of Sam,", "Dear family of Sam,"]
   expect tab.texts(css(".namesakes")) == [
     "More than one child goes by Sam, so a note could go to the wrong home. Add an initial under Answers.",

@@ -1,7 +1,7 @@
 // A quiz as the teacher typed it. It holds no marks or scores. Those are worked out afresh from the
 // key each time, so correcting the key can't leave one out of date.
 import json { Json }
-import ./namesakes { are_different }
+import ./namesakes { are_different, key_of, repeated }
 
 pub table Choice | letter: Str {
   a              | "A"
@@ -88,6 +88,7 @@ spec fn is_known(name: Text, children: [Child], removed_names: [Text]) -> Bool {
 }
 
 pub fn Quiz.new(title: Str, names: [Text], question_count: Size) -> Quiz {
+  require repeated(names).is_empty()
   claim have_own_names(result.children)
 
   Quiz {
@@ -210,7 +211,25 @@ pub fn Quiz.remove_question(edit self, question: Size) {
   for edit child in @children { child.answers.remove(question) }
 }
 
+// The child who already has this name, apart from one who's being renamed.
+pub fn Quiz.namesake(self, name: Str, apart_from: Size? = none) -> Size? {
+  claim if result is some(found) {
+    found < @children.size and found != apart_from and key_of(@children[found].name) == key_of(name)
+  }
+
+  claim result is not none
+    or every row, child in @children { row == apart_from or key_of(child.name) != key_of(name) }
+
+  key = key_of(name)
+  for row, child in @children {
+    if row != apart_from and key_of(child.name) == key { return row }
+  }
+
+  none
+}
+
 pub fn Quiz.add_child(edit self, name: Str) {
+  require @namesake(name) is none
   claim identical(@questions, old @questions)
   claim @children.size == old @children.size + 1
   claim every row, was in old @children { @children[row] == was }
@@ -245,7 +264,7 @@ pub fn Quiz.forget_name(edit self, name: Str) {
 }
 
 pub fn Quiz.rename_child(edit self, child: Size, name: Str) {
-  require child < @children.size
+  require child < @children.size and @namesake(name, apart_from: child) is none
   claim @differs_only_in_child(old self, child)
   spec was = (old @children)[child]
   claim @children[child] == Child { ..was, name, earlier_names: @children[child].earlier_names }

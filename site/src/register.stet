@@ -7,14 +7,15 @@ import widgets/menus
 import widgets/toasts
 import ./answer_grid { finder_id, grid_id }
 import ./lists { positions }
+import ./namesakes { key_of }
 import ./store
 
 type Offer = child(Size) | add(Text)
 
 // Names that begin with what's typed come first, so that Enter on "an" finds Ann and not Hassan.
 fn offers_for(typed: Str) -> List<Offer> {
-  wanted = text_search.fold(typed)
-  names = store.quiz.children.map(child => text_search.fold(child.name))
+  wanted = text_search.fold(key_of(typed))
+  names = store.quiz.children.map(child => text_search.fold(key_of(child.name)))
   found = positions(names.size)
     .filter(at => names[at].contains(wanted))
     .sorted_by(at => (names[at] != wanted, not names[at].starts_with(wanted)))
@@ -93,9 +94,21 @@ fn remove(child: Size) {
 
 view ChildForm(child: Size) {
   var name = store.quiz.children[child].name
+  var was_refused = false
+  live namesake = store.quiz.namesake(@name, apart_from: child)
 
-  <form class="stack" on.submit={rename(child, @name)}>
+  fn submit() {
+    @was_refused = @namesake is not none
+    if not @was_refused { rename(child, @name) }
+  }
+
+  <form class="stack" on.submit={submit()}>
     <label>"Name" <input autofocus value={edit @name}/></label>
+    if @was_refused and @namesake is some(other) {
+      <p class="alert danger" role="alert">
+        "Another child is called {store.quiz.children[other].name}. Add an initial to tell them apart."
+      </p>
+    }
     <div class="row">
       <button class="primary small" disabled={unicode.trim(@name).is_empty()}>"Rename"</button>
       <button type="button" class="small" on.click={clear(child)}>"Clear answers"</button>

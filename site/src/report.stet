@@ -1,9 +1,10 @@
 // Gathers what a note home may say about one child. The page's own sentences have no names in them,
 // but the teacher's words might, so each of her phrases is checked before it's let in.
-import ./brackets { NamePart, parts_of }
+import ./brackets { NamePart, joined, parts_of }
 import ./marking { Tally, agree_where_reached, marks_of, tally }
 import ./misunderstandings { misunderstandings_of, shows_twice }
 import ./names { mentions }
+import ./namesakes { are_different, repeated }
 import ./quiz { Child, Quiz }
 import ./skills { calls_for_practice, skill_scores, went_well }
 
@@ -255,6 +256,19 @@ pub fn held_back(quiz: Quiz, child: Size) -> List<HeldBack> {
   phrases.filter_map(phrase => {
     HeldBack { phrase, name: try names.first_where(name => mentions(phrase, name)) }
   })
+}
+
+// The names that more than one child goes by, in the register or once their reminders are left out.
+pub fn shared_names(quiz: Quiz) -> List<Text> {
+  claim not result.is_empty() or are_different(quiz.children.map(child => child.name))
+
+  listed = quiz.children.map(child => child.name)
+  written = List.filled_by(
+    listed.size,
+    child => joined(screened_name(parts_of(listed[child]), classmates(quiz, child))),
+  )
+  in_register = repeated(listed)
+  in_register + repeated(written).filter(name => not name.is_empty() and not in_register.has(name))
 }
 
 // Nor does a note give away how anyone else did, as a rank or an average would.

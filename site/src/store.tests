@@ -91,6 +91,17 @@ test "a click in a tab that has slept doesn't remove whatever has taken its ques
   expect saved_library(tab) == stored
 }
 
+test "two tabs can't give two children the same name between them" {
+  tab = open_at_ben()
+  tab.click("Edit this child")
+  tab.type("Name", "Di")
+  var stored = saved_library(tab)
+  stored.change(stored.last_opened, it => it.add_child("Di"))
+  tab.store(:unsent, "answer-grid", json.encode(stored), is_heard: each(true, false))
+  if tab.is_visible("Rename") { tab.click("Rename") }
+  expect saved_library(tab) == stored
+}
+
 type Place = Int where 0 <= it < 3
 
 type Edit =
@@ -109,7 +120,7 @@ fn make(edit quiz: Quiz, theirs: Edit) {
     :answer(child, at) => if child < children and at < questions {
       quiz.set_answer(child, at, :unclear)
     }
-    :add_child => quiz.add_child("Di")
+    :add_child => quiz.add_child("Di {children + quiz.removed_names.size}")
     :add_question => quiz.add_question()
     :retitle => quiz.title = "Theirs"
   }
