@@ -1,4 +1,4 @@
-import test_tabs { BrowserTab, css }
+import test_tabs { BoundingBox, BrowserTab, css, role }
 import ./helpers { open_with, saved_quiz, type_keys }
 import ./written { quiz_of }
 
@@ -59,7 +59,7 @@ test "a click or an arrow moves the cursor, and a new key leaves the answers alo
 test "the keypad types too, and hands the keyboard back" {
   tab = open_empty()
   for label in ["A", "B", "C", "D", "Backspace", "Unclear", "Rest blank", "Blank"] {
-    tab.click(test_tabs.role(:button, label))
+    tab.click(role(:button, label))
   }
 
   type_keys(tab, "b")
@@ -148,4 +148,48 @@ test "a quiz with no questions, from a backup that was edited by hand, takes no 
   tab = open_with(quiz_of("", ["Ada "]), "/?show=answers")
   tab.press(each("a", "down"))
   expect saved_quiz(tab) == quiz_of("", ["Ada "])
+}
+
+fn open_class_of_20(width: Int, height: Int, questions: Size) -> BrowserTab {
+  papers = List.filled_by(20, at => "Child {at} {".".repeat(questions)}")
+  tab = open_with(quiz_of("A".repeat(questions), papers.map(paper => paper[..])), "/?show=answers")
+  tab.resize(width, height)
+  tab
+}
+
+// The browser scrolls by whole pixels, so an edge may be out by a fraction of one.
+fn inset(box: BoundingBox) -> BoundingBox {
+  BoundingBox { x: box.x + 1, y: box.y + 1, width: box.width - 2, height: box.height - 2 }
+}
+
+fn is_inside(inner: BoundingBox, outer: BoundingBox) -> Bool {
+  inner.x >= outer.x
+    and inner.y >= outer.y
+    and inner.x + inner.width <= outer.x + outer.width
+    and inner.y + inner.height <= outer.y + outer.height
+}
+
+// Each is in the window, and isn't under the page's bars or the grid's headings.
+fn expect_keypad_and_cursor_in_view(tab: BrowserTab, width: Int, height: Int) {
+  window = BoundingBox { x: 0, y: 0, width: F64(width), height: F64(height) }
+  bars = tab.bounding_boxes(css(".shell > header, .shell nav"))
+  cell = inset(tab.bounding_box(css(".entry [aria-selected=true]")))
+  for box in tab.bounding_boxes(css(".keypad button")).map(inset) + [cell] {
+    expect is_inside(box, window) and not bars.any(bar => bar.overlaps(box))
+  }
+
+  expect is_inside(cell, tab.bounding_box(css(".scroller")))
+  expect not tab.bounding_boxes(css(".entry thead, .entry .current .name"))
+    .any(it => it.overlaps(cell))
+}
+
+test "on a phone held sideways, the keypad and the cursor stay in view" {
+  set_time_limit(120s)
+  tab = open_class_of_20(844, 390, 10)
+  for _ in 0..60 {
+    tab.tap(role(:button, "A"))
+    expect_keypad_and_cursor_in_view(tab, 844, 390)
+  }
+
+  expect tab.is_visible("6 of 20 papers typed")
 }
