@@ -193,3 +193,22 @@ test "on a phone held sideways, the keypad and the cursor stay in view" {
 
   expect tab.is_visible("6 of 20 papers typed")
 }
+
+const windows: List<(Int, Int)> = [
+  (568, 320), (667, 375), (740, 300), (932, 430), (1024, 400), (1024, 768),
+  (320, 568), (360, 640), (390, 844), (768, 1024),
+]
+
+test "whatever the window's shape, they stay in view along a paper and down the class" {
+  set_time_limit(120s)
+  (width, height) = each(windows)
+  tab = open_class_of_20(width, height, 18)
+  (letter, rest) = (role(:button, "A"), role(:button, "Rest blank"))
+  for button in List.filled(18, letter)
+      + List.filled_by(20, at => if at % 2 == 0 { letter } else { rest }) {
+    tab.tap(button)
+    expect_keypad_and_cursor_in_view(tab, width, height)
+  }
+
+  expect tab.is_visible("11 of 20 papers typed")
+}
