@@ -50,7 +50,7 @@ These are proved too.
 - **A note** exists exactly when some question is scored, and the child's answer to each scored one is typed.
 - **Saved quizzes.** A backup brings in all its quizzes, and changes none that's already there. Changing or deleting a quiz leaves the others alone, and one is deleted only after a yes.
 
-The proofs are about the rules' functions, for the calls that return, and they stop there. No claim covers what's drawn, what's saved in the browser, or the lines that hand the open quiz to those functions. Page tests read back the grid, the stair line, the lists, the groups, the marks and the notes. That each note starts a new page has only been checked by hand, in a PDF.
+The proofs are about the rules' functions, for the calls that return, and they stop there. No claim covers what's drawn, what's saved in the browser, or the lines that hand the open quiz to those functions. Page tests read back the grid, the stair line, the lists, the groups, the marks and the notes, and measure that the keypad and the cursor stay in view in windows of twelve shapes. That each note starts a new page has only been checked by hand, in a PDF.
 
 The shape of a saved quiz or a backup is checked as it's read, and a child's or a question's position is checked at run time wherever it isn't proved.
 
@@ -69,6 +69,7 @@ The shape of a saved quiz or a backup is checked as it's read, and a child's or 
 - **A child who's renamed or removed** is still kept out of the other notes, so the quiz keeps every name that they've had. A button beside a phrase that such a name holds back forgets it. A child's earlier names hold nothing out of their own note, unless another child has had the name too. A removed name holds nothing out for a child who has exactly that name now, since they were listed twice or put back.
 - **Typing begins** after the last typed answer of the unfinished paper, which is one that's started and whose last cell is untyped. With several, there's no cursor until a cell or a child is picked. With none, it begins at the key if that's empty, after the last letter of an unfinished key if no paper is started, or else at the first empty paper, and failing those there's no cursor. Picking a child by name goes on with their paper if it's unfinished, and otherwise goes to its first question, where a finished one can be typed over.
 - **Typing** stops at the end of a paper that has no empty one below it. Enter fills only the cells that are empty, and does nothing on a paper that hasn't been started. Each tab has its own cursor. If another tab changes a question, or changes or moves the paper that's being typed, this tab types nothing until a cell or a child is picked.
+- **On a phone held sideways,** the keypad is beside the grid, so that it and the cursor both stay in view.
 - **Merging two mistakes,** by giving one the other's name, keeps both their tips.
 - **A text field** is saved when it's left, or when the page is. The New quiz form isn't kept until its quiz is started.
 - **Undo** covers the open quiz, until the page is reloaded, another quiz is opened or another tab changes this one.

@@ -75,3 +75,11 @@
 @media screen and (width < 62rem) {
   .scroller { --name: 5.5rem; max-height: max(12rem, 100dvh - 27rem) }
 }
+
+/* Beside the keypad, the whole grid fits in the window, so the page needn't follow the cursor. */
+@media screen and (30rem <= width < 62rem) and (height < 35rem) {
+  .scroller {
+    max-height: max(8.5rem, 100dvh - var(--look-bars) - 6.5rem);
+    scroll-padding-inline: calc(var(--name) + 5%) 5%;
+  }
+}

@@ -27,3 +27,12 @@
   .position h2 { font-size: 1.4rem }
   .position p { height: 1.4em; white-space: nowrap; text-overflow: ellipsis }
 }
+
+/* A phone held sideways has no room for the keypad above the grid, so they go side by side. */
+@media screen and (30rem <= width < 62rem) and (height < 35rem) {
+  .typing { grid-template-columns: minmax(0, 1fr) 17.5rem; gap: 0.5rem }
+  .typing .card { --gap: 0.4rem; padding: 0.5rem }
+  .side { --gap: 0.5rem; display: flex }
+  .position h2 { font-size: 1.15rem; overflow: hidden; white-space: nowrap; text-overflow: ellipsis }
+  .keypad .letters button { height: 2.75rem }
+}

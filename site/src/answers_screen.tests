@@ -195,7 +195,7 @@ test "on a phone held sideways, the keypad and the cursor stay in view" {
 }
 
 const windows: List<(Int, Int)> = [
-  (568, 320), (667, 375), (740, 300), (932, 430), (1024, 400), (1024, 768),
+  (480, 320), (568, 320), (667, 375), (740, 300), (932, 430), (1024, 400), (1024, 768),
   (320, 568), (360, 640), (390, 844), (768, 1024),
 ]
 
@@ -206,7 +206,7 @@ test "whatever the window's shape, they stay in view along a paper and down the 
   (letter, rest) = (role(:button, "A"), role(:button, "Rest blank"))
   for button in List.filled(18, letter)
       + List.filled_by(20, at => if at % 2 == 0 { letter } else { rest }) {
-    tab.tap(button)
+    tab.click(button)
     expect_keypad_and_cursor_in_view(tab, width, height)
   }
 
