@@ -83,7 +83,7 @@ pub view NewQuizDialog(on.close) {
       </label>
       if @was_refused and not @shared.is_empty() {
         <p id={refusal_id} class="alert danger" role="alert">
-          "More than one child is called {listed(@shared)}. Add an initial to tell them apart."
+          "The list has {listed(@shared)} more than once. Add an initial to tell the children apart."
         </p>
       }
       <footer>

@@ -55,7 +55,7 @@ test "a list with the same name twice starts nothing, and is kept to be correcte
   tab.click("Start typing")
   expect tab.texts(css("h1")) == ["Fractions, decimals and subtraction"]
   expect tab.texts(css("dialog [role=alert]"))
-    == ["More than one child is called Sam Khan. Add an initial to tell them apart."]
+    == ["The list has Sam Khan more than once. Add an initial to tell the children apart."]
   expect tab.value(css("textarea")) == "Sam Khan\nAda\nsam  khan"
 
   tab.type(css("textarea"), "Sam Khan\nAda\nSam Long")
