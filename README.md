@@ -17,19 +17,6 @@ It's written in Stet, whose pages are experimental. It has been tried only in Ch
     stet test           # runs the tests, some of them in Chromium
     stet release        # writes the site to site/dist
 
-## Open questions
-
-The brief leaves these open, and this is what the page does.
-
-- **What counts as never reached?** The blanks after a child's last answer. A blank before a later answer was skipped, and counts as a miss. So a child who read the last question and gave up isn't marked down for it.
-- **Whose "more than one question"?** Each child's own. Two children who each make a mistake once don't share a misunderstanding.
-- **What if a child is called Will or Mark?** A phrase of the teacher's with that word in it is left out of the other children's notes, and she's shown why, so that she can reword it. That's the safe side to err on. The page's own sentences aren't checked, so a note may still have the word "will".
-
-Each of these can do harm, and needs the owner's decision.
-
-- **Should the teacher have to approve her own words in each note?** The check knows only the register, so these still reach another family: a nickname or a misspelling ("Tommy" for Tom), a name whose ending changes ("Машей" for Маша), a child who's listed by a number, and one who was never in the quiz. Holding back more by guesswork would drop many harmless phrases.
-- **Should all the notes print in one go?** They do, a page each, and the screen says to print on one side only. A printer that uses both sides puts two families' notes on one sheet. Printing one note at a time would rule that out.
-
 ## The rules it keeps
 
 | Rule | Proved | Only tested |
@@ -56,13 +43,16 @@ The shape of a saved quiz or a backup is checked as it's read, and a child's or 
 
 ## How it decides
 
-- **A score** is out of the questions that the child reached, and the staircase is sorted by that share. The line steps at each child's score, scaled up to the whole quiz.
+- **Never reached** means the blanks after a child's last answer. A blank before a later answer was skipped, and counts as a miss.
+- **"More than one question"** is for each child. Two children who each make a mistake once don't share a misunderstanding.
+- **A score** is out of the questions that the child reached, and the staircase is sorted by that share, so 1/1 is above 13/14. The line steps at each child's score, scaled up to the whole quiz.
 - **A surprising miss** is one that at least two thirds of the lower scorers got right, where at least three of them reached it.
 - **Stronger pupils** are picked for each question, from the children who reached it and have three other marks. They're the top third of those by the *other* questions, with ties, and at least three. A child whose answer to it isn't typed yet isn't ranked. A doubt takes six children in the class with three other marks, of whom three or more reached the question. "Key is right" puts a doubt away until that key changes.
 - **A question** can have several right answers. With none, or if it's left out, it counts for nobody, and its answers are kept.
 - **A group** shares a misunderstanding, or needs practice at a skill. That takes two misses that no named misunderstanding explains, and no fewer misses than right answers. A child is in one group for each need.
 - **A skill went well** if the child got three quarters of it right, with at least two right answers, and no misunderstanding shows in it.
 - **A note** is written once a child's whole paper is typed, so a child who was away has none.
+- **The teacher's words** go into a note with no approval step. A phrase that has a classmate's name is left out, and she's shown why, so that she can reword it. That holds for a child called Will or Mark too. The page's own sentences aren't checked, so a note may still have the word "will".
 - **A name** is found by any of its parts, whatever the capitals and accents, and by neighbouring parts that are run together. A space, a hyphen, an apostrophe or a capital inside a word divides the parts. Two initials count when they're in capitals, as in "T.J.". A Chinese, Japanese or Korean name with no space is also found by its first or last two characters.
 - **Two children can't be given the same name,** whatever its capitals and extra spaces. Accents count. New quiz and Rename ask for an initial, and Find or add a child finds the one who's there. A saved quiz or a backup that has two still opens, and Notes warns of the name, on the screen only. It also warns if two names are the same once their brackets are left out.
 - **A part of a name in round brackets** is checked like any phrase. If it may name another child, it's left out of the note with its brackets, and the teacher is shown why. A bracket that's never closed runs to the end of the name. The other screens keep the whole name, and all of it is looked for in the other notes, since the brackets may hold a nickname. So "Sam (Leo's twin)" holds "Leo tried hard" out of Leo's own note, and two children marked "(Year 3)" both lose it.
@@ -71,8 +61,15 @@ The shape of a saved quiz or a backup is checked as it's read, and a child's or 
 - **Typing** stops at the end of a paper that has no empty one below it. Enter fills only the cells that are empty, and does nothing on a paper that hasn't been started. Each tab has its own cursor. If another tab changes a question, or changes or moves the paper that's being typed, this tab types nothing until a cell or a child is picked.
 - **On a phone held sideways,** the keypad is beside the grid, so that it and the cursor both stay in view.
 - **Merging two mistakes,** by giving one the other's name, keeps both their tips.
-- **A text field** is saved when it's left, or when the page is. The New quiz form isn't kept until its quiz is started.
+- **A text field** is saved when it's left, or when the page is.
 - **Undo** covers the open quiz, until the page is reloaded, another quiz is opened or another tab changes this one.
+
+## Limits
+
+- The check for names knows only the names that have been in the register. It doesn't recognise a nickname or a misspelling ("Tommy" for Tom), a name whose ending changes ("Машей" for Маша), a child who's listed by a number, or one who was never listed.
+- The notes print in one go, a page each, and the screen warns to print on one side only. A printer that uses both sides puts two families' notes on one sheet.
+- A New quiz form that hasn't been submitted isn't kept.
+- Retyping a mistake on a question's card doesn't move its tip. Renaming it under "Mistakes to look for" does.
 
 ## The code
 
