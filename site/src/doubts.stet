@@ -207,8 +207,6 @@ pub proof fn the_offered_key_settles_the_doubt(quiz: Quiz, question: Size, choic
 
   prove every child in 0..quiz.children.size {
     is_rekeyed(before.rows[child][question], after.rows[child][question], choice)
-  } by {
-    rekeying(quiz, question, choice, child)
   }
 
   prove candidates(after, question) == candidates(before, question)
@@ -218,16 +216,6 @@ pub proof fn the_offered_key_settles_the_doubt(quiz: Quiz, question: Size, choic
 
 spec fn is_rekeyed(before: Mark, after: Mark, choice: Choice) -> Bool {
   (before != :wrong(choice) or after is :right) and after.is_evidence() == before.is_evidence()
-}
-
-proof fn rekeying(quiz: Quiz, question: Size, choice: Choice, child: Size) {
-  require question < quiz.questions.size and child < quiz.children.size
-  require quiz.questions[question].is_scored()
-  claim is_rekeyed(
-    Sheet(quiz).rows[child][question],
-    Sheet(with_key(quiz, question, [choice])).rows[child][question],
-    choice,
-  )
 }
 
 proof fn a_majority_turns(before: [Mark], after: [Mark], choice: Choice) {

@@ -17,8 +17,6 @@ pub fn repeated(names: [Text]) -> List<Text> {
   keys = names.map(name => key_of(name))
   var found = List<Text>()
   for at, key in keys {
-    invariant found.is_empty() == are_different(names[..at])
-
     first = keys[..at].find(key) else continue
     if not found.has(names[first]) { found.push(names[first]) }
   }
