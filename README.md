@@ -24,13 +24,13 @@ It's written in Stet, whose pages are experimental. It has been tried only in Ch
 | Correcting the key rescores everyone, and changes no typed answer | Setting a key, ticking a choice or typing in the key's line gives just the key that was asked for, and leaves every paper as it was. On a question that counts, a child is then right just when their letter is in the new key, and their other marks don't change. | That each button passes its own question and letter, and that the screens follow. |
 | A misunderstanding is named only when it shows in more than one question | It's named for a child exactly when they chose a wrong answer that suggests it in two different scored questions. The class's list has every such misunderstanding once, with just those children and the questions in which they showed it. Just those cells are picked for highlighting. The groups and the facts for a note name it only for such a child. | That two spellings are taken for one name, and the colours. |
 | Questions a child never reached aren't evidence | Such a question is neither right nor a miss. Whatever its key, skill and mistakes, the child has the same score, marks by skill and needs for a group, and the facts for their note have the same strengths, mix-ups and practice. The facts also have the right count of such questions. Shares, doubts and surprises count only right answers and misses. | Where the stair line steps. |
-| A parent's note mentions no other child | The text of a note is made only of words from the page's source, numbers, the child's own name, and phrases of the teacher's in which the check found no classmate's name. Each part of the child's name that was found to be in brackets is such a phrase. That's any name that a classmate has had, even one who has been removed, and nothing but forgetting makes the quiz lose a name. A phrase that's added later has to pass it too. The note is the same whatever anyone else answered. Only a classmate's name keeps a phrase out of its facts, though a mix-up takes its tip with it, and each phrase that has one is on the teacher's list. | The check itself, which is how names are recognised. Finding a name's brackets, and joining what's left. That the sentences say what the facts do. That the page shows, copies and prints that text and nothing else. |
+| A parent's note mentions no other child | The text of a note is made only of words from the page's source, numbers, the child's own name, and phrases of the teacher's in which the check found no classmate's name. That's any name that a classmate has had, even one who has been removed, unless a removed name is exactly the child's own. No edit but forgetting makes the quiz lose a name. Each part of the child's name that was found to be in brackets has to pass the check too, and so does a phrase that's added later. The note is the same whatever anyone else answered. Only a classmate's name keeps a phrase out of its facts, though a mix-up takes its tip with it, and each phrase that has one is on the teacher's list. | The check itself, which is how names are recognised. Finding a name's brackets, and joining what's left. That the sentences say what the facts do. That the page shows, copies and prints that text and nothing else. |
 
 These are proved too.
 
 - **Answers stay put.** Every paper has one place for each question. Adding or removing a question or a child, renaming a child, clearing a paper and naming a skill or a mistake all leave every other answer with its own child and question.
-- **Names differ.** If no two children have the same name, no change to the quiz gives two the same, and none starts that way. That's because each call is checked, and stops if the name is taken. If a saved quiz has two, the list of names to warn of isn't empty. Which spellings count as the same, the forms' refusals and the warning itself are only tested.
-- **Typing.** A letter lands in the cursor's cell and changes no other, or does nothing if the cursor has stopped. The cursor then goes to the next question, or to the nearest empty paper below. Enter fills only the empty cells from the cursor on, and goes on to the next empty paper. Delete empties the cursor's cell, and Backspace the last one typed, or else the cursor's or the one before. Typing begins where the rule below says. Unless the teacher picked a cell or a finished paper, nothing is typed from there to the end of the line, so going on overwrites no answer. With no cursor, no key changes the quiz. The cursor stays in the grid, and with its own question when another is removed. Which key stands for what, where the arrows go, Undo and what happens when another tab saves are only tested.
+- **Names differ.** If no two children have the same name, no change to the quiz gives two the same, and none starts that way. That rule is checked on every call that adds or renames a child, which stops if the name is taken. If a saved quiz has two, the list of names to warn of isn't empty. Which spellings count as the same, the forms' refusals and the warning itself are only tested.
+- **Typing.** A letter lands in the cursor's cell and changes no other, or does nothing if the cursor has stopped. The cursor then goes to the next question, or to the nearest empty paper below. Enter fills only the empty cells from the cursor on, and goes on to the next empty paper. Delete empties the cursor's cell, and Backspace the last one typed, or else the cursor's or the one before. Typing begins where the rule below says. Unless the teacher picked a cell or a finished paper, the line is empty from there on, so going on overwrites no answer. With no cursor, no key changes the quiz. The cursor stays in the grid, and with its own question when another is removed. Which key stands for what, where the arrows go, Undo and what happens when another tab saves are only tested.
 - **The staircase** has each child and each question once, in order of the share that's right, to a millionth. The surprising misses are just those that the rule below gives.
 - **Doubts.** A question is listed exactly when at least three stronger pupils reached it, most of those missed it, and its key hasn't been marked as right. The stronger pupils are those that the rule below gives, so a child who never reached the question takes nobody's place. A new key is offered exactly when most of them who reached it chose the same wrong letter, and taking it ends the doubt.
 - **Groups.** Each child is in one group for each of their needs, by the rule below, and in no other. No group is empty or larger than the teacher chose. The order of the groups, and how evenly they're split, are only tested.
