@@ -9,6 +9,7 @@ It opens on a made-up class whose key has a mistake in it. For your own class, p
 3. **Staircase.** Children and questions are sorted. Misunderstandings are highlighted, surprising misses are ringed, and a doubtful key can be corrected with one click.
 4. **Groups.** Print the reteaching groups, or download the marks.
 5. **Notes.** Print or copy a plain note for each family.
+6. **Progress.** After reteaching, press **Follow up** and quiz again, to see whose needs have cleared.
 
 It's written in Stet, whose pages are experimental. It has been tried only in Chromium, and not with a screen reader.
 
@@ -62,7 +63,26 @@ The shape of a saved quiz or a backup is checked as it's read, and a child's or 
 - **On a phone held sideways,** the keypad is beside the grid, so that it and the cursor both stay in view.
 - **Merging two mistakes,** by giving one the other's name, keeps both their tips.
 - **A text field** is saved when it's left, or when the page is.
-- **Undo** covers the open quiz, until the page is reloaded, another quiz is opened or another tab changes this one.
+- **Undo** covers the open quiz, until the page is reloaded, another quiz is opened, another tab changes this one or the quiz that it follows is deleted.
+
+## Following up
+
+The *first quiz* is the one that a follow-up follows. A follow-up is compared only with that, as it is now, and never changes it.
+
+- **A follow-up starts** with the same questions or a number of new ones, and with everybody or only the children who are in any group. It takes the choices, tips, group size and signature, but no answers or lines for home. A question that was left out stays left out, and a key that was marked as right stays marked. If two of its children would have the same name, as an old quiz may, it asks for an initial first.
+- **The first quiz's skills and mistakes** are offered while tagging. Names, skills and mistakes match whatever their capitals and extra spaces.
+- **A child stays matched** through renames, Undo and others' removal, in either quiz. One who's added to the follow-up later is matched as soon as an unmatched child in the first quiz has the same name, which is looked for whenever the follow-up is opened or changed. Nobody is matched twice, so a child who's removed from the first quiz and typed in again, without Undo, counts as another child.
+- **A chance** is a scored follow-up question that the child reached, and that has the skill, or a wrong choice that suggests the mistake.
+- **Progress** gives each child the first result that fits, for each need that the first quiz gives them.
+  1. *Not checked:* they aren't in the follow-up, their paper isn't whole, or they had fewer than two chances. As for a note, a paper is whole once every scored question is typed.
+  2. *Still there:* the follow-up gives them the same need.
+  3. *Cleared:* the skill went well. For a misunderstanding, at least three quarters of the chances were right, and no wrong answer suggests it.
+  4. *Not sure:* anything else.
+- **New** is a child's need that only the follow-up gives. Like a group, it doesn't wait for a whole paper. A mistake that's made once in each quiz is no misunderstanding.
+- **A follow-up's note** adds a sentence for each cleared misunderstanding, and one that lists the cleared skills, as the first quiz spells them. They're checked for names like any phrase.
+- **Every name that the first quiz knows for another child** is kept out of the note too, even if that child isn't in the follow-up. So are the names that the first quiz keeps out because it follows another. Such a name can be forgotten only in the quiz that it comes from.
+- **Deleting a first quiz** warns of its follow-ups. They then stand alone, with their answers. Its names become their children's earlier names, or removed names for children who aren't in them, and so are still kept out.
+- **A backup** keeps the links and the matches. A follow-up in it is already here only if what it follows is the same too, so an older first quiz comes back with its own copy of each follow-up.
 
 ## Limits
 
