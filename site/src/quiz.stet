@@ -2,6 +2,7 @@
 // key each time, so correcting the key can't leave one out of date.
 import json { Json }
 import ./namesakes { are_different, key_of, repeated }
+import ./numbering { Numbering }
 
 pub table Choice | letter: Str {
   a              | "A"
@@ -62,6 +63,7 @@ pub type Quiz {
   pub tips: Map<Text, Text> = Map(),
   pub group_size: GroupSize = 5,
   pub signature: Text = "",
+  pub readonly numbering: Numbering = Numbering(),
 }
   claim every child in @children { child.answers.size == @questions.size }
   // A name can only be kept out of the notes while the quiz has it.
@@ -76,6 +78,8 @@ pub type Quiz {
   claim every method {
     not have_own_names(old @children) or have_own_names(@children)
   }
+  // Only these two renumber the rows, and each says that every child keeps their own number.
+  claim every method except [remove_child, skip_numbers] { @numbering == old @numbering }
 
 pub Quiz is Json
 
@@ -244,10 +248,28 @@ pub fn Quiz.remove_child(edit self, child: Size) {
   claim @children == (old @children).without(child)
   spec was = (old @children)[child]
   claim @removed_names == old @removed_names + [was.name] + was.earlier_names
+  claim every row in 0..@children.size {
+    @numbering.at(row) == (old @numbering).at(if row < child { row } else { row + 1 })
+  }
+
+  claim @next_number() == old @next_number()
 
   @removed_names.push(@children[child].name)
   @removed_names.extend(@children[child].earlier_names)
+  @numbering.remove(child, @children.size)
   @children.remove(child)
+}
+
+// The number that the next child to be added will get.
+pub fn Quiz.next_number(self) -> Int { @numbering.at(@children.size) }
+
+// Undo can take away a child whom a follow-up knows, and then nobody else may get their number.
+pub fn Quiz.skip_numbers(edit self, least: Int) {
+  claim identical(self, Quiz { ..old self, numbering: @numbering })
+  claim every row in 0..@children.size { @numbering.at(row) == (old @numbering).at(row) }
+  claim @next_number() == max(least, old @next_number())
+
+  @numbering.skip_to(least, @children.size)
 }
 
 // This is for a removed or earlier name that was a mistake. Nobody loses the name they have now.

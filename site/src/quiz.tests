@@ -33,7 +33,8 @@ test "answers stay with their children as children come and go" {
   expect quiz.removed_names == ["Ada"] and quiz.children[0].earlier_names == ["Ben"]
   quiz.forget_name("Ada")
   quiz.forget_name("Ben")
-  expect quiz == quiz_of("AB", ["Benji CD", "Cy .."])
+  expect quiz == Quiz { ..quiz_of("AB", ["Benji CD", "Cy .."]), numbering: quiz.numbering }
+  expect (quiz.numbering.at(0), quiz.numbering.at(1)) == (1, 2)
 }
 
 test "a quiz reads back as it was saved, unless a paper has the wrong number of answers" {
@@ -47,4 +48,11 @@ test "a child who was saved before earlier names were kept has none" {
   quiz = quiz_of("A", ["Ada A"])
   older = json.encode(quiz).replace(`,"earlier_names":[]`, "")
   expect not older.contains("earlier") and json.try_decode<Quiz>(older) == quiz
+}
+
+test "the children of a quiz that was saved with no numbers are numbered in order" {
+  quiz = quiz_of("A", ["Ada A", "Ben B"])
+  older = json.encode(quiz).replace(`,"numbering":{"fixed":[],"next":0}`, "")
+  expect not older.contains("numbering") and json.try_decode<Quiz>(older) == quiz
+  expect (quiz.numbering.at(0), quiz.numbering.at(1), quiz.next_number()) == (0, 1, 2)
 }
