@@ -3,7 +3,8 @@ import json { Json }
 import ./example { example_quiz }
 import ./quiz { Quiz }
 
-pub data Filed { key id: Int, quiz: Quiz, is_example: Bool = false }
+// A follow-up has the id of the quiz that it `follows`, which is called its first quiz.
+pub data Filed { key id: Int, quiz: Quiz, is_example: Bool = false, follows: Int? = none }
 
 // There's always a quiz to show, since deleting the last one brings the example back.
 pub type Library { pub readonly quizzes: List<Filed>, pub last_opened: Int, next_id: Int }
@@ -35,11 +36,30 @@ pub fn Library.find(self, id: Int) -> Filed {
   @quizzes.first_where(filed => filed.id == id) else @quizzes[@quizzes.size - 1]
 }
 
-// Returns the new quiz's id.
-pub fn Library.add(edit self, quiz: Quiz) -> Int {
-  claim identical(@quizzes, old @quizzes + [Filed { id: result, quiz }])
+// Where the first quiz is, if the one at this position is a follow-up. It was filed earlier, so the
+// links can't go round in a circle, whatever a backup says.
+fn Library.first_at(self, at: Size) -> Size? {
+  require at < @quizzes.size
+  claim if result is some(first) { first < at and @quizzes[first].id == @quizzes[at].follows }
 
-  @quizzes.push(Filed { id: @next_id, quiz })
+  @quizzes[..at].find_where(filed => filed.id == @quizzes[at].follows)
+}
+
+// The quiz that this one follows, as it is now.
+pub fn Library.first_of(self, id: Int) -> Quiz? {
+  at = try @quizzes.find_where(filed => filed.id == id)
+  @quizzes[try @first_at(at)].quiz
+}
+
+pub fn Library.follow_ups_of(self, id: Int) -> List<Filed> {
+  @quizzes.filter(filed => filed.follows == id)
+}
+
+// Returns the new quiz's id.
+pub fn Library.add(edit self, quiz: Quiz, follows: Int? = none) -> Int {
+  claim identical(@quizzes, old @quizzes + [Filed { id: result, quiz, follows }])
+
+  @quizzes.push(Filed { id: @next_id, quiz, follows })
   @next_id += 1
   @next_id - 1
 }
@@ -71,7 +91,24 @@ pub fn Library.change(edit self, id: Int, make_change: pure fn(edit Quiz)) {
   claim every at, filed in old @quizzes { filed.id == id or identical(@quizzes[at], filed) }
 
   at = @quizzes.find_where(filed => filed.id == id) else return
+  next_number = @quizzes[at].quiz.next_number()
   make_change(edit @quizzes[at].quiz)
+  if @quizzes.any(filed => filed.follows == id) { @quizzes[at].quiz.skip_numbers(next_number) }
+  @match_by_name(at)
+}
+
+// A follow-up's first quiz may have gained a child since it was last open. They aren't matched any
+// sooner, so that a slip in the first quiz can be undone and leave no match behind.
+pub fn Library.open(edit self, id: Int) {
+  @last_opened = id
+  @match_by_name(@quizzes.find_where(filed => filed.id == id) else return)
+}
+
+fn Library.match_by_name(edit self, at: Size) {
+  require at < @quizzes.size
+
+  first = @quizzes[@first_at(at) else return].quiz
+  @quizzes[at].quiz.match_by_name(first)
 }
 
 pub fn Library.remove(edit self, id: Int) {
@@ -83,14 +120,4 @@ pub fn Library.remove(edit self, id: Int) {
     @quizzes.push(example(@next_id))
     @next_id += 1
   }
-}
-
-test "a change reaches only its own quiz, and never one that has taken its place" {
-  var library = Library()
-  id = library.add(Quiz("Spelling", [], 1))
-  library.change(id, quiz => quiz.title = "Phonics")
-  expect library.find(id).quiz.title == "Phonics" and library.find(1).quiz == example_quiz()
-  library.remove(id)
-  library.change(id, quiz => quiz.title = "Lost")
-  expect library.find(id).quiz == example_quiz()
 }

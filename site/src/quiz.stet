@@ -1,6 +1,7 @@
 // A quiz as the teacher typed it. It holds no marks or scores. Those are worked out afresh from the
 // key each time, so correcting the key can't leave one out of date.
 import json { Json }
+import ./lists { positions }
 import ./namesakes { are_different, key_of, repeated }
 import ./numbering { Numbering }
 
@@ -45,6 +46,8 @@ pub data Child {
   comment: Text = "",
   // What they were called before being renamed, which the other notes still mustn't mention.
   earlier_names: List<Text> = [],
+  // In a follow-up, the number that this child has in the first quiz.
+  number_in_first: Int? = none,
 }
 
 pub spec fn Child.has_had(self, name: Text) -> Bool { @name == name or @earlier_names.has(name) }
@@ -99,6 +102,37 @@ pub fn Quiz.new(title: Str, names: [Text], question_count: Size) -> Quiz {
     title,
     questions: List.filled(question_count, Question {}),
     children: names.map(name => Child { name, answers: List.filled(question_count, :untyped) }),
+  }
+}
+
+// A quiz that follows this one, for the children in `rows`.
+pub fn Quiz.follow_up(self, title: Str, questions: [Question], rows: [Int]) -> Quiz {
+  require rows.all(row => 0 <= row < @children.size)
+  require repeated(rows.map(row => @children[row].name)).is_empty()
+  claim have_own_names(result.children)
+  claim result.title == title and identical(result.questions, questions)
+  claim (result.choice_count, result.tips, result.group_size, result.signature)
+    == (@choice_count, @tips, @group_size, @signature)
+  claim result.children.size == rows.size
+  claim every at, child in result.children {
+    child.name == @children[rows[at]].name
+      and child.number_in_first == @numbering.at(rows[at])
+      and child.is_untouched()
+      and child.comment == ""
+  }
+
+  Quiz {
+    title,
+    choice_count: @choice_count,
+    questions,
+    children: rows.map(row => Child {
+      name: @children[row].name,
+      answers: List.filled(questions.size, :untyped),
+      number_in_first: @numbering.at(row),
+    }),
+    tips: @tips,
+    group_size: @group_size,
+    signature: @signature,
   }
 }
 
@@ -314,6 +348,68 @@ pub fn Quiz.set_comment(edit self, child: Size, comment: Str) {
   claim @children[child] == Child { ..(old @children)[child], comment }
 
   @children[child].comment = comment
+}
+
+// This child of a follow-up is the one in that row of the first quiz.
+pub fn Child.is_matched_with(self, first: Quiz, row: Size) -> Bool {
+  @number_in_first == first.numbering.at(row)
+}
+
+// Where a child of the first quiz is in this follow-up.
+pub fn Quiz.match_of(self, first: Quiz, row: Size) -> Size? {
+  @children.find_where(child => child.is_matched_with(first, row))
+}
+
+// Where a child of this follow-up is in the first quiz.
+pub fn Child.row_in(self, first: Quiz) -> Size? {
+  claim if result is some(row) { row < first.children.size }
+  claim every row in 0..first.children.size { (result == row) == @is_matched_with(first, row) }
+
+  positions(first.children.size).find_where(row => @is_matched_with(first, row))
+}
+
+// Matches each child who has never had a match with an unmatched one of the same name, if the first
+// quiz has one.
+pub fn Quiz.match_by_name(edit self, first: Quiz) {
+  claim identical(self, Quiz { ..old self, children: @children })
+  claim @children.size == old @children.size
+  claim every at, was in old @children {
+    @children[at] == Child { ..was, number_in_first: @children[at].number_in_first }
+  }
+
+  claim every at, was in old @children {
+    @children[at] == was or (was.number_in_first is none and is_fair_match(@children, at, first))
+  }
+
+  claim every child in @children {
+    child.number_in_first is not none or not has_free_namesake(@children, child.name, first)
+  }
+
+  for at in 0..@children.size {
+    if @children[at].number_in_first is not none { continue }
+    key = key_of(@children[at].name)
+    row = positions(first.children.size).find_where(
+      row => @match_of(first, row) is none and key_of(first.children[row].name) == key
+    ) else continue
+    @children[at].number_in_first = first.numbering.at(row)
+  }
+}
+
+// The child is matched with one of the same name, and nobody else is.
+spec fn is_fair_match(children: [Child], at: Int, first: Quiz) -> Bool {
+  require 0 <= at < children.size
+
+  any row, theirs in first.children {
+    key_of(theirs.name) == key_of(children[at].name)
+      and every other, child in children { child.is_matched_with(first, row) == (other == at) }
+  }
+}
+
+spec fn has_free_namesake(children: [Child], name: Str, first: Quiz) -> Bool {
+  any row, theirs in first.children {
+    key_of(theirs.name) == key_of(name)
+      and every child in children { not child.is_matched_with(first, row) }
+  }
 }
 
 spec fn Quiz.differs_only_in_child(self, was: Quiz, child: Int) -> Bool {
