@@ -1,5 +1,5 @@
 // Forms small groups of children who need the same thing taught again.
-import ./lists { positions }
+import ./lists { is_ascending, positions }
 import ./marking { agree_where_reached, marks_of, missed }
 import ./misunderstandings {
   is_named_at, misunderstandings_of, patterns, questions_naming, shows_twice,
@@ -25,6 +25,19 @@ pub fn needs_of(questions: [Question], child: Child) -> List<Need> {
   weak_skills = skill_scores(questions, child).filter(score => score.needs_practice())
   misunderstandings_of(questions, child).map(found => Need.misunderstanding(found.name))
     + weak_skills.map(score => Need.practice(score.skill))
+}
+
+// The positions of the children who are in any group.
+pub fn children_in_groups(quiz: Quiz) -> List<Int> {
+  claim is_ascending(result)
+  claim every row: Int {
+    result.has(row)
+      == (0 <= row < quiz.children.size
+        and any need: Need { has_need(quiz.questions, quiz.children[row], need) })
+  }
+
+  positions(quiz.children.size)
+    .filter(row => not needs_of(quiz.questions, quiz.children[row]).is_empty())
 }
 
 // No child is put in a group, or kept out of one, by a question that they never reached.

@@ -2,6 +2,7 @@ import json
 import test_tabs { BrowserTab, open_tab }
 import ./library { Library }
 import ./quiz { Quiz }
+import ./written { quiz_of, tag_mistake, tag_skill }
 
 // Opens the page with this quiz already saved.
 pub fn open_with(quiz: Quiz, address: Str = "/") -> BrowserTab {
@@ -34,4 +35,25 @@ pub fn type_keys(tab: BrowserTab, keys: Str) {
 pub fn enter(tab: BrowserTab, field: Str, text: Str) {
   tab.type(field, text)
   tab.press("tab")
+}
+
+// Five children have Counts on, and Eva also needs practice at Shapes.
+pub fn first_quiz() -> Quiz {
+  var quiz = quiz_of("AAAAAA", [
+    "Ada BBAAAA", "Ben BBBAAA", "Cy ABBAAA", "Dev BABAAA", "Eva BBAACC", "Finn AAAAAA", "Gus BAAAAA",
+  ])
+  quiz.title = "First"
+  tag_skill(edit quiz, "Adding", [0, 1, 2, 3])
+  tag_skill(edit quiz, "Shapes", [4, 5])
+  tag_mistake(edit quiz, "Counts on", "BBBB..")
+  quiz.tips["Counts on"] = "Use coins."
+  quiz
+}
+
+// `picks` are the form's options to choose.
+pub fn start_follow_up(tab: BrowserTab, picks: [Str], title: Str = "Second") {
+  tab.click("Follow up")
+  tab.type("Title", title)
+  for pick in picks { tab.click(pick) }
+  tab.click("Start typing")
 }

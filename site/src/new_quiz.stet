@@ -9,7 +9,7 @@ import ./store
 import ./words { choice_range, listed }
 
 // This only catches a slip such as 200 for 20. More can be added later.
-type QuestionCount = Size where 1 <= it <= 100, "Enter a number from 1 to 100."
+pub type QuestionCount = Size where 1 <= it <= 100, "Enter a number from 1 to 100."
 
 const refusal_id = "same-names"
 

@@ -1,5 +1,6 @@
 // The open quiz's title, with the ways to start another or go back to an earlier one.
 import icons { Icon }
+import ./follow_up { FollowUpButton }
 import ./new_quiz { NewQuizDialog }
 import ./screens
 import ./shelf { ShelfDialog }
@@ -22,6 +23,7 @@ pub view QuizBar() {
     </hgroup>
     <div class="row end no-print">
       <button on.click={@is_browsing = true}><Icon name={icons.folder_open}/>"My quizzes"</button>
+      <FollowUpButton key={store.opened.id}/>
       <button class.primary={store.opened.is_example} on.click={@is_starting = true}>
         <Icon name={icons.plus}/>
         "New quiz"

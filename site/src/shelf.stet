@@ -76,6 +76,9 @@ view ShelfRow(filed: Filed, on.open) {
     <div>
       <button class="link" on.click={open()}>{@title}</button>
       <small>"{@children}, {@questions}"</small>
+      if store.library.first_of(filed.id) is some(first) {
+        <small class="follows">"Follows “{title_of(first)}”"</small>
+      }
     </div>
     if filed.id == store.opened.id { <span class="badge primary">"Showing"</span> }
     <button class="ghost icon" aria-label="Delete {@title}" on.click={delete(filed)}>

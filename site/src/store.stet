@@ -81,7 +81,7 @@ task follow_comings_and_goings {
 }
 
 pub fn open(id: Int) {
-  @saved.change(it => it.last_opened = id)
+  @saved.change(it => it.open(id))
   @wanted_id = id
   if id == @seen.id { return }
 
@@ -91,6 +91,15 @@ pub fn open(id: Int) {
 }
 
 pub fn add(new_quiz: Quiz) { open(@saved.change(it => it.add(new_quiz))) }
+
+// Starts a quiz that follows the open one, unless another tab has changed who's in that.
+pub fn follow_up(new_quiz: Quiz) -> Bool {
+  if not was_screen_current() { return false }
+
+  id = @opened.id
+  open(@saved.change(it => it.add(new_quiz, follows: id)))
+  true
+}
 
 pub fn merge(backup: Library) -> Size { @saved.change(it => it.merge(backup)) }
 
