@@ -45,6 +45,22 @@ fn Library.first_at(self, at: Size) -> Size? {
   @quizzes[..at].find_where(filed => filed.id == @quizzes[at].follows)
 }
 
+// A quiz, then the one that it follows, then the one that that follows, and so on.
+fn Library.lineage(self, at: Size) -> List<Quiz> {
+  require at < @quizzes.size
+  claim not result.is_empty() and identical(result[0], @quizzes[at].quiz)
+  claim (result.size > 1) == (@first_at(at) is not none)
+  claim if @first_at(at) is some(first) { identical(result[1], @quizzes[first].quiz) }
+
+  var line: List<Quiz> = [@quizzes[at].quiz], latest = at
+  while @first_at(latest) is some(first) {
+    line.push(@quizzes[first].quiz)
+    latest = first
+  }
+
+  line
+}
+
 // The quiz that this one follows, as it is now.
 pub fn Library.first_of(self, id: Int) -> Quiz? {
   at = try @quizzes.find_where(filed => filed.id == id)
@@ -64,7 +80,8 @@ pub fn Library.add(edit self, quiz: Quiz, follows: Int? = none) -> Int {
   @next_id - 1
 }
 
-// Adds the backup's quizzes that aren't here already, and returns how many those were.
+// Adds the backup's quizzes that aren't here already, and returns how many those were. A follow-up
+// is here already only if what it follows is the same too.
 pub fn Library.merge(edit self, backup: Library) -> Size {
   claim @quizzes.size == old @quizzes.size + result
   claim every at, filed in old @quizzes { identical(@quizzes[at], filed) }
@@ -72,18 +89,39 @@ pub fn Library.merge(edit self, backup: Library) -> Size {
     any ours in @quizzes { ours.quiz == theirs.quiz }
   }
 
-  missing = backup.quizzes.filter(theirs => not @quizzes.any(ours => ours.quiz == theirs.quiz))
-  for at, filed in missing {
-    invariant @quizzes.size == old @quizzes.size + at
-    invariant every done in 0..at {
-      identical(@quizzes[old @quizzes.size + done].quiz, missing[done].quiz)
+  claim every at in 0..backup.quizzes.size {
+    any ours in @quizzes { is_copy(ours, @quizzes, backup, at) }
+  }
+
+  here = List.filled_by(@quizzes.size, at => @lineage(at))
+
+  // Where each of the backup's quizzes is in this library.
+  var places = List<Size>()
+  for at, filed in backup.quizzes {
+    if here.find(backup.lineage(at)) is some(place) {
+      places.push(place)
+      continue
     }
 
-    @quizzes.push(Filed { ..filed, id: @next_id })
+    follows = backup.first_at(at).map(first => @quizzes[places[first]].id)
+    places.push(@quizzes.size)
+    @quizzes.push(Filed { ..filed, id: @next_id, follows })
     @next_id += 1
   }
 
-  missing.size
+  @quizzes.size - here.size
+}
+
+// It's the backup's quiz, and if that's a follow-up, it follows the same first quiz.
+spec fn is_copy(ours: Filed, quizzes: [Filed], backup: Library, at: Size) -> Bool {
+  require at < backup.quizzes.size
+
+  ours.quiz == backup.quizzes[at].quiz
+    and if backup.first_at(at) is some(first) {
+      any other in quizzes {
+        other.id == ours.follows and other.quiz == backup.quizzes[first].quiz
+      }
+    }
 }
 
 pub fn Library.change(edit self, id: Int, make_change: pure fn(edit Quiz)) {

@@ -125,3 +125,66 @@ test "once two children are matched, neither is ever taken for anyone else" (ste
     }
   }
 }
+
+test "a backup's follow-up keeps its own first quiz, among others whose ids are the same" {
+  var library = Library()
+  for title in ["Spelling", "Phonics"] { _ = library.add(Quiz(title, [], 1)) }
+  expect library.merge(followed()) == 2 and library.merge(followed()) == 0
+  expect library.first_of(5) == followed().first_of(second_id) and library.first_of(3) is none
+}
+
+test "a follow-up joins the first quiz that's already here" {
+  var library = followed()
+  library.remove(second_id)
+  expect library.merge(followed()) == 1 and library.follow_ups_of(first_id).size == 1
+}
+
+test "an older first quiz comes back with its own copy of the follow-up" {
+  var library = followed()
+  library.change(first_id, it => it.set_key(0, [:b]))
+  expect library.merge(followed()) == 2 and library.merge(followed()) == 0
+  expect library.quizzes.map(filed => filed.follows) == [none, none, 2, none, 4]
+}
+
+type Title = Size where it < 2
+
+// Each quiz follows the one that's so many places back, if there's one there.
+fn library_of(plan: [(Title, Seat)]) -> Library {
+  var library = Library()
+  for (title, back) in plan {
+    first = library.quizzes.get(library.quizzes.size - back)
+    _ = library.add(Quiz("{title}", [], 1), follows: first?.id)
+  }
+
+  library
+}
+
+// Each quiz's title, with the titles of those that it follows.
+fn family_trees(library: Library) -> List<Text> {
+  var trees = Map<Int, Text>()
+  for filed in library.quizzes {
+    earlier = if filed.follows is some(id) { trees.get(id) else panic("it's filed") } else { "" }
+    trees[filed.id] = "{earlier}/{filed.quiz.title}"
+  }
+
+  trees.values()
+}
+
+test "however alike the quizzes are, a backup's links survive, and it's only added once" (
+  ours: [(Title, Seat); 4],
+  theirs: [(Title, Seat); 5],
+) {
+  var library = library_of(ours)
+  (had, backup) = (family_trees(library), library_of(theirs))
+  _ = library.merge(backup)
+  expect family_trees(library) == had + family_trees(backup).filter(tree => not had.has(tree))
+  expect library.merge(backup) == 0
+}
+
+test "a link to itself, to a later quiz or to none that's there is dropped from a backup" {
+  saved = json.encode(followed()).replace(`"follows":2`, `"follows":` + each("3", "4", "9"))
+  var backup = json.try_decode<Library>(saved) else panic("it still opens")
+  _ = backup.add(Quiz("Later", [], 1))
+  var library = Library()
+  expect library.merge(backup) == 3 and library.quizzes.all(filed => filed.follows is none)
+}
