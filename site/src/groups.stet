@@ -9,7 +9,7 @@ import ./skills { calls_for_practice, is_explained, skill_names, skill_scores }
 
 pub type Need = misunderstanding(Text) | practice(skill: Text)
 
-spec fn has_need(questions: [Question], child: Child, need: Need) -> Bool {
+pub spec fn has_need(questions: [Question], child: Child, need: Need) -> Bool {
   require child.answers.size == questions.size
 
   match need {
