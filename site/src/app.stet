@@ -9,6 +9,7 @@ import ./answers_screen { AnswersScreen }
 import ./groups_screen { GroupsScreen }
 import ./library
 import ./notes_screen { NotesScreen }
+import ./progress_screen { ProgressScreen }
 import ./questions_screen { QuestionsScreen }
 import ./quiz_bar { QuizBar }
 import ./screens { Screen }
@@ -63,6 +64,7 @@ view CurrentScreen() {
     :staircase => <StaircaseScreen/>
     :groups => <GroupsScreen/>
     :notes => <NotesScreen/>
+    :progress => <ProgressScreen/>
   }
 }
 

@@ -121,7 +121,8 @@ pub fn groups(quiz: Quiz) -> List<Group> {
   formed
 }
 
-fn needs_to_teach(quiz: Quiz) -> List<Need> {
+// Every need that a child has is among these.
+pub fn needs_to_teach(quiz: Quiz) -> List<Need> {
   claim result.all_distinct(need => need)
   claim every need: Need {
     every child in quiz.children {

@@ -6,7 +6,7 @@ import ./lists { positions }
 import ./markbook { Markbook }
 import ./quiz { GroupSize }
 import ./store
-import ./words { listed, question_label }
+import ./words { listed, need_heading, question_label }
 
 live formed = groups.groups(store.quiz)
 
@@ -50,12 +50,7 @@ view GroupCard(number: Int, group: Group) {
       <small>
         "Group {number}" if group.children.size == 1 { " · one to one" }
       </small>
-      <h3>
-        match group.need {
-          :misunderstanding(name) => "{name}"
-          :practice(skill) => "More practice: {skill}"
-        }
-      </h3>
+      <h3>{need_heading(group.need)}</h3>
     </div>
     <ul class="members">
       for child in group.children { <Member child={child} group={group}/> }

@@ -1,5 +1,5 @@
 import json
-import test_tabs { BrowserTab, open_tab }
+import test_tabs { BrowserTab, css, open_tab, role }
 import ./library { Library }
 import ./quiz { Quiz }
 import ./written { quiz_of, tag_mistake, tag_skill }
@@ -8,6 +8,10 @@ import ./written { quiz_of, tag_mistake, tag_skill }
 pub fn open_with(quiz: Quiz, address: Str = "/") -> BrowserTab {
   var library = Library()
   library.last_opened = library.add(quiz)
+  open_library(library, address)
+}
+
+pub fn open_library(library: Library, address: Str = "/") -> BrowserTab {
   tab = open_tab(address)
   tab.store(:unsent, "answer-grid", json.encode(library))
   tab.reload()
@@ -56,4 +60,37 @@ pub fn start_follow_up(tab: BrowserTab, picks: [Str], title: Str = "Second") {
   tab.type("Title", title)
   for pick in picks { tab.click(pick) }
   tab.click("Start typing")
+}
+
+// A follow-up of `first` on the same questions, for its first five children.
+pub fn second_quiz(first: Quiz, dev: Str = "A-----") -> Quiz {
+  typed = quiz_of("AAAAAA", ["Ada AAACAA", "Ben BABAAA", "Cy BAAAAA", "Dev {dev}", "Eva CCAAAA"])
+  var quiz = first.follow_up("Second", first.questions, [0, 1, 2, 3, 4])
+  for row, child in typed.children {
+    for at, answer in child.answers { quiz.set_answer(row, at, answer) }
+  }
+
+  quiz
+}
+
+pub fn open_follow_up(dev: Str = "A-----") -> BrowserTab {
+  var library = Library()
+  first_id = library.add(first_quiz())
+  library.last_opened = library.add(second_quiz(first_quiz(), dev), follows: first_id)
+  open_library(library, "/?show=answers")
+}
+
+pub fn open_quiz(tab: BrowserTab, title: Str) {
+  tab.click("My quizzes")
+  tab.click(role(:button, title))
+}
+
+// Goes to Progress, and reads each child's line under one need.
+pub fn results(tab: BrowserTab, need: Str) -> List<Text> {
+  tab.click("Progress")
+  lines = "[aria-label='{need}'] .results li"
+  List.filled_by(
+    tab.count(css(lines)),
+    at => tab.texts(css("{lines}:nth-child({at + 1}) > *")).join(", "),
+  )
 }

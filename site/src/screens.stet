@@ -8,6 +8,7 @@ pub table Screen | title: Str  | icon: icons.Drawing {
   staircase      | "Staircase" | icons.chart_no_axes_column_decreasing
   groups         | "Groups"    | icons.users
   notes          | "Notes"     | icons.mail
+  progress       | "Progress"  | icons.trending_up
 }
 
 // The screen is in the query, so that any host can serve the page, and Back still works.

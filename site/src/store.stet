@@ -28,6 +28,7 @@ pub live library = @saved.value
 pub live is_unreadable = @saved.is_unreadable
 pub live opened = @saved.value.find(@wanted_id)
 pub live quiz = @opened.quiz
+pub live first = @saved.value.first_of(@opened.id)
 pub live sheet = Sheet(@quiz)
 
 // The open quiz as this tab last left it, which is what the cursor and the history refer to.

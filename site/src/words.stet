@@ -1,4 +1,5 @@
 // Small pieces of wording that several screens share.
+import ./groups { Need }
 import ./marking { Tally }
 import ./quiz { Answer, Choice, ChoiceCount, Question, Quiz }
 
@@ -10,6 +11,13 @@ pub fn listed(items: [Text]) -> Text {
 
 pub fn title_of(quiz: Quiz) -> Text {
   if quiz.title.is_empty() { "Untitled quiz" } else { quiz.title }
+}
+
+pub fn need_heading(need: Need) -> Text {
+  match need {
+    :misunderstanding(name) => name
+    :practice(skill) => "More practice: {skill}"
+  }
 }
 
 pub fn choice_range(count: ChoiceCount) -> Text { "A to {Choice.all[count - 1].letter}" }
