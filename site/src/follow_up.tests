@@ -1,6 +1,8 @@
 import json
 import test_tabs { css, open_tab }
-import ./helpers { first_quiz, open_with, saved_library, saved_quiz, start_follow_up, type_keys }
+import ./helpers {
+  enter, first_quiz, open_with, results, saved_library, saved_quiz, start_follow_up, type_keys,
+}
 import ./quiz { Quiz }
 import ./written { quiz_of }
 
@@ -79,4 +81,41 @@ test "nothing is started from a quiz that another tab has deleted" {
   tab.store(:unsent, "answer-grid", json.encode(stored), is_heard: each(true, false))
   if tab.is_visible("Start typing") { tab.click("Start typing") }
   expect saved_library(tab) == stored and tab.count(css("dialog")) == 0
+}
+
+test "new questions are tagged with the first quiz's skills and mistakes" {
+  tab = open_with(first_quiz())
+  tab.click("Follow up")
+  tab.click("New questions")
+  tab.type("Number of questions", "2")
+  tab.click("Start typing")
+  type_keys(tab, "aa" + "aa" + "bb")
+  for (line, letters) in [(5, "aa"), (7, "ba")] {
+    tab.click(css("#cell-{line}-0"))
+    type_keys(tab, letters)
+  }
+
+  tab.click("Questions")
+  for (field, offered) in [("Q1 skill", "Adding Shapes"), ("Q1 B mistake", "Counts on")] {
+    tab.press_in(field, "down")
+    expect tab.texts(css("[role=option]")).join(" ") == offered
+    tab.press("escape")
+  }
+
+  for field in ["Q1 B mistake", "Q2 B mistake"] { enter(tab, field, "counts  ON") }
+  expect results(tab, "Counts on") == [
+    "Ada, Cleared, 2 of 2 right",
+    "Ben, Still there, 0 of 2 right",
+    "Cy, Not checked, Their paper isn't whole",
+    "Dev, Not checked, Their paper isn't whole",
+    "Eva, Cleared, 2 of 2 right",
+  ]
+  expect results(tab, "More practice: Shapes") == ["Eva, Not checked, Fewer than two chances"]
+  expect not tab.screen().contains("Gus")
+
+  tab.click("Groups")
+  expect tab.texts(css(".members b")) == ["Ben"]
+  tab.click("Notes")
+  expect tab.has_text(css("[aria-label='Note for Ben'] .note"), "To try at home: Use coins.")
+  expect saved_library(tab).find(2).quiz == first_quiz()
 }

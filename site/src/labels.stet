@@ -3,12 +3,33 @@
 import unicode
 import ./lists { positions }
 import ./misunderstandings { mistake_names }
+import ./namesakes { key_of }
 import ./quiz { Choice, Quiz }
 import ./skills { skill_names }
 
 fn spelling_among(known: [Text], typed: Str) -> Text {
   tidy = unicode.words(typed).join(" ")
   known.first_where(name => unicode.name_key(name) == unicode.name_key(tidy)) else tidy
+}
+
+// A quiz's own skills, and then any others of the first quiz's, if it's a follow-up.
+pub fn known_skills(quiz: Quiz, first: Quiz?) -> List<Text> {
+  own = skill_names(quiz.questions)
+  with_others(own, skill_names((first else return own).questions))
+}
+
+// The first quiz may have respelled a mistake since its tip was copied, and the tip's spelling
+// wins.
+pub fn known_mistakes(quiz: Quiz, first: Quiz?) -> List<Text> {
+  own = mistake_names(quiz.questions)
+  theirs = mistake_names((first else return own).questions)
+    .map(name => if quiz.tips.has(name) { name } else { spelling_among(quiz.tips.keys(), name) })
+  with_others(own, theirs)
+}
+
+fn with_others(own: [Text], others: [Text]) -> List<Text> {
+  keys = own.map(name => key_of(name))
+  own + others.filter(name => not keys.has(key_of(name)))
 }
 
 // Labelling a question never changes how anyone is marked.
@@ -22,18 +43,24 @@ spec fn keeps_answers_and_key(was: Quiz, now: Quiz) -> Bool {
 }
 
 // The old name is dropped first, so that its only use can have its capitals corrected.
-pub fn set_skill(edit quiz: Quiz, question: Size, typed: Str) {
+pub fn set_skill(edit quiz: Quiz, question: Size, typed: Str, first: Quiz? = none) {
   claim keeps_answers_and_key(old quiz, quiz)
 
   quiz.change_question(question, it => it.skill = "")
-  skill = spelling_among(skill_names(quiz.questions), typed)
+  skill = spelling_among(known_skills(quiz, first), typed)
   quiz.change_question(question, it => it.skill = skill)
 }
 
-pub fn set_mistake(edit quiz: Quiz, question: Size, choice: Choice, typed: Str) {
+pub fn set_mistake(
+  edit quiz: Quiz,
+  question: Size,
+  choice: Choice,
+  typed: Str,
+  first: Quiz? = none,
+) {
   claim keeps_answers_and_key(old quiz, quiz)
 
-  name = spelling_among(mistake_names(quiz.questions), typed)
+  name = spelling_among(known_mistakes(quiz, first), typed)
   quiz.change_question(question, it => {
     if name.is_empty() {
       it.mistakes.retain((other, _) => other != choice)
@@ -45,10 +72,10 @@ pub fn set_mistake(edit quiz: Quiz, question: Size, choice: Choice, typed: Str) 
 
 // Renames a mistake in every question. Giving it another mistake's name merges the two, and
 // their tips.
-pub fn rename_mistake(edit quiz: Quiz, before: Str, typed: Str) {
+pub fn rename_mistake(edit quiz: Quiz, before: Str, typed: Str, first: Quiz? = none) {
   claim keeps_answers_and_key(old quiz, quiz)
 
-  others = mistake_names(quiz.questions).filter(name => name != before)
+  others = known_mistakes(quiz, first).filter(name => name != before)
   after = spelling_among(others, typed)
   if after.is_empty() or after == before { return }
 

@@ -1,3 +1,5 @@
+import ./helpers { first_quiz }
+import ./quiz { Question }
 import ./written { quiz_of, tag_mistake }
 
 test "a name that's typed carelessly joins the one that's already there" {
@@ -96,4 +98,30 @@ test "a name is the same whether its accent is one character or two" {
   set_mistake(edit quiz, 0, :b, "D\u{e9}cimale")
   set_mistake(edit quiz, 1, :b, "De\u{301}cimale")
   expect questions_testing(quiz, "D\u{e9}cimale") == [0, 1]
+}
+
+test "a follow-up is offered each of the first quiz's names once, as that quiz is now" {
+  var first = first_quiz()
+  var quiz = first.follow_up("Second", [Question {}, Question {}], [])
+  set_skill(edit quiz, 0, "Time", first)
+  set_skill(edit quiz, 1, " SHAPES", first)
+  expect known_skills(quiz, first) == ["Time", "Shapes", "Adding"]
+
+  set_mistake(edit first, 4, :c, "Counts corners")
+  expect known_mistakes(quiz, first) == ["Counts on", "Counts corners"]
+  expect known_mistakes(quiz, none).is_empty()
+}
+
+test "a follow-up's mistake finds its tip, however it comes by the first quiz's name" {
+  var first = first_quiz()
+  var quiz = first.follow_up("Second", [Question {}], [])
+  if each(true, false) { rename_mistake(edit first, "Counts on", "Counts On") }
+  if each(true, false) {
+    set_mistake(edit quiz, 0, :b, "counts  ON", first)
+  } else {
+    set_mistake(edit quiz, 0, :b, "Cuonts on", first)
+    rename_mistake(edit quiz, "Cuonts on", "counts on", first)
+  }
+
+  expect shown_tips(quiz) == ["Use coins."]
 }

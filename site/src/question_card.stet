@@ -4,11 +4,13 @@ import widgets/menus
 import widgets/toasts
 import ./findings
 import ./inputs { LabelField, TextLine }
-import ./misunderstandings { mistake_names }
+import ./labels { known_mistakes, known_skills }
 import ./quiz { Choice }
-import ./skills { skill_names }
 import ./store
 import ./words { listed, question_label }
+
+live skills = known_skills(store.quiz, store.first)
+live mistakes = known_mistakes(store.quiz, store.first)
 
 fn toggle_key(at: Size, choice: Choice) { store.change(quiz => quiz.toggle_key(at, choice)) }
 
@@ -37,7 +39,7 @@ pub view QuestionCard(at: Size, can_remove: Bool, ...article) {
         field={:skill(at)}
         label="{@label} skill"
         hint="Skill"
-        known={skill_names(store.quiz.questions)}
+        known={@skills}
       />
       <menus.Menu class="ghost icon" aria-label="More for {@label}">
         view label() { <Icon name={icons.ellipsis}/> }
@@ -95,7 +97,7 @@ view ChoiceRow(at: Size, choice: Choice) {
         field={:mistake(at, choice)}
         label="{@label} mistake"
         hint="Suggests which mistake?"
-        known={mistake_names(store.quiz.questions)}
+        known={@mistakes}
       />
     }
     <span class="chosen" data-tip={if not @choosers.is_empty() { listed(@choosers) }}>

@@ -130,7 +130,8 @@ pub fn set_draft(field: TextField, text: Str) { @draft = Draft { field, text } }
 pub fn finish_draft() {
   catch_up()
   Draft { field, text } = @draft.take() else return
-  change(it => field.write(edit it, text))
+  followed = @first
+  change(it => field.write(edit it, text, followed))
 }
 
 pub fn press(stroke: Stroke) {

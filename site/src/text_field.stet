@@ -26,15 +26,16 @@ pub fn TextField.text_in(self, quiz: Quiz) -> Text {
   }
 }
 
-pub fn TextField.write(self, edit quiz: Quiz, typed: Str) {
+// `first` is the quiz that this one follows, whose skills and mistakes it shares.
+pub fn TextField.write(self, edit quiz: Quiz, typed: Str, first: Quiz?) {
   text = unicode.trim(typed)
   match self {
     :title => quiz.title = text
     :signature => quiz.signature = text
     :wording(at) => quiz.change_question(at, question => question.wording = text)
-    :skill(at) => set_skill(edit quiz, at, text)
-    :mistake(at, choice) => set_mistake(edit quiz, at, choice, text)
-    :name_of(mistake) => rename_mistake(edit quiz, mistake, text)
+    :skill(at) => set_skill(edit quiz, at, text, first)
+    :mistake(at, choice) => set_mistake(edit quiz, at, choice, text, first)
+    :name_of(mistake) => rename_mistake(edit quiz, mistake, text, first)
     :tip(mistake) => set_tip(edit quiz, mistake, text)
     :comment(child) => quiz.set_comment(child, text)
   }
