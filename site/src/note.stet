@@ -12,8 +12,8 @@ type Piece = fixed(Literal) | number(Size) | own_name | phrase(Text)
 type Paragraph = List<Piece>
 
 // Returns the note's paragraphs. There's no note until something is scored and all of it has been
-// typed, since the score would be for part of a paper.
-pub fn note_for(quiz: Quiz, child: Size) -> List<Text>? {
+// typed, since the score would be for part of a paper. A follow-up's note takes its `first` quiz.
+pub fn note_for(quiz: Quiz, child: Size, first: Quiz? = none) -> List<Text>? {
   require child < quiz.children.size
   spec pupil = quiz.children[child]
   claim (result is not none)
@@ -25,9 +25,9 @@ pub fn note_for(quiz: Quiz, child: Size) -> List<Text>? {
   // The note is these pieces and nothing else, and no phrase among them mentions another child, by
   // any name that they've had.
   claim if result is some(texts) {
-    written = paragraphs(report_for(quiz, child))
+    written = paragraphs(report_for(quiz, child, first))
     texts.size == written.size and every at, pieces in written {
-      texts[at].bytes == spelling(pieces, joined(report_for(quiz, child).name))
+      texts[at].bytes == spelling(pieces, joined(report_for(quiz, child, first).name))
         and every piece in pieces {
           every other, classmate in quiz.children {
             if other != child and piece is :phrase(phrase) {
@@ -40,7 +40,7 @@ pub fn note_for(quiz: Quiz, child: Size) -> List<Text>? {
   }
 
   // Nor does any mention a child who has been removed.
-  claim result is none or every pieces in paragraphs(report_for(quiz, child)) {
+  claim result is none or every pieces in paragraphs(report_for(quiz, child, first)) {
     every piece in pieces {
       every name in quiz.removed_names {
         if name != pupil.name and piece is :phrase(phrase) {
@@ -50,10 +50,25 @@ pub fn note_for(quiz: Quiz, child: Size) -> List<Text>? {
     }
   }
 
+  // Nor any other child of the first quiz, whether or not they're in this one.
+  claim result is none or every pieces in paragraphs(report_for(quiz, child, first)) {
+    every piece in pieces {
+      if first is some(earlier) and piece is :phrase(phrase) and not phrase.is_empty() {
+        (every row, classmate in earlier.children {
+          pupil.is_matched_with(earlier, row)
+            or every name: Text { not classmate.has_had(name) or not mentions(phrase, name) }
+        })
+          and every name in earlier.removed_names {
+            name == pupil.name or not mentions(phrase, name)
+          }
+      }
+    }
+  }
+
   marks = marks_of(quiz.questions, quiz.children[child])
   if marks.has(:untyped) or marks.all(mark => mark is :unscored) { return none }
 
-  facts = report_for(quiz, child)
+  facts = report_for(quiz, child, first)
   name = joined(facts.name)
   paragraphs(facts).map(pieces => spell(pieces, name))
 }

@@ -4,11 +4,13 @@ import ./doubt_list { DoubtWarning }
 import ./inputs { TextBox, TextLine }
 import ./lists { positions }
 import ./note { note_for }
-import ./report { HeldBack, held_back, shared_names }
+import ./report { HeldBack, classmates_in, held_back, shared_names }
 import ./store
-import ./words { listed }
+import ./words { listed, title_of }
 
-live notes = List.filled_by(store.quiz.children.size, child => note_for(store.quiz, child))
+live notes =
+  List.filled_by(store.quiz.children.size, child => note_for(store.quiz, child, store.first))
+
 live everyone = positions(@notes.size)
 
 action copy_note(name: Text, paragraphs: List<Text>) {
@@ -27,7 +29,7 @@ pub view NotesScreen() {
   live shown = if @chosen is some(child) and @ready.has(child) { [child] } else { @ready }
 
   <DoubtWarning/>
-  for name in shared_names(store.quiz) {
+  for name in shared_names(store.quiz, store.first) {
     <p class="alert warning namesakes no-print">
       "More than one child goes by {name}, so a note could go to the wrong home. Add an initial under Answers."
     </p>
@@ -95,7 +97,7 @@ view NoteCard(child: Size, paragraphs: List<Text>) {
       for at, paragraph in paragraphs key at { <p>{paragraph}</p> }
     </div>
     <div class="stack no-print">
-      for at, held in held_back(store.quiz, child) key at {
+      for at, held in held_back(store.quiz, child, store.first) key at {
         <HeldPhrase child={child} held={held}/>
       }
       <TextBox
@@ -114,6 +116,12 @@ view HeldPhrase(child: Size, held: HeldBack) {
     "“{held.phrase}” is left out of this note, since it may mention {held.name}. Reword it to put it back."
   </p>
   if @everyone.all(other => other == child or store.quiz.children[other].name != held.name) {
-    <button class="small" on.click={forget(held.name)}>"“{held.name}” isn't a child"</button>
+    // Forgetting it here would do nothing, since a follow-up never changes its first quiz.
+    if store.first is some(first)
+        and classmates_in(first, store.quiz.children[child]).has(held.name) {
+      <small class="muted source">"The name {held.name} comes from “{title_of(first)}”."</small>
+    } else {
+      <button class="small" on.click={forget(held.name)}>"“{held.name}” isn't a child"</button>
+    }
   }
 }

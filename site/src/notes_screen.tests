@@ -1,6 +1,6 @@
 import json
 import test_tabs { BrowserTab, css, open_tab, role }
-import ./helpers { enter, open_with }
+import ./helpers { enter, open_follow_up, open_quiz, open_with }
 import ./written { quiz_of, tag_mistake, tag_skill }
 import ./quiz { Quiz }
 
@@ -255,4 +255,31 @@ test "there's a warning too if two names are the same once their brackets are le
   tab = open_with(quiz_of("A", ["Sam (Leo's twin) A", "Leo A", "sam A"]), "/?show=notes")
   expect tab.count(css(".namesakes")) == 1 and tab.has_text(css(".namesakes"), "goes by Sam,")
   expect open_notes().count(css(".namesakes")) == 0
+}
+
+test "a follow-up's note leaves out a child who's only in the first quiz" {
+  tab = open_follow_up()
+  tab.click("Notes")
+  enter(tab, "Your own line for Ada", "She helped Finn.")
+  expect tab.has_text(note_of("Ada"), "Ada got 5 out of 6.")
+    and not tab.has_text(note_of("Ada"), "Finn")
+  expect tab.texts(css(".held, .source")) == [
+    "“She helped Finn.” is left out of this note, since it may mention Finn. Reword it to put it back.",
+    "The name Finn comes from “First”.",
+  ]
+  expect tab.count(css(".sheet button.small")) == 0
+}
+
+test "a name that the first quiz gains later is kept out of every note but that child's" {
+  tab = open_follow_up()
+  tab.click("Notes")
+  for name in ["Ada", "Ben"] { enter(tab, "Your own line for {name}", "Well done, Jamin.") }
+  expect tab.has_text(note_of("Ada"), "Jamin")
+  open_quiz(tab, "First")
+  edit_second_child(tab)
+  tab.type("Name", "Jamin")
+  tab.click("Rename")
+  open_quiz(tab, "Second")
+  tab.click("Notes")
+  expect tab.has_text(note_of("Ben"), "Jamin") and not tab.has_text(note_of("Ada"), "Jamin")
 }

@@ -52,6 +52,12 @@ pub data Child {
 
 pub spec fn Child.has_had(self, name: Text) -> Bool { @name == name or @earlier_names.has(name) }
 
+pub fn Child.names(self) -> List<Text> {
+  claim every name: Text { result.has(name) == @has_had(name) }
+
+  [@name] + @earlier_names
+}
+
 pub fn Child.is_untouched(self) -> Bool { @answers.all(answer => answer is :untyped) }
 
 pub type Quiz {

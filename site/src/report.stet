@@ -1,6 +1,7 @@
 // Gathers what a note home may say about one child. The page's own sentences have no names in them,
 // but the teacher's words might, so each of her phrases is checked before it's let in.
 import ./brackets { NamePart, joined, parts_of }
+import ./lists { positions }
 import ./marking { Tally, agree_where_reached, marks_of, tally }
 import ./misunderstandings { misunderstandings_of, shows_twice }
 import ./names { mentions }
@@ -62,13 +63,29 @@ spec fn names_no_classmate(quiz: Quiz, child: Int, phrase: Str) -> Bool {
     }
 }
 
-spec fn kept(quiz: Quiz, child: Int, phrase: Str) -> Str {
-  require 0 <= child < quiz.children.size
-
-  if names_no_classmate(quiz, child, phrase) { phrase } else { "" }
+// Nor any that the first quiz knows for another child, whether or not they're in the follow-up.
+spec fn names_nobody_else_in(first: Quiz, pupil: Child, phrase: Str) -> Bool {
+  (every row, classmate in first.children {
+    pupil.is_matched_with(first, row)
+      or (is_without(phrase, classmate.name) and is_clear(phrase, classmate.earlier_names))
+  }) and every name in first.removed_names { name == pupil.name or is_without(phrase, name) }
 }
 
-pub fn report_for(quiz: Quiz, child: Size) -> Report {
+spec fn may_go_home(quiz: Quiz, child: Int, first: Quiz?, phrase: Str) -> Bool {
+  require 0 <= child < quiz.children.size
+
+  names_no_classmate(quiz, child, phrase)
+    and if first is some(earlier) { names_nobody_else_in(earlier, quiz.children[child], phrase) }
+}
+
+spec fn kept(quiz: Quiz, child: Int, first: Quiz?, phrase: Str) -> Str {
+  require 0 <= child < quiz.children.size
+
+  if may_go_home(quiz, child, first, phrase) { phrase } else { "" }
+}
+
+// `first` is the quiz that this one follows, if it's a follow-up.
+pub fn report_for(quiz: Quiz, child: Size, first: Quiz? = none) -> Report {
   require child < quiz.children.size
   claim every other, classmate in quiz.children {
     every phrase: Text {
@@ -87,6 +104,12 @@ pub fn report_for(quiz: Quiz, child: Size) -> Report {
     }
   }
 
+  claim every phrase: Text {
+    if first is some(earlier) and result.has_phrase(phrase) {
+      phrase.is_empty() or names_nobody_else_in(earlier, quiz.children[child], phrase)
+    }
+  }
+
   claim every mix_up in result.mix_ups {
     shows_twice(quiz.questions, quiz.children[child], mix_up.name)
   }
@@ -99,34 +122,58 @@ pub fn report_for(quiz: Quiz, child: Size) -> Report {
   claim every at, part in parts_of(pupil.name) {
     result.name[at].is_bracketed == part.is_bracketed
       and result.name[at].text
-        == if part.is_bracketed { kept(quiz, child, part.text) } else { part.text }
+        == if part.is_bracketed { kept(quiz, child, first, part.text) } else { part.text }
   }
 
-  claim result.title == kept(quiz, child, quiz.title)
-  claim result.comment == kept(quiz, child, pupil.comment)
-  claim result.signature == kept(quiz, child, quiz.signature)
+  claim result.title == kept(quiz, child, first, quiz.title)
+  claim result.comment == kept(quiz, child, first, pupil.comment)
+  claim result.signature == kept(quiz, child, first, quiz.signature)
   claim every skill: Text {
     result.strengths.has(skill)
-      == (went_well(quiz.questions, pupil, skill) and names_no_classmate(quiz, child, skill))
+      == (went_well(quiz.questions, pupil, skill) and may_go_home(quiz, child, first, skill))
   }
 
   claim every skill: Text {
     result.practice.has(skill)
       == (calls_for_practice(quiz.questions, pupil, skill)
-        and names_no_classmate(quiz, child, skill))
+        and may_go_home(quiz, child, first, skill))
   }
 
   claim every name: Text {
     result.mix_ups.any(mix_up => mix_up.name == name)
-      == (shows_twice(quiz.questions, pupil, name) and names_no_classmate(quiz, child, name))
+      == (shows_twice(quiz.questions, pupil, name) and may_go_home(quiz, child, first, name))
   }
 
   claim every mix_up in result.mix_ups {
-    mix_up.tip == kept(quiz, child, quiz.tips.get(mix_up.name) else "")
+    mix_up.tip == kept(quiz, child, first, quiz.tips.get(mix_up.name) else "")
+  }
+
+  names = kept_out(quiz, child, first)
+  draft(quiz, quiz.children[child]).without(names)
+}
+
+// Most names are in both quizzes, and each is only looked for once.
+fn kept_out(quiz: Quiz, child: Size, first: Quiz?) -> List<Text> {
+  require child < quiz.children.size
+  claim every phrase: Text {
+    is_clear(phrase, result) == may_go_home(quiz, child, first, phrase)
   }
 
   names = classmates(quiz, child)
-  draft(quiz, quiz.children[child]).without(names)
+  theirs = classmates_in(first else return names, quiz.children[child])
+  names + theirs.filter(name => not names.has(name))
+}
+
+// The names that a follow-up's first quiz knows for everyone but this child.
+pub fn classmates_in(first: Quiz, pupil: Child) -> List<Text> {
+  claim every phrase: Text {
+    is_clear(phrase, result) == names_nobody_else_in(first, pupil, phrase)
+  }
+
+  positions(first.children.size)
+      .filter(row => not pupil.is_matched_with(first, row))
+      .flat_map(row => first.children[row].names())
+    + first.removed_names.filter(name => name != pupil.name)
 }
 
 // A removed name that's the child's own was theirs, if they were listed twice or have been put
@@ -241,31 +288,31 @@ fn draft(quiz: Quiz, child: Child) -> Report {
 // A phrase that was kept out of a note, and the name that was seen in it. This is for the teacher.
 pub data HeldBack { phrase: Text, name: Text }
 
-pub fn held_back(quiz: Quiz, child: Size) -> List<HeldBack> {
+pub fn held_back(quiz: Quiz, child: Size, first: Quiz? = none) -> List<HeldBack> {
   require child < quiz.children.size
 
   // No phrase is dropped without her being told.
   claim every phrase: Text {
     result.any(held => held.phrase == phrase)
       == (draft(quiz, quiz.children[child]).has_phrase(phrase)
-        and not names_no_classmate(quiz, child, phrase))
+        and not may_go_home(quiz, child, first, phrase))
   }
 
   phrases = draft(quiz, quiz.children[child]).phrases()
-  names = classmates(quiz, child)
+  names = kept_out(quiz, child, first)
   phrases.filter_map(phrase => {
     HeldBack { phrase, name: try names.first_where(name => mentions(phrase, name)) }
   })
 }
 
 // The names that more than one child goes by, in the register or once their reminders are left out.
-pub fn shared_names(quiz: Quiz) -> List<Text> {
+pub fn shared_names(quiz: Quiz, first: Quiz? = none) -> List<Text> {
   claim not result.is_empty() or are_different(quiz.children.map(child => child.name))
 
   listed = quiz.children.map(child => child.name)
   written = List.filled_by(
     listed.size,
-    child => joined(screened_name(parts_of(listed[child]), classmates(quiz, child))),
+    child => joined(screened_name(parts_of(listed[child]), kept_out(quiz, child, first))),
   )
   in_register = repeated(listed)
   in_register + repeated(written).filter(name => not name.is_empty() and not in_register.has(name))
