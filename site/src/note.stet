@@ -104,6 +104,14 @@ fn paragraphs(report: Report) -> List<Paragraph> {
 
   var parts: List<Paragraph> = [greeting(report), opening(report) + score(report)]
   if not report.strengths.is_empty() { parts.push(listing("What went well: ", report.strengths)) }
+  if not report.improved.is_empty() {
+    parts.push(listing("Better than last time: ", report.improved))
+  }
+
+  for name in report.cleared_up {
+    parts.push([:fixed("A mix-up from last time has cleared up: “"), :phrase(name), :fixed("”.")])
+  }
+
   for mix_up in report.mix_ups { parts.push(about_mix_up(mix_up)) }
   if not report.practice.is_empty() {
     parts.push(listing("More practice would help with: ", report.practice))
@@ -197,7 +205,7 @@ fn closing(report: Report) -> Paragraph {
 
 // Whatever the other children answered, and whatever the teacher wrote for them, a note is the
 // same.
-pub proof fn a_note_ignores_other_papers(one: Quiz, another: Quiz, child: Size) {
+pub proof fn a_note_ignores_other_papers(one: Quiz, another: Quiz, child: Size, first: Quiz?) {
   require child < one.children.size == another.children.size
   require one.children[child] == another.children[child]
   require every at, classmate in one.children {
@@ -209,7 +217,7 @@ pub proof fn a_note_ignores_other_papers(one: Quiz, another: Quiz, child: Size) 
     (one.questions, one.title, one.tips, one.signature, one.removed_names),
     (another.questions, another.title, another.tips, another.signature, another.removed_names),
   )
-  claim note_for(one, child) == note_for(another, child)
+  claim note_for(one, child, first) == note_for(another, child, first)
 
   prove one.children.map(it => it.name) == another.children.map(it => it.name)
   prove one.children.map(it => it.earlier_names) == another.children.map(it => it.earlier_names)

@@ -1,5 +1,6 @@
 import json
 import ./example { example_quiz }
+import ./helpers { first_quiz, second_quiz }
 import ./quiz { Answer }
 import ./written { quiz_of, tag_mistake, tag_skill }
 
@@ -175,4 +176,39 @@ test opening_for {
   "Khan (Leo's twin), Sam"    => "Dear family of Khan, Sam, Khan, Sam got 1 out of 1."
   "Leo K. (Leo's cousin)"     => "Dear family of Leo K., Leo K. got 1 out of 1."
   "(Leo's twin)"              => "Dear family, Your child got 1 out of 1."
+}
+
+test "a follow-up's note has each cleared mix-up, and lists the cleared skills" {
+  var first = quiz_of("AAAAAAAAAA", ["Ada BBBBCCCCCC"])
+  tag_mistake(edit first, "Counts on", "BB")
+  tag_mistake(edit first, "Doubles", "..BB")
+  for at, skill in ["Coins", "Shapes", "Time"] {
+    tag_skill(edit first, skill, [4 + 2 * at, 5 + 2 * at])
+  }
+
+  var quiz = first.follow_up("", first.questions, [0])
+  for at in 0..10 {
+    quiz.set_answer(0, at, :chose(if at == 7 { :c } else { :a }))
+  }
+
+  note = note_for(quiz, 0, first) else panic("the paper is all typed")
+  expect note[2..] == [
+    "What went well: Coins and Time.",
+    "Better than last time: Coins and Time.",
+    "A mix-up from last time has cleared up: “Counts on”.",
+    "A mix-up from last time has cleared up: “Doubles”.",
+    "Best wishes",
+  ]
+}
+
+test "a cleared mix-up or skill that names another child is held back like any phrase" {
+  var first = first_quiz()
+  name = each("Ben", "Finn")
+  tag_mistake(edit first, "Copies {name}", "BBBB")
+  tag_skill(edit first, "{name}'s shapes", [4, 5])
+  quiz = second_quiz(first)
+  (child, phrase) = each((0, "Copies {name}"), (4, "{name}'s shapes"))
+  note = (note_for(quiz, child, first) else panic("the paper is all typed")).join(" ")
+  expect not note.contains(name) and not note.contains("last time")
+  expect report.held_back(quiz, child, first).any(held => held.phrase == phrase)
 }

@@ -283,3 +283,41 @@ test "a name that the first quiz gains later is kept out of every note but that 
   tab.click("Notes")
   expect tab.has_text(note_of("Ben"), "Jamin") and not tab.has_text(note_of("Ada"), "Jamin")
 }
+
+// What a note says between the score and the signature.
+fn body_of(tab: BrowserTab, name: Str) -> List<Text> {
+  paragraphs = tab.texts(css("[aria-label='Note for {name}'] .note p"))
+  paragraphs[2..paragraphs.size - 1]
+}
+
+test "a follow-up's notes tell of what has cleared, and of no other result" {
+  tab = open_follow_up()
+  tab.click("Notes")
+  expect body_of(tab, "Ada") == [
+    "What went well: Adding and Shapes.",
+    "A mix-up from last time has cleared up: “Counts on”.",
+  ]
+  expect body_of(tab, "Ben") == [
+    "What went well: Shapes.",
+    "A mix-up showed in more than one question: “Counts on”. We will go over it in class. To try at home: Use coins.",
+  ]
+  expect body_of(tab, "Cy") == ["What went well: Adding and Shapes."]
+    and body_of(tab, "Dev").is_empty()
+  expect body_of(tab, "Eva") == [
+    "What went well: Shapes.",
+    "Better than last time: Shapes.",
+    "More practice would help with: Adding.",
+  ]
+}
+
+test "correcting either key reaches a follow-up's notes" {
+  tab = open_follow_up()
+  is_in_first = each(true, false)
+  if is_in_first { open_quiz(tab, "First") }
+  tab.click("Questions")
+  tab.click(if is_in_first { "Q2 B is right" } else { "Q1 B is right" })
+  open_quiz(tab, "Second")
+  tab.click("Notes")
+  expect body_of(tab, "Ada") == ["What went well: Adding and Shapes."]
+  expect tab.has_text(note_of("Cy"), "has cleared up: “Counts on”.") == not is_in_first
+}

@@ -122,7 +122,28 @@ pub fn outcome_for(first: Quiz, row: Size, follow_up: Quiz, need: Need) -> Outco
   outcome_of(follow_up.questions, follow_up.children[at], need)
 }
 
-pub fn outcome_of(questions: [Question], child: Child, need: Need) -> Outcome {
+// The first quiz gives this child the need, and their own paper in the follow-up clears it.
+pub spec fn is_cleared_for(first: Quiz?, questions: [Question], child: Child, need: Need) -> Bool {
+  require child.answers.size == questions.size
+
+  first is some(earlier)
+    and outcome_of(questions, child, need) is :cleared(_)
+    and any row, before in earlier.children {
+      child.is_matched_with(earlier, row) and has_need(earlier.questions, before, need)
+    }
+}
+
+pub fn cleared_needs(first: Quiz?, questions: [Question], child: Child) -> List<Need> {
+  require child.answers.size == questions.size
+  claim every need: Need { result.has(need) == is_cleared_for(first, questions, child, need) }
+
+  earlier = first else return []
+  row = child.row_in(earlier) else return []
+  needs_of(earlier.questions, earlier.children[row])
+    .filter(need => outcome_of(questions, child, need) is :cleared(_))
+}
+
+fn outcome_of(questions: [Question], child: Child, need: Need) -> Outcome {
   require child.answers.size == questions.size
   claim result.fits(questions, child, need)
   claim result is not :cleared(_) or right_chances(questions, child, need) >= 2

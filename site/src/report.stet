@@ -6,6 +6,7 @@ import ./marking { Tally, agree_where_reached, marks_of, tally }
 import ./misunderstandings { misunderstandings_of, shows_twice }
 import ./names { mentions }
 import ./namesakes { are_different, repeated }
+import ./outcome { cleared_needs, is_cleared_for }
 import ./quiz { Child, Quiz }
 import ./skills { calls_for_practice, skill_scores, went_well }
 
@@ -18,6 +19,9 @@ pub data Report {
   score: Tally,
   unreached: Size,
   strengths: List<Text>,
+  // In a follow-up, the first quiz's skills and misunderstandings that have cleared.
+  improved: List<Text> = [],
+  cleared_up: List<Text> = [],
   mix_ups: List<MixUp>,
   practice: List<Text>,
   comment: Text,
@@ -31,6 +35,8 @@ pub spec fn Report.has_phrase(self, phrase: Text) -> Bool {
     or phrase == @comment
     or phrase == @signature
     or @strengths.has(phrase)
+    or @improved.has(phrase)
+    or @cleared_up.has(phrase)
     or @practice.has(phrase)
     or any mix_up in @mix_ups { phrase == mix_up.name or phrase == mix_up.tip }
     or any part in @name { part.is_bracketed and phrase == part.text }
@@ -42,7 +48,14 @@ fn Report.phrases(self) -> List<Text> {
 
   about_mix_ups = @mix_ups.flat_map(mix_up => [mix_up.name, mix_up.tip])
   reminders = @name.filter(part => part.is_bracketed).map(part => part.text)
-  reminders + [@title] + @strengths + about_mix_ups + @practice + [@comment, @signature]
+  reminders
+    + [@title]
+    + @strengths
+    + @improved
+    + @cleared_up
+    + about_mix_ups
+    + @practice
+    + [@comment, @signature]
 }
 
 // The search for the name ends, and doesn't find it.
@@ -144,12 +157,24 @@ pub fn report_for(quiz: Quiz, child: Size, first: Quiz? = none) -> Report {
       == (shows_twice(quiz.questions, pupil, name) and may_go_home(quiz, child, first, name))
   }
 
+  claim every skill: Text {
+    result.improved.has(skill)
+      == (is_cleared_for(first, quiz.questions, pupil, :practice(skill))
+        and may_go_home(quiz, child, first, skill))
+  }
+
+  claim every name: Text {
+    result.cleared_up.has(name)
+      == (is_cleared_for(first, quiz.questions, pupil, :misunderstanding(name))
+        and may_go_home(quiz, child, first, name))
+  }
+
   claim every mix_up in result.mix_ups {
     mix_up.tip == kept(quiz, child, first, quiz.tips.get(mix_up.name) else "")
   }
 
   names = kept_out(quiz, child, first)
-  draft(quiz, quiz.children[child]).without(names)
+  draft(quiz, quiz.children[child], first).without(names)
 }
 
 // Most names are in both quizzes, and each is only looked for once.
@@ -213,6 +238,11 @@ fn Report.without(self, names: [Text]) -> Report {
     result.practice.has(skill) == (@practice.has(skill) and is_clear(skill, names))
   }
 
+  claim every label: Text {
+    result.improved.has(label) == (@improved.has(label) and is_clear(label, names))
+      and result.cleared_up.has(label) == (@cleared_up.has(label) and is_clear(label, names))
+  }
+
   claim every mix_up in @mix_ups {
     result.mix_ups.any(it => it.name == mix_up.name) == is_clear(mix_up.name, names)
   }
@@ -222,6 +252,8 @@ fn Report.without(self, names: [Text]) -> Report {
     name: screened_name(@name, names),
     title: screened(@title, names),
     strengths: @strengths.filter(skill => is_free_of(skill, names)),
+    improved: @improved.filter(skill => is_free_of(skill, names)),
+    cleared_up: @cleared_up.filter(name => is_free_of(name, names)),
     mix_ups: @mix_ups
       .filter(mix_up => is_free_of(mix_up.name, names))
       .map(mix_up => MixUp { name: mix_up.name, tip: screened(mix_up.tip, names) }),
@@ -253,7 +285,7 @@ fn screened_name(parts: [NamePart], names: [Text]) -> List<NamePart> {
   })
 }
 
-fn draft(quiz: Quiz, child: Child) -> Report {
+fn draft(quiz: Quiz, child: Child, first: Quiz?) -> Report {
   require child.answers.size == quiz.questions.size
   claim every skill: Text {
     result.strengths.has(skill) == went_well(quiz.questions, child, skill)
@@ -268,7 +300,13 @@ fn draft(quiz: Quiz, child: Child) -> Report {
   }
 
   claim every mix_up in result.mix_ups { mix_up.tip == (quiz.tips.get(mix_up.name) else "") }
+  claim every label: Text {
+    result.improved.has(label) == is_cleared_for(first, quiz.questions, child, :practice(label))
+      and result.cleared_up.has(label)
+        == is_cleared_for(first, quiz.questions, child, :misunderstanding(label))
+  }
 
+  cleared = cleared_needs(first, quiz.questions, child)
   marks = marks_of(quiz.questions, child)
   skills = skill_scores(quiz.questions, child)
   Report {
@@ -277,6 +315,12 @@ fn draft(quiz: Quiz, child: Child) -> Report {
     score: tally(marks),
     unreached: marks.count(mark => mark is :unreached),
     strengths: skills.filter(it => it.is_strong()).map(it => it.skill),
+    improved: cleared.filter_map(need => if need is :practice(skill) { skill } else { none }),
+    cleared_up: cleared.filter_map(need => if need is :misunderstanding(name) {
+      name
+    } else {
+      none
+    }),
     mix_ups: misunderstandings_of(quiz.questions, child)
       .map(found => MixUp { name: found.name, tip: quiz.tips.get(found.name) else "" }),
     practice: skills.filter(it => it.needs_practice()).map(it => it.skill),
@@ -294,11 +338,11 @@ pub fn held_back(quiz: Quiz, child: Size, first: Quiz? = none) -> List<HeldBack>
   // No phrase is dropped without her being told.
   claim every phrase: Text {
     result.any(held => held.phrase == phrase)
-      == (draft(quiz, quiz.children[child]).has_phrase(phrase)
+      == (draft(quiz, quiz.children[child], first).has_phrase(phrase)
         and not may_go_home(quiz, child, first, phrase))
   }
 
-  phrases = draft(quiz, quiz.children[child]).phrases()
+  phrases = draft(quiz, quiz.children[child], first).phrases()
   names = kept_out(quiz, child, first)
   phrases.filter_map(phrase => {
     HeldBack { phrase, name: try names.first_where(name => mentions(phrase, name)) }
@@ -319,13 +363,13 @@ pub fn shared_names(quiz: Quiz, first: Quiz? = none) -> List<Text> {
 }
 
 // Nor does a note give away how anyone else did, as a rank or an average would.
-pub proof fn ignores_other_papers(one: Quiz, another: Quiz, child: Child) {
+pub proof fn ignores_other_papers(one: Quiz, another: Quiz, child: Child, first: Quiz?) {
   require child.answers.size == one.questions.size and identical(one.questions, another.questions)
   require identical(
     (one.title, one.tips, one.signature),
     (another.title, another.tips, another.signature),
   )
-  claim draft(one, child) == draft(another, child)
+  claim draft(one, child, first) == draft(another, child, first)
 }
 
 // What a note says went well, or needs work, never rests on a question that the child didn't reach.
