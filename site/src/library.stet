@@ -61,10 +61,23 @@ fn Library.lineage(self, at: Size) -> List<Quiz> {
   line
 }
 
+// A quiz, with the names of those that it follows. Its tips came from them, and may name a child.
+fn Library.with_all_names(self, at: Size) -> Quiz {
+  require at < @quizzes.size
+
+  var line = @lineage(at)
+  for later in reverse 0..line.size - 1 {
+    first = copy line[later + 1]
+    line[later].take_names(first)
+  }
+
+  line[0]
+}
+
 // The quiz that this one follows, as it is now.
 pub fn Library.first_of(self, id: Int) -> Quiz? {
   at = try @quizzes.find_where(filed => filed.id == id)
-  @quizzes[try @first_at(at)].quiz
+  @with_all_names(try @first_at(at))
 }
 
 pub fn Library.follow_ups_of(self, id: Int) -> List<Filed> {
@@ -149,9 +162,28 @@ fn Library.match_by_name(edit self, at: Size) {
   @quizzes[at].quiz.match_by_name(first)
 }
 
+// Its follow-ups stand alone afterwards.
 pub fn Library.remove(edit self, id: Int) {
   spec others = (old @quizzes).filter(filed => filed.id != id)
-  claim others.is_empty() or identical(@quizzes, others)
+  claim others.is_empty()
+    or (@quizzes.size == others.size
+      and every at, was in others { was.follows == id or identical(@quizzes[at], was) })
+
+  claim if (old @quizzes).find_where(filed => filed.id == id) is some(gone) {
+    every at, was in others {
+      was.follows != id
+        or (@quizzes[at].id == was.id
+          and @quizzes[at].follows is none
+          and @quizzes[at].quiz.has_taken_names(was.quiz, (old self).with_all_names(gone)))
+    }
+  }
+
+  first = @with_all_names(@quizzes.find_where(filed => filed.id == id) else return)
+  for edit filed in @quizzes {
+    if filed.follows != id { continue }
+    filed.quiz.take_names(first)
+    filed.follows = none
+  }
 
   @quizzes.retain(filed => filed.id != id)
   if @quizzes.is_empty() {

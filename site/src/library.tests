@@ -1,5 +1,6 @@
 import json
 import ./lists { positions }
+import ./note { note_for }
 import ./written { quiz_of }
 
 test "a change reaches only its own quiz, and never one that has taken its place" {
@@ -187,4 +188,25 @@ test "a link to itself, to a later quiz or to none that's there is dropped from 
   _ = backup.add(Quiz("Later", [], 1))
   var library = Library()
   expect library.merge(backup) == 3 and library.quizzes.all(filed => filed.follows is none)
+}
+
+test "a name stays out of the notes down a line of follow-ups, whichever of them are deleted" {
+  var library = followed()
+  second = library.find(second_id).quiz
+  third_id = library.add(second.follow_up("Third", second.questions, [0]), follows: second_id)
+  library.change(first_id, it => {
+    for row, name in ["Addy", "Benji", "Cyrus"] { it.rename_child(row, name) }
+    it.add_child("Di")
+    it.remove_child(3)
+  })
+
+  orders: List<List<Int>> = [[], [2], [3], [2, 3], [3, 2]]
+  for id in each(orders) { library.remove(id) }
+  for name in ["Ada", "Addy", "Ben", "Benji", "Cy", "Cyrus", "Di"] {
+    var quiz = library.find(third_id).quiz
+    quiz.set_answer(0, 0, :blank)
+    quiz.set_comment(0, name)
+    note = note_for(quiz, 0, library.first_of(third_id)) else panic("the paper is typed")
+    expect note.has(name) == name.starts_with("Ad")
+  }
 }

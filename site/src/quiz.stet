@@ -418,6 +418,55 @@ spec fn has_free_namesake(children: [Child], name: Str, first: Quiz) -> Bool {
   }
 }
 
+// Takes in the first quiz's names, so that a follow-up can keep them out of its notes without it.
+pub fn Quiz.take_names(edit self, first: Quiz) {
+  claim @has_taken_names(old self, first)
+
+  absent = positions(first.children.size).filter(row => @match_of(first, row) is none)
+  @removed_names = with_new(
+    @removed_names,
+    absent.flat_map(row => first.children[row].names()) + first.removed_names,
+  )
+  @children = @children.map(child => child.with_names_in(first))
+}
+
+fn Child.with_names_in(self, first: Quiz) -> Child {
+  claim result == Child { ..self, earlier_names: result.earlier_names }
+  claim every name: Text {
+    result.has_had(name) == (@has_had(name) or any row, theirs in first.children {
+      @is_matched_with(first, row) and theirs.has_had(name)
+    })
+  }
+
+  row = @row_in(first) else return self
+  others = first.children[row].names().filter(name => name != @name)
+  Child { ..self, earlier_names: with_new(@earlier_names, others) }
+}
+
+fn with_new(names: [Text], more: [Text]) -> List<Text> {
+  claim every name: Text { result.has(name) == (names.has(name) or more.has(name)) }
+
+  names + more.filter(name => not names.has(name))
+}
+
+// Only earlier and removed names have changed. Each of the first quiz's names now belongs to the
+// same child here, or is a removed name if they aren't here.
+pub spec fn Quiz.has_taken_names(self, was: Quiz, first: Quiz) -> Bool {
+  identical(self, Quiz { ..was, children: @children, removed_names: @removed_names })
+    and @children.size == was.children.size
+    and (every at, child in @children {
+      child == Child { ..was.children[at], earlier_names: child.earlier_names }
+    })
+    and (every name in first.removed_names { @removed_names.has(name) })
+    and every row, theirs in first.children {
+      every name: Text {
+        not theirs.has_had(name)
+          or @removed_names.has(name)
+          or any child in @children { child.is_matched_with(first, row) and child.has_had(name) }
+      }
+    }
+}
+
 spec fn Quiz.differs_only_in_child(self, was: Quiz, child: Int) -> Bool {
   identical(@questions, was.questions)
     and @children.size == was.children.size

@@ -7,13 +7,22 @@ import widgets/dialog
 import widgets/toasts
 import ./library { Filed, Library }
 import ./store
-import ./words { title_of }
+import ./words { listed, title_of }
+
+fn follow_up_warning(id: Int) -> Text {
+  titles = store.library.follow_ups_of(id).map(filed => "“{title_of(filed.quiz)}”")
+  match titles.size {
+    0 => ""
+    1 => " Its follow-up, {titles[0]}, will keep its own answers, but will no longer show progress."
+    else => " Its follow-ups, {listed(titles)}, will keep their own answers, but will no longer show progress."
+  }
+}
 
 action delete(filed: Filed) {
   skip if running
 
   question = "Delete “{title_of(filed.quiz)}”?"
-  detail = "All its answers go with it, and this can't be undone."
+  detail = "All its answers go with it, and this can't be undone.{follow_up_warning(filed.id)}"
   if await dialog.confirm(question, detail, accept: "Delete", is_destructive: true) {
     store.delete_quiz(filed.id)
   }

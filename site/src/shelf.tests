@@ -1,6 +1,9 @@
 import json
 import test_tabs { BrowserTab, css, open_tab, role }
-import ./helpers { open_with, saved_library, saved_quiz, type_keys }
+import ./helpers {
+  enter, open_follow_up, open_quiz, open_with, saved_library, saved_quiz, start_follow_up,
+  type_keys,
+}
 import ./written { quiz_of }
 
 with test_tabs
@@ -83,4 +86,45 @@ test "typing and Undo carry on after a visit to My quizzes that opens no other" 
 
   tab.click(role(:button, each("Done", "Quiz")))
   expect tab.texts(css(".position > *")) == ["Ada", "Question 2"] and tab.is_enabled("Undo")
+}
+
+fn delete_first(tab: BrowserTab) {
+  tab.click("My quizzes")
+  tab.click("Delete First")
+  expect tab.has_text(css("dialog.confirm"), "Its follow-up, “Second”, will keep its own answers")
+  tab.click("Delete")
+  expect tab.count(css(".shelf .follows")) == 0
+  tab.click("Done")
+}
+
+test "once its first quiz is deleted, a follow-up keeps its papers and still holds back its names" {
+  tab = open_follow_up()
+  tab.click("Notes")
+  enter(tab, "Your own line for Ada", "She helped Finn.")
+  papers = saved_quiz(tab).children
+  expect tab.screen().contains("last time") and tab.is_enabled("Undo")
+
+  delete_first(if each(true, false) { tab } else { open_tab("/") })
+  expect saved_quiz(tab).children == papers and not tab.screen().contains("last time")
+  expect tab.is_disabled("Undo")
+  tab.reload()
+  expect tab.has_text(css(".held"), "“She helped Finn.” is left out")
+  expect tab.texts(css(".note")).all(note => not note.contains("Finn"))
+  tab.click("Progress")
+  expect tab.has_text(css(".empty"), "This quiz doesn't follow another")
+}
+
+test "the warning names every follow-up of that quiz, and no other" {
+  tab = open_follow_up()
+  start_follow_up(tab, [], title: "Third")
+  open_quiz(tab, "First")
+  start_follow_up(tab, [], title: "Again")
+  tab.click("My quizzes")
+  tab.click("Delete Third")
+  expect not tab.has_text(css("dialog.confirm"), "follow-up")
+  tab.click("Cancel")
+  tab.click("Delete First")
+  expect tab.has_text(css("dialog.confirm"), "Its follow-ups, “Second” and “Again”, will keep")
+  tab.click("Delete")
+  expect tab.texts(css(".shelf .follows")) == ["Follows “Second”"]
 }

@@ -108,6 +108,9 @@ pub fn delete_quiz(id: Int) {
   was_open = id == @opened.id
   @saved.change(it => it.remove(id))
   if was_open { open(@opened.id) }
+
+  // If the open quiz followed it, Undo would take away the names that have just been passed on.
+  take_in_news()
 }
 
 // Changes the open quiz, as one step for Undo.
