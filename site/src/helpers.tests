@@ -44,7 +44,8 @@ pub fn enter(tab: BrowserTab, field: Str, text: Str) {
 // Five children have Counts on, and Eva also needs practice at Shapes.
 pub fn first_quiz() -> Quiz {
   var quiz = quiz_of("AAAAAA", [
-    "Ada BBAAAA", "Ben BBBAAA", "Cy ABBAAA", "Dev BABAAA", "Eva BBAACC", "Finn AAAAAA", "Gus BAAAAA",
+    "Ada BBAAAA", "Ben BBBAAA", "Cy ABBAAA", "Dev BABAAA", "Eva BBAACC", "Finn AAAAAA",
+    "Gus BAAAAA",
   ])
   quiz.title = "First"
   tag_skill(edit quiz, "Adding", [0, 1, 2, 3])

@@ -54,6 +54,11 @@ fn Library.lineage(self, at: Size) -> List<Quiz> {
 
   var line: List<Quiz> = [@quizzes[at].quiz], latest = at
   while @first_at(latest) is some(first) {
+    invariant latest <= at and not line.is_empty() and identical(line[0], @quizzes[at].quiz)
+    invariant (line.size == 1) == (latest == at)
+    invariant line.size == 1
+      or (@first_at(at) is some(next) and identical(line[1], @quizzes[next].quiz))
+
     line.push(@quizzes[first].quiz)
     latest = first
   }
@@ -111,6 +116,12 @@ pub fn Library.merge(edit self, backup: Library) -> Size {
   // Where each of the backup's quizzes is in this library.
   var places = List<Size>()
   for at, filed in backup.quizzes {
+    invariant places.size == at and @quizzes.size >= here.size
+    invariant every kept, was in old @quizzes { identical(@quizzes[kept], was) }
+    invariant every done, place in places {
+      place < @quizzes.size and is_copy(@quizzes[place], @quizzes, backup, done)
+    }
+
     if here.find(backup.lineage(at)) is some(place) {
       places.push(place)
       continue
@@ -179,15 +190,20 @@ pub fn Library.remove(edit self, id: Int) {
   }
 
   first = @with_all_names(@quizzes.find_where(filed => filed.id == id) else return)
-  for edit filed in @quizzes {
-    if filed.follows != id { continue }
-    filed.quiz.take_names(first)
-    filed.follows = none
-  }
-
-  @quizzes.retain(filed => filed.id != id)
+  @quizzes = @quizzes
+    .filter(filed => filed.id != id)
+    .map(filed => if filed.follows == id { standing_alone(filed, first) } else { filed })
   if @quizzes.is_empty() {
     @quizzes.push(example(@next_id))
     @next_id += 1
   }
+}
+
+fn standing_alone(filed: Filed, first: Quiz) -> Filed {
+  claim result.id == filed.id and result.follows is none
+  claim result.quiz.has_taken_names(filed.quiz, first)
+
+  var quiz = filed.quiz
+  quiz.take_names(first)
+  Filed { ..filed, quiz, follows: none }
 }

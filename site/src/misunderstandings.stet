@@ -36,7 +36,7 @@ pub spec fn is_named_at(questions: [Question], child: Child, at: Int, name: Str)
     and shows_twice(questions, child, name)
 }
 
-fn suggested_by(question: Question, mark: Mark) -> Text? {
+pub fn suggested_by(question: Question, mark: Mark) -> Text? {
   :wrong(choice) = mark else return none
   question.mistakes.get(choice)
 }

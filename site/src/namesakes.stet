@@ -4,6 +4,10 @@ import unicode
 // Names are the same if they differ only in their capitals and spaces.
 pub fn key_of(name: Str) -> Text { unicode.name_key(unicode.words(name).join(" ")) }
 
+pub spec fn are_alike(one: Str, other: Str) -> Bool {
+  key_of(one) returns _ and key_of(other) returns _ and key_of(one) == key_of(other)
+}
+
 pub spec fn are_different(names: [Text]) -> Bool {
   every later in 0..names.size {
     every earlier in 0..later { key_of(names[earlier]) != key_of(names[later]) }

@@ -223,4 +223,8 @@ pub proof fn a_note_ignores_other_papers(one: Quiz, another: Quiz, child: Size, 
   prove one.children.map(it => it.earlier_names) == another.children.map(it => it.earlier_names)
   prove one.removed_names.filter(name => name != one.children[child].name)
     == another.removed_names.filter(name => name != another.children[child].name)
+  prove identical(one.children[child], another.children[child])
+
+  report.ignores_other_papers(one, another, one.children[child], first)
+  prove identical(report_for(one, child, first), report_for(another, child, first))
 }

@@ -5,7 +5,7 @@ import ./lists { is_ascending }
 
 // The first children have the `fixed` numbers, and the rest count on from `next`. So a quiz that
 // was saved with no numbers has them all the same, and adding a child changes nothing here.
-pub type Numbering { fixed: List<Int> = [], next: Int = 0 }
+pub type Numbering { fixed: List<Int> = [], next: Size = 0 }
   // allow(slow-guard): it has a number for each child in one class.
   claim is_ascending(@fixed) and @fixed.all(number => number < @next)
 

@@ -1,5 +1,4 @@
 import ./helpers { first_quiz }
-import ./quiz { Answer }
 import ./written { quiz_of, tag_mistake, tag_skill }
 
 fn in_short(outcome: Outcome) -> Text {
@@ -45,7 +44,7 @@ test adding {
 
 test "a mistake and a skill of one name are different needs" {
   expect on_same_questions("BBAAAA", :practice("Counts on")) == "too_few_chances"
-  expect not is_same_need(:practice("Adding"), :misunderstanding("Adding"))
+  expect not has_same([:practice("Adding")], :misunderstanding("Adding"))
 }
 
 test "a paper is whole without the questions that aren't scored, once there's a key" {

@@ -35,12 +35,7 @@ pub view QuestionCard(at: Size, can_remove: Bool, ...article) {
         aria-label="{@label} wording"
         placeholder="The question, if you'd like a reminder"
       />
-      <LabelField
-        field={:skill(at)}
-        label="{@label} skill"
-        hint="Skill"
-        known={@skills}
-      />
+      <LabelField field={:skill(at)} label="{@label} skill" hint="Skill" known={@skills}/>
       <menus.Menu class="ghost icon" aria-label="More for {@label}">
         view label() { <Icon name={icons.ellipsis}/> }
         <menus.MenuItem on.click={toggle_left_out(at)}>

@@ -433,9 +433,10 @@ pub fn Quiz.take_names(edit self, first: Quiz) {
 fn Child.with_names_in(self, first: Quiz) -> Child {
   claim result == Child { ..self, earlier_names: result.earlier_names }
   claim every name: Text {
-    result.has_had(name) == (@has_had(name) or any row, theirs in first.children {
-      @is_matched_with(first, row) and theirs.has_had(name)
-    })
+    result.has_had(name)
+      == (@has_had(name) or any row, theirs in first.children {
+        @is_matched_with(first, row) and theirs.has_had(name)
+      })
   }
 
   row = @row_in(first) else return self

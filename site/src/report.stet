@@ -1,7 +1,6 @@
 // Gathers what a note home may say about one child. The page's own sentences have no names in them,
 // but the teacher's words might, so each of her phrases is checked before it's let in.
 import ./brackets { NamePart, joined, parts_of }
-import ./lists { positions }
 import ./marking { Tally, agree_where_reached, marks_of, tally }
 import ./misunderstandings { misunderstandings_of, shows_twice }
 import ./names { mentions }
@@ -177,15 +176,25 @@ pub fn report_for(quiz: Quiz, child: Size, first: Quiz? = none) -> Report {
   draft(quiz, quiz.children[child], first).without(names)
 }
 
-// Most names are in both quizzes, and each is only looked for once.
 fn kept_out(quiz: Quiz, child: Size, first: Quiz?) -> List<Text> {
   require child < quiz.children.size
+  claim result == with_names_from(first, quiz.children[child], classmates(quiz, child))
   claim every phrase: Text {
     is_clear(phrase, result) == may_go_home(quiz, child, first, phrase)
   }
 
-  names = classmates(quiz, child)
-  theirs = classmates_in(first else return names, quiz.children[child])
+  with_names_from(first, quiz.children[child], classmates(quiz, child))
+}
+
+// Most names are in both quizzes, and each is only looked for once.
+fn with_names_from(first: Quiz?, pupil: Child, names: [Text]) -> List<Text> {
+  claim every phrase: Text {
+    is_clear(phrase, result)
+      == (is_clear(phrase, names)
+        and if first is some(earlier) { names_nobody_else_in(earlier, pupil, phrase) })
+  }
+
+  theirs = classmates_in(first else return names, pupil)
   names + theirs.filter(name => not names.has(name))
 }
 
@@ -195,10 +204,18 @@ pub fn classmates_in(first: Quiz, pupil: Child) -> List<Text> {
     is_clear(phrase, result) == names_nobody_else_in(first, pupil, phrase)
   }
 
-  positions(first.children.size)
-      .filter(row => not pupil.is_matched_with(first, row))
-      .flat_map(row => first.children[row].names())
-    + first.removed_names.filter(name => name != pupil.name)
+  var names = List<Text>()
+  for row, classmate in first.children {
+    invariant every name: Text {
+      names.has(name) == any done in 0..row {
+        not pupil.is_matched_with(first, done) and first.children[done].has_had(name)
+      }
+    }
+
+    if not pupil.is_matched_with(first, row) { names.append(classmate.names()) }
+  }
+
+  names + first.removed_names.filter(name => name != pupil.name)
 }
 
 // A removed name that's the child's own was theirs, if they were listed twice or have been put
@@ -245,6 +262,13 @@ fn Report.without(self, names: [Text]) -> Report {
 
   claim every mix_up in @mix_ups {
     result.mix_ups.any(it => it.name == mix_up.name) == is_clear(mix_up.name, names)
+  }
+
+  claim every left in result.mix_ups {
+    any mix_up in @mix_ups {
+      mix_up.name == left.name
+        and left.tip == if is_clear(mix_up.tip, names) { mix_up.tip } else { "" }
+    }
   }
 
   Report {
