@@ -69,9 +69,12 @@ fn Library.lineage(self, at: Size) -> List<Quiz> {
 // A quiz, with the names of those that it follows. Its tips came from them, and may name a child.
 fn Library.with_all_names(self, at: Size) -> Quiz {
   require at < @quizzes.size
+  claim has_same_papers(result, @quizzes[at].quiz)
 
   var line = @lineage(at)
   for later in reverse 0..line.size - 1 {
+    invariant not line.is_empty() and has_same_papers(line[0], @quizzes[at].quiz)
+
     first = copy line[later + 1]
     line[later].take_names(first)
   }
@@ -79,8 +82,22 @@ fn Library.with_all_names(self, at: Size) -> Quiz {
   line[0]
 }
 
+// The questions are the same, and so is each child's number and paper.
+spec fn has_same_papers(one: Quiz, other: Quiz) -> Bool {
+  identical(one.questions, other.questions)
+    and one.numbering == other.numbering
+    and one.children.size == other.children.size
+    and every row, child in one.children { child.answers == other.children[row].answers }
+}
+
 // The quiz that this one follows, as it is now.
 pub fn Library.first_of(self, id: Int) -> Quiz? {
+  claim if result is some(first) {
+    any filed in @quizzes {
+      filed.id == @find(id).follows and has_same_papers(first, filed.quiz)
+    }
+  }
+
   at = try @quizzes.find_where(filed => filed.id == id)
   @with_all_names(try @first_at(at))
 }
@@ -152,6 +169,12 @@ pub fn Library.change(edit self, id: Int, make_change: pure fn(edit Quiz)) {
   claim @quizzes.size == old @quizzes.size
   claim every at, filed in old @quizzes { filed.id == id or identical(@quizzes[at], filed) }
 
+  // While a follow-up may know a number, no change frees it for another child.
+  claim every at, filed in old @quizzes {
+    (old @quizzes).all(other => other.follows != filed.id)
+      or @quizzes[at].quiz.next_number() >= filed.quiz.next_number()
+  }
+
   at = @quizzes.find_where(filed => filed.id == id) else return
   next_number = @quizzes[at].quiz.next_number()
   make_change(edit @quizzes[at].quiz)
@@ -162,6 +185,12 @@ pub fn Library.change(edit self, id: Int, make_change: pure fn(edit Quiz)) {
 // A follow-up's first quiz may have gained a child since it was last open. They aren't matched any
 // sooner, so that a slip in the first quiz can be undone and leave no match behind.
 pub fn Library.open(edit self, id: Int) {
+  claim @quizzes.size == old @quizzes.size
+  claim every at, filed in old @quizzes {
+    identical(@quizzes[at], filed)
+      or (filed.id == id and has_same_papers(@quizzes[at].quiz, filed.quiz))
+  }
+
   @last_opened = id
   @match_by_name(@quizzes.find_where(filed => filed.id == id) else return)
 }

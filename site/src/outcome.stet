@@ -2,7 +2,7 @@
 // that it has gone, so a need is only cleared by right answers.
 import ./groups { Need, has_need, needs_of }
 import ./lists { positions }
-import ./marking { Mark, Tally, got_right, marks_of, missed }
+import ./marking { Mark, Tally, agree_where_reached, got_right, marks_of, missed }
 import ./misunderstandings { mistake_names, shows, suggested_by }
 import ./namesakes { are_alike, key_of }
 import ./quiz { Child, Choice, Question, Quiz }
@@ -315,4 +315,43 @@ fn has_slip(questions: [Question], child: Child, spellings: [Text]) -> Bool {
   marks = marks_of(questions, child)
   positions(questions.size)
     .any(at => suggested_by(questions[at], marks[at]) is some(mistake) and spellings.has(mistake))
+}
+
+// On a paper that's all typed, no result rests on a question that the child never reached.
+pub proof fn unreached_questions_change_no_outcome(
+  questions: [Question],
+  others: [Question],
+  child: Child,
+  need: Need,
+  outcome: Outcome,
+) {
+  require agree_where_reached(questions, others, child) and not child.answers.has(:untyped)
+  claim outcome.fits(questions, child, need) == outcome.fits(others, child, need)
+
+  prove every at in 0..questions.size {
+    (bears_on(questions[at], need) and got_right(questions[at], child.answers[at]))
+      == (bears_on(others[at], need) and got_right(others[at], child.answers[at]))
+  }
+
+  prove every at in 0..questions.size {
+    (bears_on(questions[at], need) and missed(questions[at], child.answers, at))
+      == (bears_on(others[at], need) and missed(others[at], child.answers, at))
+  }
+
+  prove right_chances(questions, child, need) == right_chances(others, child, need)
+  prove missed_chances(questions, child, need) == missed_chances(others, child, need)
+  prove every other: Need {
+    has_need(questions, child, other) == has_need(others, child, other)
+  } by {
+    groups.unreached_questions_change_no_need(questions, others, child, other)
+  }
+
+  prove every skill: Text {
+    went_well(questions, child, skill) == went_well(others, child, skill)
+  } by {
+    skills.unreached_questions_change_no_skill(questions, others, child, skill)
+  }
+
+  prove gives_need(questions, child, need) == gives_need(others, child, need)
+  prove has_cleared(questions, child, need) == has_cleared(others, child, need)
 }

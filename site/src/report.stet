@@ -402,13 +402,14 @@ pub proof fn unreached_questions_change_no_report(
   another: Quiz,
   child: Size,
   label: Text,
+  earlier: Quiz?,
 ) {
   require child < one.children.size and identical(one.children, another.children)
   require identical(one.removed_names, another.removed_names)
   require agree_where_reached(one.questions, another.questions, one.children[child])
 
-  spec first = report_for(one, child)
-  spec second = report_for(another, child)
+  spec first = report_for(one, child, earlier)
+  spec second = report_for(another, child, earlier)
   claim first.score == second.score
   claim first.strengths.has(label) == second.strengths.has(label)
   claim first.practice.has(label) == second.practice.has(label)
