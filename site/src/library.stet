@@ -73,8 +73,6 @@ fn Library.with_all_names(self, at: Size) -> Quiz {
 
   var line = @lineage(at)
   for later in reverse 0..line.size - 1 {
-    invariant not line.is_empty() and has_same_papers(line[0], @quizzes[at].quiz)
-
     first = copy line[later + 1]
     line[later].take_names(first)
   }
@@ -134,7 +132,6 @@ pub fn Library.merge(edit self, backup: Library) -> Size {
   var places = List<Size>()
   for at, filed in backup.quizzes {
     invariant places.size == at and @quizzes.size >= here.size
-    invariant every kept, was in old @quizzes { identical(@quizzes[kept], was) }
     invariant every done, place in places {
       place < @quizzes.size and is_copy(@quizzes[place], @quizzes, backup, done)
     }

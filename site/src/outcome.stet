@@ -333,18 +333,8 @@ pub proof fn unreached_questions_change_no_outcome(
       == (bears_on(others[at], need) and got_right(others[at], child.answers[at]))
   }
 
-  prove every at in 0..questions.size {
-    (bears_on(questions[at], need) and missed(questions[at], child.answers, at))
-      == (bears_on(others[at], need) and missed(others[at], child.answers, at))
-  }
-
   prove right_chances(questions, child, need) == right_chances(others, child, need)
   prove missed_chances(questions, child, need) == missed_chances(others, child, need)
-  prove every other: Need {
-    has_need(questions, child, other) == has_need(others, child, other)
-  } by {
-    groups.unreached_questions_change_no_need(questions, others, child, other)
-  }
 
   prove every skill: Text {
     went_well(questions, child, skill) == went_well(others, child, skill)
@@ -353,5 +343,4 @@ pub proof fn unreached_questions_change_no_outcome(
   }
 
   prove gives_need(questions, child, need) == gives_need(others, child, need)
-  prove has_cleared(questions, child, need) == has_cleared(others, child, need)
 }
