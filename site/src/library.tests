@@ -49,6 +49,21 @@ test "so is one whose name was mistyped, or who joins the first quiz afterwards"
   expect matches(library) == ["Ada", "Ben", "Cy", "Harold"]
 }
 
+test "a newcomer with a child's old name doesn't become that child when they're removed" {
+  var library = followed()
+  library.change(second_id, it => it.rename_child(0, "Ada Reed"))
+  library.change(second_id, it => it.add_child("Ada"))
+  library.change(second_id, it => it.remove_child(0))
+  library.open(second_id)
+  expect matches(library) == ["Ben", "-"]
+
+  library.change(second_id, it => it.add_child("Ada Reed"))
+  library.change(first_id, it => it.rename_child(0, "Ada Reed"))
+  library.change(first_id, it => it.add_child("Ada"))
+  library.open(second_id)
+  expect matches(library) == ["Ben", "Ada", "Ada Reed"]
+}
+
 test "a wrong name in the first quiz that's undone leaves no match behind" {
   var library = followed()
   library.change(second_id, it => it.add_child("Hal"))
@@ -87,6 +102,16 @@ test "once two children are matched, neither is ever taken for anyone else" (ste
     side = match step {
       :add(side, _) | :rename(side, _, _) | :remove(side, _) | :undo(side) => side
       :reload => Side.first
+    }
+
+    // Matches that are waiting to be made aren't the removal's doing.
+    if step is :remove(:second, row) and row < matches(library).size {
+      var settled = copy library
+      settled.open(second_id)
+      var others = matches(settled)
+      others.remove(row)
+      settled.change(second_id, it => it.remove_child(row))
+      expect matches(settled) == others
     }
 
     id = first_id + Int(side)

@@ -48,6 +48,8 @@ pub data Child {
   earlier_names: List<Text> = [],
   // In a follow-up, the number that this child has in the first quiz.
   number_in_first: Int? = none,
+  // The number of a child there who has their name, but was already matched with someone else.
+  namesake_in_first: Int? = none,
 }
 
 pub spec fn Child.has_had(self, name: Text) -> Bool { @name == name or @earlier_names.has(name) }
@@ -380,24 +382,38 @@ pub fn Quiz.match_by_name(edit self, first: Quiz) {
   claim identical(self, Quiz { ..old self, children: @children })
   claim @children.size == old @children.size
   claim every at, was in old @children {
-    @children[at] == Child { ..was, number_in_first: @children[at].number_in_first }
+    @children[at] == Child {
+      ..was,
+      number_in_first: @children[at].number_in_first,
+      namesake_in_first: @children[at].namesake_in_first,
+    }
   }
 
   claim every at, was in old @children {
-    @children[at] == was or (was.number_in_first is none and is_fair_match(@children, at, first))
+    @children[at].number_in_first == was.number_in_first
+      or (was.number_in_first is none
+        and @children[at].number_in_first != was.namesake_in_first
+        and is_fair_match(@children, at, first))
   }
 
   claim every child in @children {
-    child.number_in_first is not none or not has_free_namesake(@children, child.name, first)
+    child.number_in_first is not none or not has_free_namesake(@children, child, first)
   }
 
   for at in 0..@children.size {
     if @children[at].number_in_first is not none { continue }
     key = key_of(@children[at].name)
-    row = positions(first.children.size).find_where(
-      row => @match_of(first, row) is none and key_of(first.children[row].name) == key
-    ) else continue
-    @children[at].number_in_first = first.numbering.at(row)
+    namesakes =
+      positions(first.children.size).filter(row => key_of(first.children[row].name) == key)
+    free = namesakes.first_where(
+      row => @match_of(first, row) is none
+        and first.numbering.at(row) != @children[at].namesake_in_first
+    )
+    if free is some(row) {
+      @children[at].number_in_first = first.numbering.at(row)
+    } else if namesakes is [row] {
+      @children[at].namesake_in_first = first.numbering.at(row)
+    }
   }
 }
 
@@ -411,9 +427,10 @@ spec fn is_fair_match(children: [Child], at: Int, first: Quiz) -> Bool {
   }
 }
 
-spec fn has_free_namesake(children: [Child], name: Str, first: Quiz) -> Bool {
+spec fn has_free_namesake(children: [Child], pupil: Child, first: Quiz) -> Bool {
   any row, theirs in first.children {
-    key_of(theirs.name) == key_of(name)
+    key_of(theirs.name) == key_of(pupil.name)
+      and first.numbering.at(row) != pupil.namesake_in_first
       and every child in children { not child.is_matched_with(first, row) }
   }
 }
