@@ -19,6 +19,11 @@
 
 .shell > header { padding-inline: calc(max(0rem, (100% - 82rem) / 2) + clamp(0.6rem, 2vw, 1.5rem)) }
 
+/* A tablet's top bar has no room for six screens and their icons. */
+@media (48rem < width < 56rem) {
+  .shell > header nav svg { display: none }
+}
+
 .desk {
   width: 100%;
   max-width: 82rem;

@@ -1,6 +1,6 @@
 import json
 import test_tabs { BrowserTab, css, open_tab }
-import ./helpers { open_with, saved_quiz, type_keys }
+import ./helpers { open_follow_up, open_with, saved_quiz, type_keys }
 import ./written { quiz_of, tag_mistake, tag_skill }
 
 with test_tabs
@@ -21,12 +21,26 @@ test "every screen fits a phone" {
   expect not tab.overflows_horizontally(css("html"))
 }
 
+test "the top bar fits a tablet" {
+  tab = open_tab("/")
+  tab.resize(each(768, 769, 780, 895, 896), 740)
+  expect not tab.overflows_horizontally(css("html"))
+  expect not tab.overflows_horizontally(css(".shell > header"))
+}
+
 test "no run of clicks and keys makes the page panic" {
   set_time_limit(120s)
   var quiz = quiz_of("AAB", ["Ada BB-", "Ben A.?", "Cy ..."])
   tag_mistake(edit quiz, "Counts on", "BB.")
   tag_skill(edit quiz, "Adding", [0, 2])
   tab = open_with(quiz, "/?show={each(Screen.all).name}")
+  tab.run_random_steps(40)
+}
+
+test "nor does one in a follow-up" {
+  set_time_limit(120s)
+  tab = open_follow_up()
+  tab.click(each("Answers", "Notes", "Progress"))
   tab.run_random_steps(40)
 }
 

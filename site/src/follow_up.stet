@@ -15,14 +15,14 @@ import ./words { listed, title_of }
 type Asked = same | fresh
 type Sitters = everybody | grouped
 
-pub view FollowUpButton(...button) {
+pub view FollowUpButton() {
   var is_starting = false
 
-  <button ... on.click={@is_starting = true}><Icon name={icons.repeat}/>"Follow up"</button>
+  <button on.click={@is_starting = true}><Icon name={icons.repeat}/>"Follow up"</button>
   if @is_starting { <FollowUpDialog on.close={@is_starting = false}/> }
 }
 
-view FollowUpDialog(on.close) {
+pub view FollowUpDialog(on.close) {
   var title = ""
   var asked = Asked.same
   var question_count: QuestionCount? = 5

@@ -176,6 +176,7 @@ test "on a quiz that follows none, Progress explains itself and offers Follow up
   expect tab.has_text(css(".empty"), "This quiz doesn't follow another")
   tab.click(css(".empty button"))
   tab.click("Start typing")
+  expect tab.texts(css(".position > *")) == ["Ada", "Question 1"]
   tab.click("Progress")
   expect tab.has_text(css(".empty"), "Neither quiz puts a child in a group")
 }
