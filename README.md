@@ -22,10 +22,11 @@ It's written in Stet, whose pages are experimental. It has been tried only in Ch
 
 | Rule | Proved | Only tested |
 |-|-|-|
-| Correcting the key rescores everyone, and changes no typed answer | Setting a key, ticking a choice or typing in the key's line gives just the key that was asked for, and leaves every paper as it was. On a question that counts, a child is then right just when their letter is in the new key, and their other marks don't change. | That each button passes its own question and letter, and that the screens follow. |
+| Correcting the key rescores everyone, and changes no typed answer | Setting a key, ticking a choice or typing in the key's line gives just the key that was asked for, and leaves every paper as it was. On a question that counts, a child is then right just when their letter is in the new key, and their other marks don't change. | That each button passes its own question and letter, and that the screens follow, including Progress and the notes when either quiz's key is corrected. |
 | A misunderstanding is named only when it shows in more than one question | It's named for a child exactly when they chose a wrong answer that suggests it in two different scored questions. The class's list has every such misunderstanding once, with just those children and the questions in which they showed it. Just those cells are picked for highlighting. The groups and the facts for a note name it only for such a child. | That two spellings are taken for one name, and the colours. |
-| Questions a child never reached aren't evidence | Such a question is neither right nor a miss. Whatever its key, skill and mistakes, the child has the same score, marks by skill and needs for a group, and the facts for their note have the same strengths, mix-ups and practice. The facts also have the right count of such questions. Shares, doubts and surprises count only right answers and misses. | Where the stair line steps. |
-| A parent's note mentions no other child | The text of a note is made only of words from the page's source, numbers, the child's own name, and phrases of the teacher's in which the check found no classmate's name. That's any name that a classmate has had, even one who has been removed, unless a removed name is exactly the child's own. No edit but forgetting makes the quiz lose a name. Each part of the child's name that was found to be in brackets has to pass the check too, and so does a phrase that's added later. The note is the same whatever anyone else answered. Only a classmate's name keeps a phrase out of its facts, though a mix-up takes its tip with it, and each phrase that has one is on the teacher's list. | The check itself, which is how names are recognised. Finding a name's brackets, and joining what's left. That the sentences say what the facts do. That the page shows, copies and prints that text and nothing else. |
+| Questions a child never reached aren't evidence | Such a question is neither right nor a miss. Whatever its key, skill and mistakes, the child has the same score, marks by skill and needs for a group, and the facts for their note have the same strengths, mix-ups and practice. The facts also have the right count of such questions. Shares, doubts and surprises count only right answers and misses. On a follow-up's paper that's all typed, such a question changes no result in Progress. | Where the stair line steps. |
+| A parent's note mentions no other child | The text of a note is made only of words from the page's source, numbers, the child's own name, and phrases of the teacher's in which the check found no classmate's name. That's any name that a classmate has had, even one who has been removed, unless a removed name is exactly the child's own. In a follow-up, it's also any name that the first quiz has for a child who isn't matched with this one, with the same exception. No edit but forgetting makes the quiz lose a name. Each part of the child's name that was found to be in brackets has to pass the check too, and so does a phrase that's added later. The note is the same whatever anyone else answered in its own quiz. Only a classmate's name keeps a phrase out of its facts, though a mix-up takes its tip with it, and each phrase that has one is on the teacher's list. | The check itself, which is how names are recognised. Finding a name's brackets, and joining what's left. That the sentences say what the facts do. That names are passed down a line of follow-ups, and that other papers in the first quiz change no note. That the page shows, copies and prints that text and nothing else. |
+| A need is Cleared only on two or more right answers that the same child gave in the follow-up | A Cleared result takes two right chances on the follow-up's paper of the child who's matched with that one. Each result, with its reason or its figures, is the first that fits by the rule below. Progress has every need that the first quiz gives, with just its children, and just those for whom it's new. The facts for a note have just the child's own cleared needs, less any that name another child. | That a match follows the child through a whole run of changes and Undo, though its parts are proved under Matching. Which spellings are the same need, the order of the needs, and the counts on the screen. |
 
 These are proved too.
 
@@ -36,9 +37,10 @@ These are proved too.
 - **Doubts.** A question is listed exactly when at least three stronger pupils reached it, most of those missed it, and its key hasn't been marked as right. The stronger pupils are those that the rule below gives, so a child who never reached the question takes nobody's place. A new key is offered exactly when most of them who reached it chose the same wrong letter, and taking it ends the doubt.
 - **Groups.** Each child is in one group for each of their needs, by the rule below, and in no other. No group is empty or larger than the teacher chose. The order of the groups, and how evenly they're split, are only tested.
 - **A note** exists exactly when some question is scored, and the child's answer to each scored one is typed.
-- **Saved quizzes.** A backup brings in all its quizzes, and changes none that's already there. Changing or deleting a quiz leaves the others alone, and one is deleted only after a yes.
+- **Matching.** Each child in a quiz has a number of their own, which is what a follow-up knows them by. Renaming a child or removing another doesn't change it, and while a quiz has a follow-up, the next number to be given out never goes down. A follow-up starts with the chosen children's names and numbers, the questions that it's given and the quiz's settings, and no answers or lines for home. Matching by name changes no answer and no earlier match, and gives a child only an unmatched one of the same name. Which children and questions the form passes on is only tested.
+- **Saved quizzes.** A backup brings in all its quizzes, each follow-up linked to a quiz that equals its first, and changes none that's already there. Changing a quiz leaves the others alone. So does deleting one, apart from its follow-ups, which lose the link, keep their answers and gain its names. A quiz is deleted only after a yes. That a second opening of a backup adds nothing is only tested.
 
-The proofs are about the rules' functions, for the calls that return, and they stop there. No claim covers what's drawn, what's saved in the browser, or the lines that hand the open quiz to those functions. Page tests read back the grid, the stair line, the lists, the groups, the marks and the notes, and measure that the keypad and the cursor stay in view in windows of twelve shapes. That each note starts a new page has only been checked by hand, in a PDF.
+The proofs are about the rules' functions, for the calls that return, and they stop there. No claim covers what's drawn, what's saved in the browser, or the lines that hand the open quiz to those functions. Page tests read back the grid, the stair line, the lists, the groups, the marks, Progress and the notes, and measure that the keypad and the cursor stay in view in windows of twelve shapes. That each note starts a new page has only been checked by hand, in a PDF.
 
 The shape of a saved quiz or a backup is checked as it's read, and a child's or a question's position is checked at run time wherever it isn't proved.
 
@@ -71,13 +73,15 @@ The *first quiz* is the one that a follow-up follows. A follow-up is compared on
 
 - **A follow-up starts** with the same questions or a number of new ones, and with everybody or only the children who are in any group. It takes the choices, tips, group size and signature, but no answers or lines for home. A question that was left out stays left out, and a key that was marked as right stays marked. If two of its children would have the same name, as an old quiz may, it asks for an initial first.
 - **The first quiz's skills and mistakes** are offered while tagging. Names, skills and mistakes match whatever their capitals and extra spaces.
-- **A child stays matched** through renames, Undo and others' removal, in either quiz. One who's added to the follow-up later is matched as soon as an unmatched child in the first quiz has the same name, which is looked for whenever the follow-up is opened or changed. Nobody is matched twice, so a child who's removed from the first quiz and typed in again, without Undo, counts as another child.
+- **A child stays matched** through renames, Undo and others' removal, in either quiz. One who's added to the follow-up later is matched as soon as an unmatched child in the first quiz has the same name, which is looked for whenever the follow-up is opened or changed. Nobody is matched twice, so a child who's removed from the first quiz and typed in again, without Undo, counts as another child. A newcomer whose namesake in the first quiz was already matched stays another child too, even if that one is then removed from the follow-up.
 - **A chance** is a scored follow-up question that the child reached, and that has the skill, or a wrong choice that suggests the mistake.
 - **Progress** gives each child the first result that fits, for each need that the first quiz gives them.
   1. *Not checked:* they aren't in the follow-up, their paper isn't whole, or they had fewer than two chances. As for a note, a paper is whole once every scored question is typed.
   2. *Still there:* the follow-up gives them the same need.
   3. *Cleared:* the skill went well. For a misunderstanding, at least three quarters of the chances were right, and no wrong answer suggests it.
   4. *Not sure:* anything else.
+
+  A child is listed by their name in the follow-up, if they're in it.
 - **New** is a child's need that only the follow-up gives. Like a group, it doesn't wait for a whole paper. A mistake that's made once in each quiz is no misunderstanding.
 - **A follow-up's note** adds a sentence for each cleared misunderstanding, and one that lists the cleared skills, as the first quiz spells them. They're checked for names like any phrase.
 - **Every name that the first quiz knows for another child** is kept out of the note too, even if that child isn't in the follow-up. So are the names that the first quiz keeps out because it follows another. Such a name can be forgotten only in the quiz that it comes from.
@@ -88,15 +92,18 @@ The *first quiz* is the one that a follow-up follows. A follow-up is compared on
 
 - The check for names knows only the names that have been in the register. It doesn't recognise a nickname or a misspelling ("Tommy" for Tom), a name whose ending changes ("Машей" for Маша), a child who's listed by a number, or one who was never listed.
 - The notes print in one go, a page each, and the screen warns to print on one side only. A printer that uses both sides puts two families' notes on one sheet.
-- A New quiz form that hasn't been submitted isn't kept.
+- A New quiz or Follow up form that hasn't been submitted isn't kept.
+- A follow-up takes the tips as they are when it starts. A mistake or a skill that's then reworded in only one of the two quizzes no longer matches.
+- A child who's removed from the first quiz is a removed name there, so their other names are held out of their own note in the follow-up.
 - Retyping a mistake on a question's card doesn't move its tip. Renaming it under "Mistakes to look for" does.
 
 ## The code
 
-It's all in site/src. The rules have no vars or views: `quiz`, `marking`, `staircase`, `doubts`, `misunderstandings`, `skills`, `groups`, `labels`, `text_field`, `names`, `namesakes`, `brackets`, `report`, `note`, `typing` and `library`. `store` saves the quizzes, `findings` derives what's shown, and `app` leads to the five screens.
+It's all in site/src. The rules have no vars or views: `quiz`, `marking`, `staircase`, `doubts`, `misunderstandings`, `skills`, `groups`, `labels`, `text_field`, `names`, `namesakes`, `brackets`, `report`, `note`, `numbering`, `outcome`, `progress`, `typing` and `library`. `store` saves the quizzes, `findings` derives what's shown, and `app` leads to the six screens.
 
 The page uses Stet's look, icons, dialog, toasts, menus, tooltips, shortcuts, combobox, uploads and undo, and extra/data_table for the marks by skill. It leaves these parts.
 
 - **extra/data_table's grid,** for typing. It edits a record's fields and waits for Enter, where this needs one key per answer and a column per question. The arrow keys do use its `cells` rules.
 - **extra/data_table,** for the staircase. That sorts its columns as well as its rows, slides each cell to its place, and has a line drawn over it.
+- **extra/data_table,** for Progress. Each need is a short list on a card, as in Groups, with nothing to sort or filter, and a card stays in one piece on paper.
 - **widgets/tabs,** since the screens are links, so that Back and a reload work.

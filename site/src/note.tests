@@ -212,3 +212,16 @@ test "a cleared mix-up or skill that names another child is held back like any p
   expect not note.contains(name) and not note.contains("last time")
   expect report.held_back(quiz, child, first).any(held => held.phrase == phrase)
 }
+
+type Classmate = Size where 1 <= it < 7
+type Place = Size where it < 6
+
+test "a follow-up's note is the same whatever anyone else answered in the first quiz" (
+  changes: List<(Classmate, Place, Answer)>,
+) {
+  var first = first_quiz()
+  quiz = second_quiz(first)
+  note = note_for(quiz, 0, first)
+  for (child, question, answer) in changes { first.set_answer(child, question, answer) }
+  expect note_for(quiz, 0, first) == note
+}
