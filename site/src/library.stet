@@ -69,7 +69,7 @@ fn Library.lineage(self, at: Size) -> List<Quiz> {
 // A quiz, with the names of those that it follows. Its tips came from them, and may name a child.
 fn Library.with_all_names(self, at: Size) -> Quiz {
   require at < @quizzes.size
-  claim has_same_papers(result, @quizzes[at].quiz)
+  claim has_same_papers(result, @quizzes[at].quiz) and result.has_names_of(@quizzes[at].quiz)
 
   var line = @lineage(at)
   for later in reverse 0..line.size - 1 {
@@ -92,7 +92,9 @@ spec fn has_same_papers(one: Quiz, other: Quiz) -> Bool {
 pub fn Library.first_of(self, id: Int) -> Quiz? {
   claim if result is some(first) {
     any filed in @quizzes {
-      filed.id == @find(id).follows and has_same_papers(first, filed.quiz)
+      filed.id == @find(id).follows
+        and has_same_papers(first, filed.quiz)
+        and first.has_names_of(filed.quiz)
     }
   }
 

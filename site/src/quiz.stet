@@ -437,7 +437,7 @@ spec fn has_free_namesake(children: [Child], pupil: Child, first: Quiz) -> Bool 
 
 // Takes in the first quiz's names, so that a follow-up can keep them out of its notes without it.
 pub fn Quiz.take_names(edit self, first: Quiz) {
-  claim @has_taken_names(old self, first)
+  claim @has_taken_names(old self, first) and @has_names_of(old self)
 
   absent = positions(first.children.size).filter(row => @match_of(first, row) is none)
   @removed_names = with_new(
@@ -465,6 +465,15 @@ fn with_new(names: [Text], more: [Text]) -> List<Text> {
   claim every name: Text { result.has(name) == (names.has(name) or more.has(name)) }
 
   names + more.filter(name => not names.has(name))
+}
+
+// Each child still has every name that they had, and no removed name is lost.
+pub spec fn Quiz.has_names_of(self, was: Quiz) -> Bool {
+  @children.size == was.children.size
+    and (every name in was.removed_names { @removed_names.has(name) })
+    and every row, child in was.children {
+      every name: Text { not child.has_had(name) or @children[row].has_had(name) }
+    }
 }
 
 // Only earlier and removed names have changed. Each of the first quiz's names now belongs to the
