@@ -55,6 +55,8 @@ The shape of a saved quiz or a backup is checked as it's read, and a child's or 
 - **A group** shares a misunderstanding, or needs practice at a skill. That takes two misses that no named misunderstanding explains, and no fewer misses than right answers. A child is in one group for each need.
 - **A skill went well** if the child got three quarters of it right, with at least two right answers, and no misunderstanding shows in it.
 - **A note** is written once a child's whole paper is typed, so a child who was away has none.
+- **A mix-up's example** is the whole wording of the lowest-numbered scored question in which the child showed that mix-up, among those that have a wording. It's a line of its own, before any tip. With no such wording, there's no line. A follow-up quotes its own questions, and what has cleared or needs practice gets no example.
+- **A wording that names another child,** as in "Ben has 7 apples", is left out like any phrase, and the teacher is shown why. The mix-up and its tip stay, and no later question takes its place.
 - **The teacher's words** go into a note with no approval step. A phrase that has a classmate's name is left out, and she's shown why, so that she can reword it. That holds for a child called Will or Mark too. The page's own sentences aren't checked, so a note may still have the word "will".
 - **A name** is found by any of its parts, whatever the capitals and accents, and by neighbouring parts that are run together. A space, a hyphen, an apostrophe or a capital inside a word divides the parts. Two initials count when they're in capitals, as in "T.J.". A Chinese, Japanese or Korean name with no space is also found by its first or last two characters.
 - **Two children can't be given the same name,** whatever its capitals and extra spaces. Accents count. New quiz and Rename ask for an initial, and Find or add a child finds the one who's there. A saved quiz or a backup that has two still opens, and Notes warns of the name, on the screen only. It also warns if two names are the same once their brackets are left out.
