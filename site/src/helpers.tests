@@ -43,15 +43,33 @@ pub fn enter(tab: BrowserTab, field: Str, text: Str) {
 
 // Five children have Counts on, and Eva also needs practice at Shapes.
 pub fn first_quiz() -> Quiz {
-  var quiz = quiz_of("AAAAAA", [
+  tagged_as_first([
     "Ada BBAAAA", "Ben BBBAAA", "Cy ABBAAA", "Dev BABAAA", "Eva BBAACC", "Finn AAAAAA",
     "Gus BAAAAA",
   ])
+}
+
+fn tagged_as_first(papers: [Str]) -> Quiz {
+  var quiz = quiz_of("AAAAAA", papers)
   quiz.title = "First"
   tag_skill(edit quiz, "Adding", [0, 1, 2, 3])
   tag_skill(edit quiz, "Shapes", [4, 5])
   tag_mistake(edit quiz, "Counts on", "BBBB..")
   quiz.tips["Counts on"] = "Use coins."
+  quiz
+}
+
+// The same questions, with a wording for all but Q6. Hal missed Q1 in another way.
+pub fn worded_quiz() -> Quiz {
+  var quiz = tagged_as_first([
+    "Ada BBAAAA", "Ben BBBAAA", "Cy ABBAAA", "Dev BABAAA", "Eva BBAACC", "Gus BAAAAA",
+    "Hal CABBAA",
+  ])
+  wordings: List<Str> = ["7 + 5", "8 + 6", "9 + 4", "6 + 7", "How many sides has a square?"]
+  for at, wording in wordings {
+    quiz.change_question(at, question => question.wording = wording)
+  }
+
   quiz
 }
 

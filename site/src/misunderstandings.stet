@@ -103,6 +103,14 @@ fn places_of(suggested: [Text?], name: Str) -> List<Int> {
   positions(suggested.size).filter(place => suggested[place] == name)
 }
 
+// The wording of the first question that showed it and has one. It's empty if none has.
+pub fn Misunderstanding.example_in(self, questions: [Question]) -> Text {
+  require @questions.all(at => 0 <= at < questions.size)
+
+  at = @questions.first_where(place => not questions[place].wording.is_empty()) else return ""
+  questions[at].wording
+}
+
 // For each question, the misunderstanding that the grid highlights in this child's cell.
 pub fn names_by_question(questions: [Question], child: Child) -> List<Text?> {
   require child.answers.size == questions.size

@@ -186,16 +186,20 @@ fn listing(heading: Literal, skills: [Text]) -> Paragraph {
 }
 
 fn about_mix_up(mix_up: MixUp) -> Paragraph {
-  noticed: Paragraph = [
+  var pieces: Paragraph = [
     :fixed("A mix-up showed in more than one question: “"),
     :phrase(mix_up.name),
     :fixed("”. We will go over it in class."),
   ]
-  if mix_up.tip.is_empty() {
-    noticed
-  } else {
-    noticed + [:fixed("\nTo try at home: "), :phrase(mix_up.tip)]
+  if not mix_up.example.is_empty() {
+    pieces += [:fixed("\nFor example, we asked: “"), :phrase(mix_up.example), :fixed("”")]
   }
+
+  if not mix_up.tip.is_empty() {
+    pieces += [:fixed("\nTo try at home: "), :phrase(mix_up.tip)]
+  }
+
+  pieces
 }
 
 fn closing(report: Report) -> Paragraph {

@@ -1,6 +1,6 @@
 import json
 import ./example { example_quiz }
-import ./helpers { first_quiz, second_quiz }
+import ./helpers { first_quiz, second_quiz, worded_quiz }
 import ./quiz { Answer }
 import ./written { quiz_of, tag_mistake, tag_skill }
 
@@ -21,6 +21,50 @@ test "a note says how a child did, in plain words" {
     "She checked her work.",
     "Best wishes,\nMr Lee",
   ]
+}
+
+// The paragraphs about a child's mix-ups.
+fn mix_ups_of(quiz: Quiz, child: Size) -> List<Text> {
+  note = note_for(quiz, child) else panic("the paper is all typed")
+  note.filter(paragraph => paragraph.starts_with("A mix-up showed"))
+}
+
+const noticed =
+  "A mix-up showed in more than one question: “Counts on”. We will go over it in class."
+
+test "a mix-up's example is its question's whole wording, and comes before the tip" {
+  var quiz = worded_quiz()
+  wording = each(
+    "7 + 5",
+    "Add 7 and 5.",
+    "Is “7 + 5” <b>odd</b>?",
+    "Ada has 7 and gets 5",
+    "7 + ".repeat(200) + "5",
+  )
+  quiz.change_question(0, question => question.wording = wording)
+  example = "For example, we asked: “{wording}”"
+  expect mix_ups_of(quiz, 0) == ["{noticed}\n{example}\nTo try at home: Use coins."]
+  quiz.tips.clear()
+  expect mix_ups_of(quiz, 0) == ["{noticed}\n{example}"]
+}
+
+test "a wording that names another child is left out, and no later one takes its place" {
+  var quiz = worded_quiz()
+  quiz.rename_child(2, "Cyril")
+  quiz.remove_child(5)
+  wording = "{each("Ben", "Cy", "Gus")} has 7 apples and gets 5 more."
+  quiz.change_question(0, question => question.wording = wording)
+  expect mix_ups_of(quiz, 0) == ["{noticed}\nTo try at home: Use coins."]
+  expect report.held_back(quiz, 0).map(held => held.phrase) == [wording]
+
+  // Hal's example is Q3, so there's nothing to hold out of his note.
+  expect mix_ups_of(quiz, 5)[0].contains("“9 + 4”") and report.held_back(quiz, 5).is_empty()
+}
+
+test "a mix-up that's held back takes its example with it" {
+  var quiz = worded_quiz()
+  tag_mistake(edit quiz, "Copies Ben", "BBBB")
+  expect not (note_for(quiz, 0) else panic("the paper is all typed")).join(" ").contains("7 + 5")
 }
 
 test "several skills are listed as they would be said" {
@@ -69,19 +113,20 @@ const phrases: List<Str> = ["Sharing", "Like Zoë", "zoë's way", "(ZOË)"]
 
 test "wherever the teacher writes a classmate's name, it stays out of the note" (
   answers: [Answer; 4],
-  picks: [Phrase; 6],
+  picks: [Phrase; 7],
 ) {
   var quiz = quiz_of("AAAAAAAAAA", ["Ada AABBCC----", "Zoë AAAAAAAAAA"])
   for at, answer in answers {
     quiz.set_answer(0, 6 + at, if answer is :untyped { :blank } else { answer })
   }
 
-  [title, skill, mistake, tip, comment, signature] =
-    picks.map(pick => phrases[pick]) else panic("there are six")
+  [title, skill, mistake, wording, tip, comment, signature] =
+    picks.map(pick => phrases[pick]) else panic("there are seven")
   (quiz.title, quiz.signature) = (title, signature)
   tag_skill(edit quiz, skill, [0, 1, 6])
   tag_skill(edit quiz, "{skill} too", [4, 5, 7])
   tag_mistake(edit quiz, mistake, "..BB....BB")
+  quiz.change_question(2, question => question.wording = wording)
   quiz.tips[mistake] = tip
   quiz.set_comment(0, comment)
 

@@ -9,7 +9,8 @@ import ./outcome { cleared_needs, is_cleared_for }
 import ./quiz { Child, Quiz }
 import ./skills { calls_for_practice, skill_scores, went_well }
 
-pub data MixUp { name: Text, tip: Text }
+// `example` is the wording of a question in which the child showed it.
+pub data MixUp { name: Text, example: Text, tip: Text }
 
 // A text is empty if the teacher gave none, or if it was held back.
 pub data Report {
@@ -37,7 +38,9 @@ pub spec fn Report.has_phrase(self, phrase: Text) -> Bool {
     or @improved.has(phrase)
     or @cleared_up.has(phrase)
     or @practice.has(phrase)
-    or any mix_up in @mix_ups { phrase == mix_up.name or phrase == mix_up.tip }
+    or any mix_up in @mix_ups {
+      phrase == mix_up.name or phrase == mix_up.example or phrase == mix_up.tip
+    }
     or any part in @name { part.is_bracketed and phrase == part.text }
 }
 
@@ -45,7 +48,7 @@ pub spec fn Report.has_phrase(self, phrase: Text) -> Bool {
 fn Report.phrases(self) -> List<Text> {
   claim every phrase: Text { result.has(phrase) == @has_phrase(phrase) }
 
-  about_mix_ups = @mix_ups.flat_map(mix_up => [mix_up.name, mix_up.tip])
+  about_mix_ups = @mix_ups.flat_map(mix_up => [mix_up.name, mix_up.example, mix_up.tip])
   reminders = @name.filter(part => part.is_bracketed).map(part => part.text)
   reminders
     + [@title]
@@ -278,9 +281,11 @@ fn Report.without(self, names: [Text]) -> Report {
     strengths: @strengths.filter(skill => is_free_of(skill, names)),
     improved: @improved.filter(skill => is_free_of(skill, names)),
     cleared_up: @cleared_up.filter(name => is_free_of(name, names)),
-    mix_ups: @mix_ups
-      .filter(mix_up => is_free_of(mix_up.name, names))
-      .map(mix_up => MixUp { name: mix_up.name, tip: screened(mix_up.tip, names) }),
+    mix_ups: @mix_ups.filter(mix_up => is_free_of(mix_up.name, names)).map(mix_up => MixUp {
+      name: mix_up.name,
+      example: screened(mix_up.example, names),
+      tip: screened(mix_up.tip, names),
+    }),
     practice: @practice.filter(skill => is_free_of(skill, names)),
     comment: screened(@comment, names),
     signature: screened(@signature, names),
@@ -345,8 +350,11 @@ fn draft(quiz: Quiz, child: Child, first: Quiz?) -> Report {
     } else {
       none
     }),
-    mix_ups: misunderstandings_of(quiz.questions, child)
-      .map(found => MixUp { name: found.name, tip: quiz.tips.get(found.name) else "" }),
+    mix_ups: misunderstandings_of(quiz.questions, child).map(found => MixUp {
+      name: found.name,
+      example: found.example_in(quiz.questions),
+      tip: quiz.tips.get(found.name) else "",
+    }),
     practice: skills.filter(it => it.needs_practice()).map(it => it.skill),
     comment: child.comment,
     signature: quiz.signature,

@@ -18,7 +18,7 @@ test "a report has a child's score, strengths, mix-ups and what to practise" {
     score: Tally { right: 2, tried: 6 },
     unreached: 1,
     strengths: ["Adding"],
-    mix_ups: [MixUp { name: "Counts on", tip: "Use coins." }],
+    mix_ups: [MixUp { name: "Counts on", example: "", tip: "Use coins." }],
     practice: ["Adding again"],
     comment: "",
     signature: "",
@@ -39,7 +39,7 @@ test "each phrase that names a classmate is held back, and the teacher can see w
 
 test "a tip can be held back without its mix-up" {
   expect report_for(tagged("Adding", "Counts on", "Ask Leo."), 0).mix_ups
-    == [MixUp { name: "Counts on", tip: "" }]
+    == [MixUp { name: "Counts on", example: "", tip: "" }]
 }
 
 test "a child's own name may be in their note" {
