@@ -33,7 +33,7 @@ pub view QuestionCard(at: Size, can_remove: Bool, ...article) {
       <TextLine
         field={:wording(at)}
         aria-label="{@label} wording"
-        placeholder="The question, if you'd like a reminder"
+        placeholder="The question. Parents may read it."
       />
       <LabelField field={:skill(at)} label="{@label} skill" hint="Skill" known={@skills}/>
       <menus.Menu class="ghost icon" aria-label="More for {@label}">

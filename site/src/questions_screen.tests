@@ -27,6 +27,11 @@ test "what's typed is kept when the teacher clicks straight to another screen" {
   expect (question.wording, question.skill) == ("7 + 5", "Adding")
 }
 
+test "the wording box says that parents may read it" {
+  expect open_questions().attribute("Q1 wording", "placeholder")
+    == "The question. Parents may read it."
+}
+
 test "each choice shows how many children chose it" {
   tab = open_questions()
   expect tab.texts(css(".chosen")).chunks(4).map(row => row.join(" "))
