@@ -5,6 +5,8 @@ import ./names { mentions }
 import ./quiz { Quiz }
 import ./report { MixUp, Report, report_for }
 
+pub const example_lead: Literal = "For example, we asked: “"
+
 // A paragraph is put together from pieces, so that a claim can tell whose words are whose. Only a
 // string that's written in the source is a Literal, so whatever the teacher typed is a `phrase`,
 // apart from the child's name as the report has it.
@@ -192,7 +194,7 @@ fn about_mix_up(mix_up: MixUp) -> Paragraph {
     :fixed("”. We will go over it in class."),
   ]
   if not mix_up.example.is_empty() {
-    pieces += [:fixed("\nFor example, we asked: “"), :phrase(mix_up.example), :fixed("”")]
+    pieces += [:fixed("\n"), :fixed(example_lead), :phrase(mix_up.example), :fixed("”")]
   }
 
   if not mix_up.tip.is_empty() {

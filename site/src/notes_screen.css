@@ -4,6 +4,7 @@
 
 .note { font: 1.02rem / 1.45 var(--font-heading); overflow-wrap: anywhere }
 .note p { margin: 0 0 0.7em; white-space: pre-line }
+.note .example { white-space: pre-wrap }
 .note p:first-child { padding-right: 2rem; font-size: 1.2em; font-weight: 700 }
 
 @media screen {

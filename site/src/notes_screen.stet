@@ -3,7 +3,7 @@ import widgets/toasts
 import ./doubt_list { DoubtWarning }
 import ./inputs { TextBox, TextLine }
 import ./lists { positions }
-import ./note { note_for }
+import ./note { example_lead, note_for }
 import ./report { HeldBack, classmates_in, held_back, shared_names }
 import ./store
 import ./words { listed, title_of }
@@ -94,7 +94,7 @@ view NoteCard(child: Size, paragraphs: List<Text>) {
       <Icon name={icons.copy_icon}/>
     </button>
     <div class="note">
-      for at, paragraph in paragraphs key at { <p>{paragraph}</p> }
+      for at, paragraph in paragraphs key at { <NoteParagraph text={paragraph}/> }
     </div>
     <div class="stack no-print">
       for at, held in held_back(store.quiz, child, store.first) key at {
@@ -107,6 +107,16 @@ view NoteCard(child: Size, paragraphs: List<Text>) {
       />
     </div>
   </article>
+}
+
+// An example keeps its spaces, since a gap may be part of the question, as in "7 +    = 12".
+view NoteParagraph(text: Str) {
+  <p>
+    for at, line in text.split('\n').list() key at {
+      if at > 0 { "\n" }
+      <span class.example={line.starts_with(example_lead)}>{line}</span>
+    }
+  </p>
 }
 
 fn forget(name: Text) { store.change(quiz => quiz.forget_name(name)) }

@@ -461,3 +461,17 @@ test "a follow-up doesn't quote a wording that names a child who's only in the f
   enter(tab, "Q1 wording", "{name} has 7")
   expect examples(tab) == if name == "Jo" { ["Ben: Jo has 7"] } else { [] }
 }
+
+test "a gap in a wording is kept on the screen, on paper and when copied" {
+  var quiz = worded_quiz()
+  quiz.change_question(0, question => question.wording = "7 +      = 12")
+  quiz.change_question(1, question => question.wording = "7 + = 12")
+  tab = open_with(quiz, "/?show=notes")
+  tab.click("Copy the note for Ada")
+  expect (tab.copied() else "").contains("“7 +      = 12”")
+
+  tab.set_printing(each(false, true))
+  with_gap = tab.bounding_box(css("[aria-label='Note for Ada'] .example"))
+  without_gap = tab.bounding_box(css("[aria-label='Note for Cy'] .example"))
+  expect with_gap.width > without_gap.width + 10.0
+}
