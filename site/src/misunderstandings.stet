@@ -36,6 +36,27 @@ pub spec fn is_named_at(questions: [Question], child: Child, at: Int, name: Str)
     and shows_twice(questions, child, name)
 }
 
+spec fn can_be_quoted(question: Question, answer: Answer, name: Str) -> Bool {
+  shows(question, answer, name) and not question.wording.is_empty()
+}
+
+// The wording of the lowest-numbered question that has one, among those that show the mistake.
+pub spec fn example_for(questions: [Question], child: Child, name: Str) -> Text {
+  require child.answers.size == questions.size
+  claim every at, question in questions {
+    if can_be_quoted(question, child.answers[at], name) and every earlier in 0..at {
+      not can_be_quoted(questions[earlier], child.answers[earlier], name)
+    } {
+      result == question.wording
+    }
+  }
+
+  lowest = range_list(0, questions.size)
+    .first_where(at => can_be_quoted(questions[at], child.answers[at], name))
+
+  if lowest is some(at) { questions[at].wording } else { "" }
+}
+
 pub fn suggested_by(question: Question, mark: Mark) -> Text? {
   :wrong(choice) = mark else return none
   question.mistakes.get(choice)
@@ -106,8 +127,19 @@ fn places_of(suggested: [Text?], name: Str) -> List<Int> {
 // The wording of the first question that showed it and has one. It's empty if none has.
 pub fn Misunderstanding.example_in(self, questions: [Question]) -> Text {
   require @questions.all(at => 0 <= at < questions.size)
+  claim every child: Child {
+    if child.answers.size == questions.size and is_ascending(@questions) and every at: Int {
+      @questions.has(at) == is_named_at(questions, child, at, @name)
+    } {
+      result == example_for(questions, child, @name)
+    }
+  }
 
   at = @questions.first_where(place => not questions[place].wording.is_empty()) else return ""
+  prove @questions.has(at)
+  prove not is_ascending(@questions)
+    or every place in @questions { place >= at or questions[place].wording.is_empty() }
+
   questions[at].wording
 }
 

@@ -1,8 +1,8 @@
 // Gathers what a note home may say about one child. The page's own sentences have no names in them,
 // but the teacher's words might, so each of her phrases is checked before it's let in.
 import ./brackets { NamePart, joined, parts_of }
-import ./marking { Tally, agree_where_reached, marks_of, tally }
-import ./misunderstandings { misunderstandings_of, shows_twice }
+import ./marking { Tally, agree_where_reached, marks_of, missed, tally }
+import ./misunderstandings { example_for, misunderstandings_of, shows_twice }
 import ./names { mentions }
 import ./namesakes { are_different, repeated }
 import ./outcome { cleared_needs, is_cleared_for }
@@ -175,6 +175,20 @@ pub fn report_for(quiz: Quiz, child: Size, first: Quiz? = none) -> Report {
     mix_up.tip == kept(quiz, child, first, quiz.tips.get(mix_up.name) else "")
   }
 
+  claim every mix_up in result.mix_ups {
+    mix_up.example == kept(quiz, child, first, example_for(quiz.questions, pupil, mix_up.name))
+  }
+
+  // A parent is never shown a question in which their child didn't make that mistake.
+  claim every mix_up in result.mix_ups {
+    mix_up.example.is_empty() or any at, question in quiz.questions {
+      question.wording == mix_up.example
+        and missed(question, pupil.answers, at)
+        and pupil.answers[at] is :chose(choice)
+        and question.mistakes.get(choice) == mix_up.name
+    }
+  }
+
   names = kept_out(quiz, child, first)
   draft(quiz, quiz.children[child], first).without(names)
 }
@@ -270,6 +284,7 @@ fn Report.without(self, names: [Text]) -> Report {
   claim every left in result.mix_ups {
     any mix_up in @mix_ups {
       mix_up.name == left.name
+        and left.example == (if is_clear(mix_up.example, names) { mix_up.example } else { "" })
         and left.tip == if is_clear(mix_up.tip, names) { mix_up.tip } else { "" }
     }
   }
@@ -329,6 +344,10 @@ fn draft(quiz: Quiz, child: Child, first: Quiz?) -> Report {
   }
 
   claim every mix_up in result.mix_ups { mix_up.tip == (quiz.tips.get(mix_up.name) else "") }
+  claim every mix_up in result.mix_ups {
+    mix_up.example == example_for(quiz.questions, child, mix_up.name)
+  }
+
   claim every label: Text {
     result.improved.has(label) == is_cleared_for(first, quiz.questions, child, :practice(label))
       and result.cleared_up.has(label)
