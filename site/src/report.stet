@@ -441,7 +441,14 @@ pub proof fn unreached_questions_change_no_report(
   claim first.strengths.has(label) == second.strengths.has(label)
   claim first.practice.has(label) == second.practice.has(label)
   claim first.mix_ups.any(it => it.name == label) == second.mix_ups.any(it => it.name == label)
+  claim every here in first.mix_ups {
+    every there in second.mix_ups {
+      if here.name == label and there.name == label { here.example == there.example }
+    }
+  }
 
+  prove example_for(one.questions, one.children[child], label)
+    == example_for(another.questions, one.children[child], label)
   prove shows_twice(one.questions, one.children[child], label)
     == shows_twice(another.questions, one.children[child], label)
   marking.unreached_questions_change_no_score(one.questions, another.questions, one.children[child])
