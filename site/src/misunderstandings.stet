@@ -136,7 +136,6 @@ pub fn Misunderstanding.example_in(self, questions: [Question]) -> Text {
   }
 
   at = @questions.first_where(place => not questions[place].wording.is_empty()) else return ""
-  prove @questions.has(at)
   prove not is_ascending(@questions)
     or every place in @questions { place >= at or questions[place].wording.is_empty() }
 
