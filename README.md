@@ -5,7 +5,7 @@ A page for a primary teacher with a pile of multiple-choice quizzes. She types t
 It opens on a made-up class whose key has a mistake in it. For your own class, press **New quiz**, paste the names, and work along the top.
 
 1. **Answers.** Type the key, and then each paper, one letter per answer. The cursor moves on by itself. Space is a blank, X is an unclear answer, Enter leaves the rest blank, and `/` finds a child by name. Ctrl+Z undoes.
-2. **Questions.** Tag each with a skill, and note the mistake that each wrong choice suggests.
+2. **Questions.** Tag each with a skill, and note the mistake that each wrong choice suggests. If you type its wording, a note may quote it to parents.
 3. **Staircase.** Children and questions are sorted. Misunderstandings are highlighted, surprising misses are ringed, and a doubtful key can be corrected with one click.
 4. **Groups.** Print the reteaching groups, or download the marks.
 5. **Notes.** Print or copy a plain note for each family.
@@ -24,8 +24,9 @@ It's written in Stet, whose pages are experimental. It has been tried only in Ch
 |-|-|-|
 | Correcting the key rescores everyone, and changes no typed answer | Setting a key, ticking a choice or typing in the key's line gives just the key that was asked for, and leaves every paper as it was. On a question that counts, a child is then right just when their letter is in the new key, and their other marks don't change. | That each button passes its own question and letter, and that the screens follow, including Progress and the notes when either quiz's key is corrected. |
 | A misunderstanding is named only when it shows in more than one question | It's named for a child exactly when they chose a wrong answer that suggests it in two different scored questions. The class's list has every such misunderstanding once, with just those children and the questions in which they showed it. Just those cells are picked for highlighting. The groups and the facts for a note name it only for such a child. | That two spellings are taken for one name, and the colours. |
-| Questions a child never reached aren't evidence | Such a question is neither right nor a miss. Whatever its key, skill and mistakes, the child has the same score, marks by skill and needs for a group, and the facts for their note have the same strengths, mix-ups and practice. The facts also have the right count of such questions. Shares, doubts and surprises count only right answers and misses. On a follow-up's paper that's all typed, such a question changes no result in Progress. | Where the stair line steps. |
-| A parent's note mentions no other child | The text of a note is made only of words from the page's source, numbers, the child's own name, and phrases of the teacher's in which the check found no classmate's name. That's any name that a classmate has had, even one who has been removed, unless a removed name is exactly the child's own. In a follow-up, it's also any name that the first quiz has for a child who isn't matched with this one, with the same exception. No edit but forgetting makes the quiz lose a name. Each part of the child's name that was found to be in brackets has to pass the check too, and so does a phrase that's added later. The note is the same whatever anyone else answered in its own quiz. Only a classmate's name keeps a phrase out of its facts, though a mix-up takes its tip with it, and each phrase that has one is on the teacher's list. | The check itself, which is how names are recognised. Finding a name's brackets, and joining what's left. That the sentences say what the facts do. That names are passed down a line of follow-ups, and that other papers in the first quiz change no note. That the page shows, copies and prints that text and nothing else. |
+| Questions a child never reached aren't evidence | Such a question is neither right nor a miss. Whatever its key, skill and mistakes, the child has the same score, marks by skill and needs for a group, and the facts for their note have the same strengths, mix-ups, examples and practice. The facts also have the right count of such questions. Shares, doubts and surprises count only right answers and misses. On a follow-up's paper that's all typed, such a question changes no result in Progress. | Where the stair line steps. |
+| A parent's note mentions no other child | The text of a note is made only of words from the page's source, numbers, the child's own name, and phrases of the teacher's in which the check found no classmate's name. That's any name that a classmate has had, even one who has been removed, unless a removed name is exactly the child's own. In a follow-up, it's also any name that the first quiz has for a child who isn't matched with this one, with the same exception. No edit but forgetting makes the quiz lose a name. Each part of the child's name that was found to be in brackets has to pass the check too, and so does a phrase that's added later. The note is the same whatever anyone else answered in its own quiz. Only a classmate's name keeps a phrase out of its facts, though a mix-up takes its example and its tip with it, and each phrase that has one is on the teacher's list. | The check itself, which is how names are recognised. Finding a name's brackets, and joining what's left. That the sentences say what the facts do. That names are passed down a line of follow-ups, and that other papers in the first quiz change no note. That the page shows, copies and prints that text and nothing else. |
+| An example is always a question in which that child made that mistake | In the facts for a note, a mix-up's example is the whole wording of a scored question in the note's own quiz, where the child chose a wrong answer that suggests that mix-up. It's the lowest-numbered such question that has a wording. There's no example just when none has, or that wording may name another child. | The line's words and its place in the note, that it's the same on the screen, on paper and when copied, and that it follows a changed wording, key or answer. |
 | A need is Cleared only on two or more right answers that the same child gave in the follow-up | A Cleared result takes two right chances on the follow-up's paper of the child who's matched with that one. Each result, with its reason or its figures, is the first that fits by the rule below. Progress has every need that the first quiz gives, with just its children, and just those for whom it's new. The facts for a note have just the child's own cleared needs, less any that name another child. | That a match follows the child through a whole run of changes and Undo, though its parts are proved under Matching. Which spellings are the same need, the order of the needs, and the counts on the screen. |
 
 These are proved too.
@@ -55,7 +56,7 @@ The shape of a saved quiz or a backup is checked as it's read, and a child's or 
 - **A group** shares a misunderstanding, or needs practice at a skill. That takes two misses that no named misunderstanding explains, and no fewer misses than right answers. A child is in one group for each need.
 - **A skill went well** if the child got three quarters of it right, with at least two right answers, and no misunderstanding shows in it.
 - **A note** is written once a child's whole paper is typed, so a child who was away has none.
-- **A mix-up's example** is the whole wording of the lowest-numbered scored question in which the child showed that mix-up, among those that have a wording. It's a line of its own, before any tip. With no such wording, there's no line. A follow-up quotes its own questions, and what has cleared or needs practice gets no example.
+- **A mix-up's example** is the whole wording of the lowest-numbered scored question in which the child showed that mix-up, among those that have a wording. It's a line of its own, before any tip, and keeps any gaps that were typed in it. With no such wording, there's no line. A follow-up quotes its own questions, and what has cleared or needs practice gets no example.
 - **A wording that names another child,** as in "Ben has 7 apples", is left out like any phrase, and the teacher is shown why. The mix-up and its tip stay, and no later question takes its place.
 - **The teacher's words** go into a note with no approval step. A phrase that has a classmate's name is left out, and she's shown why, so that she can reword it. That holds for a child called Will or Mark too. The page's own sentences aren't checked, so a note may still have the word "will".
 - **A name** is found by any of its parts, whatever the capitals and accents, and by neighbouring parts that are run together. A space, a hyphen, an apostrophe or a capital inside a word divides the parts. Two initials count when they're in capitals, as in "T.J.". A Chinese, Japanese or Korean name with no space is also found by its first or last two characters.
@@ -93,6 +94,7 @@ The *first quiz* is the one that a follow-up follows. A follow-up is compared on
 ## Limits
 
 - The check for names knows only the names that have been in the register. It doesn't recognise a nickname or a misspelling ("Tommy" for Tom), a name whose ending changes ("Машей" for Маша), a child who's listed by a number, or one who was never listed.
+- A wording that was typed as a private reminder, before notes had examples, is quoted like any other. Only names are checked.
 - The notes print in one go, a page each, and the screen warns to print on one side only. A printer that uses both sides puts two families' notes on one sheet.
 - A New quiz or Follow up form that hasn't been submitted isn't kept.
 - A follow-up takes the tips as they are when it starts. A mistake or a skill that's then reworded in only one of the two quizzes no longer matches.
