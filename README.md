@@ -20,30 +20,89 @@ It's written in Stet, whose pages are experimental. It has been tried only in Ch
 
 ## The rules it keeps
 
-| Rule | Proved | Only tested |
-|-|-|-|
-| Correcting the key rescores everyone, and changes no typed answer | Setting a key, ticking a choice or typing in the key's line gives just the key that was asked for, and leaves every paper as it was. On a question that counts, a child is then right just when their letter is in the new key, and their other marks don't change. | That each button passes its own question and letter, and that the screens follow, including Progress and the notes when either quiz's key is corrected. |
-| A misunderstanding is named only when it shows in more than one question | It's named for a child exactly when they chose a wrong answer that suggests it in two different scored questions. The class's list has every such misunderstanding once, with just those children and the questions in which they showed it. Just those cells are picked for highlighting. The groups and the facts for a note name it only for such a child. | That two spellings are taken for one name, and the colours. |
-| Questions a child never reached aren't evidence | Such a question is neither right nor a miss. Whatever its key, skill and mistakes, the child has the same score, marks by skill and needs for a group, and the facts for their note have the same strengths, mix-ups, examples and practice. The facts also have the right count of such questions. Shares, doubts and surprises count only right answers and misses. On a follow-up's paper that's all typed, such a question changes no result in Progress. | Where the stair line steps. |
-| A parent's note mentions no other child | The text of a note is made only of words from the page's source, numbers, the child's own name, and phrases of the teacher's in which the check found no classmate's name. That's any name that a classmate has had, even one who has been removed, unless a removed name is exactly the child's own. In a follow-up, it's also any name that the first quiz has for a child who isn't matched with this one, with the same exception. No edit but forgetting makes the quiz lose a name. Each part of the child's name that was found to be in brackets has to pass the check too, and so does a phrase that's added later. The note is the same whatever anyone else answered in its own quiz. Only a classmate's name keeps a phrase out of its facts, though a mix-up takes its example and its tip with it, and each phrase that has one is on the teacher's list. | The check itself, which is how names are recognised. Finding a name's brackets, and joining what's left. That the sentences say what the facts do. That names are passed down a line of follow-ups, and that other papers in the first quiz change no note. That the page shows, copies and prints that text and nothing else. |
-| An example is always a question in which that child made that mistake | In the facts for a note, a mix-up's example is the whole wording of a scored question in the note's own quiz, where the child chose a wrong answer that suggests that mix-up. It's the lowest-numbered such question that has a wording. There's no example just when none has, or that wording may name another child. | The line's words and its place in the note, that it's the same on the screen, on paper and when copied, and that it follows a changed wording, key or answer. |
-| A need is Cleared only on two or more right answers that the same child gave in the follow-up | A Cleared result takes two right chances on the follow-up's paper of the child who's matched with that one. Each result, with its reason or its figures, is the first that fits by the rule below. Progress has every need that the first quiz gives, with just its children, and just those for whom it's new. The facts for a note have just the child's own cleared needs, less any that name another child. | That a match follows the child through a whole run of changes and Undo, though its parts are proved under Matching. Which spellings are the same need, the order of the needs, and the counts on the screen. |
+What's said under each rule is proved, apart from what's marked as only tested. [How it decides](#how-it-decides) and [Following up](#following-up) explain the terms.
 
-These are proved too.
+The proofs cover the calculations behind the page, provided that they finish. These jobs are only tested, for every rule:
 
-- **Answers stay put.** Every paper has one place for each question. Adding or removing a question or a child, renaming a child, clearing a paper and naming a skill or a mistake all leave every other answer with its own child and question.
-- **Names differ.** If no two children have the same name, no change to the quiz gives two the same, and none starts that way. That rule is checked on every call that adds or renames a child, which stops if the name is taken. If a saved quiz has two, the list of names to warn of isn't empty. Which spellings count as the same, the forms' refusals and the warning itself are only tested.
-- **Typing.** A letter lands in the cursor's cell and changes no other, or does nothing if the cursor has stopped. The cursor then goes to the next question, or to the nearest empty paper below. Enter fills only the empty cells from the cursor on, and goes on to the next empty paper. Delete empties the cursor's cell, and Backspace the last one typed, or else the cursor's or the one before. Typing begins where the rule below says. Unless the teacher picked a cell or a finished paper, the line is empty from there on, so going on overwrites no answer. With no cursor, no key changes the quiz. The cursor stays in the grid, and with its own question when another is removed. Which key stands for what, where the arrows go, Undo and what happens when another tab saves are only tested.
-- **The staircase** has each child and each question once, in order of the share that's right, to a millionth. The surprising misses are just those that the rule below gives.
-- **Doubts.** A question is listed exactly when at least three stronger pupils reached it, most of those missed it, and its key hasn't been marked as right. The stronger pupils are those that the rule below gives, so a child who never reached the question takes nobody's place. A new key is offered exactly when most of them who reached it chose the same wrong letter, and taking it ends the doubt.
-- **Groups.** Each child is in one group for each of their needs, by the rule below, and in no other. No group is empty or larger than the teacher chose. The order of the groups, and how evenly they're split, are only tested.
-- **A note** exists exactly when some question is scored, and the child's answer to each scored one is typed.
-- **Matching.** Each child in a quiz has a number of their own, which is what a follow-up knows them by. Renaming a child or removing another doesn't change it, and while a quiz has a follow-up, the next number to be given out never goes down. A follow-up starts with the chosen children's names and numbers, the questions that it's given and the quiz's settings, and no answers or lines for home. Matching by name changes no answer and no earlier match, and gives a child only an unmatched one of the same name. Which children and questions the form passes on is only tested.
-- **Saved quizzes.** A backup brings in all its quizzes, each follow-up linked to a quiz that equals its first, and changes none that's already there. Changing a quiz leaves the others alone. So does deleting one, apart from its follow-ups, which lose the link, keep their answers and gain its names. A quiz is deleted only after a yes. That a second opening of a backup adds nothing is only tested.
+- Passing the open quiz, and each click or key, to those calculations.
+- Drawing, printing and copying the results, and keeping them up to date.
+- Putting a note's findings into the right sentences.
+- Deciding that two spellings are the same name, skill or mistake.
+- Saving, reading a backup's file, Undo, and keeping two tabs in step.
 
-The proofs are about the rules' functions, for the calls that return, and they stop there. No claim covers what's drawn, what's saved in the browser, or the lines that hand the open quiz to those functions. Page tests read back the grid, the stair line, the lists, the groups, the marks, Progress and the notes, and measure that the keypad and the cursor stay in view in windows of twelve shapes. That each note starts a new page has only been checked by hand, in a PDF.
+That each note starts a new page has only been checked by hand, in a PDF.
 
-The shape of a saved quiz or a backup is checked as it's read, and a child's or a question's position is checked at run time wherever it isn't proved.
+**Correcting the key rescores everyone, and changes no typed answer.**
+- However she changes the key, it becomes the one that she asked for, and every paper stays as it was.
+- On a scored question, a child is then right exactly when their letter is in the new key. Their other marks don't change.
+
+**A misunderstanding is named only when it shows in more than one question.**
+- A child has one exactly when their wrong answers suggest it in two or more scored questions.
+- The class's list has each once, with just those children and the questions in which they showed it. Just those cells are picked for highlighting.
+- A group or a note gives it only to such a child.
+
+**Questions a child never reached aren't evidence.**
+- Such a question is neither right nor a miss, so it counts in no share, doubt or surprising miss.
+- Its key, skill and mistakes make no difference to that child's score, marks by skill or needs, or to the strengths, mix-ups, examples and practice in their note. Nor do they to the child's results in Progress, once every answer on the follow-up's paper is typed.
+- The note has the right count of such questions.
+- *Only tested:* where the stair line steps.
+
+**A parent's note mentions no other child.** It's proved that the teacher's phrases go through a check for names. That the check recognises a name is only tested, and it [misses some](#limits).
+- A note holds only the page's own words, numbers, the child's name, and phrases that passed the check.
+- The child's name is checked only where it's in round brackets. The rest goes home as it was typed, so "Sam - Leo's twin" does mention Leo.
+- The check is given every name that another child has had in the quiz, even one who has been removed. A follow-up adds the first quiz's names for other children. The one exception is a removed name that's exactly the child's own.
+- The quiz loses a name only if she has it forgotten, or undoes the change that added it.
+- A phrase is held back only if the check finds a name in it, and it's then on the teacher's list. A mix-up that's held back takes its example and its tip with it.
+- A note is the same whatever anyone else answered in that quiz.
+- *Only tested:* finding a name's brackets and joining what's left, passing names down a line of follow-ups, and that other children's papers in the first quiz change no note.
+
+**An example is always a question in which that child made that mistake.**
+- It's the whole wording of the lowest-numbered such question that's scored and has a wording, in the note's own quiz.
+- There's no example exactly when there's no such question, or that wording may name another child.
+
+**A need is Cleared only on two or more right answers that the same child gave in the follow-up.**
+- "The same child" means the one who's matched with them, and both answers are to questions that test that need.
+- Each result in Progress, with its reason or its figures, follows the rule under Following up.
+- Progress has every need that the first quiz gives, with just its children, and just those for whom it's new.
+- A note tells of just that child's cleared needs, less any that may name another child.
+- *Only tested:* the order of the needs, and how many children have each result.
+
+**A child stays matched between a quiz and its follow-up.**
+- Renaming a child or removing another breaks no match, and a newcomer to the first quiz doesn't inherit a removed child's match.
+- A child who's added to a follow-up is matched only with an unmatched child of the same name. That changes no answer and no earlier match.
+- A follow-up starts with the chosen children, each matched, the chosen questions and the quiz's settings. It has no answers or lines for home.
+- *Only tested:* that a match lasts through a whole run of changes, since each change is proved by itself.
+
+**Answers stay put.**
+- Every paper has one place for each question.
+- Adding or removing a question or a child, renaming a child, clearing a paper, and naming a skill or a mistake all leave every other answer with its own child and question.
+
+**No two children are given the same name.**
+- This is checked on every call that starts a quiz, or adds or renames a child. No other change can break it.
+- If a saved quiz already has two, that's noticed.
+- *Only tested:* the forms' refusals, and which name the warning gives.
+
+**Typing goes where the cursor is.**
+- A letter changes only the cursor's cell. The cursor then moves to the next question, or to the nearest empty paper below. If there's none, it stops and takes no more letters.
+- Enter makes blanks of the empty cells from the cursor on, in a paper that has been started, and moves to the next empty paper.
+- Delete empties the cursor's cell. Backspace empties the one just typed, or else the cursor's or the one before.
+- When the page chooses where typing begins, the line is empty from there on, so going on overwrites no answer. With no cursor, typing changes nothing.
+- The cursor stays in the grid, and with its own question when another is removed.
+- *Only tested:* which key stands for what, and where the arrows go.
+
+**The staircase, doubts, groups and notes follow the rules under How it decides.**
+- The staircase has each child and each question once, in order of the share that's right, to a millionth. Its surprising misses are just those that the rule gives.
+- A question is doubtful exactly when at least three stronger pupils reached it, most of those missed it, and its key hasn't been marked as right. A child who never reached it takes no stronger pupil's place.
+- A new key is offered exactly when most of those pupils chose the same wrong letter, and taking it ends the doubt.
+- Each child is in one group for each of their needs, and in no other. No group is empty, or larger than the teacher chose.
+- A child has a note exactly when some question is scored, and their answer to each scored one is typed.
+- *Only tested:* the order of the groups, and how evenly they're split.
+
+**Work on one saved quiz doesn't harm another.**
+- Changing or deleting a quiz leaves the others alone, except that a deleted quiz's follow-ups lose the link and gain its names. They keep their answers.
+- A quiz is deleted only after a yes.
+- Opening a backup changes no quiz that's already here. Afterwards each of its quizzes is here, and each of its follow-ups is linked to a copy of its first quiz.
+- *Only tested:* that the quiz that's deleted is the one that she was asked about, and that opening a backup again adds nothing.
 
 ## How it decides
 
@@ -68,7 +127,7 @@ The shape of a saved quiz or a backup is checked as it's read, and a child's or 
 - **On a phone held sideways,** the keypad is beside the grid, so that it and the cursor both stay in view.
 - **Merging two mistakes,** by giving one the other's name, keeps both their tips.
 - **A text field** is saved when it's left, or when the page is.
-- **Undo** covers the open quiz, until the page is reloaded, another quiz is opened, another tab changes this one or the quiz that it follows is deleted.
+- **Undo** covers the last 300 changes to the open quiz, until the page is reloaded, another quiz is opened, another tab changes this one or the quiz that it follows is deleted.
 
 ## Following up
 
