@@ -45,3 +45,50 @@ I saw each of these. They follow README.md, or it doesn't say, but each could hu
 - **New quiz offers only part of the class** when the open quiz is a follow-up for the children in a group. A child who isn't listed isn't kept out of the notes.
 - **A backup's older copy of a quiz looks the same as the newer one** in My quizzes, so the wrong one could be deleted. Bringing back a deleted first quiz doesn't link it to the follow-up that's still here.
 - **Undo goes back 300 changes,** and each letter is one, which is half a pile of 30 papers with 20 questions.
+
+## 2027-01-09, a second review, of ce4d2d1
+
+The code is the same as above, so those findings stand. I drove the built page in Chromium, and looked at what that review didn't list: Find or add a child, where the focus and a click land, phone layouts, the spreadsheet, and printing other than the notes.
+
+- About 9,000 random clicks and keys, shared between two tabs, caused no panic.
+- Typed answers outlasted a killed browser. A quiz that lacks the newer fields opens, and saved text that's cut short is reported and kept aside.
+- The spreadsheet quotes commas and disarms formulas. Groups print whole, and notes print black on white in dark mode.
+- Five screens (all but Progress) fit a phone 360 pixels wide. With 250 quizzes saved, a letter takes 66 ms.
+
+### Bugs, worst first
+
+**1. Finding a child by their exact name overwrites another child's paper, if the names differ only by an accent.**
+- *Input:* Start a quiz of four questions with Sean, Seán and Ben. Type the key AAAA and Sean's ABCD. Press `/`, type "Seán", press Enter, and type DDDD.
+- *Right:* Seán has DDDD, and Sean keeps ABCD. README.md says that accents count, and she typed the name exactly.
+- *Seen:* Sean's paper becomes DDDD and Seán's stays empty, with no warning. Enter picks whichever is first in the register, and does so for Anh and Ánh, and Hùng and Hưng too.
+- *Also:* With Zoë in the class, "Zoe" gets no Add, though New quiz takes both names. Enter goes to Zoë's finished paper, and the newcomer's answers replace hers.
+
+**2. Copy can do nothing, and leave another child's note on the clipboard.**
+- *Input:* On the made-up class's Notes, in a window 1280 by 800, copy Ben's note. Type "A lovely week." as your own line for Ben. Without leaving that box, scroll down a little and click Copy on Elif's note, which is the one below.
+- *Right:* Elif's note is copied.
+- *Seen:* Ben's note grows by the new line, Elif's button moves, and the click is lost. The only sign is that no "Copied" message comes. The clipboard still has "Dear family of Ben,", with his score and mix-up, to be pasted to Elif's family. A tap does the same on a tablet and a phone. Copy on a note in the same row works.
+
+**3. A click in one mistake's tip can put her in another's.** This is like bug 3 above, but needs no rename or merge.
+- *Input:* On Questions, have B suggest "Takes away" in Q3 and Q4. Type "Counts on" for Q1's B, and go straight from that box to click the tip for Takes away. Type "Use blocks."
+- *Right:* It's the tip for Takes away, which is the box that she clicked.
+- *Seen:* The box becomes the tip for Counts on, and "Use blocks." is saved there. Takes away has no tip.
+
+**4. A printed staircase loses the scores and the hardest questions.**
+- *Input:* A quiz of 20 questions and 28 children. On Staircase, use the browser's Print, on upright A4.
+- *Right:* Every question and each child's score is on paper, as with 16 questions.
+- *Seen:* The grid is cut off in its 19th column, above a printed scroll bar. The rest of the questions and the whole Score column are on no page.
+
+### For the owner to decide
+
+I saw each of these. They follow README.md, or it doesn't say, but each could hurt.
+
+- **A follow-up doesn't warn of a doubtful key in its first quiz.** Six children all chose B in two questions keyed A, and both keys were doubted. Neither the Follow up form, nor the follow-up's Progress or Notes, said so. Progress had six Cleared, and a note said that a mix-up had cleared up, which that child may never have had.
+- **Letters go nowhere after My quizzes is closed with Done,** as after saving a backup halfway through a pile. There's no message, and a Space opens My quizzes again. Clicking Answers while already there also takes the focus from the grid.
+- **Enter keeps the old answers when a paper is typed over.** Over ABCD, "AA" and Enter gives AACD and 2 out of 4, not 2 out of 2. The help beside the grid says "The rest of this paper is blank".
+- **Undo on another screen changes an answer without saying so.** One Ctrl+Z on Notes took back the last letter typed, and a score in a note fell from 2 to 1.
+- **A reload can change the quiz.** With Science open, look at Maths in a second tab and close it. Go on typing Science, and reload. Maths opens, with the same names and a cursor ready on an empty paper.
+- **On a phone held upright, the first tap moves the keypad** by up to 180 pixels, which is three rows of keys. A second tap in the same place types nothing.
+- **A follow-up for a group doesn't offer the rest of the class** in Find or add a child. Adding "Ben" for Ben Cole makes another child, and "Ben tried hard." is held out of his own note.
+- **A half-typed paper looks finished in the spreadsheet.** Two right answers typed of four give 2 out of 2 with 0 not reached, and 100% under Marks by skill.
+- **A skill's capitals can't be corrected by retyping** once two questions have it. "Adding" goes back to "adding" in each, and parents read that.
+- **More real spellings pass the check for names:** "Juergen" for Jürgen, "サクラ" for さくら, and the one-letter given name "Ý" for Nguyễn Như Ý.
