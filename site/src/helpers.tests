@@ -1,5 +1,5 @@
 import json
-import test_tabs { BrowserTab, css, open_tab, role }
+import test_tabs { BrowserTab, css, open_tab, role, wait }
 import ./library { Library }
 import ./quiz { Quiz }
 import ./written { quiz_of, tag_mistake, tag_skill }
@@ -39,6 +39,16 @@ pub fn type_keys(tab: BrowserTab, keys: Str) {
 pub fn enter(tab: BrowserTab, field: Str, text: Str) {
   tab.type(field, text)
   tab.press("tab")
+}
+
+// Clicks as a hand does, which takes a moment. Measuring moves the test to Chromium, where a control
+// can move away in that time.
+pub fn press_and_release(tab: BrowserTab, target: Str) {
+  box = tab.bounding_box(target)
+  tab.point_at(target, box.width / 2, box.height / 2)
+  tab.pointer_down()
+  wait(80ms)
+  tab.pointer_up()
 }
 
 // Five children have Counts on, and Eva also needs practice at Shapes.

@@ -1,7 +1,8 @@
 import json
-import test_tabs { BrowserTab, css, open_tab, role }
+import test_tabs { BrowserTab, css, open_tab, role, wait }
 import ./helpers {
-  enter, open_follow_up, open_quiz, open_with, start_follow_up, type_keys, worded_quiz,
+  enter, open_follow_up, open_quiz, open_with, press_and_release, saved_quiz, start_follow_up,
+  type_keys, worded_quiz,
 }
 import ./written { quiz_of, tag_mistake, tag_skill }
 import ./quiz { Quiz }
@@ -474,4 +475,41 @@ test "a gap in a wording is kept on the screen, on paper and when copied" {
   with_gap = tab.bounding_box(css("[aria-label='Note for Ada'] .example"))
   without_gap = tab.bounding_box(css("[aria-label='Note for Cy'] .example"))
   expect with_gap.width > without_gap.width + 10.0
+}
+
+// Opens the made-up class's notes, with Ben's on the clipboard.
+fn open_after_copying_ben(width: Int) -> BrowserTab {
+  tab = open_tab("/?show=notes")
+  tab.resize(width, 800)
+  tab.click("Copy the note for Ben")
+  wait(10s)
+  tab
+}
+
+fn expect_copied(tab: BrowserTab, name: Str) {
+  expect tab.is_visible("Copied the note for {name}.")
+  copied = tab.copied() else ""
+  expect copied.starts_with("Dear family of {name},")
+  expect [copied.words().list().join(" ")] == tab.texts(note_of(name))
+}
+
+test "one click or tap on Copy saves the line that's being typed, and copies that note" {
+  set_time_limit(120s)
+  (width, name) = each((1280, "Elif"), (390, "Chloe"))
+  line = each("A lovely week.", "Tom helped.")
+  tab = open_after_copying_ben(width)
+  tab.type("Your own line for Ben", line)
+  button = "Copy the note for {name}"
+  if width == 390 { tab.tap(button) } else { press_and_release(tab, button) }
+  expect_copied(tab, name)
+  expect saved_quiz(tab).children[1].comment == line
+  expect tab.has_text(note_of("Ben"), line) == (line == "A lovely week.")
+}
+
+test "Copy straight after emptying the signature copies the note without it" {
+  tab = open_after_copying_ben(1280)
+  tab.type("Signed by", "")
+  press_and_release(tab, "Copy the note for Elif")
+  expect_copied(tab, "Elif")
+  expect (tab.copied() else "").ends_with("\n\nBest wishes")
 }
