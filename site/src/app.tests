@@ -94,3 +94,25 @@ test "whichever field is being typed in, and however the page is left, the text 
 
   expect json.encode(saved_quiz(open_tab("/?show=answers"))).contains("Half done")
 }
+
+const controls = "main :is(a, button, input, select, textarea)"
+
+test "whichever field is being typed in, no control moves under a press, and its release saves" {
+  set_time_limit(120s)
+  var quiz = quiz_of("AA", ["Ada BB", "Ben AA"])
+  quiz.choice_count = 2
+  tag_mistake(edit quiz, "Counts on", ".B")
+  tab = open_with(quiz, "/?show={each("questions", "notes")}")
+  tab.resize(each(390, 1280), 2000)
+  for number in reverse 1..=tab.count(css("input:not([type=checkbox]), textarea")) {
+    text = "Field {number} has enough words in it to take up more than one line of a note"
+    focus_field(tab, number)
+    tab.type(css(focused_field), text)
+    places = tab.bounding_boxes(css(controls))
+    tab.hover(css("h1"))
+    tab.pointer_down()
+    expect tab.bounding_boxes(css(controls)) == places
+    tab.pointer_up()
+    expect json.encode(saved_quiz(tab)).contains(text)
+  }
+}

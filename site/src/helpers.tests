@@ -41,8 +41,8 @@ pub fn enter(tab: BrowserTab, field: Str, text: Str) {
   tab.press("tab")
 }
 
-// Clicks as a hand does, which takes a moment. Measuring moves the test to Chromium, where a control
-// can move away in that time.
+// Clicks as a hand does, which takes a moment. Measuring moves the test to Chromium, where a
+// control can move away in that time.
 pub fn press_and_release(tab: BrowserTab, target: Str) {
   box = tab.bounding_box(target)
   tab.point_at(target, box.width / 2, box.height / 2)

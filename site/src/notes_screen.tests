@@ -513,3 +513,31 @@ test "Copy straight after emptying the signature copies the note without it" {
   expect_copied(tab, "Elif")
   expect (tab.copied() else "").ends_with("\n\nBest wishes")
 }
+
+type Press = mouse | finger | no_pointer
+
+test "whichever box she's in and however she presses Copy, it copies its own note as it then reads" {
+  set_time_limit(120s)
+  names: List<Str> = ["Ada", "Ben", "Cy"]
+  tab = open_with(quiz_of("A", ["Ada A", "Ben B", "Cy A"]), "/?show=notes")
+  tab.resize(390, 2000)
+  press = each(Press.all)
+  for box in names.map(name => "Your own line for {name}") + ["Signed by"] {
+    for at, name in names {
+      // The notes grow, shrink, and hold a phrase back, in turn.
+      text = ["A lovely week.", "", "Ben and Cy helped."][at]
+      tab.type(box, text)
+      button = "Copy the note for {name}"
+      match press {
+        :mouse => press_and_release(tab, button)
+        :finger => tab.tap(button)
+        :no_pointer => tab.fire_event(button, "click")
+      }
+
+      tab.focus("Whose note")
+      expect_copied(tab, name)
+      expect tab.value(box) == text
+      wait(10s)
+    }
+  }
+}
