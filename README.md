@@ -126,7 +126,7 @@ That each note starts a new page has only been checked by hand, in a PDF.
 - **Typing** stops at the end of a paper that has no empty one below it. Enter fills only the cells that are empty, and does nothing on a paper that hasn't been started. Each tab has its own cursor. If another tab changes a question, or changes or moves the paper that's being typed, this tab types nothing until a cell or a child is picked.
 - **On a phone held sideways,** the keypad is beside the grid, so that it and the cursor both stay in view.
 - **Merging two mistakes,** by giving one the other's name, keeps both their tips.
-- **A text field** is saved when it's left, or when the page is.
+- **A text field** is saved when it's left, or when the page is. If a click or a tap leaves it, that's at the release, so that nothing moves from under the press. Copy saves it too, and copies the note as it then reads.
 - **Undo** covers the last 300 changes to the open quiz, until the page is reloaded, another quiz is opened, another tab changes this one or the quiz that it follows is deleted.
 
 ## Following up

@@ -10,8 +10,8 @@ pub view TextLine(field: TextField, ...input) {
     ...
     value={store.text_of(field)}
     on.input={store.set_draft(field, value)}
-    on.change={store.finish_draft()}
-    on.blur={store.finish_draft()}
+    on.change={store.leave_field()}
+    on.blur={store.leave_field()}
   />
 }
 
@@ -20,7 +20,7 @@ pub view TextBox(field: TextField, ...textarea) {
     ...
     value={store.text_of(field)}
     on.input={store.set_draft(field, value)}
-    on.blur={store.finish_draft()}
+    on.blur={store.leave_field()}
   ></textarea>
 }
 
@@ -44,8 +44,8 @@ pub view LabelField(field: TextField, label: Str, hint: Str, known: [Text]) {
       no_options=""
       on.input={store.set_draft(field, value)}
       on.pick={pick(value)}
-      on.change={store.finish_draft()}
-      on.blur={store.finish_draft()}
+      on.change={store.leave_field()}
+      on.blur={store.leave_field()}
     >
       view row(name) { {name} }
     </combobox.Combobox>

@@ -84,12 +84,22 @@ view Waiting() {
 view NoteCard(child: Size, paragraphs: List<Text>) {
   live pupil = store.quiz.children[child]
 
+  // Not every click leaves the box that's being typed in. Saving that takes in another tab's work
+  // too, which may put another child in this place.
+  fn save_and_copy() {
+    name = copy @pupil.name
+    store.finish_draft()
+    if store.quiz.children.get(child)?.name == name and @notes[child] is some(note) {
+      copy_note(name, note)
+    }
+  }
+
   <article class="card sheet" aria-label="Note for {@pupil.name}">
     <button
       class="ghost icon copy no-print"
       aria-label="Copy the note for {@pupil.name}"
       data-tip="Copy"
-      on.click={copy_note(@pupil.name, paragraphs)}
+      on.click={save_and_copy()}
     >
       <Icon name={icons.copy_icon}/>
     </button>

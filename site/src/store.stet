@@ -23,6 +23,7 @@ var left_at: Cursor? = none
 // What's being typed in a field. It's kept here so that it outlasts the field, which Back removes.
 data Draft { field: TextField, text: Text }
 var draft: Draft? = none
+var is_pressing = false
 
 pub live library = @saved.value
 pub live is_unreadable = @saved.is_unreadable
@@ -81,6 +82,16 @@ task follow_comings_and_goings {
   }
 }
 
+// A tap sends the mouse's events too. A press that opens a menu or starts a drag has no release.
+task follow_presses {
+  loop {
+    await Window.wait_for(["mousedown"])
+    @is_pressing = true
+    await Window.wait_for(["pointerup", "mouseup", "contextmenu", "dragend", "keydown"])
+    @is_pressing = false
+  }
+}
+
 pub fn open(id: Int) {
   @saved.change(it => it.open(id))
   @wanted_id = id
@@ -128,7 +139,19 @@ pub fn draft_of(field: TextField) -> Text? {
 
 pub fn text_of(field: TextField) -> Text { draft_of(field) else field.text_in(@quiz) }
 
-pub fn set_draft(field: TextField, text: Str) { @draft = Draft { field, text } }
+pub fn set_draft(field: TextField, text: Str) {
+  if draft_of(field) is none and @draft is not none { finish_draft() }
+  @draft = Draft { field, text }
+}
+
+// Saving can move things on the page. So it waits for the release of a press, which would otherwise
+// miss its control. The click comes after that, and finds the text saved.
+pub action leave_field() {
+  skip if running
+
+  await until not @is_pressing
+  finish_draft()
+}
 
 pub fn finish_draft() {
   catch_up()

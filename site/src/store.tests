@@ -80,6 +80,24 @@ test "a line for one child never goes to the next, when another tab removes the 
   expect saved_quiz(tab).children == quiz_of("A", ["Ben B"]).children
 }
 
+test "Copy in a tab that has slept doesn't copy the note that has taken its place" {
+  tab = open_with(quiz_of("A", ["Ada A", "Ben B"]), "/?show=notes")
+  var stored = saved_library(tab)
+  stored.change(stored.last_opened, it => it.remove_child(0))
+  tab.store(:unsent, "answer-grid", json.encode(stored), is_heard: false)
+  tab.click("Copy the note for {each("Ada", "Ben")}")
+  expect tab.copied() is none and tab.texts(css(".note p:first-child")) == ["Dear family of Ben,"]
+}
+
+test "a line isn't lost if the press that left it is never released" {
+  tab = open_with(quiz_of("A", ["Ada A", "Ben B"]), "/?show=notes")
+  tab.type("Your own line for Ada", "Well done.")
+  tab.hover("Your own line for Ben")
+  tab.pointer_down()
+  if each(true, false) { tab.press("ctrl") } else { tab.paste("Your own line for Ben", "Good.") }
+  expect saved_quiz(tab).children[0].comment == "Well done."
+}
+
 test "a click in a tab that has slept doesn't remove whatever has taken its question's place" {
   tab = open_with(quiz_of("ABC", ["Ada AAA"]), "/?show=questions")
   tab.click("More for Q2")
