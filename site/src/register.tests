@@ -83,3 +83,43 @@ test "a name with an extra space finds its child, and isn't added again" {
   tab.type("Find or add a child", typed)
   expect tab.texts(css("[role=option]")) == ["Sam Khan"]
 }
+
+fn open_class(papers: [Str]) -> BrowserTab { open_with(quiz_of("AAAA", papers), "/?show=answers") }
+
+fn find(tab: BrowserTab, name: Str) -> List<Text> {
+  tab.type("Find or add a child", name)
+  tab.texts(css("[role=option]"))
+}
+
+test "finding Seán leaves Sean's paper alone" {
+  (sean, other) = each(("Sean", "Seán"), ("Sean Kelly", "Seán Murphy"))
+  tab = open_class(["{sean} ABCD", "{other} ....", "Ben ...."])
+  tab.press("/")
+  expect find(tab, "Seán")[..2] == [other, sean]
+  tab.press("enter")
+  type_keys(tab, "dddd")
+  expect saved_quiz(tab) == quiz_of("AAAA", ["{sean} ABCD", "{other} DDDD", "Ben ...."])
+}
+
+test "Sean is found by his own name, though Seán is above him" {
+  tab = open_class(["Seán ....", "Sean ...."])
+  expect find(tab, "sean") == ["Sean", "Seán"]
+  tab.press("enter")
+  expect tab.texts(css(".position h2")) == ["Sean"]
+}
+
+test "Zoe finds Zoë, and can be added beside her" {
+  papers: List<Str> = ["Hassan ....", "Ann ....", "Zoë ABCD"]
+  tab = open_class(papers)
+  expect find(tab, "ZOË") == ["Zoë"]
+  expect find(tab, "an") == ["Ann", "Hassan", "Add “an”"]
+  expect find(tab, "Zoe") == ["Zoë", "Add “Zoe”"]
+  if each(true, false) {
+    tab.press("enter")
+    expect tab.texts(css(".position h2")) == ["Zoë"]
+  } else {
+    tab.click(css("[role=option]", text: "Add “Zoe”"))
+    type_keys(tab, "dddd")
+    expect saved_quiz(tab) == quiz_of("AAAA", papers + ["Zoe DDDD"])
+  }
+}
