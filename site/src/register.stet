@@ -1,27 +1,12 @@
 // Finds, adds, renames and removes children while their papers are being typed.
 import icons { Icon }
-import text_search
 import unicode
 import widgets/combobox
 import widgets/menus
 import widgets/toasts
 import ./answer_grid { finder_id, grid_id }
-import ./lists { positions }
-import ./namesakes { key_of }
+import ./finder { Offer, offers_for }
 import ./store
-
-type Offer = child(Size) | add(Text)
-
-// Names that begin with what's typed come first, so that Enter on "an" finds Ann and not Hassan.
-fn offers_for(typed: Str) -> List<Offer> {
-  wanted = text_search.fold(key_of(typed))
-  names = store.quiz.children.map(child => text_search.fold(key_of(child.name)))
-  found = positions(names.size)
-    .filter(at => names[at].contains(wanted))
-    .sorted_by(at => (names[at] != wanted, not names[at].starts_with(wanted)))
-    .map(at => Offer.child(at))
-  if typed.is_empty() or names.has(wanted) { found } else { found + [Offer.add(typed)] }
-}
 
 fn go_to_paper(child: Size) {
   store.pick_paper(child)
@@ -48,7 +33,7 @@ pub view ChildFinder() {
     aria-label="Find or add a child"
     placeholder="Find or add a child"
     text={@typed}
-    options={offers_for(unicode.trim(@typed))}
+    options={offers_for(store.quiz, unicode.trim(@typed))}
     mode={:auto_highlight}
     on.input={@typed = value}
     on.pick={pick(value)}
