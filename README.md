@@ -82,6 +82,11 @@ That each note starts a new page has only been checked by hand, in a PDF.
 - If a saved quiz already has two, that's noticed.
 - *Only tested:* the forms' refusals, and which name the warning gives.
 
+**Typing a child's exact name and pressing Enter picks that child.**
+- If a child has exactly the name that's typed in Find or add a child, the first offer is a child with that name.
+- Add is offered, last, just when something is typed and no child has exactly that name.
+- *Only tested:* that Enter takes the first offer, and which other children are offered, in what order.
+
 **Typing goes where the cursor is.**
 - A letter changes only the cursor's cell. The cursor then moves to the next question, or to the nearest empty paper below. If there's none, it stops and takes no more letters.
 - Enter makes blanks of the empty cells from the cursor on, in a paper that has been started, and moves to the next empty paper.
@@ -120,6 +125,7 @@ That each note starts a new page has only been checked by hand, in a PDF.
 - **The teacher's words** go into a note with no approval step. A phrase that has a classmate's name is left out, and she's shown why, so that she can reword it. That holds for a child called Will or Mark too. The page's own sentences aren't checked, so a note may still have the word "will".
 - **A name** is found by any of its parts, whatever the capitals and accents, and by neighbouring parts that are run together. A space, a hyphen, an apostrophe or a capital inside a word divides the parts. Two initials count when they're in capitals, as in "T.J.". A Chinese, Japanese or Korean name with no space is also found by its first or last two characters.
 - **Two children can't be given the same name,** whatever its capitals and extra spaces. Accents count. New quiz and Rename ask for an initial, and Find or add a child finds the one who's there. A saved quiz or a backup that has two still opens, and Notes warns of the name, on the screen only. It also warns if two names are the same once their brackets are left out.
+- **Find or add a child** offers every name that has what's typed in it, with or without its accents. A child with exactly that name is first, where accents count and capitals and extra spaces don't. Next are the names that have the most of the typed accents, on the same letters. Among equals, a whole name comes before one that begins that way, and the rest are in the register's order.
 - **A part of a name in round brackets** is checked like any phrase. If it may name another child, it's left out of the note with its brackets, and the teacher is shown why. A bracket that's never closed runs to the end of the name. The other screens keep the whole name, and all of it is looked for in the other notes, since the brackets may hold a nickname. So "Sam (Leo's twin)" holds "Leo tried hard" out of Leo's own note, and two children marked "(Year 3)" both lose it.
 - **A child who's renamed or removed** is still kept out of the other notes, so the quiz keeps every name that they've had. A button beside a phrase that such a name holds back forgets it. A child's earlier names hold nothing out of their own note, unless another child has had the name too. A removed name holds nothing out for a child who has exactly that name now, since they were listed twice or put back.
 - **Typing begins** after the last typed answer of the unfinished paper, which is one that's started and whose last cell is untyped. With several, there's no cursor until a cell or a child is picked. With none, it begins at the key if that's empty, after the last letter of an unfinished key if no paper is started, or else at the first empty paper, and failing those there's no cursor. Picking a child by name goes on with their paper if it's unfinished, and otherwise goes to its first question, where a finished one can be typed over.
@@ -162,7 +168,7 @@ The *first quiz* is the one that a follow-up follows. A follow-up is compared on
 
 ## The code
 
-It's all in site/src. The rules have no vars or views: `quiz`, `marking`, `staircase`, `doubts`, `misunderstandings`, `skills`, `groups`, `labels`, `text_field`, `names`, `namesakes`, `brackets`, `report`, `note`, `numbering`, `outcome`, `progress`, `typing` and `library`. `store` saves the quizzes, `findings` derives what's shown, and `app` leads to the six screens.
+It's all in site/src. The rules have no vars or views: `quiz`, `marking`, `staircase`, `doubts`, `misunderstandings`, `skills`, `groups`, `labels`, `text_field`, `names`, `namesakes`, `finder`, `brackets`, `report`, `note`, `numbering`, `outcome`, `progress`, `typing` and `library`. `store` saves the quizzes, `findings` derives what's shown, and `app` leads to the six screens.
 
 The page uses Stet's look, icons, dialog, toasts, menus, tooltips, shortcuts, combobox, uploads and undo, and extra/data_table for the marks by skill. It leaves these parts.
 

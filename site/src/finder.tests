@@ -49,3 +49,19 @@ test "the exact name is first, then those with the typed accents, and the rest k
   if not names.any(name => is_same(name, typed)) { expected.push(:add(spelled(typed))) }
   expect offers_for(Quiz("Quiz", names.map(name => spelled(name)), 1), spelled(typed)) == expected
 }
+
+fn order_for(typed: Str, listed: Str) -> Text {
+  names = listed.split(',').list().map(name => "{name}")
+  offers_for(Quiz("Quiz", names, 1), typed)
+    .map(offer => if offer is :child(at) { names[at] } else { "Add" })
+    .join(",")
+}
+
+test order_for {
+  "Zoë", "Zoe Brontë,Zoe,Ann Zoë"            => "Ann Zoë,Zoe,Zoe Brontë,Add"
+  "Nguyê", "Nguyen An,Nguyễn An"             => "Nguyễn An,Nguyen An,Add"
+  "Hưng", "Hung Le,Hùng Le,Hưng Le"          => "Hưng Le,Hung Le,Hùng Le,Add"
+  "Strauß Zoë", "Strauss Zoe A,Strauß Zoë B" => "Strauß Zoë B,Strauss Zoe A,Add"
+  "O’", "O'Neil,O’Brien"                     => "O'Neil,O’Brien,Add"
+  "", "Seán,Sean"                            => "Seán,Sean"
+}
