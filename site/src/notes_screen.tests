@@ -240,6 +240,46 @@ test "a reminder in the register that names a classmate doesn't go home" {
   expect tab.texts(css(".entry tbody th"))[0] == "Sam (Leo's twin)"
 }
 
+// Each name in the register, and what its note calls the child.
+const reminded: List<(Str, Str)> = [
+  ("Sam - Leo's twin", "Sam"), ("Mia [Leo's cousin] Khan", "Mia Khan"), ("Kit \{Leo twin}", "Kit"),
+  ("Leo", "Leo"), ("Ada - Year 3", "Ada - Year 3"), ("Mary-Jane", "Mary-Jane"), ("Jane", "Jane"),
+  ("Khan, Ben", "Khan, Ben"),
+]
+
+test "nor does one in square or curly brackets, or after a dash" {
+  papers = reminded.map(((listed, _)) => "{listed} AAAA")
+  tab = open_with(quiz_of("AAAA", papers.map(paper => paper[..])), "/?show=notes")
+  written = reminded.map(
+    ((
+      _,
+      name,
+    )) => "Dear family of {name},\n\nWe did a short quiz in class, “Quiz”. {name} got 4 out of 4.\n\nBest wishes"
+  )
+  shown = written.map(note => note.replace("\n\n", " "))
+  expect tab.texts(css(".note")) == shown
+  for at, (listed, _) in reminded {
+    tab.click("Copy the note for {listed}")
+    expect tab.copied() == written[at]
+    wait(10s)
+  }
+
+  expect tab.texts(css(".held")).map(why => copy why.cut_text(" is left out").0)
+    == ["“- Leo's twin”", "“[Leo's cousin]”", "“\{Leo twin}”"]
+  expect tab.count(css(".namesakes")) == 0
+  tab.set_printing(true)
+  expect tab.screen().words().list().join(" ") == "at {tab.address()} {shown.join(" ")}"
+
+  tab.set_printing(false)
+  tab.click("Answers")
+  expect tab.texts(css(".entry tbody th")) == reminded.map(((listed, _)) => "{listed}")
+  tab.type("Find or add a child", "Sam")
+  tab.click(css("[role=option]", text: "Add “Sam”"))
+  type_keys(tab, "aaaa")
+  tab.click("Notes")
+  expect tab.count(css(".namesakes")) == 1 and tab.has_text(css(".namesakes"), "goes by Sam,")
+}
+
 test "a saved quiz with two children of one name opens, with a warning that doesn't go home" {
   tab = open_with(with_twin_called("Sam", quiz_of("AA", ["Sam AA", "Twin AB"])), "/?show=notes")
   expect tab.texts(css(".note p:first-child")) == ["Dear family of Sam,", "Dear family of Sam,"]
