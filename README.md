@@ -49,12 +49,12 @@ That each note starts a new page has only been checked by hand, in a PDF.
 
 **A parent's note mentions no other child.** It's proved that the teacher's phrases go through a check for names. That the check recognises a name is only tested, and it [misses some](#limits).
 - A note holds only the page's own words, numbers, the child's name, and phrases that passed the check.
-- The child's name is checked only where it's in round brackets. The rest goes home as it was typed, so "Sam - Leo's twin" does mention Leo.
+- The child's name is checked only where it's in brackets or after a dash. The rest goes home as it was typed, so "Sam, Leo's twin" does mention Leo.
 - The check is given every name that another child has had in the quiz, even one who has been removed. A follow-up adds the first quiz's names for other children. The one exception is a removed name that's exactly the child's own.
 - The quiz loses a name only if she has it forgotten, or undoes the change that added it.
 - A phrase is held back only if the check finds a name in it, and it's then on the teacher's list. A mix-up that's held back takes its example and its tip with it.
 - A note is the same whatever anyone else answered in that quiz.
-- *Only tested:* finding a name's brackets and joining what's left, passing names down a line of follow-ups, and that other children's papers in the first quiz change no note.
+- *Only tested:* finding a name's brackets and dashes and joining what's left, passing names down a line of follow-ups, and that other children's papers in the first quiz change no note.
 
 **An example is always a question in which that child made that mistake.**
 - It's the whole wording of the lowest-numbered such question that's scored and has a wording, in the note's own quiz.
@@ -126,7 +126,8 @@ That each note starts a new page has only been checked by hand, in a PDF.
 - **A name** is found by any of its parts, whatever the capitals and accents, and by neighbouring parts that are run together. A space, a hyphen, an apostrophe or a capital inside a word divides the parts. Two initials count when they're in capitals, as in "T.J.". A Chinese, Japanese or Korean name with no space is also found by its first or last two characters.
 - **Two children can't be given the same name,** whatever its capitals and extra spaces. Accents count. New quiz and Rename ask for an initial, and Find or add a child finds the one who's there. A saved quiz or a backup that has two still opens, and Notes warns of the name, on the screen only. It also warns if two names are the same once their brackets are left out.
 - **Find or add a child** offers every name that has what's typed in it, with or without its accents. A child with exactly that name is first, where accents count and capitals and extra spaces don't. Next are the names that have the most of the typed accents, on the same letters. Among equals, a whole name comes before one that begins that way, and the rest are in the register's order.
-- **A part of a name in round brackets** is checked like any phrase. If it may name another child, it's left out of the note with its brackets, and the teacher is shown why. A bracket that's never closed runs to the end of the name. The other screens keep the whole name, and all of it is looked for in the other notes, since the brackets may hold a nickname. So "Sam (Leo's twin)" holds "Leo tried hard" out of Leo's own note, and two children marked "(Year 3)" both lose it.
+- **A part of a name in brackets** is checked like any phrase. If it may name another child, it's left out of the note with its brackets, and the teacher is shown why. A bracket that's never closed runs to the end of the name. The other screens keep the whole name, and all of it is looked for in the other notes, since the brackets may hold a nickname. So "Sam (Leo's twin)" holds "Leo tried hard" out of Leo's own note, and two children marked "(Year 3)" both lose it.
+- **Square and curly brackets** count as round ones, so any kind closes any other. Outside brackets, a dash (-, – or —) with a space next to it counts as a bracket that's never closed. A dash with no space next to it, as in "Mary-Jane", or a comma, is part of the name.
 - **A child who's renamed or removed** is still kept out of the other notes, so the quiz keeps every name that they've had. A button beside a phrase that such a name holds back forgets it. A child's earlier names hold nothing out of their own note, unless another child has had the name too. A removed name holds nothing out for a child who has exactly that name now, since they were listed twice or put back.
 - **Typing begins** after the last typed answer of the unfinished paper, which is one that's started and whose last cell is untyped. With several, there's no cursor until a cell or a child is picked. With none, it begins at the key if that's empty, after the last letter of an unfinished key if no paper is started, or else at the first empty paper, and failing those there's no cursor. Picking a child by name goes on with their paper if it's unfinished, and otherwise goes to its first question, where a finished one can be typed over.
 - **Typing** stops at the end of a paper that has no empty one below it. Enter fills only the cells that are empty, and does nothing on a paper that hasn't been started. Each tab has its own cursor. If another tab changes a question, or changes or moves the paper that's being typed, this tab types nothing until a cell or a child is picked.
@@ -159,6 +160,7 @@ The *first quiz* is the one that a follow-up follows. A follow-up is compared on
 ## Limits
 
 - The check for names knows only the names that have been in the register. It doesn't recognise a nickname or a misspelling ("Tommy" for Tom), a name whose ending changes ("Машей" for Маша), a child who's listed by a number, or one who was never listed.
+- A reminder in the register that's written in any other way than in brackets or after a dash with a space, such as "Sam, Leo's twin" or "Sam/Leo's twin", goes home unchecked.
 - A wording that was typed as a private reminder, before notes had examples, is quoted like any other. Only names are checked.
 - The notes print in one go, a page each, and the screen warns to print on one side only. A printer that uses both sides puts two families' notes on one sheet.
 - A New quiz or Follow up form that hasn't been submitted isn't kept.
