@@ -123,3 +123,20 @@ pub fn results(tab: BrowserTab, need: Str) -> List<Text> {
     at => tab.texts(css("{lines}:nth-child({at + 1}) > *")).join(", "),
   )
 }
+
+// The second press goes to the same place in the window, whatever is there by then.
+pub fn press_twice(tab: BrowserTab, target: Str, is_by_finger: Bool) {
+  if not is_by_finger {
+    _ = tab.bounding_box(target)
+    return tab.double_click(target)
+  }
+
+  tab.hover(target)
+  box = tab.bounding_box(target)
+  for _ in 0..2 {
+    page = tab.bounding_box(css("html"))
+    tab.finger_down(css("html"), box.x + box.width / 2 - page.x, box.y + box.height / 2 - page.y)
+    tab.finger_up()
+    wait(100ms)
+  }
+}

@@ -1,8 +1,8 @@
 import json
 import test_tabs { BrowserTab, css, open_tab, role, wait }
 import ./helpers {
-  enter, open_follow_up, open_quiz, open_with, press_and_release, saved_quiz, start_follow_up,
-  type_keys, worded_quiz,
+  enter, open_follow_up, open_quiz, open_with, press_and_release, press_twice, saved_quiz,
+  start_follow_up, type_keys, worded_quiz,
 }
 import ./written { quiz_of, tag_mistake, tag_skill }
 import ./quiz { Quiz }
@@ -579,5 +579,34 @@ test "whichever box she's in and however she presses Copy, it copies its own not
       expect tab.value(box) == text
       wait(10s)
     }
+  }
+}
+
+// Well was a slip for Will, and Tom has been removed.
+fn with_well_and_tom(others: [Str] = []) -> Quiz {
+  var quiz = quiz_of("AAAA", ["Well AAAA", "Tom AAAA", "Ada AAAA"] + others)
+  quiz.rename_child(0, "Will")
+  quiz.remove_child(1)
+  quiz
+}
+
+test "a double click or tap forgets one name, and a separate click can forget the next" {
+  set_time_limit(120s)
+  var quiz = with_well_and_tom()
+  quiz.set_comment(1, "She worked well with Tom.")
+  tab = open_with(quiz, "/?show=notes")
+  width = each(1280, 390)
+  tab.resize(width, 800)
+  press_twice(tab, "“Well” isn't a child", is_by_finger: width == 390)
+  expect not tab.has_text(note_of("Ada"), "Tom")
+  expect tab.texts(css(".sheet button.small")) == ["“Tom” isn't a child"]
+
+  wait(2s)
+  if each(true, false) {
+    tab.click("Undo")
+    expect saved_quiz(tab) == quiz
+  } else {
+    tab.click("“Tom” isn't a child")
+    expect tab.has_text(note_of("Ada"), "She worked well with Tom.")
   }
 }
