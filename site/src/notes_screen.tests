@@ -610,3 +610,58 @@ test "a double click or tap forgets one name, and a separate click can forget th
     expect tab.has_text(note_of("Ada"), "She worked well with Tom.")
   }
 }
+
+// These put a second name behind the first, below it, and in the notes that move up.
+const lines_for_home: List<(Str, Str, Str)> = [
+  ("Well done, Tom and Kit.", "", ""),
+  ("Well done.", "Tom helped.", "Ms Kit"),
+  ("Tom helped.", "Well done, Kit.", "Ms Well"),
+]
+
+fn with_three_to_forget(ada: Str, ben: Str, signature: Str) -> Quiz {
+  var quiz = with_well_and_tom(["Ben AAAA", "Kit AAAA"])
+  quiz.remove_child(3)
+  quiz.set_comment(1, ada)
+  quiz.set_comment(2, ben)
+  quiz.signature = signature
+  quiz
+}
+
+fn name_on(label: Str) -> Text { label.replace("“", "").cut_text("”").0 }
+
+test "whichever name's button is pressed twice, that name is forgotten and nothing else happens" {
+  set_time_limit(120s)
+  (ada, ben, signature) = each(lines_for_home)
+  quiz = with_three_to_forget(ada, ben, signature)
+  tab = open_with(quiz, "/?show=notes")
+  width = each(1280, 390)
+  tab.resize(width, 800)
+  for child in quiz.children {
+    buttons = "[aria-label='Note for {child.name}'] button.small"
+    for label in tab.texts(css(buttons)) {
+      press_twice(tab, css(buttons, text: label), is_by_finger: width == 390)
+      var expected = copy quiz
+      expected.forget_name(name_on(label))
+      expect saved_quiz(tab) == expected
+      expect tab.copied() is none and tab.count(css("textarea:focus")) == 0
+      wait(2s)
+      tab.click("Undo")
+    }
+  }
+}
+
+test "whatever has just been typed, a name's button forgets that name or none" {
+  set_time_limit(120s)
+  quiz = with_three_to_forget("Well done.", "", "Ms Kit")
+  tab = open_with(quiz, "/?show=notes")
+  line = each("", "Tom helped.", "Very well done.")
+  name = each("Well", "Kit")
+  tab.type("Your own line for Ada", line)
+  press_and_release(tab, css("[aria-label='Note for Ada'] button", text: "“{name}” isn't a child"))
+
+  // Well's button goes if the line no longer has that name.
+  var expected = copy quiz
+  expected.set_comment(1, line)
+  if name == "Kit" or line.contains("well") { expected.forget_name(name) }
+  expect saved_quiz(tab) == expected
+}
