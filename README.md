@@ -51,10 +51,10 @@ That each note starts a new page has only been checked by hand, in a PDF.
 - A note holds only the page's own words, numbers, the child's name, and phrases that passed the check.
 - The child's name is checked only where it's in brackets or after a dash. The rest goes home as it was typed, so "Sam, Leo's twin" does mention Leo.
 - The check is given every name that another child has had in the quiz, even one who has been removed. A follow-up adds the first quiz's names for other children. The one exception is a removed name that's exactly the child's own.
-- The quiz loses a name only if she has it forgotten, or undoes the change that added it.
+- The quiz loses a name only if she has it forgotten, or undoes the change that added it. Forgetting one name loses no other.
 - A phrase is held back only if the check finds a name in it, and it's then on the teacher's list. A mix-up that's held back takes its example and its tip with it.
 - A note is the same whatever anyone else answered in that quiz.
-- *Only tested:* finding a name's brackets and dashes and joining what's left, passing names down a line of follow-ups, and that other children's papers in the first quiz change no note.
+- *Only tested:* that the name that's forgotten is the one whose button she pressed, finding a name's brackets and dashes and joining what's left, passing names down a line of follow-ups, and that other children's papers in the first quiz change no note.
 
 **An example is always a question in which that child made that mistake.**
 - It's the whole wording of the lowest-numbered such question that's scored and has a wording, in the note's own quiz.
@@ -128,7 +128,7 @@ That each note starts a new page has only been checked by hand, in a PDF.
 - **Find or add a child** offers every name that has what's typed in it, with or without its accents. A child with exactly that name is first, where accents count and capitals and extra spaces don't. Next are the names that have the most of the typed accents, on the same letters. Among equals, a whole name comes before one that begins that way, and the rest are in the register's order.
 - **A part of a name in brackets** is checked like any phrase. If it may name another child, it's left out of the note with its brackets, and the teacher is shown why. A bracket that's never closed runs to the end of the name. The other screens keep the whole name, and all of it is looked for in the other notes, since the brackets may hold a nickname. So "Sam (Leo's twin)" holds "Leo tried hard" out of Leo's own note, and two children marked "(Year 3)" both lose it.
 - **Square and curly brackets** count as round ones, so any kind closes any other. Outside brackets, a dash (-, – or —) with a space next to it counts as a bracket that's never closed. A dash with no space next to it, as in "Mary-Jane", or a comma, is part of the name.
-- **A child who's renamed or removed** is still kept out of the other notes, so the quiz keeps every name that they've had. A button beside a phrase that such a name holds back forgets it. A child's earlier names hold nothing out of their own note, unless another child has had the name too. A removed name holds nothing out for a child who has exactly that name now, since they were listed twice or put back.
+- **A child who's renamed or removed** is still kept out of the other notes, so the quiz keeps every name that they've had. A button beside a phrase that such a name holds back forgets it. A double click or tap on that does just what a single one does. A child's earlier names hold nothing out of their own note, unless another child has had the name too. A removed name holds nothing out for a child who has exactly that name now, since they were listed twice or put back.
 - **Typing begins** after the last typed answer of the unfinished paper, which is one that's started and whose last cell is untyped. With several, there's no cursor until a cell or a child is picked. With none, it begins at the key if that's empty, after the last letter of an unfinished key if no paper is started, or else at the first empty paper, and failing those there's no cursor. Picking a child by name goes on with their paper if it's unfinished, and otherwise goes to its first question, where a finished one can be typed over.
 - **Typing** stops at the end of a paper that has no empty one below it. Enter fills only the cells that are empty, and does nothing on a paper that hasn't been started. Each tab has its own cursor. If another tab changes a question, or changes or moves the paper that's being typed, this tab types nothing until a cell or a child is picked.
 - **On a phone held sideways,** the keypad is beside the grid, so that it and the cursor both stay in view.
@@ -170,7 +170,7 @@ The *first quiz* is the one that a follow-up follows. A follow-up is compared on
 
 ## The code
 
-It's all in site/src. The rules have no vars or views: `quiz`, `marking`, `staircase`, `doubts`, `misunderstandings`, `skills`, `groups`, `labels`, `text_field`, `names`, `namesakes`, `finder`, `brackets`, `report`, `note`, `numbering`, `outcome`, `progress`, `typing` and `library`. `store` saves the quizzes, `findings` derives what's shown, and `app` leads to the six screens.
+It's all in site/src. The rules have no vars or views: `quiz`, `marking`, `staircase`, `doubts`, `misunderstandings`, `skills`, `groups`, `labels`, `text_field`, `names`, `namesakes`, `finder`, `brackets`, `report`, `note`, `numbering`, `outcome`, `progress`, `typing` and `library`. `store` saves the quizzes, `findings` derives what's shown, `presses` keeps a click with what it was aimed at, and `app` leads to the six screens.
 
 The page uses Stet's look, icons, dialog, toasts, menus, tooltips, shortcuts, combobox, uploads and undo, and extra/data_table for the marks by skill. It leaves these parts.
 

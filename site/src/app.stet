@@ -9,6 +9,7 @@ import ./answers_screen { AnswersScreen }
 import ./groups_screen { GroupsScreen }
 import ./library
 import ./notes_screen { NotesScreen }
+import ./presses
 import ./progress_screen { ProgressScreen }
 import ./questions_screen { QuestionsScreen }
 import ./quiz_bar { QuizBar }
@@ -45,6 +46,8 @@ view Page() {
   <div
     class="shell"
     on.keydown={if @listener.press(event, commands) is some(step) { step_through_history(step) }}
+    on.pointerdown={presses.count_taps(event)}
+    on.mousedown={presses.watch_for_stray(event)}
   >
     <TopBar/>
     <main class="desk stack">

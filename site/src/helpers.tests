@@ -125,7 +125,7 @@ pub fn results(tab: BrowserTab, need: Str) -> List<Text> {
 }
 
 // The second press goes to the same place in the window, whatever is there by then.
-pub fn press_twice(tab: BrowserTab, target: Str, is_by_finger: Bool) {
+pub fn press_twice(tab: BrowserTab, target: Str, is_by_finger: Bool = false) {
   if not is_by_finger {
     _ = tab.bounding_box(target)
     return tab.double_click(target)

@@ -4,6 +4,7 @@ import ./doubt_list { DoubtWarning }
 import ./inputs { TextBox, TextLine }
 import ./lists { positions }
 import ./note { example_lead, note_for }
+import ./presses
 import ./report { HeldBack, classmates_in, held_back, shared_names }
 import ./store
 import ./words { listed, title_of }
@@ -83,6 +84,7 @@ view Waiting() {
 // Only the note itself is printed. What's round it is for the teacher, and may name another child.
 view NoteCard(child: Size, paragraphs: List<Text>) {
   live pupil = store.quiz.children[child]
+  live withheld = held_back(store.quiz, child, store.first)
 
   // Not every click leaves the box that's being typed in. Saving that takes in another tab's work
   // too, which may put another child in this place.
@@ -107,7 +109,9 @@ view NoteCard(child: Size, paragraphs: List<Text>) {
       for at, paragraph in paragraphs key at { <NoteParagraph text={paragraph}/> }
     </div>
     <div class="stack no-print">
-      for at, held in held_back(store.quiz, child, store.first) key at {
+      // A button never passes from one name to another, so a press that was meant for it can't
+      // either.
+      for at, held in @withheld key (held.name, @withheld[..at].count(it => it.name == held.name)) {
         <HeldPhrase child={child} held={held}/>
       }
       <TextBox
@@ -129,7 +133,9 @@ view NoteParagraph(text: Str) {
   </p>
 }
 
-fn forget(name: Text) { store.change(quiz => quiz.forget_name(name)) }
+fn forget(name: Text, click: PointerEvent) {
+  if not presses.has_strayed(click) { store.change(quiz => quiz.forget_name(name)) }
+}
 
 view HeldPhrase(child: Size, held: HeldBack) {
   <p class="alert warning held" role="status">
@@ -141,7 +147,9 @@ view HeldPhrase(child: Size, held: HeldBack) {
         and classmates_in(first, store.quiz.children[child]).has(held.name) {
       <small class="muted source">"The name {held.name} comes from “{title_of(first)}”."</small>
     } else {
-      <button class="small" on.click={forget(held.name)}>"“{held.name}” isn't a child"</button>
+      <button class="small" on.click={forget(held.name, event)}>
+        "“{held.name}” isn't a child"
+      </button>
     }
   }
 }

@@ -638,12 +638,12 @@ test "whichever name's button is pressed twice, that name is forgotten and nothi
   tab.resize(width, 800)
   for child in quiz.children {
     buttons = "[aria-label='Note for {child.name}'] button.small"
-    for label in tab.texts(css(buttons)) {
-      press_twice(tab, css(buttons, text: label), is_by_finger: width == 390)
+    for at, label in tab.texts(css(buttons)) {
+      press_twice(tab, css("{buttons}:nth-of-type({at + 1})"), is_by_finger: width == 390)
       var expected = copy quiz
       expected.forget_name(name_on(label))
       expect saved_quiz(tab) == expected
-      expect tab.copied() is none and tab.count(css("textarea:focus")) == 0
+      expect tab.copied() is none and tab.count(css("main :focus")) == 0
       wait(2s)
       tab.click("Undo")
     }
@@ -657,7 +657,8 @@ test "whatever has just been typed, a name's button forgets that name or none" {
   line = each("", "Tom helped.", "Very well done.")
   name = each("Well", "Kit")
   tab.type("Your own line for Ada", line)
-  press_and_release(tab, css("[aria-label='Note for Ada'] button", text: "“{name}” isn't a child"))
+  button = css("[aria-label='Note for Ada'] button", text: "“{name}” isn't a child")
+  if each(true, false) { press_and_release(tab, button) } else { press_twice(tab, button) }
 
   // Well's button goes if the line no longer has that name.
   var expected = copy quiz

@@ -4,6 +4,7 @@ import extra/data_table/cells { Cell }
 import extra/undo
 import ./library { Library }
 import ./marking { Sheet }
+import ./presses
 import ./quiz { Quiz, have_same_positions }
 import ./text_field { TextField }
 import ./typing { Cursor, Stroke }
@@ -23,7 +24,6 @@ var left_at: Cursor? = none
 // What's being typed in a field. It's kept here so that it outlasts the field, which Back removes.
 data Draft { field: TextField, text: Text }
 var draft: Draft? = none
-var is_pressing = false
 
 pub live library = @saved.value
 pub live is_unreadable = @saved.is_unreadable
@@ -79,16 +79,6 @@ task follow_comings_and_goings {
   loop {
     await Window.wait_for(["blur", "focus", "pagehide", "pageshow", "popstate", "visibilitychange"])
     finish_draft()
-  }
-}
-
-// A tap sends the mouse's events too. A press that opens a menu or starts a drag has no release.
-task follow_presses {
-  loop {
-    await Window.wait_for(["mousedown"])
-    @is_pressing = true
-    await Window.wait_for(["pointerup", "mouseup", "contextmenu", "dragend", "keydown"])
-    @is_pressing = false
   }
 }
 
@@ -149,7 +139,7 @@ pub fn set_draft(field: TextField, text: Str) {
 pub action leave_field() {
   skip if running
 
-  await until not @is_pressing
+  await until not presses.is_down
   finish_draft()
 }
 
