@@ -1,6 +1,7 @@
-import test_tabs { css }
-import ./helpers { enter, open_with, saved_quiz }
-import ./written { quiz_of }
+import test_tabs { BrowserTab, css }
+import ./helpers { enter, open_with, press_and_release, saved_quiz, type_keys }
+import ./quiz { Quiz }
+import ./written { quiz_of, tag_mistake }
 
 with test_tabs
 
@@ -28,4 +29,46 @@ test "the title and the choices can change, but not so as to hide a typed letter
   tab.type("Choices in each question", "A to C")
   enter(tab, "Quiz title", "Shapes")
   expect tab.count(css(".choice")) == 6 and saved_quiz(tab).title == "Shapes"
+}
+
+// `mistakes` are what B suggests in each question.
+fn tagged(mistakes: [Str]) -> Quiz {
+  var quiz = quiz_of("AAAA", ["Ada BBAA", "Ben AABB"])
+  for at, name in mistakes {
+    if not name.is_empty() { tag_mistake(edit quiz, name, "{".".repeat(at)}B") }
+  }
+
+  quiz
+}
+
+fn tips_in_notes(tab: BrowserTab) -> List<Text> {
+  tab.click("Notes")
+  tab.texts(css(".note span")).filter(line => line.starts_with("To try at home"))
+}
+
+test "a click straight after typing a new mistake goes to the mistake that was clicked" {
+  tab = open_with(tagged(["", "", "Takes away", "Takes away"]), "/?show=questions")
+  tab.type("Q1 B mistake", "Counts on")
+  if each(true, false) {
+    press_and_release(tab, "Tip for Takes away")
+    type_keys(tab, "Use blocks.")
+    expect tab.value("Tip for Counts on") == ""
+    expect tips_in_notes(tab) == ["To try at home: Use blocks."]
+    expect tab.has_text(css("[aria-label='Note for Ben']"), "Use blocks.")
+  } else {
+    press_and_release(tab, "Rename Takes away")
+    tab.press("ctrl+a")
+    type_keys(tab, "Subtracts")
+    tab.press("tab")
+    expect saved_quiz(tab) == tagged(["Counts on", "", "Subtracts", "Subtracts"])
+  }
+}
+
+test "Tab from a name that merges two mistakes reaches the merged one's tip" {
+  quiz = tagged(["Counts on", "Counts onn", "Takes away", "Takes away"])
+  tab = open_with(quiz, "/?show=questions")
+  enter(tab, "Rename Counts onn", "Counts on")
+  type_keys(tab, "Use coins.")
+  expect tips_in_notes(tab) == ["To try at home: Use coins."]
+  expect tab.has_text(css("[aria-label='Note for Ada']"), "Use coins.")
 }
