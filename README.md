@@ -30,7 +30,7 @@ The proofs cover the calculations behind the page, provided that they finish. Th
 - Deciding that two spellings are the same name, skill or mistake.
 - Saving, reading a backup's file, Undo, and keeping two tabs in step.
 
-That each note starts a new page has only been checked by hand, in a PDF.
+That each note starts a new page has only been checked by hand, in a PDF. So has a triple click on a box that then moves, in Chromium.
 
 **Correcting the key rescores everyone, and changes no typed answer.**
 - However she changes the key, it becomes the one that she asked for, and every paper stays as it was.
@@ -95,6 +95,8 @@ That each note starts a new page has only been checked by hand, in a PDF.
 - The cursor stays in the grid, and with its own question when another is removed.
 - *Only tested:* which key stands for what, and where the arrows go.
 
+**What she clicks or types acts on the note or the mistake that she chose.** This is only tested, apart from one piece: two mistakes never share a row under "Mistakes to look for", and passing a row on to a new name leaves the other mistakes their own.
+
 **The staircase, doubts, groups and notes follow the rules under How it decides.**
 - The staircase has each child and each question once, in order of the share that's right, to a millionth. Its surprising misses are just those that the rule gives.
 - A question is doubtful exactly when at least three stronger pupils reached it, most of those missed it, and its key hasn't been marked as right. A child who never reached it takes no stronger pupil's place.
@@ -133,6 +135,7 @@ That each note starts a new page has only been checked by hand, in a PDF.
 - **Typing** stops at the end of a paper that has no empty one below it. Enter fills only the cells that are empty, and does nothing on a paper that hasn't been started. Each tab has its own cursor. If another tab changes a question, or changes or moves the paper that's being typed, this tab types nothing until a cell or a child is picked.
 - **On a phone held sideways,** the keypad is beside the grid, so that it and the cursor both stay in view.
 - **Merging two mistakes,** by giving one the other's name, keeps both their tips.
+- **A box under "Mistakes to look for"** stays with its mistake as the list changes, under its new name if it's renamed or merged. So Tab from a name reaches its own tip, or the merged one's. If the mistake has just been taken off its last question, its boxes go, and she's in no other.
 - **A text field** is saved when it's left, or when the page is. If a click or a tap leaves it, that's at the release, so that nothing moves from under the press. Copy saves it too, and copies the note as it then reads.
 - **Undo** covers the last 300 changes to the open quiz, until the page is reloaded, another quiz is opened, another tab changes this one or the quiz that it follows is deleted.
 
@@ -170,7 +173,7 @@ The *first quiz* is the one that a follow-up follows. A follow-up is compared on
 
 ## The code
 
-It's all in site/src. The rules have no vars or views: `quiz`, `marking`, `staircase`, `doubts`, `misunderstandings`, `skills`, `groups`, `labels`, `text_field`, `names`, `namesakes`, `finder`, `brackets`, `report`, `note`, `numbering`, `outcome`, `progress`, `typing` and `library`. `store` saves the quizzes, `findings` derives what's shown, `presses` keeps a click with what it was aimed at, and `app` leads to the six screens.
+It's all in site/src. The rules have no vars or views: `quiz`, `marking`, `staircase`, `doubts`, `misunderstandings`, `skills`, `groups`, `labels`, `text_field`, `row_keys`, `names`, `namesakes`, `finder`, `brackets`, `report`, `note`, `numbering`, `outcome`, `progress`, `typing` and `library`. `store` saves the quizzes, `findings` derives what's shown, `presses` keeps a click with what it was aimed at, and `app` leads to the six screens.
 
 The page uses Stet's look, icons, dialog, toasts, menus, tooltips, shortcuts, combobox, uploads and undo, and extra/data_table for the marks by skill. It leaves these parts.
 

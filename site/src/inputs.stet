@@ -9,6 +9,7 @@ pub view TextLine(field: TextField, ...input) {
   <input
     ...
     value={store.text_of(field)}
+    on.focus={store.enter_field(field)}
     on.input={store.set_draft(field, value)}
     on.change={store.leave_field()}
     on.blur={store.leave_field()}
@@ -19,6 +20,7 @@ pub view TextBox(field: TextField, ...textarea) {
   <textarea
     ...
     value={store.text_of(field)}
+    on.focus={store.enter_field(field)}
     on.input={store.set_draft(field, value)}
     on.blur={store.leave_field()}
   ></textarea>

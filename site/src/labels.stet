@@ -70,15 +70,21 @@ pub fn set_mistake(
   })
 }
 
+// What a mistake is called once it's renamed. A blank leaves it as it was.
+pub fn new_name(quiz: Quiz, before: Str, typed: Str, first: Quiz?) -> Text {
+  after = spelling_among(known_mistakes(quiz, first).filter(name => name != before), typed)
+  if after.is_empty() { before } else { after }
+}
+
 // Renames a mistake in every question. Giving it another mistake's name merges the two, and
 // their tips.
 pub fn rename_mistake(edit quiz: Quiz, before: Str, typed: Str, first: Quiz? = none) {
   claim keeps_answers_and_key(old quiz, quiz)
 
-  others = known_mistakes(quiz, first).filter(name => name != before)
-  after = spelling_among(others, typed)
-  if after.is_empty() or after == before { return }
+  after = new_name(quiz, before, typed, first)
+  if after == before { return }
 
+  is_merge = known_mistakes(quiz, first).has(after)
   for question in 0..quiz.questions.size {
     quiz.change_question(question, it => {
       for choice in Choice.all {
@@ -90,7 +96,7 @@ pub fn rename_mistake(edit quiz: Quiz, before: Str, typed: Str, first: Quiz? = n
   own = quiz.tips.swap_remove(before) else ""
 
   // A name that's no longer in use may still have a tip, which the teacher can't see.
-  theirs = if others.has(after) { quiz.tips.get(after) else "" } else { "" }
+  theirs = if is_merge { quiz.tips.get(after) else "" } else { "" }
   both = if own == theirs { own } else { "{theirs}\n{own}" }
   set_tip(edit quiz, after, both)
 }

@@ -45,7 +45,12 @@ pub fn watch_for_stray(press: PointerEvent) {
   target = browser.event_of(press.handle)?.target
   if press.click_count <= 1 and not @is_second_tap { @aimed_at = target }
   @is_stray = target != @aimed_at
-  if @is_stray { press.prevent_default() }
+  if not @is_stray { return }
+
+  press.prevent_default()
+
+  // A triple click was meant to select the text of the field that has moved.
+  if press.click_count == 3 and @aimed_at?.as<HTMLInputElement>() is some(field) { field.select() }
 }
 
 // Stet lets it through if the first half's own control went before it could be clicked. A click

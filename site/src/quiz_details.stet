@@ -31,7 +31,7 @@ pub view MistakeList() {
     <p class="muted">
       "Note the same mistake on two or more questions. It's only named for a child who makes it more than once. Parents will read these words."
     </p>
-    for at, mistake in mistake_names(store.quiz.questions) key at {
+    for mistake in mistake_names(store.quiz.questions) key store.mistake_rows.for_mistake(mistake) {
       <MistakeForm mistake={mistake}/>
     }
   </section>

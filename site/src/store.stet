@@ -2,10 +2,12 @@
 import storage
 import extra/data_table/cells { Cell }
 import extra/undo
+import ./labels { new_name }
 import ./library { Library }
 import ./marking { Sheet }
 import ./presses
 import ./quiz { Quiz, have_same_positions }
+import ./row_keys { RowKeys }
 import ./text_field { TextField }
 import ./typing { Cursor, Stroke }
 
@@ -24,6 +26,9 @@ var left_at: Cursor? = none
 // What's being typed in a field. It's kept here so that it outlasts the field, which Back removes.
 data Draft { field: TextField, text: Text }
 var draft: Draft? = none
+var entered: TextField? = none
+
+pub var mistake_rows = RowKeys()
 
 pub live library = @saved.value
 pub live is_unreadable = @saved.is_unreadable
@@ -134,12 +139,20 @@ pub fn set_draft(field: TextField, text: Str) {
   @draft = Draft { field, text }
 }
 
+pub fn enter_field(field: TextField) { @entered = field }
+
 // Saving can move things on the page. So it waits for the release of a press, which would otherwise
 // miss its control. The click comes after that, and finds the text saved.
 pub action leave_field() {
   skip if running
 
-  await until not presses.is_down
+  if presses.is_down {
+    await until not presses.is_down
+  } else if @draft?.field is some(:name_of(_)) {
+    // A merge has to know which box she's going to, if any.
+    await race(() => await Window.wait_for(["focusin"]), () => await sleep(0ms))
+  }
+
   finish_draft()
 }
 
@@ -147,7 +160,16 @@ pub fn finish_draft() {
   catch_up()
   Draft { field, text } = @draft.take() else return
   followed = @first
+  if field is :name_of(before) { keep_row(before, new_name(@quiz, before, text, followed)) }
   change(it => field.write(edit it, text, followed))
+}
+
+// A renamed mistake keeps its row. Of two that are merged, the row that she's in is the one to
+// stay.
+fn keep_row(before: Text, after: Text) {
+  if @entered != TextField.name_of(after) and @entered != TextField.tip(after) {
+    @mistake_rows.pass_on(before, after)
+  }
 }
 
 pub fn press(stroke: Stroke) {
