@@ -135,7 +135,7 @@ That each note starts a new page has only been checked by hand, in a PDF. So has
 - **Typing** stops at the end of a paper that has no empty one below it. Enter fills only the cells that are empty, and does nothing on a paper that hasn't been started. Each tab has its own cursor. If another tab changes a question, or changes or moves the paper that's being typed, this tab types nothing until a cell or a child is picked.
 - **On a phone held sideways,** the keypad is beside the grid, so that it and the cursor both stay in view.
 - **Merging two mistakes,** by giving one the other's name, keeps both their tips.
-- **A box under "Mistakes to look for"** stays with its mistake as the list changes, under its new name if it's renamed or merged. So Tab from a name reaches its own tip, or the merged one's. If the mistake has just been taken off its last question, its boxes go, and she's in no other.
+- **A box under "Mistakes to look for"** stays with its mistake as the list changes, under its new name if it's renamed or merged. So Tab from a name reaches its own tip, or the merged one's. It also stays if the mistake's only use is retyped on a question's card as a new name. If that's emptied, or retyped as another mistake, its boxes go, and she's in no other.
 - **A text field** is saved when it's left, or when the page is. If a click or a tap leaves it, that's at the release, so that nothing moves from under the press. Copy saves it too, and copies the note as it then reads.
 - **Undo** covers the last 300 changes to the open quiz, until the page is reloaded, another quiz is opened, another tab changes this one or the quiz that it follows is deleted.
 

@@ -83,7 +83,8 @@ const edits: List<Edit> = [
   Edit { box: "Q1 B mistake", typed: "New", names: ["One", "Two", "Three"] },
   Edit { box: "Q1 B mistake", typed: "Three", names: ["One", "Two", "Three"] },
   Edit { box: "Q2 B mistake", typed: "", names: ["", "Two", "Three"] },
-  Edit { box: "Q2 B mistake", typed: "New", names: ["", "Two", "Three"] },
+  Edit { box: "Q2 B mistake", typed: "New", names: ["New", "Two", "Three"] },
+  Edit { box: "Q2 B mistake", typed: "Two", names: ["", "Two", "Three"] },
   Edit { box: "Rename Two", typed: " ", names: ["One", "Two", "Three"] },
   Edit { box: "Rename Two", typed: "New", names: ["One", "New", "Three"] },
   Edit { box: "Rename Two", typed: "one", names: ["One", "One", "Three"] },
@@ -155,7 +156,7 @@ test "a double click or tap stays with its box, though the rows move after its f
   tab = open_three()
   width = each(1280, 390)
   tab.resize(width, 2000)
-  for change in [edits[0], edits[7]] {
+  for change in [edits[0], edits[8]] {
     for kind in ["Rename", "Tip for"] {
       tab.type(change.box, change.typed)
       tab.press("escape")

@@ -2,7 +2,6 @@
 import storage
 import extra/data_table/cells { Cell }
 import extra/undo
-import ./labels { new_name }
 import ./library { Library }
 import ./marking { Sheet }
 import ./presses
@@ -160,7 +159,7 @@ pub fn finish_draft() {
   catch_up()
   Draft { field, text } = @draft.take() else return
   followed = @first
-  if field is :name_of(before) { keep_row(before, new_name(@quiz, before, text, followed)) }
+  if field.renaming(@quiz, text, followed) is some((before, after)) { keep_row(before, after) }
   change(it => field.write(edit it, text, followed))
 }
 

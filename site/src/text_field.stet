@@ -1,6 +1,7 @@
 // The places in a quiz where the teacher writes her own words.
 import unicode
-import ./labels { rename_mistake, set_mistake, set_skill, set_tip }
+import ./labels { new_name, rename_mistake, set_mistake, set_skill, set_tip }
+import ./misunderstandings { mistake_names }
 import ./quiz { Choice, Quiz }
 
 pub type TextField =
@@ -39,4 +40,16 @@ pub fn TextField.write(self, edit quiz: Quiz, typed: Str, first: Quiz?) {
     :tip(mistake) => set_tip(edit quiz, mistake, text)
     :comment(child) => quiz.set_comment(child, text)
   }
+}
+
+// The mistake that writing this would rename, and its new name. Retyping a mistake's only use as a
+// name that's new counts too.
+pub fn TextField.renaming(self, quiz: Quiz, typed: Str, first: Quiz?) -> (Text, Text)? {
+  if self is :name_of(before) { return (before, new_name(quiz, before, typed, first)) }
+  if self is not :mistake(_, _) { return none }
+
+  var written = copy quiz
+  @write(edit written, typed, first)
+  (was, now) = (mistake_names(quiz.questions), mistake_names(written.questions))
+  (try was.first_where(name => not now.has(name)), try now.first_where(name => not was.has(name)))
 }
