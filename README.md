@@ -49,7 +49,7 @@ That each note starts a new page has only been checked by hand, in a PDF. So has
 
 **A parent's note mentions no other child.** It's proved that the teacher's phrases go through a check for names. That the check recognises a name is only tested, and it [misses some](#limits).
 - A note holds only the page's own words, numbers, the child's name, and phrases that passed the check.
-- The child's name is checked only where it's in brackets or after a dash. The rest goes home as it was typed, so "Sam, Leo's twin" does mention Leo.
+- The child's name is checked only where it's in brackets, or after a dash that has a space next to it. The rest goes home as it was typed, so "Sam, Leo's twin" does mention Leo.
 - The check is given every name that another child has had in the quiz, even one who has been removed. A follow-up adds the first quiz's names for other children. The one exception is a removed name that's exactly the child's own.
 - The quiz loses a name only if she has it forgotten, or undoes the change that added it. Forgetting one name loses no other.
 - A phrase is held back only if the check finds a name in it, and it's then on the teacher's list. A mix-up that's held back takes its example and its tip with it.

@@ -15,10 +15,10 @@ pub fn offers_for(quiz: Quiz, typed: Str) -> List<Offer> {
       and at < quiz.children.size
       and key_of(quiz.children[at].name) == key_of(typed))
 
-  // Add is offered, last, just when nobody has the name.
+  // Add is offered, last, just when something is typed and nobody has that name.
   claim is_listed or typed.is_empty() or result.last() == Offer.add(typed)
   claim every at, offer in result {
-    offer is :child(_) or (not is_listed and at == result.size - 1)
+    offer is :child(_) or (not is_listed and not typed.is_empty() and at == result.size - 1)
   }
 
   wanted = Spelling(typed)
