@@ -1,5 +1,5 @@
 import test_tabs { BoundingBox, BrowserTab, css, role }
-import ./helpers { open_with, saved_quiz, type_keys }
+import ./helpers { open_with, remove_child, saved_quiz, type_keys }
 import ./written { quiz_of }
 
 with test_tabs
@@ -95,9 +95,7 @@ test "with several half-typed papers, nothing is typed until a child is picked" 
 test "a half-typed paper goes on after another child is removed, even with no key" {
   tab = open_with(quiz_of("...", ["Ada ...", "Ben .B.", "Cy ABC"]), "/?show=answers")
   expect position(tab) == "Ben, Question 3"
-  tab.click(css("#cell-1-0"))
-  tab.click("Edit this child")
-  tab.click("Remove")
+  remove_child(tab, 1)
   expect position(tab) == "Ben, Question 3"
 }
 

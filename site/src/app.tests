@@ -37,7 +37,7 @@ test "no run of clicks and keys makes the page panic" {
   tab.run_random_steps(40)
 }
 
-test "nor does one in a follow-up" {
+test "no run of clicks and keys in a follow-up makes the page panic" {
   set_time_limit(120s)
   tab = open_follow_up()
   tab.click(each("Answers", "Notes", "Progress"))

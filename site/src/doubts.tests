@@ -1,6 +1,5 @@
+import ./fixtures { sheet_of }
 import ./written { quiz_of }
-
-fn sheet_of(key: Str, papers: [Str]) -> Sheet { Sheet(quiz_of(key, papers)) }
 
 // Ada, Ben and Cy are the stronger pupils, and these are their answers to the last question.
 fn class_where(ada: Str, ben: Str, cy: Str) -> List<Text> {

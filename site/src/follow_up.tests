@@ -1,7 +1,8 @@
-import json
-import test_tabs { css, open_tab }
+import test_tabs { css }
+import ./fixtures { first_quiz, with_twin_called }
 import ./helpers {
-  enter, first_quiz, open_with, results, saved_library, saved_quiz, start_follow_up, type_keys,
+  enter, note_of, open_with, results, save_as_another_tab, saved_library, saved_quiz,
+  start_follow_up, type_keys,
 }
 import ./quiz { Quiz }
 import ./written { quiz_of }
@@ -64,8 +65,9 @@ test "with no groups, a follow-up is for everybody" {
 }
 
 test "a follow-up doesn't start with two children of one name" {
-  saved = json.encode(first_quiz()).replace("Gus", "ada")
-  tab = open_with(json.try_decode<Quiz>(saved) else panic("an old quiz still opens"))
+  var quiz = first_quiz()
+  quiz.rename_child(6, "Twin")
+  tab = open_with(with_twin_called("ada", quiz))
   tab.click("Follow up")
   expect tab.is_disabled("Start typing")
   expect tab.has_text(css("dialog [role=alert]"), "This quiz has Ada more than once.")
@@ -78,7 +80,7 @@ test "nothing is started from a quiz that another tab has deleted" {
   tab.click("Follow up")
   var stored = saved_library(tab)
   stored.remove(stored.last_opened)
-  tab.store(:unsent, "answer-grid", json.encode(stored), is_heard: each(true, false))
+  save_as_another_tab(tab, stored, is_heard: each(true, false))
   if tab.is_visible("Start typing") { tab.click("Start typing") }
   expect saved_library(tab) == stored and tab.count(css("dialog")) == 0
 }
@@ -116,6 +118,6 @@ test "new questions are tagged with the first quiz's skills and mistakes" {
   tab.click("Groups")
   expect tab.texts(css(".members b")) == ["Ben"]
   tab.click("Notes")
-  expect tab.has_text(css("[aria-label='Note for Ben'] .note"), "To try at home: Use coins.")
+  expect tab.has_text(note_of("Ben"), "To try at home: Use coins.")
   expect saved_library(tab).find(2).quiz == first_quiz()
 }

@@ -1,7 +1,7 @@
 import ./quiz { Answer }
 import ./written { quiz_of, tag_mistake, tag_skill }
 
-fn tagged(papers: [Str]) -> Quiz {
+fn with_skills_and_mistakes(papers: [Str]) -> Quiz {
   var quiz = quiz_of("AAAA", papers)
   tag_skill(edit quiz, "Adding", [0, 1])
   tag_skill(edit quiz, "Halving", [2, 3])
@@ -11,11 +11,14 @@ fn tagged(papers: [Str]) -> Quiz {
 }
 
 test "children are grouped by what they need, and may need two things" {
-  expect groups(tagged(["Ada BBBB", "Ben AABB", "Cy CDAA", "Di BAAB", "Ed AA--", "Flo ...."])) == [
-    Group { need: :misunderstanding("Doubles"), children: [0, 1] },
-    Group { need: :misunderstanding("Counts on"), children: [0] },
-    Group { need: :practice("Adding"), children: [2] },
-  ]
+  expect groups(with_skills_and_mistakes([
+    "Ada BBBB", "Ben AABB", "Cy CDAA", "Di BAAB", "Ed AA--", "Flo ....",
+  ]))
+    == [
+      Group { need: :misunderstanding("Doubles"), children: [0, 1] },
+      Group { need: :misunderstanding("Counts on"), children: [0] },
+      Group { need: :practice("Adding"), children: [2] },
+    ]
 }
 
 test "a large group is split evenly" {
@@ -28,7 +31,7 @@ test "every need of every child is met by exactly one group" (
   papers: List<[Answer; 4]>,
   size: GroupSize,
 ) {
-  var quiz = tagged(["Ada BBBB", "Ben BBCC", "Cy BBAA"])
+  var quiz = with_skills_and_mistakes(["Ada BBBB", "Ben BBCC", "Cy BBAA"])
   quiz.group_size = size
   for answers in papers {
     quiz.add_child("Child {quiz.children.size}")

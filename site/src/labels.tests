@@ -1,4 +1,4 @@
-import ./helpers { first_quiz }
+import ./fixtures { first_quiz }
 import ./quiz { Question }
 import ./written { quiz_of, tag_mistake }
 

@@ -1,6 +1,6 @@
 import ./written { quiz_of, tag_mistake }
 
-fn tagged(papers: [Str]) -> Quiz {
+fn with_two_mistakes(papers: [Str]) -> Quiz {
   var quiz = quiz_of("AAAA", papers)
   tag_mistake(edit quiz, "Counts on", "BBC.")
   tag_mistake(edit quiz, "Swaps digits", "C.BB")
@@ -8,7 +8,7 @@ fn tagged(papers: [Str]) -> Quiz {
 }
 
 fn named_for(answers: Str) -> List<Misunderstanding> {
-  quiz = tagged(["Ada {answers}"])
+  quiz = with_two_mistakes(["Ada {answers}"])
   misunderstandings_of(quiz.questions, quiz.children[0])
 }
 
@@ -26,11 +26,11 @@ test "blanks and unclear answers suggest nothing" {
 }
 
 test "two children who each slip once don't make a shared misunderstanding" {
-  expect patterns(tagged(["Ada BAAA", "Ben ABAA"])).is_empty()
+  expect patterns(with_two_mistakes(["Ada BAAA", "Ben ABAA"])).is_empty()
 }
 
 test "a choice stops suggesting its mistake when it becomes right, or its question is left out" {
-  var corrected = tagged(["Ada BBAA"]), shortened = copy corrected
+  var corrected = with_two_mistakes(["Ada BBAA"]), shortened = copy corrected
   expect patterns(corrected).size == 1
   corrected.set_key(1, [:b])
   expect patterns(corrected).is_empty()
@@ -39,7 +39,7 @@ test "a choice stops suggesting its mistake when it becomes right, or its questi
 }
 
 test "the most widely shared misunderstanding comes first" {
-  expect patterns(tagged(["Ada BBAA", "Ben AABB", "Cy CAAB", "Di AACB"])) == [
+  expect patterns(with_two_mistakes(["Ada BBAA", "Ben AABB", "Cy CAAB", "Di AACB"])) == [
     Pattern { name: "Swaps digits", children: [1, 2], questions: [0, 2, 3] },
     Pattern { name: "Counts on", children: [0], questions: [0, 1] },
   ]

@@ -1,6 +1,6 @@
 import json
 import ./example { example_quiz }
-import ./helpers { first_quiz, second_quiz, worded_quiz }
+import ./fixtures { first_quiz, noticed, second_quiz, worded_quiz }
 import ./quiz { Answer }
 import ./written { quiz_of, tag_mistake, tag_skill }
 
@@ -28,9 +28,6 @@ fn mix_ups_of(quiz: Quiz, child: Size) -> List<Text> {
   note = note_for(quiz, child) else panic("the paper is all typed")
   note.filter(paragraph => paragraph.starts_with("A mix-up showed"))
 }
-
-const noticed =
-  "A mix-up showed in more than one question: “Counts on”. We will go over it in class."
 
 test "a mix-up's example is its question's whole wording, and comes before the tip" {
   var quiz = worded_quiz()

@@ -1,11 +1,12 @@
-import json
-import test_tabs { BrowserTab, css, open_tab, role, wait }
+import test_tabs { BrowserTab, css, open_tab, role }
+import ./fixtures { noticed, with_twin_called, worded_quiz }
 import ./helpers {
-  enter, open_follow_up, open_quiz, open_with, press_and_release, press_twice, saved_quiz,
-  start_follow_up, type_keys, worded_quiz,
+  body_of, choose_backup, download_backup, end_double_press, enter, let_toasts_go, note_of,
+  open_follow_up, open_quiz, open_with, paragraphs_of, press_and_release, press_twice, printed,
+  remove_child, rename_child, saved_quiz, start_follow_up, type_keys,
 }
-import ./written { quiz_of, tag_mistake, tag_skill }
 import ./quiz { Quiz }
+import ./written { quiz_of, tag_mistake, tag_skill }
 
 with test_tabs
 
@@ -38,10 +39,9 @@ test "a line that names a classmate is kept out of the note, and off the paper" 
   expect tab.texts(css(".held")) == [
     "“She helped Leo.” is left out of this note, since it may mention Leo. Reword it to put it back.",
   ]
-  tab.set_printing(true)
-  expect tab.screen().contains("Ada got 1 out of 2.")
-  expect not tab.screen().contains("Leo") and not tab.screen().contains("Ben")
-  tab.set_printing(false)
+  paper = printed(tab)
+  expect paper.contains("Ada got 1 out of 2.")
+  expect not paper.contains("Leo") and not paper.contains("Ben")
   enter(tab, "Your own line for Ada", "She helped a friend.")
   expect tab.has_text(css(".note"), "She helped a friend.") and tab.count(css(".held")) == 0
 }
@@ -65,8 +65,8 @@ test "a title that names a classmate isn't printed above the note either" {
   quiz.title = "Leo's quiz"
   tab = open_with(quiz, "/?show=notes")
   expect tab.screen().contains("Leo's quiz")
-  tab.set_printing(true)
-  expect tab.screen().contains("Ada got 1 out of 1.") and not tab.screen().contains("Leo")
+  paper = printed(tab)
+  expect paper.contains("Ada got 1 out of 1.") and not paper.contains("Leo")
 }
 
 // Leo's name is in every kind of phrase, and Ada comes last, so her card isn't at her own position.
@@ -91,25 +91,21 @@ test "what's shown, copied and printed is the note, and not a word more" {
     "Best wishes",
   ]
   tab = open_with(full_of_leo(), "/?show=notes")
-  expect tab.texts(css("[aria-label='Note for Ada'] .note p")) == note
+  expect paragraphs_of(tab, "Ada") == note
   tab.click("Copy the note for Ada")
   expect tab.copied() == note.join("\n\n")
 
   tab.type("Whose note", "Ada")
-  tab.set_printing(true)
-  expect tab.screen().words().list().join(" ") == "at {tab.address()} {note.join(" ")}"
+  expect printed(tab) == note.join(" ")
 }
 
 test "a dialog that's left open isn't printed over the notes" {
   tab = open_with(full_of_leo(), "/?show=notes")
   tab.type("Whose note", "Ada")
-  tab.set_printing(true)
-  alone = tab.screen()
-  tab.set_printing(false)
+  alone = printed(tab)
   tab.click(each("New quiz", "My quizzes"))
   expect tab.is_visible(css("dialog h2"))
-  tab.set_printing(true)
-  expect tab.screen() == alone
+  expect printed(tab) == alone
 }
 
 test "a line that's still being typed isn't lost to Back or a reload" {
@@ -130,15 +126,9 @@ test "a child who's been removed from the quiz is still kept out of the notes" {
   var quiz = quiz_of("A", ["Ada A", "Leo ."])
   quiz.set_comment(0, "She missed Leo, who is in hospital.")
   tab = open_with(quiz, "/?show=answers")
-  tab.click("Edit this child")
-  tab.click("Remove")
+  remove_child(tab, 2)
   tab.click("Notes")
   expect tab.has_text(css(".note"), "Ada got 1 out of 1.") and not tab.has_text(css(".note"), "Leo")
-}
-
-// Only a quiz that was saved earlier can have the same name twice.
-fn with_twin_called(name: Str, quiz: Quiz) -> Quiz {
-  json.try_decode<Quiz>(json.encode(quiz).replace("Twin", name)) else panic("it still opens")
 }
 
 test "a name that was added by mistake and removed can be let into the notes again" {
@@ -152,14 +142,6 @@ test "a name that was added by mistake and removed can be let into the notes aga
   tab.click("“an” isn't a child")
   expect tab.has_text(css(".note"), "Ada made an effort.") and tab.count(css(".held")) == 1
 }
-
-fn edit_second_child(tab: BrowserTab) {
-  tab.click("Answers")
-  tab.click(css("#cell-2-0"))
-  tab.click("Edit this child")
-}
-
-fn note_of(name: Str) -> Text { css("[aria-label='Note for {name}'] .note") }
 
 fn holds_back_tom(tab: BrowserTab) -> Bool {
   tab.click("Notes")
@@ -175,27 +157,19 @@ test "a child's earlier name stays out of the other notes until it's forgotten" 
   quiz.set_comment(0, "She worked well with Tom.")
   quiz.set_comment(1, "Tom tried hard.")
   school = open_with(quiz)
-  for name in ["Thomas", "Thomas Reed"] {
-    edit_second_child(school)
-    school.type("Name", name)
-    school.click("Rename")
-  }
-
+  for name in ["Thomas", "Thomas Reed"] { rename_child(school, 2, name) }
   school.reload()
   expect holds_back_tom(school) and school.has_text(note_of("Thomas Reed"), "Tom tried hard.")
 
   school.click("My quizzes")
-  school.click("Save a backup")
   home = open_tab("/", browser: "home")
   home.click("My quizzes")
-  home.add_file("backup.json", "application/json", school.downloads()[0].text().bytes)
-  home.type(css("input[type=file]"), "backup.json")
+  choose_backup(home, download_backup(school))
   home.click(role(:button, "Quiz"))
   expect holds_back_tom(home) and home.has_text(note_of("Thomas Reed"), "Tom tried hard.")
 
   if each(true, false) {
-    edit_second_child(home)
-    home.click("Remove")
+    remove_child(home, 2)
     expect holds_back_tom(home)
   }
 
@@ -232,10 +206,8 @@ test "a reminder in the register that names a classmate doesn't go home" {
   expect tab.texts(css(".note p")) == note
   tab.click("Copy the note for Sam (Leo's twin)")
   expect tab.copied() == note.join("\n\n")
-  tab.set_printing(true)
-  expect tab.screen().words().list().join(" ") == "at {tab.address()} {note.join(" ")}"
+  expect printed(tab) == note.join(" ")
 
-  tab.set_printing(false)
   tab.click("Answers")
   expect tab.texts(css(".entry tbody th"))[0] == "Sam (Leo's twin)"
 }
@@ -247,7 +219,7 @@ const reminded: List<(Str, Str)> = [
   ("Khan, Ben", "Khan, Ben"),
 ]
 
-test "nor does one in square or curly brackets, or after a dash" {
+test "a reminder in square or curly brackets, or after a dash, is checked like one in round" {
   papers = reminded.map(((listed, _)) => "{listed} AAAA")
   tab = open_with(quiz_of("AAAA", papers.map(paper => paper[..])), "/?show=notes")
   written = reminded.map(
@@ -261,16 +233,14 @@ test "nor does one in square or curly brackets, or after a dash" {
   for at, (listed, _) in reminded {
     tab.click("Copy the note for {listed}")
     expect tab.copied() == written[at]
-    wait(10s)
+    let_toasts_go()
   }
 
   expect tab.texts(css(".held")).map(why => copy why.cut_text(" is left out").0)
     == ["“- Leo's twin”", "“[Leo's cousin]”", "“\{Leo twin}”"]
   expect tab.count(css(".namesakes")) == 0
-  tab.set_printing(true)
-  expect tab.screen().words().list().join(" ") == "at {tab.address()} {shown.join(" ")}"
+  expect printed(tab) == shown.join(" ")
 
-  tab.set_printing(false)
   tab.click("Answers")
   expect tab.texts(css(".entry tbody th")) == reminded.map(((listed, _)) => "{listed}")
   tab.type("Find or add a child", "Sam")
@@ -290,8 +260,8 @@ test "a saved quiz with two children of one name opens, with a warning that does
   tab.click(css(".sheet:first-child .copy"))
   expect tab.copied()
     == "Dear family of Sam,\n\nWe did a short quiz in class, “Quiz”. Sam got 2 out of 2.\n\nBest wishes"
-  tab.set_printing(true)
-  expect tab.screen().contains("Sam got 1 out of 2.") and not tab.screen().contains("initial")
+  paper = printed(tab)
+  expect paper.contains("Sam got 1 out of 2.") and not paper.contains("initial")
 }
 
 test "there's a warning too if two names are the same once their brackets are left out" {
@@ -319,18 +289,10 @@ test "a name that the first quiz gains later is kept out of every note but that 
   for name in ["Ada", "Ben"] { enter(tab, "Your own line for {name}", "Well done, Jamin.") }
   expect tab.has_text(note_of("Ada"), "Jamin")
   open_quiz(tab, "First")
-  edit_second_child(tab)
-  tab.type("Name", "Jamin")
-  tab.click("Rename")
+  rename_child(tab, 2, "Jamin")
   open_quiz(tab, "Second")
   tab.click("Notes")
   expect tab.has_text(note_of("Ben"), "Jamin") and not tab.has_text(note_of("Ada"), "Jamin")
-}
-
-// What a note says between the score and the signature.
-fn body_of(tab: BrowserTab, name: Str) -> List<Text> {
-  paragraphs = tab.texts(css("[aria-label='Note for {name}'] .note p"))
-  paragraphs[2..paragraphs.size - 1]
 }
 
 test "a follow-up's notes tell of what has cleared, and of no other result" {
@@ -365,9 +327,6 @@ test "correcting either key reaches a follow-up's notes" {
   expect tab.has_text(note_of("Cy"), "has cleared up: “Counts on”.") == not is_in_first
 }
 
-const noticed =
-  "A mix-up showed in more than one question: “Counts on”. We will go over it in class."
-
 const tip = "To try at home: Use coins."
 
 // Goes to Notes, and reads each example that's there, after the child's name.
@@ -401,9 +360,7 @@ test "a mix-up's example is the same on the screen, on paper and when copied" {
   expect tab.texts(css(".note p")) == note.map(paragraph => paragraph.replace("\n", " "))
   tab.click("Copy the note for Ada")
   expect tab.copied() == note.join("\n\n")
-  tab.set_printing(true)
-  expect tab.screen().words().list().join(" ")
-    == "at {tab.address()} {note.join(" ").replace("\n", " ")}"
+  expect printed(tab) == note.join(" ").replace("\n", " ")
 }
 
 test "each child's example is the first question in which they showed the mix-up" {
@@ -486,9 +443,8 @@ test "a wording that names a classmate goes home only to that child, until it's 
   ]
   tab.click("Copy the note for Ada")
   expect (tab.copied() else "").contains("\n\n{noticed}\n{tip}\n\n")
-  tab.set_printing(true)
-  expect tab.screen().contains(tip) and not tab.screen().contains("Ben")
-  tab.set_printing(false)
+  paper = printed(tab)
+  expect paper.contains(tip) and not paper.contains("Ben")
 
   tab.click("Questions")
   enter(tab, "Q1 wording", "Jo has 7 and gets 5")
@@ -522,7 +478,7 @@ fn open_after_copying_ben(width: Int) -> BrowserTab {
   tab = open_tab("/?show=notes")
   tab.resize(width, 800)
   tab.click("Copy the note for Ben")
-  wait(10s)
+  let_toasts_go()
   tab
 }
 
@@ -577,7 +533,7 @@ test "whichever box she's in and however she presses Copy, it copies its own not
       tab.focus("Whose note")
       expect_copied(tab, name)
       expect tab.value(box) == text
-      wait(10s)
+      let_toasts_go()
     }
   }
 }
@@ -601,7 +557,7 @@ test "a double click or tap forgets one name, and a separate click can forget th
   expect not tab.has_text(note_of("Ada"), "Tom")
   expect tab.texts(css(".sheet button.small")) == ["“Tom” isn't a child"]
 
-  wait(2s)
+  end_double_press()
   if each(true, false) {
     tab.click("Undo")
     expect saved_quiz(tab) == quiz
@@ -644,7 +600,7 @@ test "whichever name's button is pressed twice, that name is forgotten and nothi
       expected.forget_name(name_on(label))
       expect saved_quiz(tab) == expected
       expect tab.copied() is none and tab.count(css("main :focus")) == 0
-      wait(2s)
+      end_double_press()
       tab.click("Undo")
     }
   }

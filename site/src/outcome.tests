@@ -1,5 +1,5 @@
-import ./helpers { first_quiz }
-import ./written { quiz_of, tag_mistake, tag_skill }
+import ./fixtures { first_quiz }
+import ./written { quiz_of, tag_skill }
 
 fn in_short(outcome: Outcome) -> Text {
   match outcome {
@@ -65,7 +65,8 @@ data Item { keyed: Key, is_adding: Bool, b_counts_on: Bool, sign: Sign }
 // Right answers are the commonest, so that a need is often cleared.
 const signs = "AAABBC-?"
 
-// The ticket's rules for a whole paper, worked out from its signs alone.
+// A slow model of the results that README.md gives for Progress, worked out from a whole paper's
+// signs alone.
 fn slowly(items: [Item], is_skill: Bool) -> Text {
   var (right, chances, slips, slips_in_skill) = (0, 0, 0, 0)
   for at, item in items {

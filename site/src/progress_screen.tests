@@ -1,7 +1,8 @@
 import test_tabs { BrowserTab, css, open_tab, role }
+import ./fixtures { first_quiz }
 import ./helpers {
-  first_quiz, open_follow_up, open_quiz, open_with, results, saved_library, start_follow_up,
-  type_keys,
+  choose_backup, download_backup, open_follow_up, open_quiz, open_with, printed, remove_child,
+  rename_child, results, saved_library, start_follow_up, type_keys,
 }
 import ./quiz { Answer }
 import ./written { quiz_of }
@@ -51,7 +52,7 @@ test "nobody is checked until their paper is typed, and then each has a result" 
 test "Progress is the same in a browser that opens a backup among other quizzes" {
   school = open_follow_up()
   school.click("My quizzes")
-  school.click("Save a backup")
+  backup = download_backup(school)
 
   home = open_tab("/", browser: "home")
   for title in ["Spelling", "Phonics"] {
@@ -62,8 +63,7 @@ test "Progress is the same in a browser that opens a backup among other quizzes"
 
   home.click("My quizzes")
   for toast in ["Added 2 quizzes from the backup.", "Every quiz in that backup is already here."] {
-    home.add_file("backup.json", "application/json", school.downloads()[0].text().bytes)
-    home.type(css("input[type=file]"), "backup.json")
+    choose_backup(home, backup)
     expect home.is_visible(toast)
   }
 
@@ -111,31 +111,18 @@ test "correcting either key updates Progress, and changes no typed answer" {
   expect typed_answers(tab) == typed
 }
 
-fn edit_child(tab: BrowserTab, line: Size) {
-  tab.click("Answers")
-  tab.click(css("#cell-{line}-0"))
-  tab.click("Edit this child")
-}
-
-fn rename(tab: BrowserTab, line: Size, name: Str) {
-  edit_child(tab, line)
-  tab.type("Name", name)
-  tab.click("Rename")
-}
-
 test "a child keeps their result through renames, a reload, Undo and others' removal" {
   tab = open_follow_up()
-  rename(tab, 1, "Ada Reed")
+  rename_child(tab, 1, "Ada Reed")
   other = open_tab("/")
   open_quiz(other, "First")
-  rename(other, 3, "Cyrus")
+  rename_child(other, 3, "Cyrus")
   tab.reload()
   open_quiz(tab, "Second")
   renamed = ["Ada Reed, Cleared, 3 of 4 right"] + counts_on[1..]
   expect results(tab, "Counts on") == renamed
 
-  edit_child(other, 2)
-  other.click("Remove")
+  remove_child(other, 2)
   expect results(tab, "Counts on") == renamed[..1] + renamed[2..] + ["Ben, New"]
   expect counts(tab, "Counts on") == "1 Cleared, 0 Still there, 2 Not sure, 1 Not checked, 1 New"
   expect results(tab, "More practice: Shapes") == ["Eva, Cleared, 2 of 2 right"]
@@ -152,8 +139,7 @@ fn add_paper(tab: BrowserTab, name: Str, letters: Str) {
 
 test "a child who's added to the follow-up is matched by name, or else has only new needs" {
   tab = open_follow_up()
-  edit_child(tab, 1)
-  tab.click("Remove")
+  remove_child(tab, 1)
   expect results(tab, "Counts on") == ["Ada, Not checked, Not in the follow-up"] + counts_on[1..]
 
   add_paper(tab, "ada", "aaaaaa")
@@ -183,12 +169,12 @@ test "on a quiz that follows none, Progress explains itself and offers Follow up
 
 test "Progress fits a phone, and prints without its buttons" {
   tab = open_follow_up()
-  rename(tab, 1, "Wolfeschlegelsteinhausenbergerdorff-Montgomery")
+  rename_child(tab, 1, "Wolfeschlegelsteinhausenbergerdorff-Montgomery")
   tab.click("Progress")
   tab.resize(320, 568)
   expect not tab.overflows_horizontally(css("html"))
   expect tab.bounding_boxes(css("nav a")).all(link => link.x >= 0 and link.x + link.width <= 320)
-  tab.set_printing(true)
-  expect tab.screen().contains("Still there") and tab.screen().contains("Progress since “First”")
-  expect not tab.screen().contains("Print") and not tab.screen().contains("Follow up")
+  paper = printed(tab)
+  expect paper.contains("Still there") and paper.contains("Progress since “First”")
+  expect not paper.contains("Print") and not paper.contains("Follow up")
 }

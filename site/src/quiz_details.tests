@@ -32,8 +32,8 @@ test "the title and the choices can change, but not so as to hide a typed letter
   expect tab.count(css(".choice")) == 6 and saved_quiz(tab).title == "Shapes"
 }
 
-// `mistakes` are what B suggests in each question.
-fn tagged(mistakes: [Str]) -> Quiz {
+// There's a mistake for each question, or "" for none.
+fn where_b_suggests(mistakes: [Str]) -> Quiz {
   var quiz = quiz_of("AAAA", ["Ada BBAA", "Ben AABB"])
   for at, name in mistakes {
     if not name.is_empty() { tag_mistake(edit quiz, name, "{".".repeat(at)}B") }
@@ -48,7 +48,7 @@ fn tips_in_notes(tab: BrowserTab) -> List<Text> {
 }
 
 test "a click straight after typing a new mistake goes to the mistake that was clicked" {
-  tab = open_with(tagged(["", "", "Takes away", "Takes away"]), "/?show=questions")
+  tab = open_with(where_b_suggests(["", "", "Takes away", "Takes away"]), "/?show=questions")
   tab.type("Q1 B mistake", "Counts on")
   if each(true, false) {
     press_and_release(tab, "Tip for Takes away")
@@ -61,12 +61,12 @@ test "a click straight after typing a new mistake goes to the mistake that was c
     tab.press("ctrl+a")
     type_keys(tab, "Subtracts")
     tab.press("tab")
-    expect saved_quiz(tab) == tagged(["Counts on", "", "Subtracts", "Subtracts"])
+    expect saved_quiz(tab) == where_b_suggests(["Counts on", "", "Subtracts", "Subtracts"])
   }
 }
 
 test "Tab from a name that merges two mistakes reaches the merged one's tip" {
-  quiz = tagged(["Counts on", "Counts onn", "Takes away", "Takes away"])
+  quiz = where_b_suggests(["Counts on", "Counts onn", "Takes away", "Takes away"])
   tab = open_with(quiz, "/?show=questions")
   enter(tab, "Rename Counts onn", "Counts on")
   type_keys(tab, "Use coins.")
@@ -93,7 +93,7 @@ const edits: List<Edit> = [
 ]
 
 fn open_three() -> BrowserTab {
-  var quiz = tagged([""] + three)
+  var quiz = where_b_suggests([""] + three)
   for name in three { quiz.tips[name] = "Tip {name}" }
   open_with(quiz, "/?show=questions")
 }

@@ -1,5 +1,5 @@
 import test_tabs { BrowserTab, css }
-import ./helpers { open_with, saved_quiz, type_keys }
+import ./helpers { edit_child, open_with, remove_child, saved_quiz, type_keys }
 import ./written { quiz_of }
 
 with test_tabs
@@ -30,7 +30,7 @@ test "a child who isn't on the list is added, but not twice" {
 
 test "a child can be renamed, but not to nothing" {
   tab = open_papers(["Ada AB", "Bne .."])
-  tab.click("Edit this child")
+  edit_child(tab, 2)
   tab.type("Name", " ")
   expect tab.is_disabled("Rename")
   tab.type("Name", "Ben")
@@ -43,8 +43,7 @@ test "a child can be renamed, but not to nothing" {
 
 test "a paper can be cleared and typed again" {
   tab = open_papers(["Ada AB", "Ben CC"])
-  tab.click(css("#cell-2-1"))
-  tab.click("Edit this child")
+  edit_child(tab, 2, column: 1)
   tab.click("Clear answers")
   type_keys(tab, "d")
   expect saved_quiz(tab) == quiz_of("AB", ["Ada AB", "Ben D."])
@@ -52,9 +51,7 @@ test "a paper can be cleared and typed again" {
 
 test "a child who's removed comes back with Undo" {
   tab = open_papers(["Ada AB", "Ben CC"])
-  tab.click(css("#cell-2-1"))
-  tab.click("Edit this child")
-  tab.click("Remove")
+  remove_child(tab, 2)
   expect saved_quiz(tab).children == quiz_of("AB", ["Ada AB"]).children
   expect saved_quiz(tab).removed_names == ["Ben"]
   tab.click("Undo")
@@ -64,7 +61,7 @@ test "a child who's removed comes back with Undo" {
 test "a child can't be given another's name, but can have their own respelled" {
   papers: List<Str> = ["Sam Khan AB", "Ada ..", "Sam Long AB"]
   tab = open_papers(papers)
-  tab.click("Edit this child")
+  edit_child(tab, 2)
   tab.type("Name", "SAM LONG")
   tab.click("Rename")
   expect saved_quiz(tab) == quiz_of("AB", papers) and tab.value("Name") == "SAM LONG"

@@ -1,7 +1,8 @@
-import ./helpers { first_quiz, second_quiz }
+import ./fixtures { first_quiz, second_quiz }
 import ./written { quiz_of, tag_mistake, tag_skill }
 
-fn tagged(skill: Str, mistake: Str, tip: Str) -> Quiz {
+// Ada is strong at `skill`, shows `mistake`, and needs practice at a second skill.
+fn ada_and_leo(skill: Str, mistake: Str, tip: Str) -> Quiz {
   var quiz = quiz_of("AAAAAAA", ["Ada AABBCC-", "Leo Park AAAAAAA"])
   tag_skill(edit quiz, skill, [0, 1])
   tag_skill(edit quiz, "{skill} again", [4, 5, 6])
@@ -11,7 +12,7 @@ fn tagged(skill: Str, mistake: Str, tip: Str) -> Quiz {
 }
 
 test "a report has a child's score, strengths, mix-ups and what to practise" {
-  quiz = tagged("Adding", "Counts on", "Use coins.")
+  quiz = ada_and_leo("Adding", "Counts on", "Use coins.")
   expect report_for(quiz, 0) == Report {
     name: [NamePart { text: "Ada", is_bracketed: false }],
     title: "Quiz",
@@ -28,7 +29,7 @@ test "a report has a child's score, strengths, mix-ups and what to practise" {
 }
 
 test "each phrase that names a classmate is held back, and the teacher can see which" {
-  var quiz = tagged("Leo's sums", "Copies leo", "Ask Leo.")
+  var quiz = ada_and_leo("Leo's sums", "Copies leo", "Ask Leo.")
   quiz.title = "Leo's quiz"
   quiz.signature = "Ms Park"
   quiz.set_comment(0, "Nearly as good as Leo!")
@@ -38,12 +39,12 @@ test "each phrase that names a classmate is held back, and the teacher can see w
 }
 
 test "a tip can be held back without its mix-up" {
-  expect report_for(tagged("Adding", "Counts on", "Ask Leo."), 0).mix_ups
+  expect report_for(ada_and_leo("Adding", "Counts on", "Ask Leo."), 0).mix_ups
     == [MixUp { name: "Counts on", example: "", tip: "" }]
 }
 
 test "a child's own name may be in their note" {
-  var quiz = tagged("Adding", "Counts on", "")
+  var quiz = ada_and_leo("Adding", "Counts on", "")
   quiz.set_comment(0, "Well done, Ada.")
   expect report_for(quiz, 0).comment == "Well done, Ada."
 }

@@ -1,8 +1,8 @@
 import json
 import test_tabs { BrowserTab, css, open_tab, role }
 import ./helpers {
-  enter, open_follow_up, open_quiz, open_with, saved_library, saved_quiz, start_follow_up,
-  type_keys,
+  choose_backup, download_backup, enter, open_follow_up, open_quiz, open_with, saved_library,
+  saved_quiz, start_follow_up, type_keys,
 }
 import ./written { quiz_of }
 
@@ -14,11 +14,6 @@ fn open_shelf() -> BrowserTab {
   tab = open_with(quiz_of("AB", ["Ada AC"]))
   tab.click("My quizzes")
   tab
-}
-
-fn choose_file(tab: BrowserTab, text: Str) {
-  tab.add_file("backup.json", "application/json", text.bytes)
-  tab.type(css("input[type=file]"), "backup.json")
 }
 
 test "the newest quiz is listed first, and an earlier one can be opened" {
@@ -43,15 +38,12 @@ test "a quiz is deleted only after a yes, and the example returns when none is l
 }
 
 test "a backup carries quizzes to another browser, and opening it twice adds nothing" {
-  school = open_shelf()
-  school.click("Save a backup")
-  backup = school.downloads()[0].text()
-
+  backup = download_backup(open_shelf())
   home = open_tab("/", browser: "home")
   home.click("My quizzes")
-  choose_file(home, backup)
+  choose_backup(home, backup)
   expect home.is_visible("Added 1 quiz from the backup.")
-  choose_file(home, backup)
+  choose_backup(home, backup)
   expect home.is_visible("Every quiz in that backup is already here.")
   home.click(role(:button, "Quiz"))
   expect saved_quiz(home) == quiz_of("AB", ["Ada AC"])
@@ -59,7 +51,7 @@ test "a backup carries quizzes to another browser, and opening it twice adds not
 
 test "a file that isn't a backup changes nothing" {
   tab = open_shelf()
-  choose_file(tab, each("", "Ada,A,B", `{"quizzes":[],"last_opened":1,"next_id":2}`))
+  choose_backup(tab, each("", "Ada,A,B", `{"quizzes":[],"last_opened":1,"next_id":2}`))
   expect tab.is_visible("That file isn't a backup from this page. Nothing has changed.")
   expect tab.count(css(".shelf li")) == 2
 }
@@ -77,7 +69,7 @@ test "typing and Undo carry on after a visit to My quizzes that opens no other" 
   tab.click("My quizzes")
   match each("back up", "restore", "delete another") {
     "back up" => tab.click("Save a backup")
-    "restore" => choose_file(tab, json.encode(saved_library(tab)))
+    "restore" => choose_backup(tab, json.encode(saved_library(tab)))
     else => {
       tab.click("Delete {example_title}")
       tab.click("Delete")

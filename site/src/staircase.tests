@@ -1,6 +1,4 @@
-import ./written { quiz_of }
-
-fn sheet_of(key: Str, papers: [Str]) -> Sheet { Sheet(quiz_of(key, papers)) }
+import ./fixtures { sheet_of }
 
 test "the strongest child and the easiest question come first" {
   stairs = Staircase(sheet_of("AAA", ["Ada BBA", "Ben AAA", "Cy ABA"]))

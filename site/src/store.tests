@@ -1,6 +1,8 @@
-import json
 import test_tabs { BrowserTab, css, open_tab }
-import ./helpers { open_with, saved_library, saved_quiz, type_keys }
+import ./helpers {
+  change_as_another_tab, edit_child, open_with, remove_child, save_as_another_tab, saved_library,
+  saved_quiz, type_keys,
+}
 import ./words { key_letters }
 import ./written { quiz_of }
 
@@ -15,10 +17,7 @@ fn open_at_ben() -> BrowserTab {
 
 test "a letter doesn't land on the child who moved up when another tab removed one" {
   tab = open_at_ben()
-  other = open_tab("/?show=answers")
-  other.click(css("#cell-1-0"))
-  other.click("Edit this child")
-  other.click("Remove")
+  remove_child(open_tab("/"), 1)
   type_keys(tab, "d")
   expect saved_quiz(tab).children == quiz_of("ABC", ["Ben B..", "Cy CCC"]).children
   expect tab.is_visible("That changed nothing. Pick a cell or a child first.")
@@ -45,17 +44,17 @@ test "a letter doesn't land in the quiz that's shown when another tab deletes th
 
 test "a tab that slept through another's save doesn't erase it with its next letter" {
   tab = open_at_ben()
-  text = tab.stored(:unsent, "answer-grid") else panic("a letter has been typed")
-  tab.store(:unsent, "answer-grid", text.replace(`"Cy"`, `"Cyrus"`), is_heard: false)
+  _ = change_as_another_tab(tab, it => it.rename_child(2, "Cyrus"), is_heard: false)
   type_keys(tab, "d")
-  expect saved_quiz(tab) == quiz_of("ABC", ["Ada AAA", "Ben BD.", "Cyrus CCC"])
+  var both = quiz_of("ABC", ["Ada AAA", "Ben BD.", "Cy CCC"])
+  both.rename_child(2, "Cyrus")
+  expect saved_quiz(tab) == both
 }
 
 test "a tab that has slept shows the other's work as soon as it's looked at" {
   tab = open_at_ben()
-  text = tab.stored(:unsent, "answer-grid") else panic("a letter has been typed")
   tab.hide()
-  tab.store(:unsent, "answer-grid", text.replace(`"Cy"`, `"Cyrus"`), is_heard: false)
+  _ = change_as_another_tab(tab, it => it.rename_child(2, "Cyrus"), is_heard: false)
   tab.show()
   expect tab.texts(css(".entry tbody th")) == ["Ada", "Ben", "Cyrus"]
 }
@@ -72,19 +71,14 @@ test "another tab's work on a different quiz leaves the cursor and Undo alone" {
 test "a line for one child never goes to the next, when another tab removes the first" {
   tab = open_with(quiz_of("A", ["Ada A", "Ben B"]), "/?show=notes")
   tab.type("Your own line for Ada", "She may need glasses.")
-  other = open_tab("/?show=answers")
-  other.click(css("#cell-1-0"))
-  other.click("Edit this child")
-  other.click("Remove")
+  remove_child(open_tab("/"), 1)
   tab.press("tab")
   expect saved_quiz(tab).children == quiz_of("A", ["Ben B"]).children
 }
 
 test "Copy in a tab that has slept doesn't copy the note that has taken its place" {
   tab = open_with(quiz_of("A", ["Ada A", "Ben B"]), "/?show=notes")
-  var stored = saved_library(tab)
-  stored.change(stored.last_opened, it => it.remove_child(0))
-  tab.store(:unsent, "answer-grid", json.encode(stored), is_heard: false)
+  _ = change_as_another_tab(tab, it => it.remove_child(0), is_heard: false)
   tab.click("Copy the note for {each("Ada", "Ben")}")
   expect tab.copied() is none and tab.texts(css(".note p:first-child")) == ["Dear family of Ben,"]
 }
@@ -104,18 +98,16 @@ test "a click in a tab that has slept doesn't remove whatever has taken its ques
   var stored = saved_library(tab)
   id = stored.last_opened
   if each(true, false) { stored.change(id, it => it.remove_question(0)) } else { stored.remove(id) }
-  tab.store(:unsent, "answer-grid", json.encode(stored), is_heard: false)
+  save_as_another_tab(tab, stored, is_heard: false)
   tab.click("Remove the question")
   expect saved_library(tab) == stored
 }
 
 test "two tabs can't give two children the same name between them" {
   tab = open_at_ben()
-  tab.click("Edit this child")
+  edit_child(tab, 2, column: 1)
   tab.type("Name", "Di")
-  var stored = saved_library(tab)
-  stored.change(stored.last_opened, it => it.add_child("Di"))
-  tab.store(:unsent, "answer-grid", json.encode(stored), is_heard: each(true, false))
+  stored = change_as_another_tab(tab, it => it.add_child("Di"), is_heard: each(true, false))
   if tab.is_visible("Rename") { tab.click("Rename") }
   expect saved_library(tab) == stored
 }
@@ -186,10 +178,8 @@ const each_kind: List<Edit> = [
 test "a key does what was meant or nothing, whether or not this tab heard of the other's edit" {
   set_time_limit(120s)
   tab = open_at_ben()
-  var stored = saved_library(tab)
   their_edit = each(each_kind)
-  stored.change(stored.last_opened, it => make(edit it, their_edit))
-  tab.store(:unsent, "answer-grid", json.encode(stored), is_heard: each(true, false))
+  _ = change_as_another_tab(tab, it => make(edit it, their_edit), is_heard: each(true, false))
 
   theirs = saved_quiz(tab)
   key = each("d", "enter", "backspace", "delete", "ctrl+z")
