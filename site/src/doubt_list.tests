@@ -45,12 +45,6 @@ test "no new key is offered when the stronger pupils disagree" {
   expect tab.texts(css(".doubt button")) == ["Key is right", "Leave out"]
 }
 
-test "a second tab sees a change, and its own Undo can't erase it" {
-  (first, second) = (open_tab("/"), open_tab("/"))
-  first.click("Leave out")
-  expect top_score(second) == "13/13" and second.is_disabled("Undo")
-}
-
 test "a double click answers one doubt, and not the one that takes its place" {
   papers: List<Str> = ["A AAABB", "B AAABB", "C AAABB", "D BBBCC", "E BBBCC", "F BBBCC"]
   tab = open_with(quiz_of("AAAAA", papers))

@@ -58,3 +58,6 @@ pub fn with_twin_called(name: Str, quiz: Quiz) -> Quiz {
 // What a note says about the mix-up that these quizzes have.
 pub const noticed =
   "A mix-up showed in more than one question: “Counts on”. We will go over it in class."
+
+// Ada and Leo have notes, and Ben's paper is half typed.
+pub fn with_ben_unfinished() -> Quiz { quiz_of("AA", ["Ada AB", "Ben A.", "Leo AA"]) }

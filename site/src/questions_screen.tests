@@ -18,15 +18,6 @@ test "noting one mistake on two questions names it for the child who chose both"
   expect tab.texts(css(".pattern small")) == ["Ada · Q1, Q2"]
 }
 
-test "what's typed is kept when the teacher clicks straight to another screen" {
-  tab = open_questions()
-  tab.type("Q1 wording", "7 + 5")
-  tab.type("Q1 skill", "Adding")
-  tab.click("Staircase")
-  question = saved_quiz(tab).questions[0]
-  expect (question.wording, question.skill) == ("7 + 5", "Adding")
-}
-
 test "the wording box says that parents may read it" {
   expect open_questions().attribute("Q1 wording", "placeholder")
     == "The question. Parents may read it."

@@ -28,52 +28,6 @@ test "a child who isn't on the list is added, but not twice" {
   expect saved_quiz(tab) == quiz_of("AB", ["Cy AD"])
 }
 
-test "a child can be renamed, but not to nothing" {
-  tab = open_papers(["Ada AB", "Bne .."])
-  edit_child(tab, 2)
-  tab.type("Name", " ")
-  expect tab.is_disabled("Rename")
-  tab.type("Name", "Ben")
-  tab.press("enter")
-  type_keys(tab, "c")
-  var expected = quiz_of("AB", ["Ada AB", "Bne C."])
-  expected.rename_child(1, "Ben")
-  expect saved_quiz(tab) == expected and tab.texts(css(".entry tbody th")) == ["Ada", "Ben"]
-}
-
-test "a paper can be cleared and typed again" {
-  tab = open_papers(["Ada AB", "Ben CC"])
-  edit_child(tab, 2, column: 1)
-  tab.click("Clear answers")
-  type_keys(tab, "d")
-  expect saved_quiz(tab) == quiz_of("AB", ["Ada AB", "Ben D."])
-}
-
-test "a child who's removed comes back with Undo" {
-  tab = open_papers(["Ada AB", "Ben CC"])
-  remove_child(tab, 2)
-  expect saved_quiz(tab).children == quiz_of("AB", ["Ada AB"]).children
-  expect saved_quiz(tab).removed_names == ["Ben"]
-  tab.click("Undo")
-  expect saved_quiz(tab) == quiz_of("AB", ["Ada AB", "Ben CC"])
-}
-
-test "a child can't be given another's name, but can have their own respelled" {
-  papers: List<Str> = ["Sam Khan AB", "Ada ..", "Sam Long AB"]
-  tab = open_papers(papers)
-  edit_child(tab, 2)
-  tab.type("Name", "SAM LONG")
-  tab.click("Rename")
-  expect saved_quiz(tab) == quiz_of("AB", papers) and tab.value("Name") == "SAM LONG"
-  expect tab.texts(css("form [role=alert]"))
-    == ["Another child is called Sam Long. Add an initial to tell them apart."]
-
-  tab.type("Name", "ADA")
-  expect tab.count(css("form [role=alert]")) == 0
-  tab.click("Rename")
-  expect tab.texts(css(".entry tbody th")) == ["Sam Khan", "ADA", "Sam Long"]
-}
-
 test "a name with an extra space finds its child, and isn't added again" {
   (listed, typed) = each(("Sam Khan", "sam  khan"), ("Sam  Khan", "Sam Khan"))
   tab = open_papers(["{listed} .."])
@@ -119,4 +73,50 @@ test "Zoe finds Zoë, and can be added beside her" {
     type_keys(tab, "dddd")
     expect saved_quiz(tab) == quiz_of("AAAA", papers + ["Zoe DDDD"])
   }
+}
+
+test "a child can be renamed, but not to nothing" {
+  tab = open_papers(["Ada AB", "Bne .."])
+  edit_child(tab, 2)
+  tab.type("Name", " ")
+  expect tab.is_disabled("Rename")
+  tab.type("Name", "Ben")
+  tab.press("enter")
+  type_keys(tab, "c")
+  var expected = quiz_of("AB", ["Ada AB", "Bne C."])
+  expected.rename_child(1, "Ben")
+  expect saved_quiz(tab) == expected and tab.texts(css(".entry tbody th")) == ["Ada", "Ben"]
+}
+
+test "a child can't be given another's name, but can have their own respelled" {
+  papers: List<Str> = ["Sam Khan AB", "Ada ..", "Sam Long AB"]
+  tab = open_papers(papers)
+  edit_child(tab, 2)
+  tab.type("Name", "SAM LONG")
+  tab.click("Rename")
+  expect saved_quiz(tab) == quiz_of("AB", papers) and tab.value("Name") == "SAM LONG"
+  expect tab.texts(css("form [role=alert]"))
+    == ["Another child is called Sam Long. Add an initial to tell them apart."]
+
+  tab.type("Name", "ADA")
+  expect tab.count(css("form [role=alert]")) == 0
+  tab.click("Rename")
+  expect tab.texts(css(".entry tbody th")) == ["Sam Khan", "ADA", "Sam Long"]
+}
+
+test "a paper can be cleared and typed again" {
+  tab = open_papers(["Ada AB", "Ben CC"])
+  edit_child(tab, 2, column: 1)
+  tab.click("Clear answers")
+  type_keys(tab, "d")
+  expect saved_quiz(tab) == quiz_of("AB", ["Ada AB", "Ben D."])
+}
+
+test "a child who's removed comes back with Undo" {
+  tab = open_papers(["Ada AB", "Ben CC"])
+  remove_child(tab, 2)
+  expect saved_quiz(tab).children == quiz_of("AB", ["Ada AB"]).children
+  expect saved_quiz(tab).removed_names == ["Ben"]
+  tab.click("Undo")
+  expect saved_quiz(tab) == quiz_of("AB", ["Ada AB", "Ben CC"])
 }

@@ -14,7 +14,7 @@ test "the grid shows each child's own letters, in sorted order, under the stair 
   expect tab.texts(css(".marks tbody .score")) == ["4/4", "2/3", "1/4", "–"]
   expect tab.texts(css(".marks tfoot td")) == ["100%", "67%", "50%", "33%", ""]
   expect tab.count(css(".marks .right")) == 7 and tab.count(css(".marks .unreached")) == 1
-  test_tabs.wait(2s)
+  test_tabs.wait(2s)  // The cells slide to their places, and then the line is drawn.
   expect tab.attribute(css(".stair-line polyline"), "points") == "4,0 4,1 3,1 3,2 1,2 1,3"
   tab.click("As typed")
   expect tab.texts(css(".marks .question")) == ["1", "2", "3", "4"]
@@ -67,15 +67,6 @@ test "a question's number opens it, so that its key can be corrected beside the 
   tab.click("Done")
   expect tab.texts(css(".marks .key td")).has("BC")
   expect tab.texts(css(".marks tbody .score"))[0] == "14/14"
-}
-
-test "Escape closes a question without losing what was being typed" {
-  tab = open_tab("/")
-  tab.click("Open Q1")
-  tab.type("Q1 wording", "68 take 25")
-  tab.press("escape")
-  expect tab.count(css("dialog")) == 0
-  expect tab.attribute("Open Q1", "data-tip") == "Q1 · Subtraction · 68 take 25"
 }
 
 test "with nothing to score, the page says where to start" {

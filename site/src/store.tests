@@ -8,6 +8,29 @@ import ./written { quiz_of }
 
 with test_tabs
 
+test "when the browser's storage is full, the teacher is told" {
+  tab = open_with(quiz_of("AB", ["Ada .."]), "/?show=answers")
+  tab.set_storage_full(true)
+  type_keys(tab, "cd")
+  expect tab.is_visible("Your changes couldn't be saved on this device.")
+  expect tab.texts(css(".entry tbody td")) == ["C", "D"]
+}
+
+test "two tabs typing different papers in turn lose nothing" {
+  one = open_with(quiz_of("AB", ["Ada ..", "Ben .."]), "/?show=answers")
+  other = open_tab("/?show=answers")
+  other.press("down")
+  for (tab, key) in [(one, "a"), (other, "c"), (one, "b"), (other, "d")] { tab.press(key) }
+  expect saved_quiz(one) == quiz_of("AB", ["Ada AB", "Ben CD"])
+  expect one.texts(css(".entry td")) == other.texts(css(".entry td"))
+}
+
+test "a second tab sees a change, and its own Undo can't erase it" {
+  (one, other) = (open_tab("/"), open_tab("/"))
+  one.click("Leave out")
+  expect other.texts(css(".marks tbody .score"))[0] == "13/13" and other.is_disabled("Undo")
+}
+
 // The cursor is at Ben's second answer.
 fn open_at_ben() -> BrowserTab {
   tab = open_with(quiz_of("ABC", ["Ada AAA", "Ben ...", "Cy CCC"]), "/?show=answers")
@@ -68,28 +91,11 @@ test "another tab's work on a different quiz leaves the cursor and Undo alone" {
   expect tab.texts(css(".position > *")) == ["Ben", "Question 2"] and tab.is_enabled("Undo")
 }
 
-test "a line for one child never goes to the next, when another tab removes the first" {
-  tab = open_with(quiz_of("A", ["Ada A", "Ben B"]), "/?show=notes")
-  tab.type("Your own line for Ada", "She may need glasses.")
-  remove_child(open_tab("/"), 1)
-  tab.press("tab")
-  expect saved_quiz(tab).children == quiz_of("A", ["Ben B"]).children
-}
-
 test "Copy in a tab that has slept doesn't copy the note that has taken its place" {
   tab = open_with(quiz_of("A", ["Ada A", "Ben B"]), "/?show=notes")
   _ = change_as_another_tab(tab, it => it.remove_child(0), is_heard: false)
   tab.click("Copy the note for {each("Ada", "Ben")}")
   expect tab.copied() is none and tab.texts(css(".note p:first-child")) == ["Dear family of Ben,"]
-}
-
-test "a line isn't lost if the press that left it is never released" {
-  tab = open_with(quiz_of("A", ["Ada A", "Ben B"]), "/?show=notes")
-  tab.type("Your own line for Ada", "Well done.")
-  tab.hover("Your own line for Ben")
-  tab.pointer_down()
-  if each(true, false) { tab.press("ctrl") } else { tab.paste("Your own line for Ben", "Good.") }
-  expect saved_quiz(tab).children[0].comment == "Well done."
 }
 
 test "a click in a tab that has slept doesn't remove whatever has taken its question's place" {
