@@ -1,6 +1,7 @@
 // The quizzes and wording that several files' tests share.
 import json
 import ./marking { Sheet }
+import ./note { note_for }
 import ./quiz { Quiz }
 import ./written { quiz_of, tag_mistake, tag_skill }
 
@@ -61,3 +62,8 @@ pub const noticed =
 
 // Ada and Leo have notes, and Ben's paper is half typed.
 pub fn with_ben_unfinished() -> Quiz { quiz_of("AA", ["Ada AB", "Ben A.", "Leo AA"]) }
+
+// The note of a child who's known to have one.
+pub fn whole_note(quiz: Quiz, child: Size, first: Quiz? = none) -> List<Text> {
+  note_for(quiz, child, first) else panic("the paper is all typed")
+}

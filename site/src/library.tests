@@ -1,6 +1,6 @@
 import json
+import ./fixtures { whole_note }
 import ./lists { positions }
-import ./note { note_for }
 import ./written { quiz_of }
 
 test "a change reaches only its own quiz, and never one that has taken its place" {
@@ -231,7 +231,7 @@ test "a name stays out of the notes down a line of follow-ups, whichever of them
     var quiz = library.find(third_id).quiz
     quiz.set_answer(0, 0, :blank)
     quiz.set_comment(0, name)
-    note = note_for(quiz, 0, library.first_of(third_id)) else panic("the paper is typed")
+    note = whole_note(quiz, 0, library.first_of(third_id))
     expect note.has(name) == name.starts_with("Ad")
   }
 }
