@@ -1,7 +1,9 @@
 // What's being typed in a field is saved, however the field is left.
 import json
 import test_tabs { BrowserTab, css, open_tab }
-import ./helpers { open_with, remove_child, saved_quiz }
+import ./helpers {
+  enter, open_with, press_and_release, printed, remove_child, saved_quiz, start_follow_up,
+}
 import ./written { quiz_of, tag_mistake }
 
 with test_tabs
@@ -36,6 +38,32 @@ test "a line that's still being typed isn't lost to Back or a reload" {
   }
 
   expect tab.has_text(css(".note"), "She checked her work.")
+}
+
+test "a click or a tap on Print prints the line that was being typed" {
+  tab = open_with(quiz_of("AAAA", ["Ada AAAA", "Ben AAAA"]), "/?show=notes")
+  is_phone = each(false, true)
+  if is_phone { tab.resize(390, 800) }
+  tab.type("Your own line for Ben", "A lovely week.")
+  if is_phone { tab.tap("Print 2 notes") } else { press_and_release(tab, "Print 2 notes") }
+  (ada, ben) = printed(tab).cut_text("Dear family of Ben,")
+  expect ada.starts_with("Dear family of Ada,") and not ada.contains("A lovely week.")
+  expect ben?.contains("A lovely week.") == true
+}
+
+test "a click on Undo or Follow up finds what was being typed already saved" {
+  tab = open_with(quiz_of("AAAA", ["Ada BBAA"]), "/?show=questions")
+  enter(tab, "Q1 skill", "Adding")
+  tab.type("Q1 B mistake", "Counts on")
+  press_and_release(tab, "Undo")
+  expect tab.value("Q1 skill") == "Adding" and tab.value("Q1 B mistake") == ""
+  tab.click("Redo")
+  expect tab.value("Q1 B mistake") == "Counts on"
+
+  tab.type("Q2 B mistake", "Counts on")
+  start_follow_up(tab, ["Only the children in a group"])
+  expect tab.texts(css("h1, .entry tbody th")) == ["Second", "Ada"]
+  expect saved_quiz(tab).questions[1].mistakes.get(:b) == "Counts on"
 }
 
 test "a line isn't lost if the press that left it is never released" {

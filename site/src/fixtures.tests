@@ -67,3 +67,11 @@ pub fn with_ben_unfinished() -> Quiz { quiz_of("AA", ["Ada AB", "Ben A.", "Leo A
 pub fn whole_note(quiz: Quiz, child: Size, first: Quiz? = none) -> List<Text> {
   note_for(quiz, child, first) else panic("the paper is all typed")
 }
+
+// A quiz called First, in which B suggests Counts on in every question.
+pub fn counting_on(key: Str, papers: [Str]) -> Quiz {
+  var quiz = quiz_of(key, papers)
+  quiz.title = "First"
+  tag_mistake(edit quiz, "Counts on", "B".repeat(key.size))
+  quiz
+}

@@ -49,6 +49,23 @@ test "Tab from a name that merges two mistakes reaches the merged one's tip" {
   expect tab.has_text(css("[aria-label='Note for Ada']"), "Use coins.")
 }
 
+test "Undo parts two mistakes that were merged, and each has its own row and tip again" {
+  var quiz = where_b_suggests(["Counts on", "Counts onn"])
+  quiz.tips["Counts on"] = "Use coins."
+  quiz.tips["Counts onn"] = "Use cubes."
+  tab = open_with(quiz, "/?show=questions")
+  enter(tab, "Rename Counts onn", "Counts on")
+  expect tab.count(css(".mistake")) == 1
+  expect tab.value("Tip for Counts on") == "Use coins.\nUse cubes."
+
+  tab.click("Undo")
+  expect tab.count(css(".mistake")) == 2 and tab.value("Tip for Counts on") == "Use coins."
+  expect tab.value("Tip for Counts onn") == "Use cubes."
+  enter(tab, "Tip for Counts onn", "Use beads.")
+  expect tab.value("Tip for Counts on") == "Use coins."
+  expect saved_quiz(tab).tips.get("Counts onn") == "Use beads."
+}
+
 const three: List<Str> = ["One", "Two", "Three"]
 
 // A box, what's typed in it, and what each of the three is called afterwards, if it's still there.

@@ -1,9 +1,10 @@
 // The button that forgets a name, so that a phrase with it can go home.
 import test_tabs { BrowserTab, css, open_tab, role }
-import ./fixtures { with_twin_called }
+import ./fixtures { counting_on, with_twin_called }
 import ./helpers {
-  choose_backup, download_backup, end_double_press, note_of, open_with, press_and_release,
-  press_twice, remove_child, rename_child, saved_quiz,
+  body_of, choose_backup, download_backup, end_double_press, enter, note_of, open_with,
+  press_and_release, press_twice, remove_child, rename_child, results, saved_quiz, start_follow_up,
+  type_keys,
 }
 import ./quiz { Quiz }
 import ./written { quiz_of }
@@ -65,6 +66,47 @@ test "a new child who has another's earlier name can have it let into their own 
   expect tab.count(css(".held")) == 2
   tab.click("“Tom” isn't a child")
   expect tab.has_text(note_of("Tom"), "tried hard") and not tab.has_text(note_of("Ada"), "Tom")
+}
+
+// What's beside a held phrase: where its name comes from, or the button that forgets it.
+fn beside_held(tab: BrowserTab) -> List<Text> { tab.texts(css(".source, .sheet button.small")) }
+
+test "a name can be forgotten only if no classmate has it now, and the first quiz doesn't know it" {
+  var first = quiz_of("AAAA", ["Ada ....", "Ben ...."])
+  first.title = "First"
+  tab = open_with(first)
+  start_follow_up(tab, [])
+  type_keys(tab, "aaaa" + "aaaa")
+  for name in ["Benji", "Benjamin"] { rename_child(tab, 2, name) }
+
+  tab.click("Notes")
+  beside: List<(Str, List<Text>)> = [
+    ("Benjamin", []),
+    ("Ben", ["The name Ben comes from “First”."]),
+    ("Benji", ["“Benji” isn't a child"]),
+  ]
+  for (name, expected) in beside {
+    enter(tab, "Your own line for Ada", "She helped {name}.")
+    expect tab.has_text(css(".held"), "“She helped {name}.” is left out")
+    expect body_of(tab, "Ada").is_empty() and beside_held(tab) == expected
+  }
+
+  tab.click("“Benji” isn't a child")
+  expect body_of(tab, "Ada") == ["She helped Benji."]
+}
+
+test "a first quiz's name can be forgotten in a follow-up once that quiz is deleted" {
+  tab = open_with(counting_on("AAAA", ["Sam - Leo's twin BBAA", "Leo AAAA"]))
+  start_follow_up(tab, ["Only the children in a group"])
+  type_keys(tab, "aaaa")
+  expect results(tab, "Counts on") == ["Sam - Leo's twin, Cleared, 4 of 4 right"]
+  tab.click("Notes")
+  expect tab.texts(css(".note p:first-child")) == ["Dear family of Sam,"]
+  expect beside_held(tab) == ["The name Leo comes from “First”."]
+
+  for step in ["My quizzes", "Delete First", "Delete", "Done"] { tab.click(step) }
+  expect tab.texts(css(".note p:first-child")) == ["Dear family of Sam,"]
+  expect beside_held(tab) == ["“Leo” isn't a child"]
 }
 
 // Well was a slip for Will, and Tom has been removed.

@@ -144,3 +144,18 @@ test "a cleared mix-up or skill that names another child is held back like any p
   expect not note.contains(name) and not note.contains("last time")
   expect held_back(quiz, child, first).any(held => held.phrase == phrase)
 }
+
+test "of several names in a phrase, a classmate's present one is given, and the first quiz's last" {
+  var first = quiz_of("A", ["Ada A", "Ben A", "Cy A", "Dev A", "Eva A", "Finn A", "Gus A"])
+  var quiz = first.follow_up("", first.questions, [0, 1, 2, 3])
+  quiz.rename_child(1, "Benji")
+  quiz.remove_child(2)
+  first.rename_child(5, "Finlay")
+  first.remove_child(4)
+
+  names: List<Text> = ["Benji", "Dev", "Ben", "Cy", "Finlay", "Finn", "Gus", "Eva"]
+  for at, name in names {
+    quiz.set_comment(0, names[at..].reversed().join(" and "))
+    expect held_back(quiz, 0, first).map(held => held.name) == [name]
+  }
+}

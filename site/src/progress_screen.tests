@@ -1,8 +1,8 @@
 import test_tabs { BrowserTab, css, open_tab, role }
-import ./fixtures { first_quiz }
+import ./fixtures { counting_on, first_quiz }
 import ./helpers {
-  choose_backup, download_backup, open_follow_up, open_quiz, open_with, printed, remove_child,
-  rename_child, results, saved_library, start_follow_up, type_keys,
+  choose_backup, download_backup, note_of, open_follow_up, open_quiz, open_with, printed,
+  remove_child, rename_child, results, saved_library, start_follow_up, type_keys,
 }
 import ./quiz { Answer }
 import ./written { quiz_of }
@@ -81,6 +81,17 @@ test "a child is judged only on a whole paper, and on the questions that they re
   tab = open_follow_up(dev: paper)
   expect results(tab, "Counts on")[3] == result
   expect results(tab, "More practice: Adding").join("; ") == adding
+}
+
+test "a paper is whole without a question that has no key, though Answers doesn't count it" {
+  tab = open_with(counting_on("AAA.", ["Ada BBAA", "Ben AAAA"]))
+  start_follow_up(tab, [])
+  tab.click(css("#cell-1-0"))
+  type_keys(tab, "aaa")
+  expect tab.is_visible("0 of 2 papers typed")
+  expect results(tab, "Counts on") == ["Ada, Cleared, 3 of 3 right"]
+  tab.click("Notes")
+  expect tab.count(css(".note")) == 1 and tab.has_text(note_of("Ada"), "Ada got 3 out of 3.")
 }
 
 fn typed_answers(tab: BrowserTab) -> List<List<Answer>> {

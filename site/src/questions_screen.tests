@@ -1,5 +1,5 @@
 import test_tabs { BrowserTab, css, open_tab }
-import ./helpers { enter, open_with, saved_quiz, type_keys }
+import ./helpers { body_of, enter, open_with, saved_quiz, type_keys }
 import ./written { quiz_of }
 
 with test_tabs
@@ -16,6 +16,18 @@ test "noting one mistake on two questions names it for the child who chose both"
   expect tab.value("Q2 C mistake") == "Counts on"
   tab.click("Staircase")
   expect tab.texts(css(".pattern small")) == ["Ada · Q1, Q2"]
+}
+
+test "a skill is the same whatever its capitals and spaces, but not its accents" {
+  tab = open_with(quiz_of("AAAA", ["Ada AAAA"]), "/?show=questions")
+  for at, skill in ["Les décimales", "Les decimales", " LES  DÉCIMALES "] {
+    enter(tab, "Q{at + 1} skill", skill)
+  }
+
+  expect List.filled_by(3, at => tab.value("Q{at + 1} skill"))
+    == ["Les décimales", "Les decimales", "Les décimales"]
+  tab.click("Notes")
+  expect body_of(tab, "Ada") == ["What went well: Les décimales."]
 }
 
 test "the wording box says that parents may read it" {
