@@ -1,7 +1,7 @@
 // Puts a child's report into plain sentences for their parents.
 import ./brackets { joined }
 import ./marking { Tally, marks_of }
-import ./names { mentions }
+import ./other_names { may_go_home, names_to_keep_out }
 import ./quiz { Quiz }
 import ./report { MixUp, Report, report_for }
 
@@ -24,46 +24,16 @@ pub fn note_for(quiz: Quiz, child: Size, first: Quiz? = none) -> List<Text>? {
         not (question.is_scored() and pupil.answers[at] is :untyped)
       })
 
-  // The note is these pieces and nothing else, and no phrase among them mentions another child, by
-  // any name that they've had.
+  // The note is these pieces and nothing else, and no phrase among them mentions another child.
   claim if result is some(texts) {
     written = paragraphs(report_for(quiz, child, first))
     texts.size == written.size and every at, pieces in written {
       texts[at].bytes == spelling(pieces, joined(report_for(quiz, child, first).name))
         and every piece in pieces {
-          every other, classmate in quiz.children {
-            if other != child and piece is :phrase(phrase) {
-              phrase.is_empty()
-                or every name: Text { not classmate.has_had(name) or not mentions(phrase, name) }
-            }
+          if piece is :phrase(phrase) {
+            phrase.is_empty() or may_go_home(quiz, child, first, phrase)
           }
         }
-    }
-  }
-
-  // Nor does any mention a child who has been removed.
-  claim result is none or every pieces in paragraphs(report_for(quiz, child, first)) {
-    every piece in pieces {
-      every name in quiz.removed_names {
-        if name != pupil.name and piece is :phrase(phrase) {
-          phrase.is_empty() or not mentions(phrase, name)
-        }
-      }
-    }
-  }
-
-  // Nor any other child of the first quiz, whether or not they're in this one.
-  claim result is none or every pieces in paragraphs(report_for(quiz, child, first)) {
-    every piece in pieces {
-      if first is some(earlier) and piece is :phrase(phrase) and not phrase.is_empty() {
-        (every row, classmate in earlier.children {
-          pupil.is_matched_with(earlier, row)
-            or every name: Text { not classmate.has_had(name) or not mentions(phrase, name) }
-        })
-          and every name in earlier.removed_names {
-            name == pupil.name or not mentions(phrase, name)
-          }
-      }
     }
   }
 
@@ -226,10 +196,12 @@ pub proof fn a_note_ignores_other_papers(one: Quiz, another: Quiz, child: Size, 
   claim note_for(one, child, first) == note_for(another, child, first)
 
   prove one.children.map(it => it.name) == another.children.map(it => it.name)
-  prove one.children.map(it => it.earlier_names) == another.children.map(it => it.earlier_names)
+  prove one.children.map(it => it.names()) == another.children.map(it => it.names())
   prove one.removed_names.filter(name => name != one.children[child].name)
     == another.removed_names.filter(name => name != another.children[child].name)
   prove identical(one.children[child], another.children[child])
+
+  prove names_to_keep_out(one, child, first) == names_to_keep_out(another, child, first)
 
   report.ignores_other_papers(one, another, one.children[child], first)
   prove identical(report_for(one, child, first), report_for(another, child, first))

@@ -5,7 +5,7 @@ import ./inputs { TextBox, TextLine }
 import ./lists { positions }
 import ./note { example_lead, note_for }
 import ./presses
-import ./report { HeldBack, classmates_in, held_back, shared_names }
+import ./report { HeldBack, held_back, shared_names }
 import ./store
 import ./words { listed, title_of }
 
@@ -112,7 +112,7 @@ view NoteCard(child: Size, paragraphs: List<Text>) {
       // A button never passes from one name to another, so a press that was meant for it can't
       // either.
       for at, held in @withheld key (held.name, @withheld[..at].count(it => it.name == held.name)) {
-        <HeldPhrase child={child} held={held}/>
+        <HeldPhrase held={held}/>
       }
       <TextBox
         field={:comment(child)}
@@ -137,19 +137,17 @@ fn forget(name: Text, click: PointerEvent) {
   if not presses.has_strayed(click) { store.change(quiz => quiz.forget_name(name)) }
 }
 
-view HeldPhrase(child: Size, held: HeldBack) {
+view HeldPhrase(held: HeldBack) {
   <p class="alert warning held" role="status">
     "“{held.phrase}” is left out of this note, since it may mention {held.name}. Reword it to put it back."
   </p>
-  if @everyone.all(other => other == child or store.quiz.children[other].name != held.name) {
-    // Forgetting it here would do nothing, since a follow-up never changes its first quiz.
-    if store.first is some(first)
-        and classmates_in(first, store.quiz.children[child]).has(held.name) {
+  match held.source {
+    :classmate => {}
+    :first_quiz => if store.first is some(first) {
       <small class="muted source">"The name {held.name} comes from “{title_of(first)}”."</small>
-    } else {
-      <button class="small" on.click={forget(held.name, event)}>
-        "“{held.name}” isn't a child"
-      </button>
     }
+    :former => <button class="small" on.click={forget(held.name, event)}>
+      "“{held.name}” isn't a child"
+    </button>
   }
 }

@@ -1,9 +1,8 @@
-// A parent's note mentions no other child.
 import json
 import ./example { example_quiz }
 import ./fixtures { first_quiz, second_quiz, whole_note }
 import ./note { note_for }
-import ./quiz { Answer, Quiz }
+import ./quiz { Answer }
 import ./report { held_back, report_for }
 import ./written { quiz_of, tag_mistake, tag_skill }
 

@@ -1,7 +1,7 @@
 // A quiz as the teacher typed it. It holds no marks or scores. Those are worked out afresh from the
 // key each time, so correcting the key can't leave one out of date.
 import json { Json }
-import ./lists { positions }
+import ./lists { positions, with_new }
 import ./namesakes { are_different, key_of, repeated }
 import ./numbering { Numbering }
 
@@ -459,12 +459,6 @@ fn Child.with_names_in(self, first: Quiz) -> Child {
   row = @row_in(first) else return self
   others = first.children[row].names().filter(name => name != @name)
   Child { ..self, earlier_names: with_new(@earlier_names, others) }
-}
-
-fn with_new(names: [Text], more: [Text]) -> List<Text> {
-  claim every name: Text { result.has(name) == (names.has(name) or more.has(name)) }
-
-  names + more.filter(name => not names.has(name))
 }
 
 // Each child still has every name that they had, and no removed name is lost.

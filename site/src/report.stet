@@ -5,6 +5,9 @@ import ./marking { Tally, agree_where_reached, marks_of, missed, tally }
 import ./misunderstandings { example_for, misunderstandings_of, shows_twice }
 import ./names { mentions }
 import ./namesakes { are_different, repeated }
+import ./other_names {
+  Source, has_none_of, may_go_home, names_to_keep_out, passes_check, source_of,
+}
 import ./outcome { cleared_needs, is_cleared_for }
 import ./quiz { Child, Quiz }
 import ./skills { calls_for_practice, skill_scores, went_well }
@@ -60,41 +63,9 @@ fn Report.phrases(self) -> List<Text> {
     + [@comment, @signature]
 }
 
-// The search for the name ends, and doesn't find it.
-spec fn is_without(phrase: Str, name: Str) -> Bool {
-  mentions(phrase, name) returns _ and not mentions(phrase, name)
-}
-
-// The phrase has no name that another child has had, whether or not they're still in the quiz.
-spec fn names_no_classmate(quiz: Quiz, child: Int, phrase: Str) -> Bool {
-  require 0 <= child < quiz.children.size
-
-  (every other, classmate in quiz.children {
-    other == child
-      or (is_without(phrase, classmate.name) and is_clear(phrase, classmate.earlier_names))
-  })
-    and every name in quiz.removed_names {
-      name == quiz.children[child].name or is_without(phrase, name)
-    }
-}
-
-// Nor any that the first quiz knows for another child, whether or not they're in the follow-up.
-spec fn names_nobody_else_in(first: Quiz, pupil: Child, phrase: Str) -> Bool {
-  (every row, classmate in first.children {
-    pupil.is_matched_with(first, row)
-      or (is_without(phrase, classmate.name) and is_clear(phrase, classmate.earlier_names))
-  }) and every name in first.removed_names { name == pupil.name or is_without(phrase, name) }
-}
-
-spec fn may_go_home(quiz: Quiz, child: Int, first: Quiz?, phrase: Str) -> Bool {
-  require 0 <= child < quiz.children.size
-
-  names_no_classmate(quiz, child, phrase)
-    and if first is some(earlier) { names_nobody_else_in(earlier, quiz.children[child], phrase) }
-}
-
-spec fn kept(quiz: Quiz, child: Int, first: Quiz?, phrase: Str) -> Str {
-  require 0 <= child < quiz.children.size
+// What a report has in the place of a phrase.
+spec fn as_sent(quiz: Quiz, child: Size, first: Quiz?, phrase: Str) -> Str {
+  require child < quiz.children.size
 
   if may_go_home(quiz, child, first, phrase) { phrase } else { "" }
 }
@@ -102,27 +73,8 @@ spec fn kept(quiz: Quiz, child: Int, first: Quiz?, phrase: Str) -> Str {
 // `first` is the quiz that this one follows, if it's a follow-up.
 pub fn report_for(quiz: Quiz, child: Size, first: Quiz? = none) -> Report {
   require child < quiz.children.size
-  claim every other, classmate in quiz.children {
-    every phrase: Text {
-      if other != child and result.has_phrase(phrase) {
-        phrase.is_empty()
-          or (is_without(phrase, classmate.name) and is_clear(phrase, classmate.earlier_names))
-      }
-    }
-  }
-
-  claim every name in quiz.removed_names {
-    every phrase: Text {
-      if name != quiz.children[child].name and result.has_phrase(phrase) {
-        phrase.is_empty() or is_without(phrase, name)
-      }
-    }
-  }
-
   claim every phrase: Text {
-    if first is some(earlier) and result.has_phrase(phrase) {
-      phrase.is_empty() or names_nobody_else_in(earlier, quiz.children[child], phrase)
-    }
+    if result.has_phrase(phrase) { phrase.is_empty() or may_go_home(quiz, child, first, phrase) }
   }
 
   claim every mix_up in result.mix_ups {
@@ -137,12 +89,12 @@ pub fn report_for(quiz: Quiz, child: Size, first: Quiz? = none) -> Report {
   claim every at, part in parts_of(pupil.name) {
     result.name[at].is_bracketed == part.is_bracketed
       and result.name[at].text
-        == if part.is_bracketed { kept(quiz, child, first, part.text) } else { part.text }
+        == if part.is_bracketed { as_sent(quiz, child, first, part.text) } else { part.text }
   }
 
-  claim result.title == kept(quiz, child, first, quiz.title)
-  claim result.comment == kept(quiz, child, first, pupil.comment)
-  claim result.signature == kept(quiz, child, first, quiz.signature)
+  claim result.title == as_sent(quiz, child, first, quiz.title)
+  claim result.comment == as_sent(quiz, child, first, pupil.comment)
+  claim result.signature == as_sent(quiz, child, first, quiz.signature)
   claim every skill: Text {
     result.strengths.has(skill)
       == (went_well(quiz.questions, pupil, skill) and may_go_home(quiz, child, first, skill))
@@ -172,11 +124,11 @@ pub fn report_for(quiz: Quiz, child: Size, first: Quiz? = none) -> Report {
   }
 
   claim every mix_up in result.mix_ups {
-    mix_up.tip == kept(quiz, child, first, quiz.tips.get(mix_up.name) else "")
+    mix_up.tip == as_sent(quiz, child, first, quiz.tips.get(mix_up.name) else "")
   }
 
   claim every mix_up in result.mix_ups {
-    mix_up.example == kept(quiz, child, first, example_for(quiz.questions, pupil, mix_up.name))
+    mix_up.example == as_sent(quiz, child, first, example_for(quiz.questions, pupil, mix_up.name))
   }
 
   // A parent is never shown a question in which their child didn't make that mistake.
@@ -189,75 +141,13 @@ pub fn report_for(quiz: Quiz, child: Size, first: Quiz? = none) -> Report {
     }
   }
 
-  names = kept_out(quiz, child, first)
+  names = names_to_keep_out(quiz, child, first)
   draft(quiz, quiz.children[child], first).without(names)
-}
-
-fn kept_out(quiz: Quiz, child: Size, first: Quiz?) -> List<Text> {
-  require child < quiz.children.size
-  claim result == with_names_from(first, quiz.children[child], classmates(quiz, child))
-  claim every phrase: Text {
-    is_clear(phrase, result) == may_go_home(quiz, child, first, phrase)
-  }
-
-  with_names_from(first, quiz.children[child], classmates(quiz, child))
-}
-
-// Most names are in both quizzes, and each is only looked for once.
-fn with_names_from(first: Quiz?, pupil: Child, names: [Text]) -> List<Text> {
-  claim every phrase: Text {
-    is_clear(phrase, result)
-      == (is_clear(phrase, names)
-        and if first is some(earlier) { names_nobody_else_in(earlier, pupil, phrase) })
-  }
-
-  theirs = classmates_in(first else return names, pupil)
-  names + theirs.filter(name => not names.has(name))
-}
-
-// The names that a follow-up's first quiz knows for everyone but this child.
-pub fn classmates_in(first: Quiz, pupil: Child) -> List<Text> {
-  claim every phrase: Text {
-    is_clear(phrase, result) == names_nobody_else_in(first, pupil, phrase)
-  }
-
-  var names = List<Text>()
-  for row, classmate in first.children {
-    invariant every name: Text {
-      names.has(name) == any done in 0..row {
-        not pupil.is_matched_with(first, done) and first.children[done].has_had(name)
-      }
-    }
-
-    if not pupil.is_matched_with(first, row) { names.append(classmate.names()) }
-  }
-
-  names + first.removed_names.filter(name => name != pupil.name)
-}
-
-// A removed name that's the child's own was theirs, if they were listed twice or have been put
-// back.
-fn classmates(quiz: Quiz, child: Size) -> List<Text> {
-  require child < quiz.children.size
-  claim every other, classmate in quiz.children { other == child or result.has(classmate.name) }
-  claim result
-    == quiz.children.map(it => it.name).without(child)
-      + quiz.children.map(it => it.earlier_names).without(child).flat_map(names => names)
-      + quiz.removed_names.filter(name => name != quiz.children[child].name)
-  claim every phrase: Text {
-    is_clear(phrase, result) == names_no_classmate(quiz, child, phrase)
-  }
-
-  var names = quiz.children.map(it => it.name)
-  own = names.remove(child)
-  var earlier = quiz.children.map(it => it.earlier_names)
-  earlier.remove(child)
-  names + earlier.flat_map(theirs => theirs) + quiz.removed_names.filter(name => name != own)
 }
 
 fn Report.without(self, names: [Text]) -> Report {
   claim every phrase: Text {
-    if result.has_phrase(phrase) { phrase.is_empty() or is_clear(phrase, names) }
+    if result.has_phrase(phrase) { phrase.is_empty() or has_none_of(phrase, names) }
   }
 
   claim every left in result.mix_ups {
@@ -265,27 +155,27 @@ fn Report.without(self, names: [Text]) -> Report {
   }
 
   claim every skill: Text {
-    result.strengths.has(skill) == (@strengths.has(skill) and is_clear(skill, names))
+    result.strengths.has(skill) == (@strengths.has(skill) and has_none_of(skill, names))
   }
 
   claim every skill: Text {
-    result.practice.has(skill) == (@practice.has(skill) and is_clear(skill, names))
+    result.practice.has(skill) == (@practice.has(skill) and has_none_of(skill, names))
   }
 
   claim every label: Text {
-    result.improved.has(label) == (@improved.has(label) and is_clear(label, names))
-      and result.cleared_up.has(label) == (@cleared_up.has(label) and is_clear(label, names))
+    result.improved.has(label) == (@improved.has(label) and has_none_of(label, names))
+      and result.cleared_up.has(label) == (@cleared_up.has(label) and has_none_of(label, names))
   }
 
   claim every mix_up in @mix_ups {
-    result.mix_ups.any(it => it.name == mix_up.name) == is_clear(mix_up.name, names)
+    result.mix_ups.any(it => it.name == mix_up.name) == has_none_of(mix_up.name, names)
   }
 
   claim every left in result.mix_ups {
     any mix_up in @mix_ups {
       mix_up.name == left.name
-        and left.example == (if is_clear(mix_up.example, names) { mix_up.example } else { "" })
-        and left.tip == if is_clear(mix_up.tip, names) { mix_up.tip } else { "" }
+        and left.example == (if has_none_of(mix_up.example, names) { mix_up.example } else { "" })
+        and left.tip == if has_none_of(mix_up.tip, names) { mix_up.tip } else { "" }
     }
   }
 
@@ -293,32 +183,22 @@ fn Report.without(self, names: [Text]) -> Report {
     ..self,
     name: screened_name(@name, names),
     title: screened(@title, names),
-    strengths: @strengths.filter(skill => is_free_of(skill, names)),
-    improved: @improved.filter(skill => is_free_of(skill, names)),
-    cleared_up: @cleared_up.filter(name => is_free_of(name, names)),
-    mix_ups: @mix_ups.filter(mix_up => is_free_of(mix_up.name, names)).map(mix_up => MixUp {
+    strengths: @strengths.filter(skill => passes_check(skill, names)),
+    improved: @improved.filter(skill => passes_check(skill, names)),
+    cleared_up: @cleared_up.filter(name => passes_check(name, names)),
+    mix_ups: @mix_ups.filter(mix_up => passes_check(mix_up.name, names)).map(mix_up => MixUp {
       name: mix_up.name,
       example: screened(mix_up.example, names),
       tip: screened(mix_up.tip, names),
     }),
-    practice: @practice.filter(skill => is_free_of(skill, names)),
+    practice: @practice.filter(skill => passes_check(skill, names)),
     comment: screened(@comment, names),
     signature: screened(@signature, names),
   }
 }
 
-spec fn is_clear(phrase: Str, names: [Text]) -> Bool {
-  every name in names { is_without(phrase, name) }
-}
-
-fn is_free_of(phrase: Str, names: [Text]) -> Bool {
-  claim result == is_clear(phrase, names)
-
-  names.all(name => not mentions(phrase, name))
-}
-
 fn screened(phrase: Str, names: [Text]) -> Text {
-  if is_free_of(phrase, names) { phrase } else { "" }
+  if passes_check(phrase, names) { phrase } else { "" }
 }
 
 fn screened_name(parts: [NamePart], names: [Text]) -> List<NamePart> {
@@ -381,7 +261,7 @@ fn draft(quiz: Quiz, child: Child, first: Quiz?) -> Report {
 }
 
 // A phrase that was kept out of a note, and the name that was seen in it. This is for the teacher.
-pub data HeldBack { phrase: Text, name: Text }
+pub data HeldBack { phrase: Text, name: Text, source: Source }
 
 pub fn held_back(quiz: Quiz, child: Size, first: Quiz? = none) -> List<HeldBack> {
   require child < quiz.children.size
@@ -394,9 +274,10 @@ pub fn held_back(quiz: Quiz, child: Size, first: Quiz? = none) -> List<HeldBack>
   }
 
   phrases = draft(quiz, quiz.children[child], first).phrases()
-  names = kept_out(quiz, child, first)
+  names = names_to_keep_out(quiz, child, first)
   phrases.filter_map(phrase => {
-    HeldBack { phrase, name: try names.first_where(name => mentions(phrase, name)) }
+    name = try names.first_where(it => mentions(phrase, it))
+    HeldBack { phrase, name, source: source_of(quiz, child, first, name) }
   })
 }
 
@@ -407,7 +288,7 @@ pub fn shared_names(quiz: Quiz, first: Quiz? = none) -> List<Text> {
   listed = quiz.children.map(child => child.name)
   written = List.filled_by(
     listed.size,
-    child => joined(screened_name(parts_of(listed[child]), kept_out(quiz, child, first))),
+    child => joined(screened_name(parts_of(listed[child]), names_to_keep_out(quiz, child, first))),
   )
   in_register = repeated(listed)
   in_register + repeated(written).filter(name => not name.is_empty() and not in_register.has(name))
@@ -429,20 +310,20 @@ pub proof fn unreached_questions_change_no_report(
   another: Quiz,
   child: Size,
   label: Text,
-  earlier: Quiz?,
+  first: Quiz?,
 ) {
   require child < one.children.size and identical(one.children, another.children)
   require identical(one.removed_names, another.removed_names)
   require agree_where_reached(one.questions, another.questions, one.children[child])
 
-  spec first = report_for(one, child, earlier)
-  spec second = report_for(another, child, earlier)
-  claim first.score == second.score
-  claim first.strengths.has(label) == second.strengths.has(label)
-  claim first.practice.has(label) == second.practice.has(label)
-  claim first.mix_ups.any(it => it.name == label) == second.mix_ups.any(it => it.name == label)
-  claim every here in first.mix_ups {
-    every there in second.mix_ups {
+  spec in_one = report_for(one, child, first)
+  spec in_another = report_for(another, child, first)
+  claim in_one.score == in_another.score
+  claim in_one.strengths.has(label) == in_another.strengths.has(label)
+  claim in_one.practice.has(label) == in_another.practice.has(label)
+  claim in_one.mix_ups.any(it => it.name == label) == in_another.mix_ups.any(it => it.name == label)
+  claim every here in in_one.mix_ups {
+    every there in in_another.mix_ups {
       if here.name == label and there.name == label { here.example == there.example }
     }
   }
