@@ -1,4 +1,3 @@
-// What's being typed in a field is saved, however the field is left.
 import json
 import test_tabs { BrowserTab, css, open_tab }
 import ./helpers {

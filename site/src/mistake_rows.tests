@@ -1,4 +1,3 @@
-// She stays with her mistake under "Mistakes to look for", however the list changes.
 import test_tabs { BrowserTab, css }
 import ./helpers { enter, open_with, press_and_release, press_twice, saved_quiz, type_keys }
 import ./quiz { Quiz }
@@ -140,6 +139,17 @@ test "from a mistake's name, Enter stays, Tab reaches its tip, and Shift+Tab the
     }
 
     expect_typing_in(tab, kind, change.names[row])
+  }
+}
+
+test "she stays in a mistake's name when she renames it and then renames it back" {
+  tab = open_three()
+  tab.focus("Rename One")
+  for name in ["New", "One"] {
+    tab.press("ctrl+a")
+    type_keys(tab, name)
+    tab.press("enter")
+    expect tab.is_focused("Rename {name}")
   }
 }
 

@@ -1,6 +1,7 @@
 import icons { Icon }
 import widgets/toasts
 import ./doubt_list { DoubtWarning }
+import ./drafts
 import ./inputs { TextBox, TextLine }
 import ./lists { positions }
 import ./note { example_lead, note_for }
@@ -90,7 +91,7 @@ view NoteCard(child: Size, paragraphs: List<Text>) {
   // too, which may put another child in this place.
   fn save_and_copy() {
     name = copy @pupil.name
-    store.finish_draft()
+    drafts.save()
     if store.quiz.children.get(child)?.name == name and @notes[child] is some(note) {
       copy_note(name, note)
     }

@@ -3,6 +3,7 @@
 import ./findings
 import ./inputs { TextBox, TextLine }
 import ./labels { questions_testing }
+import ./mistake_rows
 import ./misunderstandings { mistake_names }
 import ./quiz { ChoiceCount }
 import ./store
@@ -31,7 +32,7 @@ pub view MistakeList() {
     <p class="muted">
       "Note the same mistake on two or more questions. It's only named for a child who makes it more than once. Parents will read these words."
     </p>
-    for mistake in mistake_names(store.quiz.questions) key store.mistake_rows.for_mistake(mistake) {
+    for mistake in mistake_names(store.quiz.questions) key mistake_rows.key_for(mistake) {
       <MistakeForm mistake={mistake}/>
     }
   </section>
@@ -41,10 +42,11 @@ view MistakeForm(mistake: Str) {
   live questions = questions_testing(store.quiz, mistake).map(question_label)
 
   <div class="mistake ink-{findings.ink_of(mistake)}">
-    <TextLine field={:name_of(mistake)} aria-label="Rename {mistake}"/>
+    <TextLine field={:name_of(mistake)} aria-label="Rename {mistake}" data-mistake={mistake}/>
     <TextBox
       field={:tip(mistake)}
       aria-label="Tip for {mistake}"
+      data-mistake={mistake}
       placeholder="Something to try at home"
     />
     match @questions[..] {

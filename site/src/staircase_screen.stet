@@ -1,5 +1,6 @@
 import widgets/dialog
 import ./doubt_list { DoubtList }
+import ./drafts
 import ./findings
 import ./mark_cell { Legend }
 import ./pattern_list { PatternList, SurpriseList }
@@ -61,7 +62,7 @@ view GridCard(spotlight: Text?) {
 view QuestionDialog(at: Size, on.close) {
   // Escape takes a field away without its losing the focus.
   fn close() {
-    store.finish_draft()
+    drafts.save()
     on.close()
   }
 

@@ -1,13 +1,11 @@
-// The saved quizzes, the one that's open in this tab, and its history for Undo.
+// The saved quizzes, and the one that's open in this tab, with its cursor and its history for Undo.
+// Every change comes through here, and first takes in what other tabs have saved.
 import storage
 import extra/data_table/cells { Cell }
 import extra/undo
 import ./library { Library }
 import ./marking { Sheet }
-import ./presses
 import ./quiz { Quiz, have_same_positions }
-import ./row_keys { RowKeys }
-import ./text_field { TextField }
 import ./typing { Cursor, Stroke }
 
 // Undo brings the cursor back too, or the next letter would go under the wrong question.
@@ -22,13 +20,6 @@ live saved =
 var wanted_id = @saved.value.last_opened
 var left_at: Cursor? = none
 
-// What's being typed in a field. It's kept here so that it outlasts the field, which Back removes.
-data Draft { field: TextField, text: Text }
-var draft: Draft? = none
-var entered: TextField? = none
-
-pub var mistake_rows = RowKeys()
-
 pub live library = @saved.value
 pub live is_unreadable = @saved.is_unreadable
 pub live opened = @saved.value.find(@wanted_id)
@@ -39,6 +30,9 @@ pub live sheet = Sheet(@quiz)
 // The open quiz as this tab last left it, which is what the cursor and the history refer to.
 var seen = @opened
 
+// This goes up whenever news from elsewhere may put another child or question at a position.
+pub var reshuffles = 0
+
 pub live cursor = if @left_at is some(left) and typing.is_in(left.cell, @quiz) {
   left
 } else {
@@ -48,13 +42,13 @@ pub live cursor = if @left_at is some(left) and typing.is_in(left.cell, @quiz) {
 pub live can_undo = @history.can_undo()
 pub live can_redo = @history.can_redo()
 
-// Undo would erase another tab's work, and the cursor or a draft may now be at another child.
+// Undo would erase another tab's work, and the cursor may now be at another child.
 fn take_in_news() {
   if @opened == @seen { return }
 
   is_same_quiz = @opened.id == @seen.id
   @history.clear()
-  if not (is_same_quiz and have_same_positions(@seen.quiz, @quiz)) { @draft = none }
+  if not (is_same_quiz and have_same_positions(@seen.quiz, @quiz)) { @reshuffles += 1 }
   @left_at = if is_same_quiz {
     (@left_at else Cursor(@seen.quiz)).after_outside_change(@seen.quiz, @quiz)
   } else {
@@ -66,7 +60,7 @@ fn take_in_news() {
 }
 
 // A tab that's asleep isn't told what another has saved.
-fn catch_up() {
+pub fn catch_up() {
   @saved.read_again()
   take_in_news()
 }
@@ -76,14 +70,6 @@ fn was_screen_current() -> Bool {
   drawn = @opened
   catch_up()
   @opened.id == drawn.id and have_same_positions(drawn.quiz, @quiz)
-}
-
-// Leaving saves the draft, since a field doesn't hear of that. Coming back catches up.
-task follow_comings_and_goings {
-  loop {
-    await Window.wait_for(["blur", "focus", "pagehide", "pageshow", "popstate", "visibilitychange"])
-    finish_draft()
-  }
 }
 
 pub fn open(id: Int) {
@@ -125,50 +111,6 @@ pub fn change(make_change: pure fn(edit Quiz)) {
   before = snapshot()
   save(make_change)
   if @quiz != before.quiz { @history.record(before) }
-}
-
-pub fn draft_of(field: TextField) -> Text? {
-  if @draft is some(draft) and draft.field == field { draft.text } else { none }
-}
-
-pub fn text_of(field: TextField) -> Text { draft_of(field) else field.text_in(@quiz) }
-
-pub fn set_draft(field: TextField, text: Str) {
-  if draft_of(field) is none and @draft is not none { finish_draft() }
-  @draft = Draft { field, text }
-}
-
-pub fn enter_field(field: TextField) { @entered = field }
-
-// Saving can move things on the page. So it waits for the release of a press, which would otherwise
-// miss its control. The click comes after that, and finds the text saved.
-pub action leave_field() {
-  skip if running
-
-  if presses.is_down {
-    await until not presses.is_down
-  } else if @draft?.field is some(:name_of(_)) {
-    // A merge has to know which box she's going to, if any.
-    await race(() => await Window.wait_for(["focusin"]), () => await sleep(0ms))
-  }
-
-  finish_draft()
-}
-
-pub fn finish_draft() {
-  catch_up()
-  Draft { field, text } = @draft.take() else return
-  followed = @first
-  if field.renaming(@quiz, text, followed) is some((before, after)) { keep_row(before, after) }
-  change(it => field.write(edit it, text, followed))
-}
-
-// A renamed mistake keeps its row. Of two that are merged, the row that she's in is the one to
-// stay.
-fn keep_row(before: Text, after: Text) {
-  if @entered != TextField.name_of(after) and @entered != TextField.tip(after) {
-    @mistake_rows.pass_on(before, after)
-  }
 }
 
 pub fn press(stroke: Stroke) {

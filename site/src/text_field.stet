@@ -42,6 +42,9 @@ pub fn TextField.write(self, edit quiz: Quiz, typed: Str, first: Quiz?) {
   }
 }
 
+// Giving a mistake another's name makes one row of their two.
+pub fn TextField.can_merge_mistakes(self) -> Bool { self is :name_of(_) }
+
 // The mistake that writing this would rename, and its new name. Retyping a mistake's only use as a
 // name that's new counts too.
 pub fn TextField.renaming(self, quiz: Quiz, typed: Str, first: Quiz?) -> (Text, Text)? {
