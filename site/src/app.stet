@@ -6,16 +6,17 @@ import widgets/toasts
 import widgets/tooltips
 import ./answer_grid { grid_id }
 import ./answers_screen { AnswersScreen }
+import ./double_taps
 import ./groups_screen { GroupsScreen }
 import ./library
 import ./notes_screen { NotesScreen }
-import ./presses
 import ./progress_screen { ProgressScreen }
 import ./questions_screen { QuestionsScreen }
 import ./quiz_bar { QuizBar }
 import ./screens { Screen }
 import ./staircase_screen { StaircaseScreen }
 import ./store
+import ./stray_presses
 
 const config = site.Config { base: "./" }
 
@@ -46,8 +47,8 @@ view Page() {
   <div
     class="shell"
     on.keydown={if @listener.press(event, commands) is some(step) { step_through_history(step) }}
-    on.pointerdown={presses.count_taps(event)}
-    on.mousedown={presses.watch_for_stray(event)}
+    on.pointerdown={double_taps.count(event)}
+    on.mousedown={stray_presses.watch(event)}
   >
     <TopBar/>
     <main class="desk stack">

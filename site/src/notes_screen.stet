@@ -5,9 +5,9 @@ import ./drafts
 import ./inputs { TextBox, TextLine }
 import ./lists { positions }
 import ./note { example_lead, note_for }
-import ./presses
 import ./report { HeldBack, held_back, shared_names }
 import ./store
+import ./stray_presses
 import ./words { listed, title_of }
 
 live notes =
@@ -135,7 +135,7 @@ view NoteParagraph(text: Str) {
 }
 
 fn forget(name: Text, click: PointerEvent) {
-  if not presses.has_strayed(click) { store.change(quiz => quiz.forget_name(name)) }
+  if not stray_presses.has_strayed(click) { store.change(quiz => quiz.forget_name(name)) }
 }
 
 view HeldPhrase(held: HeldBack) {
