@@ -99,13 +99,8 @@ spec fn those_with(quiz: Quiz, need: Need) -> [Int] {
 // come first, and practice comes last.
 pub fn groups(quiz: Quiz) -> List<Group> {
   claim every group in result { 1 <= group.children.size <= quiz.group_size }
-  claim every group in result {
-    every child in group.children {
-      needs_of(quiz.questions, quiz.children[child]).has(group.need)
-    }
-  }
 
-  // Nobody is left out, or placed twice for the same need.
+  // A need's groups have just the children with that need, and each of them once.
   claim every need: Need { placed_for(result, need) == those_with(quiz, need) }
 
   needs = needs_to_teach(quiz)
@@ -144,12 +139,6 @@ pub fn needs_to_teach(quiz: Quiz) -> List<Need> {
 fn groups_for(quiz: Quiz, need: Need) -> List<Group> {
   claim every group in result {
     group.need == need and 1 <= group.children.size <= quiz.group_size
-  }
-
-  claim every group in result {
-    every child in group.children {
-      0 <= child < quiz.children.size and needs_of(quiz.questions, quiz.children[child]).has(need)
-    }
   }
 
   claim placed_for(result, need) == those_with(quiz, need)

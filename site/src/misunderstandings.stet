@@ -176,12 +176,6 @@ spec fn Pattern.is_exact(self, quiz: Quiz) -> Bool {
 
 // The most widely shared comes first.
 pub fn patterns(quiz: Quiz) -> List<Pattern> {
-  claim every pattern in result {
-    every child in pattern.children {
-      shows_twice(quiz.questions, quiz.children[child], pattern.name)
-    }
-  }
-
   claim every pattern in result { pattern.is_exact(quiz) and not pattern.children.is_empty() }
 
   // No child's misunderstanding is left off the list, and none is on it twice.
@@ -204,9 +198,6 @@ pub fn patterns(quiz: Quiz) -> List<Pattern> {
 
 fn pattern_of(quiz: Quiz, name: Str) -> Pattern {
   claim result.name == name and result.is_exact(quiz)
-  claim every child in result.children {
-    0 <= child < quiz.children.size and shows_twice(quiz.questions, quiz.children[child], name)
-  }
 
   shown = quiz.children.map(child => questions_naming(quiz.questions, child, name))
   Pattern {

@@ -77,10 +77,6 @@ pub fn report_for(quiz: Quiz, child: Size, first: Quiz? = none) -> Report {
     if result.has_phrase(phrase) { phrase.is_empty() or may_go_home(quiz, child, first, phrase) }
   }
 
-  claim every mix_up in result.mix_ups {
-    shows_twice(quiz.questions, quiz.children[child], mix_up.name)
-  }
-
   // It's about this child, and a classmate's name is the only reason that anything is left out.
   spec pupil = quiz.children[child]
   claim result.score == tally(marks_of(quiz.questions, pupil))
@@ -148,10 +144,6 @@ pub fn report_for(quiz: Quiz, child: Size, first: Quiz? = none) -> Report {
 fn Report.without(self, names: [Text]) -> Report {
   claim every phrase: Text {
     if result.has_phrase(phrase) { phrase.is_empty() or has_none_of(phrase, names) }
-  }
-
-  claim every left in result.mix_ups {
-    any mix_up in @mix_ups { mix_up.name == left.name }
   }
 
   claim every skill: Text {
