@@ -3,8 +3,8 @@
 import text_search
 import unicode
 import ./lists { positions }
-import ./namesakes { key_of }
 import ./quiz { Quiz }
+import ./spelling { key_of }
 
 pub type Offer = child(Size) | add(Text)
 

@@ -3,13 +3,13 @@
 import unicode
 import ./lists { positions }
 import ./misunderstandings { mistake_names }
-import ./namesakes { key_of }
 import ./quiz { Choice, Quiz }
 import ./skills { skill_names }
+import ./spelling { key_of, tidied }
 
 fn spelling_among(known: [Text], typed: Str) -> Text {
-  tidy = unicode.words(typed).join(" ")
-  known.first_where(name => unicode.name_key(name) == unicode.name_key(tidy)) else tidy
+  key = key_of(typed)
+  known.first_where(name => key_of(name) == key) else tidied(typed)
 }
 
 // A quiz's own skills, and then any others of the first quiz's, if it's a follow-up.

@@ -1,12 +1,5 @@
 // Two children mustn't have the same name, or their notes could go to the wrong homes.
-import unicode
-
-// Names are the same if they differ only in their capitals and spaces.
-pub fn key_of(name: Str) -> Text { unicode.name_key(unicode.words(name).join(" ")) }
-
-pub spec fn are_alike(one: Str, other: Str) -> Bool {
-  key_of(one) returns _ and key_of(other) returns _ and key_of(one) == key_of(other)
-}
+import ./spelling { key_of }
 
 pub spec fn are_different(names: [Text]) -> Bool {
   every later in 0..names.size {
@@ -29,5 +22,3 @@ pub fn repeated(names: [Text]) -> List<Text> {
 }
 
 expect repeated(["Ada", "Sam", "Cy", "SAM", "sam", "ada"]) == ["Sam", "Ada"]
-expect key_of("Zoë Khan") == key_of(each("ZOË KHAN", " zoë \u{a0} khan\t", "Zoe\u{308} Khan"))
-expect key_of("Zoë Khan") != key_of(each("Zoe Khan", "ZoëKhan", "Zoë K"))

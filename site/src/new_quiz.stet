@@ -5,6 +5,7 @@ import widgets/dialog
 import ./namesakes { repeated }
 import ./quiz { ChoiceCount, Quiz }
 import ./screens
+import ./spelling { tidied }
 import ./store
 import ./words { choice_range, listed }
 
@@ -17,7 +18,7 @@ const refusal_id = "same-names"
 fn names_in(text: Str) -> List<Text> {
   lines = text.lines().filter(line => not line.is_blank())
   parts = if lines is [only] { only.split(',').list() } else { lines }
-  parts.map(part => unicode.words(part).join(" ")).filter(name => not name.is_empty())
+  parts.map(part => tidied(part)).filter(name => not name.is_empty())
 }
 
 expect names_in(" Ada \r\n\nPark,\tLeo\n") == ["Ada", "Park, Leo"]

@@ -4,9 +4,9 @@ import ./groups { Need, has_need, needs_of }
 import ./lists { positions }
 import ./marking { Mark, Tally, agree_where_reached, got_right, marks_of, missed }
 import ./misunderstandings { mistake_names, shows, suggested_by }
-import ./namesakes { are_alike, key_of }
 import ./quiz { Child, Choice, Question, Quiz }
 import ./skills { skill_names, skill_scores, went_well }
+import ./spelling { are_alike, key_of }
 
 pub type Gap = not_in_follow_up | paper_not_whole | too_few_chances
 

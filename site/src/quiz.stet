@@ -3,8 +3,9 @@
 // is in following.stet.
 import json { Json }
 import ./lists { positions, with_new }
-import ./namesakes { are_different, key_of, repeated }
+import ./namesakes { are_different, repeated }
 import ./numbering { Numbering }
+import ./spelling { key_of }
 
 part following
 
