@@ -18,7 +18,7 @@ pub view AnswersScreen() {
         <Keypad/>
         <ChildFinder/>
       </section>
-      <Progress/>
+      <PapersTyped/>
       <KeyHelp/>
     </div>
   </div>
@@ -67,7 +67,7 @@ view Keypad() {
   </div>
 }
 
-view Progress() {
+view PapersTyped() {
   live total = store.quiz.children.size
   live finished = store.quiz.children.count(child => not child.answers.has(:untyped))
 

@@ -1,28 +1,27 @@
 // The form that starts a follow-up of the open quiz.
-import icons { Icon }
-import router
 import unicode
 import widgets/dialog
 import ./groups { children_in_groups }
 import ./lists { positions }
 import ./namesakes { repeated }
-import ./new_quiz { QuestionCount }
 import ./quiz { Question }
-import ./screens
+import ./quiz_form { FormButtons, QuestionCount, QuestionCountField, go_to_answers }
 import ./store
 import ./words { listed, title_of }
 
 type Asked = same | fresh
 type Sitters = everybody | grouped
 
-pub view FollowUpButton() {
+pub view FollowUpButton(children: view(), ...button) {
   var is_starting = false
 
-  <button on.click={@is_starting = true}><Icon name={icons.repeat}/>"Follow up"</button>
-  if @is_starting { <FollowUpDialog on.close={@is_starting = false}/> }
+  <button ... on.click={@is_starting = true}>children()</button>
+  if @is_starting {
+    <div class="apart"><FollowUpDialog on.close={@is_starting = false}/></div>
+  }
 }
 
-pub view FollowUpDialog(on.close) {
+view FollowUpDialog(on.close) {
   var title = ""
   var asked = Asked.same
   var question_count: QuestionCount? = 5
@@ -43,7 +42,7 @@ pub view FollowUpDialog(on.close) {
 
     if not store.follow_up(store.quiz.follow_up(unicode.trim(@title), questions, @rows)) { return }
     on.close()
-    router.push(screens.address_of(:answers))
+    go_to_answers()
   }
 
   <dialog.AlertDialog aria-label="Follow up this quiz" on.close={on.close()}>
@@ -64,9 +63,7 @@ pub view FollowUpDialog(on.close) {
         </label>
       </fieldset>
       if @asked is :fresh {
-        <label>
-          "Number of questions" <input required inputmode="numeric" value={edit @question_count}/>
-        </label>
+        <QuestionCountField count={edit @question_count}/>
       }
       <fieldset>
         <legend>"Children"</legend>
@@ -98,10 +95,7 @@ pub view FollowUpDialog(on.close) {
           "This quiz has {listed(@shared)} more than once. Add an initial under Answers first, to tell the children apart."
         </p>
       }
-      <footer>
-        <button type="button" on.click={on.close()}>"Cancel"</button>
-        <button class="primary" disabled={not @shared.is_empty()}>"Start typing"</button>
-      </footer>
+      <FormButtons can_start={@shared.is_empty()} on.cancel={on.close()}/>
     </form>
   </dialog.AlertDialog>
 }

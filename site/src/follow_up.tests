@@ -1,8 +1,8 @@
-import test_tabs { css }
+import test_tabs { BoundingBox, css, wait }
 import ./fixtures { first_quiz, with_twin_called }
 import ./helpers {
-  enter, note_of, open_with, results, save_as_another_tab, saved_library, saved_quiz,
-  start_follow_up, type_keys,
+  end_double_press, enter, note_of, open_with, results, save_as_another_tab, saved_library,
+  saved_quiz, start_follow_up, type_keys,
 }
 import ./quiz { Quiz }
 import ./written { quiz_of }
@@ -120,4 +120,19 @@ test "new questions are tagged with the first quiz's skills and mistakes" {
   tab.click("Notes")
   expect tab.has_text(note_of("Ben"), "To try at home: Use coins.")
   expect saved_library(tab).find(2).quiz == first_quiz()
+}
+
+test "the form is laid out the same from Progress as from the bar" {
+  tab = open_with(first_quiz(), "/?show=progress")
+  tab.resize(each(390, 1280), 800)
+  var layouts = List<List<BoundingBox>>()
+  for place in [".quiz-bar", ".empty"] {
+    tab.click(css("{place} button", text: "Follow up"))
+    wait(1s)  // The dialog grows as it opens.
+    layouts.push(tab.bounding_boxes(css("dialog, dialog :is(legend, input, button)")))
+    tab.click("Cancel")
+    end_double_press()
+  }
+
+  expect layouts[0] == layouts[1]
 }

@@ -1,16 +1,12 @@
 // The form that starts a quiz.
-import router
 import unicode
 import widgets/dialog
 import ./namesakes { repeated }
 import ./quiz { ChoiceCount, Quiz }
-import ./screens
+import ./quiz_form { FormButtons, QuestionCount, QuestionCountField, go_to_answers }
 import ./spelling { tidied }
 import ./store
 import ./words { choice_range, listed }
-
-// This only catches a slip such as 200 for 20. More can be added later.
-pub type QuestionCount = Size where 1 <= it <= 100, "Enter a number from 1 to 100."
 
 const refusal_id = "same-names"
 
@@ -51,7 +47,7 @@ pub view NewQuizDialog(on.close) {
     if not store.opened.is_example { quiz.signature = store.quiz.signature }
     store.add(quiz)
     on.close()
-    router.push(screens.address_of(:answers))
+    go_to_answers()
   }
 
   <dialog.AlertDialog aria-label="New quiz" on.close={on.close()}>
@@ -61,9 +57,7 @@ pub view NewQuizDialog(on.close) {
         "Title" <input autofocus placeholder="Place value, week 3" value={edit @title}/>
       </label>
       <div class="pair">
-        <label>
-          "Number of questions" <input required inputmode="numeric" value={edit @question_count}/>
-        </label>
+        <QuestionCountField count={edit @question_count}/>
         <label>
           "Choices"
           <select value={@choice_count} on.change={@choice_count = value}>
@@ -87,10 +81,7 @@ pub view NewQuizDialog(on.close) {
           "The list has {listed(@shared)} more than once. Add an initial to tell the children apart."
         </p>
       }
-      <footer>
-        <button type="button" on.click={on.close()}>"Cancel"</button>
-        <button class="primary">"Start typing"</button>
-      </footer>
+      <FormButtons on.cancel={on.close()}/>
     </form>
   </dialog.AlertDialog>
 }

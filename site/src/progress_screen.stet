@@ -1,6 +1,6 @@
 import icons { Icon }
 import ./doubt_list { DoubtWarning }
-import ./follow_up { FollowUpDialog }
+import ./follow_up { FollowUpButton }
 import ./outcome { Gap, Outcome }
 import ./progress { Checked, Review, reviews }
 import ./quiz { Quiz }
@@ -32,16 +32,13 @@ pub view ProgressScreen() {
 }
 
 view Explanation() {
-  var is_starting = false
-
   <section class="card empty">
     <h2>"Did the reteaching work?"</h2>
     <p>
       "This quiz doesn't follow another, so there's nothing to compare it with. After reteaching, follow it up with the same questions or new ones. The follow-up's Progress then shows whose needs have cleared, and whose are still there."
     </p>
-    <button class="primary no-print" on.click={@is_starting = true}>"Follow up"</button>
+    <FollowUpButton class="primary no-print">"Follow up"</FollowUpButton>
   </section>
-  if @is_starting { <FollowUpDialog on.close={@is_starting = false}/> }
 }
 
 view Comparison(first: Quiz) {

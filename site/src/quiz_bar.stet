@@ -23,7 +23,7 @@ pub view QuizBar() {
     </hgroup>
     <div class="row end no-print">
       <button on.click={@is_browsing = true}><Icon name={icons.folder_open}/>"My quizzes"</button>
-      <FollowUpButton key={store.opened.id}/>
+      <FollowUpButton key={store.opened.id}><Icon name={icons.repeat}/>"Follow up"</FollowUpButton>
       <button class.primary={store.opened.is_example} on.click={@is_starting = true}>
         <Icon name={icons.plus}/>
         "New quiz"
