@@ -1,22 +1,53 @@
 # Class Quiz Answer Grid
 
-A page for a primary teacher with a pile of multiple-choice quizzes. She types the letters that the children chose, and the grid sorts itself to show shared misunderstandings, doubtful questions and small groups for reteaching. It has no server: quizzes stay in the browser, and **My quizzes** saves or opens a backup.
+This page is for a primary teacher with a pile of multiple-choice quizzes. You type the letters that the children chose. The page shows which misunderstandings they share and which keys look wrong, forms small groups for reteaching, and writes a note for each family.
 
-It opens on a made-up class whose key has a mistake in it. For your own class, press **New quiz**, paste the names, and work along the top.
+To start it, run `stet run` in this folder, and open http://127.0.0.1:8080. It opens on a made-up class whose key has a mistake in it. Your quizzes stay in your browser, and **My quizzes** saves or opens a backup. The page is written in Stet, whose pages are experimental. It has been tried only in Chromium, and not with a screen reader.
 
-1. **Answers.** Type the key, and then each paper, one letter per answer. The cursor moves on by itself. Space is a blank, X is an unclear answer, Enter leaves the rest blank, and `/` finds a child by name. Ctrl+Z undoes.
-2. **Questions.** Tag each with a skill, and note the mistake that each wrong choice suggests. If you type its wording, a note may quote it to parents.
-3. **Staircase.** Children and questions are sorted. Misunderstandings are highlighted, surprising misses are ringed, and a doubtful key can be corrected with one click.
-4. **Groups.** Print the reteaching groups, or download the marks.
-5. **Notes.** Print or copy a plain note for each family.
-6. **Progress.** After reteaching, press **Follow up** and quiz again, to see whose needs have cleared.
+## Your first quiz
 
-It's written in Stet, whose pages are experimental. It has been tried only in Chromium, and not with a screen reader.
+1. Press **New quiz**. Type `Week 3` as the title, `4` as the number of questions, and `Ada, Ben, Cy, Dev` as the children. Press **Start typing**.
+2. Type the key and then each paper, one letter per answer. The cursor moves on by itself. Cy ran out of time, so Enter leaves the rest of that paper blank.
 
-    stet run --watch    # serves it at http://127.0.0.1:8080
-    stet prove          # proves the claims
-    stet test           # runs the tests, some of them in Chromium
-    stet release        # writes the site to site/dist
+   | Line | Keys |
+   |-|-|
+   | Key | `bcad` |
+   | Ada | `abad` |
+   | Ben | `bcad` |
+   | Cy | `ab` and then Enter |
+   | Dev | `acad` |
+
+3. Open **Questions**, and fill in these boxes, pressing Tab after each. A mistake's box is beside the wrong choice that suggests it. The last box appears under "Mistakes to look for".
+
+   | Box | Words |
+   |-|-|
+   | Q1 wording | `7 + 5` |
+   | Q1 skill | `Adding` |
+   | Q1 A mistake | `Counts one short` |
+   | Q2 skill | `Adding` |
+   | Q2 B mistake | `Counts one short` |
+   | Q3 skill | `Shapes` |
+   | Q4 skill | `Shapes` |
+   | Tip for Counts one short | `Count on with coins.` |
+
+4. Open **Groups**. There is one group, "Counts one short", and it has Ada and Cy. Dev made that mistake only once, so Ben and Dev are not in a group.
+5. Open **Notes**, where you can print or copy a note for each family. This is Ada's.
+
+   ```text
+   Dear family of Ada,
+
+   We did a short quiz in class, “Week 3”. Ada got 2 out of 4.
+
+   What went well: Shapes.
+
+   A mix-up showed in more than one question: “Counts one short”. We will go over it in class.
+   For example, we asked: “7 + 5”
+   To try at home: Count on with coins.
+
+   Best wishes
+   ```
+
+While you type answers, Space is a blank, X is an unclear answer, `/` finds a child by name, and Ctrl+Z undoes. **Staircase** sorts the grid, highlights misunderstandings, rings surprising misses, and corrects a doubtful key with one click. **Groups** also prints the groups and downloads the marks. After reteaching, press **Follow up** and quiz again, and **Progress** shows whose needs have cleared.
 
 ## The rules it keeps
 
