@@ -17,7 +17,7 @@ To start it, run `stet run` in this folder, and open http://127.0.0.1:8080. It o
    | Cy | `ab` and then Enter |
    | Dev | `acad` |
 
-3. Open **Questions**, and fill in these boxes, pressing Tab after each. A mistake's box is beside the wrong choice that suggests it. The last box appears under "Mistakes to look for".
+3. Open **Questions**, and fill in these boxes, pressing Tab after each. Parents may read these words. A mistake's box is beside the wrong choice that suggests it. The last box appears under "Mistakes to look for".
 
    | Box | Words |
    |-|-|
@@ -49,11 +49,16 @@ To start it, run `stet run` in this folder, and open http://127.0.0.1:8080. It o
 
 While you type answers, Space is a blank, X is an unclear answer, `/` finds a child by name, and Ctrl+Z undoes. **Staircase** sorts the grid, highlights misunderstandings, rings surprising misses, and corrects a doubtful key with one click. **Groups** also prints the groups and downloads the marks. After reteaching, press **Follow up** and quiz again, and **Progress** shows whose needs have cleared.
 
-## The rules it keeps
+## What is proved, and what is only tested
 
-What's said under each rule is proved, apart from what's marked as only tested. [How it decides](#how-it-decides) and [Following up](#following-up) explain the terms.
+A proof covers every possible quiz, where a test tries only some. These four promises are proved.
 
-The proofs cover the calculations behind the page, provided that they finish. These jobs are only tested, for every rule:
+- Correcting the key rescores everyone, and changes no typed answer.
+- A misunderstanding is named only when it shows in more than one question.
+- A question that a child never reached isn't evidence.
+- Apart from the child's own name, every phrase of yours in a note has passed a check for the other children's names. That the check recognises a name is only tested, and it [misses some](#limits).
+
+The proofs cover the calculations behind the page, provided that they finish. These jobs are only tested, even for a rule that's proved.
 
 - Passing the open quiz, and each click or key, to those calculations.
 - Drawing, printing and copying the results, and keeping them up to date.
@@ -61,140 +66,147 @@ The proofs cover the calculations behind the page, provided that they finish. Th
 - Deciding that two spellings are the same name, skill or mistake.
 - Saving, reading a backup's file, Undo, and keeping two tabs in step.
 
-That each note starts a new page has only been checked by hand, in a PDF. So has a triple click on a box that then moves, in Chromium.
+That each note starts a new page has only been checked by hand, in a PDF. So has a triple click on a box that then moves. Each section below gives its proved rules first, and then those that are only tested.
 
-**Correcting the key rescores everyone, and changes no typed answer.**
-- However she changes the key, it becomes the one that she asked for, and every paper stays as it was.
-- On a scored question, a child is then right exactly when their letter is in the new key. Their other marks don't change.
+## The rules
 
-**A misunderstanding is named only when it shows in more than one question.**
-- A child has one exactly when their wrong answers suggest it in two or more scored questions.
-- The class's list has each once, with just those children and the questions in which they showed it. Just those cells are picked for highlighting.
-- A group or a note gives it only to such a child.
+### Typing answers
 
-**Questions a child never reached aren't evidence.**
-- Such a question is neither right nor a miss, so it counts in no share, doubt or surprising miss.
-- Its key, skill and mistakes make no difference to that child's score, marks by skill or needs, or to the strengths, mix-ups, examples and practice in their note. Nor do they to the child's results in Progress, once every answer on the follow-up's paper is typed.
-- The note has the right count of such questions.
-- *Only tested:* where the stair line steps.
+These are proved.
 
-**A parent's note mentions no other child.** It's proved that the teacher's phrases go through a check for names. That the check recognises a name is only tested, and it [misses some](#limits).
-- A note holds only the page's own words, numbers, the child's name, and phrases that passed the check.
-- The child's name is checked only where it's in brackets, or after a dash that has a space next to it. The rest goes home as it was typed, so "Sam, Leo's twin" does mention Leo.
-- The check is given every name that another child has had in the quiz, even one who has been removed. A follow-up adds the first quiz's names for other children. The one exception is a removed name that's exactly the child's own.
-- The quiz loses a name only if she has it forgotten, or undoes the change that added it. Forgetting one name loses no other.
-- A phrase is held back only if the check finds a name in it, and it's then on the teacher's list. A mix-up that's held back takes its example and its tip with it.
-- A note is the same whatever anyone else answered in that quiz.
-- *Only tested:* that the name that's forgotten is the one whose button she pressed, finding a name's brackets and dashes and joining what's left, passing names down a line of follow-ups, and that other children's papers in the first quiz change no note.
+- **A letter** changes only the cursor's cell. The cursor then moves to the next question, or to the nearest empty paper below. If there's none, it stops and takes no more letters. With no cursor, typing changes nothing.
+- **Enter** makes blanks of the empty cells from the cursor on, and moves to the next empty paper. It does nothing on a paper that hasn't been started.
+- **Delete** empties the cursor's cell. Backspace empties the one just typed, or else the cursor's or the one before.
+- **Typing begins** where the line is empty from there on, so going on overwrites no answer. That's after the last typed answer of the *unfinished* paper, which is one that's started and whose last cell is untyped. With several, there's no cursor until a cell or a child is picked. With none, it's at the key if that's empty, after the last letter of an unfinished key if no paper is started, or else at the first empty paper. Failing those, there's no cursor.
+- **Picking a child by name** goes on with their paper if it's unfinished. Otherwise it goes to the first question, so a finished paper can be typed over.
+- **The cursor** stays in the grid, and with its own question when another is removed.
+- **Answers stay put.** Every paper has one place for each question. Adding or removing a question or a child, renaming a child, clearing a paper, and naming a skill or a mistake all leave every other answer with its own child and question.
 
-**An example is always a question in which that child made that mistake.**
-- It's the whole wording of the lowest-numbered such question that's scored and has a wording, in the note's own quiz.
-- There's no example exactly when there's no such question, or that wording may name another child.
+These are only tested, as are which key stands for what and where the arrows go.
 
-**A need is Cleared only on two or more right answers that the same child gave in the follow-up.**
-- "The same child" means the one who's matched with them, and both answers are to questions that test that need.
-- Each result in Progress, with its reason or its figures, follows the rule under Following up.
-- Progress has every need that the first quiz gives, with just its children, and just those for whom it's new.
-- A note tells of just that child's cleared needs, less any that may name another child.
-- *Only tested:* the order of the needs, and how many children have each result.
-
-**A child stays matched between a quiz and its follow-up.**
-- Renaming a child or removing another breaks no match, and a newcomer to the first quiz doesn't inherit a removed child's match.
-- A child who's added to a follow-up is matched only with an unmatched child of the same name. That changes no answer and no earlier match.
-- A follow-up starts with the chosen children, each matched, the chosen questions and the quiz's settings. It has no answers or lines for home.
-- *Only tested:* that a match lasts through a whole run of changes, since each change is proved by itself.
-
-**Answers stay put.**
-- Every paper has one place for each question.
-- Adding or removing a question or a child, renaming a child, clearing a paper, and naming a skill or a mistake all leave every other answer with its own child and question.
-
-**No two children are given the same name.**
-- This is checked on every call that starts a quiz, or adds or renames a child. No other change can break it.
-- If a saved quiz already has two, that's noticed.
-- *Only tested:* the forms' refusals, and which name the warning gives.
-
-**Typing a child's exact name and pressing Enter picks that child.**
-- If a child has exactly the name that's typed in Find or add a child, the first offer is a child with that name.
-- Add is offered, last, just when something is typed and no child has exactly that name.
-- *Only tested:* that Enter takes the first offer, and which other children are offered, in what order.
-
-**Typing goes where the cursor is.**
-- A letter changes only the cursor's cell. The cursor then moves to the next question, or to the nearest empty paper below. If there's none, it stops and takes no more letters.
-- Enter makes blanks of the empty cells from the cursor on, in a paper that has been started, and moves to the next empty paper.
-- Delete empties the cursor's cell. Backspace empties the one just typed, or else the cursor's or the one before.
-- When the page chooses where typing begins, the line is empty from there on, so going on overwrites no answer. With no cursor, typing changes nothing.
-- The cursor stays in the grid, and with its own question when another is removed.
-- *Only tested:* which key stands for what, and where the arrows go.
-
-**What she clicks or types acts on the note or the mistake that she chose.** This is only tested, apart from one piece: two mistakes never share a row under "Mistakes to look for", and passing a row on to a new name leaves the other mistakes their own.
-
-**The staircase, doubts, groups and notes follow the rules under How it decides.**
-- The staircase has each child and each question once, in order of the share that's right, to a millionth. Its surprising misses are just those that the rule gives.
-- A question is doubtful exactly when at least three stronger pupils reached it, most of those missed it, and its key hasn't been marked as right. A child who never reached it takes no stronger pupil's place.
-- A new key is offered exactly when most of those pupils chose the same wrong letter, and taking it ends the doubt.
-- Each child is in one group for each of their needs, and in no other. No group is empty, or larger than the teacher chose.
-- A child has a note exactly when some question is scored, and their answer to each scored one is typed.
-- *Only tested:* the order of the groups, and how evenly they're split.
-
-**Work on one saved quiz doesn't harm another.**
-- Changing or deleting a quiz leaves the others alone, except that a deleted quiz's follow-ups lose the link and gain its names. They keep their answers.
-- A quiz is deleted only after a yes.
-- Opening a backup changes no quiz that's already here. Afterwards each of its quizzes is here, and each of its follow-ups is linked to a copy of its first quiz.
-- *Only tested:* that the quiz that's deleted is the one that she was asked about, and that opening a backup again adds nothing.
-
-## How it decides
-
-- **Never reached** means the blanks after a child's last answer. A blank before a later answer was skipped, and counts as a miss.
-- **"More than one question"** is for each child. Two children who each make a mistake once don't share a misunderstanding.
-- **A score** is out of the questions that the child reached, and the staircase is sorted by that share, so 1/1 is above 13/14. The line steps at each child's score, scaled up to the whole quiz.
-- **A surprising miss** is one that at least two thirds of the lower scorers got right, where at least three of them reached it.
-- **Stronger pupils** are picked for each question, from the children who reached it and have three other marks. They're the top third of those by the *other* questions, with ties, and at least three. A child whose answer to it isn't typed yet isn't ranked. A doubt takes six children in the class with three other marks, of whom three or more reached the question. "Key is right" puts a doubt away until that key changes.
-- **A question** can have several right answers. With none, or if it's left out, it counts for nobody, and its answers are kept.
-- **A group** shares a misunderstanding, or needs practice at a skill. That takes two misses that no named misunderstanding explains, and no fewer misses than right answers. A child is in one group for each need.
-- **A skill went well** if the child got three quarters of it right, with at least two right answers, and no misunderstanding shows in it.
-- **A note** is written once a child's whole paper is typed, so a child who was away has none.
-- **A mix-up's example** is the whole wording of the lowest-numbered scored question in which the child showed that mix-up, among those that have a wording. It's a line of its own, before any tip, and keeps any gaps that were typed in it. With no such wording, there's no line. A follow-up quotes its own questions, and what has cleared or needs practice gets no example.
-- **A wording that names another child,** as in "Ben has 7 apples", is left out like any phrase, and the teacher is shown why. The mix-up and its tip stay, and no later question takes its place.
-- **The teacher's words** go into a note with no approval step. A phrase that has a classmate's name is left out, and she's shown why, so that she can reword it. That holds for a child called Will or Mark too. The page's own sentences aren't checked, so a note may still have the word "will".
-- **A name** is found by any of its parts, whatever the capitals and accents, and by neighbouring parts that are run together. A space, a hyphen, an apostrophe or a capital inside a word divides the parts. Two initials count when they're in capitals, as in "T.J.". A Chinese, Japanese or Korean name with no space is also found by its first or last two characters.
-- **Two children can't be given the same name,** whatever its capitals and extra spaces. Accents count. New quiz and Rename ask for an initial, and Find or add a child finds the one who's there. A saved quiz or a backup that has two still opens, and Notes warns of the name, on the screen only. It also warns if two names are the same once their brackets are left out.
-- **Find or add a child** offers every name that has what's typed in it, with or without its accents. A child with exactly that name is first, where accents count and capitals and extra spaces don't. Next are the names that have the most of the typed accents, on the same letters. Among equals, a whole name comes before one that begins that way, and the rest are in the register's order.
-- **A part of a name in brackets** is checked like any phrase. If it may name another child, it's left out of the note with its brackets, and the teacher is shown why. A bracket that's never closed runs to the end of the name. The other screens keep the whole name, and all of it is looked for in the other notes, since the brackets may hold a nickname. So "Sam (Leo's twin)" holds "Leo tried hard" out of Leo's own note, and two children marked "(Year 3)" both lose it.
-- **Square and curly brackets** count as round ones, so any kind closes any other. Outside brackets, a dash (-, – or —) with a space next to it counts as a bracket that's never closed. A dash with no space next to it, as in "Mary-Jane", or a comma, is part of the name.
-- **A child who's renamed or removed** is still kept out of the other notes, so the quiz keeps every name that they've had. A button beside a phrase that such a name holds back forgets it. A double click or tap on that does just what a single one does. A child's earlier names hold nothing out of their own note, unless another child has had the name too. A removed name holds nothing out for a child who has exactly that name now, since they were listed twice or put back.
-- **Typing begins** after the last typed answer of the unfinished paper, which is one that's started and whose last cell is untyped. With several, there's no cursor until a cell or a child is picked. With none, it begins at the key if that's empty, after the last letter of an unfinished key if no paper is started, or else at the first empty paper, and failing those there's no cursor. Picking a child by name goes on with their paper if it's unfinished, and otherwise goes to its first question, where a finished one can be typed over.
-- **Typing** stops at the end of a paper that has no empty one below it. Enter fills only the cells that are empty, and does nothing on a paper that hasn't been started. Each tab has its own cursor. If another tab changes a question, or changes or moves the paper that's being typed, this tab types nothing until a cell or a child is picked.
+- **Each tab** has its own cursor. If another tab changes a question, or changes or moves the paper that's being typed, this tab types nothing until a cell or a child is picked.
 - **On a phone held sideways,** the keypad is beside the grid, so that it and the cursor both stay in view.
-- **Merging two mistakes,** by giving one the other's name, keeps both their tips.
-- **A box under "Mistakes to look for"** stays with its mistake as the list changes, under its new name if it's renamed or merged. So Tab from a name reaches its own tip, or the merged one's. It also stays if the mistake's only use is retyped on a question's card as a new name. If that's emptied, or retyped as another mistake, its boxes go, and she's in no other.
-- **A text field** is saved when it's left, or when the page is. If a click or a tap leaves it, that's at the release, so that nothing moves from under the press. Copy saves it too, and copies the note as it then reads.
-- **Undo** covers the last 300 changes to the open quiz, until the page is reloaded, another quiz is opened, another tab changes this one or the quiz that it follows is deleted.
 
-## Following up
+### The register
 
-The *first quiz* is the one that a follow-up follows. A follow-up is compared only with that, as it is now, and never changes it.
+These are proved.
 
-- **A follow-up starts** with the same questions or a number of new ones, and with everybody or only the children who are in any group. It takes the choices, tips, group size and signature, but no answers or lines for home. A question that was left out stays left out, and a key that was marked as right stays marked. If two of its children would have the same name, as an old quiz may, it asks for an initial first.
-- **The first quiz's skills and mistakes** are offered while tagging. Names, skills and mistakes match whatever their capitals and extra spaces.
-- **A child stays matched** through renames, Undo and others' removal, in either quiz. One who's added to the follow-up later is matched as soon as an unmatched child in the first quiz has the same name, which is looked for whenever the follow-up is opened or changed. Nobody is matched twice, so a child who's removed from the first quiz and typed in again, without Undo, counts as another child. A newcomer whose namesake in the first quiz was already matched stays another child too, even if that one is then removed from the follow-up.
+- **No two children are given the same name.** That's checked on every call that starts a quiz, or adds or renames a child, and no other change can break it. If a saved quiz already has two, that's noticed.
+- **Find or add a child** offers first a child who has exactly the name that's typed. It offers Add, last, just when something is typed and no child has that name.
+
+These are only tested.
+
+- **Two spellings are the same** name, skill or mistake whatever their capitals and extra spaces. Accents count.
+- **If two children would share a name,** New quiz, Rename and Follow up ask for an initial. A saved quiz or a backup that has two still opens, and Notes warns of the name, on the screen only. It also warns if two names are the same once their [reminders](#other-childrens-names) are left out.
+- **The other offers** are every name that has what's typed in it, with or without its accents. Those with the most of the typed accents, on the same letters, come first. Among equals, a whole name comes before one that begins that way, and the rest are in the register's order. Enter takes the first offer.
+
+### Scores and the staircase
+
+These are proved.
+
+- **A question** can have several right answers. With none, or if it's left out, it isn't *scored*: it counts for nobody, and its answers are kept.
+- **However you change a key,** it becomes the one that you asked for, and every paper stays as it was. On a scored question, a child is then right exactly when their letter is in the new key. Their other marks don't change.
+- **Never reached** means the blanks after a child's last answer. A blank before a later answer was skipped, and is a miss.
+- **A question that wasn't reached** is neither right nor a miss, so it counts in no share, doubt or surprising miss. Its key, skill and mistakes make no difference to that child's score, marks by skill or needs, or to the strengths, mix-ups, examples and practice in their note, which has the right count of such questions. Nor do they to the child's Progress, once every answer on the follow-up's paper is typed.
+- **A score** is out of the questions that the child reached. The staircase has each child and each question once, in order of the share that's right, to a millionth, so 1/1 is above 13/14.
+- **A surprising miss** is just one that at least two thirds of the lower scorers got right, where at least three of them reached it.
+- **Stronger pupils** are picked for each question, from the children who reached it, have their answer to it typed, and have three other marks. They're the top third of those by the *other* questions, with ties, and at least three. The class needs six children with three other marks.
+- **A question is doubtful** exactly when it has at least three stronger pupils and most of them missed it, unless "Key is right" has put the doubt away, which lasts until that key changes. A new key is offered exactly when most of them chose the same wrong letter, and taking it ends the doubt.
+
+It's only tested that the stair line steps at each child's score, scaled up to the whole quiz.
+
+### Misunderstandings and groups
+
+These are proved.
+
+- **A child has a misunderstanding** exactly when their own wrong answers suggest it in two or more scored questions, so two children who each make a mistake once don't share one. The class's list has each once, with just those children and the questions in which they showed it, and just those cells are picked for highlighting. A group or a note gives it only to such a child.
+- **A skill needs practice** after two misses that no named misunderstanding explains, if those are no fewer than the right answers. It *went well* if three quarters were right, with at least two right answers, and no misunderstanding shows in it.
+- **A child is in one group for each *need*,** which is a misunderstanding or a skill to practise, and in no other. No group is empty, or larger than you chose.
+
+The order of the groups, and how evenly they're split, are only tested.
+
+### Notes
+
+These are proved.
+
+- **A child has a note** exactly when some question is scored, and their answer to each scored one is typed. So a child who was away has none.
+- **A note holds only** the page's own words, numbers, the child's name, and phrases that passed the check for names. It's the same whatever anyone else answered in that quiz.
+- **A mix-up's example** is the whole wording of the lowest-numbered scored question in which that child made that mistake, among those in the note's own quiz that have a wording. There's none exactly when there's no such question, or that wording is held back, as "Ben has 7 apples" may be. The mix-up and its tip then stay, and no later question takes its place.
+- **A follow-up's note** tells of just that child's cleared needs, less any that are held back.
+
+These are only tested.
+
+- **An example** is a line of its own, before any tip, and keeps any gaps that were typed in it. What has cleared or needs practice gets none.
+- **What has cleared** is told in a sentence for each misunderstanding, and one that lists the skills, as the first quiz spells them.
+- **Other children's papers in the first quiz** change no follow-up's note.
+
+### Other children's names
+
+These are proved.
+
+- **Your words go into a note with no approval step,** unless the check finds another child's name in them. Just those phrases are *held back*, and each is listed for you, so that you can reword it. A mix-up that's held back takes its example and its tip with it. The page's own sentences aren't checked, so a note may have the word "will" with Will in the class.
+- **The check is given** every name that another child has had in the quiz, even one who has since been renamed or removed. A child's earlier names hold nothing out of their own note, unless another child has had the name too. Nor does a removed name that's exactly theirs now, since they were listed twice or put back.
+- **A quiz loses a name** only if you have it forgotten, or undo the change that added it. Forgetting one name loses no other.
+
+These are only tested.
+
+- **A name is found** by any of its parts, whatever the capitals and accents, and by neighbouring parts that are run together. That holds for a child called Will or Mark too. A space, a hyphen, an apostrophe or a capital inside a word divides the parts. Two initials count when they're in capitals, as in "T.J.". A Chinese, Japanese or Korean name with no space is also found by its first or last two characters.
+- **You're shown which name** holds a phrase back. If it's an earlier or a removed name that no classmate has now, a button beside the phrase forgets it. That forgets just the name that it shows, even on a double click or tap.
+
+Two more rules are each partly proved.
+
+- **A follow-up keeps out its first quiz's names too.** It's proved that the check is given every name that the first quiz knows for another child, even one who isn't in the follow-up, and that the follow-up gains those names if the first quiz is deleted. The rest is only tested. They then become the same children's earlier names, or removed names for children who aren't in it. Until then, such a name can be forgotten only in the quiz that it comes from. Names pass in the same way down a line of follow-ups.
+- **A *reminder* in a child's own name is checked like any phrase.** That's proved, and so is that the rest of the name is kept as it was typed. Finding the reminders and joining what's left are only tested. A reminder is in round, square or curly brackets, and any kind closes any other. A bracket that's never closed runs to the end of the name, and so does a dash (-, – or —) outside brackets that has a space next to it. A comma, or the dash in "Mary-Jane", is part of the name. A reminder that's held back takes its brackets with it. The other screens keep the whole name, and all of it is looked for in the other notes, since a reminder may be a nickname. So "Sam (Leo's twin)" holds "Leo tried hard" out of Leo's own note, and two children marked "(Year 3)" both lose it.
+
+### Following up
+
+The *first quiz* is the one that a follow-up follows. These are proved.
+
+- **A follow-up starts** with the questions and the children that you chose, and each child is *matched* with themselves in the first quiz. It takes the choices, tips, group size and signature, but no answers or lines for home. A question that was left out stays left out, and a key that was marked as right stays marked.
+- **A match survives** renaming a child or removing another, in either quiz. A newcomer to the first quiz doesn't inherit a removed child's match, so a child who's removed and typed in again, without Undo, counts as another child.
+- **A child who's added to a follow-up** is matched only with an unmatched child of the same name. That changes no answer and no earlier match.
 - **A chance** is a scored follow-up question that the child reached, and that has the skill, or a wrong choice that suggests the mistake.
-- **Progress** gives each child the first result that fits, for each need that the first quiz gives them.
-  1. *Not checked:* they aren't in the follow-up, their paper isn't whole, or they had fewer than two chances. As for a note, a paper is whole once every scored question is typed.
+- **Progress** has every need that the first quiz gives, with just its children. Each gets the first result that fits, with its reason or its figures. So a need is Cleared only on two or more right answers that the matched child gave to its chances.
+  1. *Not checked:* they aren't in the follow-up, their paper isn't whole, or they had fewer than two chances. A paper is whole once every scored question is typed.
   2. *Still there:* the follow-up gives them the same need.
   3. *Cleared:* the skill went well. For a misunderstanding, at least three quarters of the chances were right, and no wrong answer suggests it.
   4. *Not sure:* anything else.
+- **New** marks just the children who have a need only in the follow-up. Like a group, it doesn't wait for a whole paper. A mistake that's made once in each quiz is no misunderstanding.
 
-  A child is listed by their name in the follow-up, if they're in it.
-- **New** is a child's need that only the follow-up gives. Like a group, it doesn't wait for a whole paper. A mistake that's made once in each quiz is no misunderstanding.
-- **A follow-up's note** adds a sentence for each cleared misunderstanding, and one that lists the cleared skills, as the first quiz spells them. They're checked for names like any phrase.
-- **Every name that the first quiz knows for another child** is kept out of the note too, even if that child isn't in the follow-up. So are the names that the first quiz keeps out because it follows another. Such a name can be forgotten only in the quiz that it comes from.
-- **Deleting a first quiz** warns of its follow-ups. They then stand alone, with their answers. Its names become their children's earlier names, or removed names for children who aren't in them, and so are still kept out.
-- **A backup** keeps the links and the matches. A follow-up in it is already here only if what it follows is the same too, so an older first quiz comes back with its own copy of each follow-up.
+These are only tested, as are the order of the needs and how many children have each result.
+
+- **The form offers** the same questions or a number of new ones, and everybody or only the children who are in any group.
+- **A follow-up is compared** only with its first quiz, as that is now, and never changes it. Progress lists a child by their name in the follow-up, if they're in it.
+- **A match lasts** through Undo, and through a whole run of changes, of which each is proved by itself. Nobody is matched twice.
+- **A child who's added is matched as soon as they can be,** which is looked for whenever the follow-up is opened or changed. One whose namesake was already matched stays another child, even if that one is then removed from the follow-up.
+- **The first quiz's skills and mistakes** are offered while tagging.
+
+### Text boxes
+
+It's proved that two mistakes never share a row under "Mistakes to look for", and that passing a row on to a new name leaves the others their own. These are only tested.
+
+- **What you click or type** acts on the note or the mistake that you chose.
+- **A box is saved** when it's left, or when the page is. If a click or a tap leaves it, that's at the release, so that nothing moves from under the press. Copy saves it too, and copies the note as it then reads.
+- **Merging two mistakes,** by giving one the other's name, keeps both their tips.
+- **A mistake's boxes stay with it** as the list changes, under its new name if it's renamed or merged. So Tab from a name reaches its own tip, or the merged one's. They also stay if its only use is retyped on a question's card as a new name. If that's emptied, or retyped as another mistake, its boxes go, and you're in no other.
+
+### Saved quizzes
+
+These are proved.
+
+- **Changing or deleting a quiz** leaves the others alone, except for a deleted quiz's follow-ups, which then stand alone and keep their answers. A quiz is deleted only after a yes.
+- **Opening a backup** changes no quiz that's already here. Afterwards each of its quizzes is here, and each of its follow-ups is linked to a copy of its first quiz.
+
+These are only tested.
+
+- **The quiz that's deleted** is the one that you were asked about, and the question warns of its follow-ups.
+- **A backup** keeps the matches, and opening it again adds nothing. A follow-up in it is already here only if what it follows is the same too, so an older first quiz comes back with its own copy of each follow-up.
+- **Undo** covers the last 300 changes to the open quiz, until the page is reloaded, another quiz is opened, another tab changes this one or the quiz that it follows is deleted.
 
 ## Limits
 
 - The check for names knows only the names that have been in the register. It doesn't recognise a nickname or a misspelling ("Tommy" for Tom), a name whose ending changes ("Машей" for Маша), a child who's listed by a number, or one who was never listed.
-- A reminder in the register that's written in any other way than in brackets or after a dash with a space, such as "Sam, Leo's twin" or "Sam/Leo's twin", goes home unchecked.
+- A name such as "Sam, Leo's twin" or "Sam/Leo's twin" isn't seen to have a [reminder](#other-childrens-names), and goes home unchecked.
 - A wording that was typed as a private reminder, before notes had examples, is quoted like any other. Only names are checked.
 - The notes print in one go, a page each, and the screen warns to print on one side only. A printer that uses both sides puts two families' notes on one sheet.
 - A New quiz or Follow up form that hasn't been submitted isn't kept.
@@ -204,7 +216,24 @@ The *first quiz* is the one that a follow-up follows. A follow-up is compared on
 
 ## The code
 
-It's all in site/src. The rules have no vars or views: `quiz`, `marking`, `staircase`, `doubts`, `misunderstandings`, `skills`, `groups`, `labels`, `text_field`, `row_keys`, `names`, `namesakes`, `finder`, `brackets`, `report`, `note`, `numbering`, `outcome`, `progress`, `typing` and `library`. `store` saves the quizzes, `findings` derives what's shown, `presses` keeps a click with what it was aimed at, and `app` leads to the six screens.
+    stet run --watch    # serves the page, and rebuilds it as you edit
+    stet prove          # proves the claims
+    stet test           # runs the tests, some of them in Chromium
+    stet release        # writes the site to site/dist
+
+It's all in site/src. The rules have no vars or views.
+
+| Subject | Files |
+|-|-|
+| A quiz as it was typed | `quiz`, its part `following` for a follow-up, `numbering` and `library` |
+| Typing into it | `typing`, `finder`, `labels`, `text_field`, `row_keys`, `spelling` and `namesakes` |
+| What the answers show | `marking`, `staircase`, `doubts`, `misunderstandings`, `skills` and `groups` |
+| What a follow-up shows | `outcome` and `progress` |
+| Notes | `report` and `note`. `other_names` says whose names stay out, with the help of `names` and `brackets` |
+
+`store` has the saved quizzes, the cursor and Undo, `drafts` has what's being typed in a box, and `findings` derives what's shown. `mistake_rows`, `presses`, `double_taps` and `stray_presses` keep the focus or a click with what it was aimed at. `app` leads to the six screens.
+
+Tests lie beside the file that they test, and those of the Notes screen are split by subject into `notes_*.tests`. `helpers.tests` has the steps that they share, `fixtures.tests` has the quizzes, and `readme.tests` follows [Your first quiz](#your-first-quiz).
 
 The page uses Stet's look, icons, dialog, toasts, menus, tooltips, shortcuts, combobox, uploads and undo, and extra/data_table for the marks by skill. It leaves these parts.
 
