@@ -205,14 +205,36 @@ These are only tested.
 
 ## Limits
 
-- The check for names knows only the names that have been in the register. It doesn't recognise a nickname or a misspelling ("Tommy" for Tom), a name whose ending changes ("Машей" for Маша), a child who's listed by a number, or one who was never listed.
-- A name such as "Sam, Leo's twin" or "Sam/Leo's twin" isn't seen to have a [reminder](#other-childrens-names), and goes home unchecked.
+**Names and notes**
+
+- The check for names knows only the names that have been in the register, as they were spelled there. It misses a nickname or a misspelling ("Tommy" for Tom), another spelling ("Juergen" for Jürgen), a name whose ending changes ("Машей" for Маша), and a child who's listed by a number or was never listed.
+- A name such as "Sam, Leo's twin" or "Sam/Leo's twin" isn't seen to have a reminder, and goes home unchecked.
 - A wording that was typed as a private reminder, before notes had examples, is quoted like any other. Only names are checked.
-- The notes print in one go, a page each, and the screen warns to print on one side only. A printer that uses both sides puts two families' notes on one sheet.
-- A New quiz or Follow up form that hasn't been submitted isn't kept.
-- A follow-up takes the tips as they are when it starts. A mistake or a skill that's then reworded in only one of the two quizzes no longer matches.
-- A child who's removed from the first quiz is a removed name there, so their other names are held out of their own note in the follow-up.
+
+**Typing**
+
+- Letters go nowhere after My quizzes is closed, until you click the grid.
+- On an upright phone, the first tap moves the keypad.
+- When you type over a paper, Enter keeps the old answers that are left.
+- Removing the last question can turn a child's skipped questions into ones that they never reached.
+- Undo on another screen can take back an answer that you typed.
 - Retyping a mistake on a question's card doesn't move its tip. Renaming it under "Mistakes to look for" does.
+
+**Follow-ups**
+
+- After a follow-up of the made-up class, New quiz offers that class's names, and keeps "Ms Rivera" as the signature. After a follow-up for a group, it offers only that group.
+- A follow-up doesn't warn of a doubtful key in its first quiz. It takes the keys and tips as they are when it starts, and no later correction. A mistake or a skill that's then reworded in only one of the two quizzes no longer matches.
+- Swapping two children's names doesn't swap their matches.
+- A child who's removed from the first quiz is a removed name there, so their other names are held out of their own note in the follow-up.
+
+**Printing and saving**
+
+- The notes print in one go, a page each, and the screen warns to print on one side only. A printer that uses both sides puts two families' notes on one sheet.
+- A staircase of 20 questions is cut off on upright A4.
+- A half-typed paper looks finished in the spreadsheet.
+- A reload opens the quiz that any tab opened last, which may not be the one that you were typing.
+- A backup's older copy of a quiz looks like the newer one in My quizzes.
+- A New quiz or Follow up form that hasn't been submitted isn't kept.
 
 ## The code
 
