@@ -195,10 +195,8 @@ pub proof fn a_note_ignores_other_papers(one: Quiz, another: Quiz, child: Size, 
   )
   claim note_for(one, child, first) == note_for(another, child, first)
 
+  // Of the other children, a note reads only their names.
   prove one.children.map(it => it.name) == another.children.map(it => it.name)
-  prove one.children.map(it => it.names()) == another.children.map(it => it.names())
-  prove one.removed_names.filter(name => name != one.children[child].name)
-    == another.removed_names.filter(name => name != another.children[child].name)
   prove identical(one.children[child], another.children[child])
 
   prove names_to_keep_out(one, child, first) == names_to_keep_out(another, child, first)
