@@ -72,6 +72,8 @@ pub fn names_to_keep_out(quiz: Quiz, child: Size, first: Quiz?) -> List<Text> {
 }
 
 fn classmates(quiz: Quiz, child: Size) -> List<Text> {
+  require child < quiz.children.size
+
   var names = quiz.children.map(it => it.name)
   names.remove(child)
   names
@@ -79,6 +81,8 @@ fn classmates(quiz: Quiz, child: Size) -> List<Text> {
 
 // Every name that a quiz has for anyone but one child, who may not be in it.
 fn others_in(quiz: Quiz, own_row: Size?, own_name: Text) -> List<Text> {
+  require if own_row is some(row) { row < quiz.children.size }
+
   var names = quiz.children.map(it => it.names())
   if own_row is some(row) { names.remove(row) }
   names.flat_map(theirs => theirs) + quiz.removed_names.filter(name => name != own_name)

@@ -1,5 +1,5 @@
 // The saved quizzes, and the one that's open in this tab, with its cursor and its history for Undo.
-// Every change comes through here, and first takes in what other tabs have saved.
+// A change to that quiz first takes in what other tabs have saved.
 import storage
 import extra/data_table/cells { Cell }
 import extra/undo
