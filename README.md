@@ -77,7 +77,7 @@ These are proved.
 - **A letter** changes only the cursor's cell. The cursor then moves to the next question, or to the nearest empty paper below. If there's none, it stops and takes no more letters. With no cursor, typing changes nothing.
 - **Enter** makes blanks of the empty cells from the cursor on, and moves to the next empty paper. It does nothing on a paper that hasn't been started.
 - **Delete** empties the cursor's cell. Backspace empties the one just typed, or else the cursor's or the one before.
-- **Typing begins** where the line is empty from there on, so going on overwrites no answer. That's after the last typed answer of the *unfinished* paper, which is one that's started and whose last cell is untyped. With several, there's no cursor until a cell or a child is picked. With none, it's at the key if that's empty, after the last letter of an unfinished key if no paper is started, or else at the first empty paper. Failing those, there's no cursor.
+- **When the page chooses where typing begins,** the line is empty from there on, so going on overwrites no answer. That's after the last typed answer of the *unfinished* paper, which is one that's started and whose last cell is untyped. With several, there's no cursor until a cell or a child is picked. With none, it's at the key if that's empty, after the last letter of an unfinished key if no paper is started, or else at the first empty paper. Failing those, there's no cursor.
 - **Picking a child by name** goes on with their paper if it's unfinished. Otherwise it goes to the first question, so a finished paper can be typed over.
 - **The cursor** stays in the grid, and with its own question when another is removed.
 - **Answers stay put.** Every paper has one place for each question. Adding or removing a question or a child, renaming a child, clearing a paper, and naming a skill or a mistake all leave every other answer with its own child and question.
@@ -109,7 +109,7 @@ These are proved.
 - **Never reached** means the blanks after a child's last answer. A blank before a later answer was skipped, and is a miss.
 - **A question that wasn't reached** is neither right nor a miss, so it counts in no share, doubt or surprising miss. Its key, skill and mistakes make no difference to that child's score, marks by skill or needs, or to the strengths, mix-ups, examples and practice in their note, which has the right count of such questions. Nor do they to the child's Progress, once every answer on the follow-up's paper is typed.
 - **A score** is out of the questions that the child reached. The staircase has each child and each question once, in order of the share that's right, to a millionth, so 1/1 is above 13/14.
-- **A surprising miss** is just one that at least two thirds of the lower scorers got right, where at least three of them reached it.
+- **A miss is surprising** exactly when at least three lower scorers reached that question, and at least two thirds of those got it right.
 - **Stronger pupils** are picked for each question, from the children who reached it, have their answer to it typed, and have three other marks. They're the top third of those by the *other* questions, with ties, and at least three. The class needs six children with three other marks.
 - **A question is doubtful** exactly when it has at least three stronger pupils and most of them missed it, unless "Key is right" has put the doubt away, which lasts until that key changes. A new key is offered exactly when most of them chose the same wrong letter, and taking it ends the doubt.
 
@@ -120,7 +120,7 @@ It's only tested that the stair line steps at each child's score, scaled up to t
 These are proved.
 
 - **A child has a misunderstanding** exactly when their own wrong answers suggest it in two or more scored questions, so two children who each make a mistake once don't share one. The class's list has each once, with just those children and the questions in which they showed it, and just those cells are picked for highlighting. A group or a note gives it only to such a child.
-- **A skill needs practice** after two misses that no named misunderstanding explains, if those are no fewer than the right answers. It *went well* if three quarters were right, with at least two right answers, and no misunderstanding shows in it.
+- **A skill needs practice** after two misses that no named misunderstanding explains, if those are no fewer than the right answers. It *went well* if at least three quarters were right, with at least two right answers, and no misunderstanding shows in it.
 - **A child is in one group for each *need*,** which is a misunderstanding or a skill to practise, and in no other. No group is empty, or larger than you chose.
 
 The order of the groups, and how evenly they're split, are only tested.
